@@ -1,0 +1,142 @@
+// Turns a timeline into the copies that each round makes. Dry runs and real ones both follow this.
+import ./blocks { Block, BlockSize, Graph }
+import ./parking { Parking }
+import ./rounds { Pace, Round }
+import ./timeline { Piece, Timeline }
+
+// The parking area is a row of slots, each the size of a block.
+pub type Place = recording | parking | clip(Size)
+
+// Bytes to copy from one offset to another.
+pub data Transfer { source: Place, from: Size, to: Size, size: Size }
+
+pub data Totals { blocks_parked: Int = 0, bytes_parked: Int = 0, bytes_written: Int = 0 }
+
+pub type Plan {
+  pub readonly finished: Timeline,
+  pub readonly old_size: Size,
+  pub readonly block_size: BlockSize,
+  pub readonly parking: Parking,
+  order: List<Block>,      // The blocks that are written, by round and then by number.
+  round_ends: List<Size>,  // Where each round ends in that list. Round 0 has no blocks.
+  pub readonly totals: Totals = Totals {},
+}
+
+pub data TooManyBlocks {}
+
+pub fn Plan.new(
+  take finished: Timeline,
+  old_size: Size,
+  block_size: BlockSize,
+  pace: Pace,
+) -> Plan {
+  if max(old_size, finished.size).ceil_div(block_size) > blocks.max_count { fail TooManyBlocks {} }
+
+  graph = Graph(finished, old_size, block_size)
+  rescues = Parking(graph.feeds, rounds.choose(graph, pace))
+  (order, round_ends) = sort_into_rounds(rescues.round_of)
+  var plan = Plan { finished, old_size, block_size, parking: rescues, order, round_ends }
+
+  // This goes through every transfer, so a plan that lost a block would panic here, before any file
+  // is touched.
+  plan.totals = plan.add_up()
+  plan
+}
+
+fn sort_into_rounds(round_of: [Round]) -> (List<Block>, List<Size>) {
+  var order = List<Block>()
+  for block, round in round_of {
+    if round != rounds.unwritten { order.push(u32(block)) }
+  }
+
+  order.sort_by_int(block => round_of[block])
+
+  var round_ends: List<Size> = [0]
+  for position, block in order {
+    round_ends.grow_to(Int(round_of[block]) + 1, position)
+    round_ends[round_of[block]] = position + 1
+  }
+
+  (order, round_ends)
+}
+
+fn Plan.add_up(self) -> Totals {
+  var totals = Totals {}
+  for round in 1..=@round_count() {
+    totals.blocks_parked += @blocks_in(round).count(block => @parking.slot(block) is not none)
+    totals.bytes_parked += @parks(round).sum(transfer => transfer.size)
+    totals.bytes_written += @writes(round).sum(transfer => transfer.size)
+  }
+
+  totals
+}
+
+pub fn Plan.round_count(self) -> Round { u32(@round_ends.size - 1) }
+pub fn Plan.blocks_written(self) -> Size { @order.size }
+pub fn Plan.parking_size(self) -> Size { @parking.slot_count * @block_size }
+
+pub fn Plan.blocks_in(self, round: Round) -> [Block] {
+  @order[@round_ends[round - 1]..@round_ends[round]]
+}
+
+// Returns what a round copies into the parking area, before it writes.
+pub fn Plan.parks(self, round: Round) -> List<Transfer> {
+  var transfers = List<Transfer>()
+  for block in @blocks_in(round) {
+    slot = @parking.slot(block) else continue
+    from = Int(block) * @block_size
+    size = min(@block_size, @old_size - from)
+    add(edit transfers, Transfer { source: :recording, from, to: Int(slot) * @block_size, size })
+  }
+
+  transfers
+}
+
+// Returns what a round copies into the recording.
+pub fn Plan.writes(self, round: Round) -> List<Transfer> {
+  var transfers = List<Transfer>()
+  for block in @blocks_in(round) {
+    start = Int(block) * @block_size
+    @finished.each_piece(start, min(start + @block_size, @finished.size), piece => {
+      var done = 0
+      while done < piece.size {
+        transfer = @fetch(piece.part(piece.at + done, piece.end()), round)
+        add(edit transfers, transfer)
+        done += transfer.size
+      }
+    })
+  }
+
+  transfers
+}
+
+// Returns the transfer for as much of the start of a piece as is kept in one place.
+fn Plan.fetch(self, piece: Piece, round: Round) -> Transfer {
+  if piece.source is :clip(clip) {
+    return Transfer { source: :clip(clip), from: piece.from, to: piece.at, size: piece.size }
+  }
+
+  offset = piece.from % @block_size
+  size = min(piece.size, @block_size - offset)
+  match @parking.locate(u32(piece.from / @block_size), round) else panic("the plan lost a block") {
+    :recording => Transfer { source: :recording, from: piece.from, to: piece.at, size }
+    :slot(slot) => Transfer {
+      source: :parking,
+      from: Int(slot) * @block_size + offset,
+      to: piece.at,
+      size,
+    }
+  }
+}
+
+// Joins a transfer to the last one if it carries on from it, so that reads are few and long.
+fn add(edit transfers: List<Transfer>, next: Transfer) {
+  if transfers.last() is some(last)
+      and last.source == next.source
+      and last.from + last.size == next.from
+      and last.to + last.size == next.to {
+    transfers[transfers.size - 1].size += next.size
+  } else {
+    transfers.push(next)
+  }
+}

@@ -1,0 +1,70 @@
+import ./samples { SmallSize, Stretch }
+
+const one_at_a_time = Pace { narrowest: 1, batch: 1 }
+
+test "swapping two blocks parks one of them" {
+  plan = Plan(samples.of_ranges([(10, 20), (0, 10), (20, 25)]), 25, 10, one_at_a_time)
+  expect plan.round_count() == 2 and plan.parking_size() == 10
+  expect plan.parks(1) == [Transfer { source: :recording, from: 0, to: 0, size: 10 }]
+  expect plan.writes(1) == [Transfer { source: :recording, from: 10, to: 0, size: 10 }]
+  expect plan.parks(2).is_empty()
+  expect plan.writes(2) == [Transfer { source: :parking, from: 0, to: 10, size: 10 }]
+  expect plan.totals == Totals { blocks_parked: 1, bytes_parked: 10, bytes_written: 20 }
+}
+
+test "a long cut parks only the block that it starts in" {
+  plan = Plan(samples.of_ranges([(0, 105), (333, 10_000)]), 10_000, 10, one_at_a_time)
+  expect plan.totals == Totals { blocks_parked: 1, bytes_parked: 10, bytes_written: 9672 }
+}
+
+test "moving any share of a recording to its end parks few blocks at once" {
+  split = each(3, 1234, 38_197, 50_015, 77_777, 99_991)
+  plan = Plan(samples.of_ranges([(split, 100_000), (0, split)]), 100_000, 10, one_at_a_time)
+  expect plan.parking.slot_count <= 200  // Of 10,000.
+}
+
+test "too many blocks are refused" {
+  expect Plan(samples.of_ranges([]), 1 << 40, 1, one_at_a_time) fails TooManyBlocks {}
+}
+
+// Each byte is its offset in the recording, or that plus 100 in the clip.
+data Memory { recording: List<Int>, parking: List<Int> }
+
+fn Memory.value(self, source: Place, at: Int) -> Int {
+  match source {
+    :recording => @recording[at]
+    :parking => @parking[at]
+    :clip(_) => 100 + at
+  }
+}
+
+test "following a plan gives the timeline, even if each step is done twice" (
+  stretches: List<Stretch>,
+  size: SmallSize,
+  a: SmallSize,
+  b: SmallSize,
+) {
+  finished = samples.of_stretches(stretches)
+  plan = Plan(finished, samples.source_size, size, Pace { narrowest: min(a, b), batch: max(a, b) })
+  var memory = Memory {
+    recording: List.filled_by(samples.source_size, at => at),
+    parking: List.filled(plan.parking_size(), -1),
+  }
+
+  memory.recording.grow_to(finished.size, -1)
+  for round in 1..=plan.round_count() {
+    for Transfer { source, from, to, size: count } in plan.parks(round) + plan.parks(round) {
+      for i in 0..count { memory.parking[to + i] = memory.value(source, from + i) }
+    }
+
+    for Transfer { source, from, to, size: count } in plan.writes(round) + plan.writes(round) {
+      for i in 0..count { memory.recording[to + i] = memory.value(source, from + i) }
+    }
+  }
+
+  expected = finished.pieces.flat_map(piece => {
+    List.filled_by(piece.size, i => piece.from + i + if piece.source is :clip(_) { 100 } else { 0 })
+  })
+
+  expect memory.recording[..finished.size] == expected
+}
