@@ -10,7 +10,12 @@ pub type Place = recording | parking | clip(Size)
 // Bytes to copy from one offset to another.
 pub data Transfer { source: Place, from: Size, to: Size, size: Size }
 
-pub data Totals { blocks_parked: Int = 0, bytes_parked: Int = 0, bytes_written: Int = 0 }
+pub data Totals {
+  blocks_parked: Int = 0,
+  bytes_parked: Int = 0,
+  bytes_written: Int = 0,
+  bytes_unparked: Int = 0,  // Those of the written bytes that come from the parking area.
+}
 
 pub type Plan {
   pub readonly finished: Timeline,
@@ -65,7 +70,10 @@ fn Plan.add_up(self) -> Totals {
   for round in 1..=@round_count() {
     totals.blocks_parked += @blocks_in(round).count(block => @parking.slot(block) is not none)
     totals.bytes_parked += @parks(round).sum(transfer => transfer.size)
-    totals.bytes_written += @writes(round).sum(transfer => transfer.size)
+    for transfer in @writes(round) {
+      totals.bytes_written += transfer.size
+      if transfer.source is :parking { totals.bytes_unparked += transfer.size }
+    }
   }
 
   totals

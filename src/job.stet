@@ -1,0 +1,77 @@
+// Reads and checks all that a run needs, and plans it. Nothing here changes a file.
+import file_details
+import io
+import ./arrange
+import ./audio { Format }
+import ./blocks { BlockSize }
+import ./edit_list
+import ./plan { Plan }
+import ./sizing
+import ./timeline
+
+// Why a run won't start.
+pub data Refusal { message: Text }
+
+pub data Settings { format: Format, block_size: BlockSize?, batch_size: Size? }
+
+pub data Job { plan: Plan, clips: List<io.File> }
+
+pub fn prepare(recording: io.File, edits: Str, clip_folder: Path, settings: Settings) -> Job {
+  format = settings.format
+  check_is_raw(recording)
+  old_size = recording.size()
+  length = count_frames(recording, old_size, format)
+  list = edit_list.parse(edits, edit_list.Recording { rate: format.rate, length }) catch e {
+    fail Refusal { message: "line {e.line}: {e.problem.message}" }
+  }
+
+  clips = list.clip_names.map(name => open_clip(clip_folder, name, recording))
+  clip_lengths: List<Size> = clips.map(clip => count_frames(clip, clip.size(), format))
+  finished = arrange.arrange(list.edits, length, clip_lengths, format.frame_size) catch e {
+    message = match e {
+      arrange.Conflict(:overlap(line, other)) => "line {line}: overlaps the move on line {other}"
+      arrange.Conflict(:lands_inside(line, other)) =>
+        "line {line}: lands inside what line {other} moves"
+      timeline.TooLong(_) => "the finished file would be too large"
+    }
+
+    fail Refusal { message }
+  }
+
+  block_size = settings.block_size else sizing.default_block_size(max(old_size, finished.size))
+  pace = sizing.pace(settings.batch_size else sizing.default_batch_size(old_size), block_size)
+  planned = Plan(finished, old_size, block_size, pace) catch _ {
+    fail Refusal { message: "there would be too many blocks, so give a larger --block" }
+  }
+
+  Job { plan: planned, clips }
+}
+
+fn open_clip(folder: Path, name: Str, recording: io.File) -> io.File {
+  path = folder.inside(name)
+    else fail Refusal { message: "{name} isn't in the folder of clips, which --clips sets" }
+  clip = file_details.open_regular_file(path)
+
+  // Its blocks would be read with no regard for whether they had been overwritten.
+  if clip.stat().is_same_file(recording.stat()) {
+    fail Refusal { message: "{name} is the recording itself, so use `copy`" }
+  }
+
+  check_is_raw(clip)
+  clip
+}
+
+// A WAV header is often a whole number of frames, so nothing else would catch this mistake.
+fn check_is_raw(file: io.File) {
+  if file.read_exact(0, 12) is some(start)
+      and start.starts_with("RIFF")
+      and start.ends_with("WAVE") {
+    fail Refusal { message: "{file.name} is a WAV file, and not raw audio" }
+  }
+}
+
+fn count_frames(file: io.File, size: Size, format: Format) -> Size {
+  format.frames_in(size) else fail Refusal {
+    message: "{file.name} isn't a whole number of {format.frame_size}-byte frames",
+  }
+}

@@ -1,0 +1,34 @@
+// What a run costs, and the report that says so.
+import ./audio { Format }
+import ./plan { Plan }
+import ./sizing { page_size }
+
+// Each of these is a number of bytes.
+pub data Cost { read: Int, written: Int, disk_space: Int, memory: Int }
+
+pub fn cost(plan: Plan) -> Cost {
+  growth = max(plan.finished.size - plan.old_size, 0)
+  Cost {
+    read: plan.totals.bytes_parked + plan.totals.bytes_written - plan.totals.bytes_unparked,
+    written: growth + plan.totals.bytes_written,
+    disk_space: growth.round_up(page_size),
+    memory: plan.parking_size(),
+  }
+}
+
+pub fn text(plan: Plan, costs: Cost, format: Format) -> Text {
+  new_size = plan.finished.size
+  """
+    old size: {plan.old_size} bytes ({format.duration_text(plan.old_size)})
+    new size: {new_size} bytes ({format.duration_text(new_size)})
+    block size: {plan.block_size} bytes
+    blocks written: {plan.blocks_written()} of {new_size.ceil_div(plan.block_size)}
+    rounds: {plan.round_count()}
+    blocks parked: {plan.totals.blocks_parked} (at most {plan.parking.slot_count} at once)
+    read: {costs.read} bytes
+    written: {costs.written} bytes
+    extra disk space: {costs.disk_space} bytes
+    memory for parking: {costs.memory} bytes
+
+    """
+}

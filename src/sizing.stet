@@ -1,0 +1,27 @@
+// How large blocks and batches are, unless the user says.
+import ./blocks { BlockSize }
+import ./rounds { Pace }
+
+// Disks allocate, and lose, a page at a time. Blocks are whole pages, so that a write that's torn
+// by a power cut can't damage another block.
+pub const page_size = 4096
+
+// Smaller blocks need less parking, but each costs about 60 bytes of memory while planning.
+const usual_max_blocks = 1 << 20
+
+const usual_max_batch_size = 4 << 20
+
+pub fn default_block_size(file_size: Size) -> BlockSize {
+  file_size.ceil_div(usual_max_blocks).round_up(page_size).clamp(page_size, 1 << 30)
+}
+
+pub fn default_batch_size(file_size: Size) -> Size { min(file_size / 256, usual_max_batch_size) }
+
+pub fn pace(batch_size: Size, block_size: BlockSize) -> Pace {
+  Pace { narrowest: 1, batch: max(batch_size / block_size, 1) }
+}
+
+expect default_block_size(0) == 4096 and default_block_size(4 << 30) == 4096
+expect default_block_size(100 << 30) == 100 << 10
+expect default_batch_size(256 << 20) == 1 << 20 and default_batch_size(100 << 30) == 4 << 20
+expect pace(1, 4096).batch == 1 and pace(1 << 20, 4096).batch == 256
