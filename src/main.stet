@@ -3,19 +3,22 @@ import cli
 import file_details
 import io
 import settings
+import sockets
 import system
+import ./apply
 import ./audio
 import ./job { Refusal }
 import ./report
 import ./sizing
 
-// Reports what it would take to cut, move and repeat parts of a raw recording inside the same file.
+// Cuts, moves and repeats parts of a raw recording, and inserts clips, inside the same file.
 data Options {
   recording: cli.File,
   edits: cli.FileOrDash,
   rate: audio.Rate,          // frames per second
   channels: audio.Channels,  // samples in a frame
   bits: audio.Bits,          // bits in a sample
+  dry_run: Bool,             // report the traffic and extra space, and change nothing
   clips: cli.File?,          // the folder of clips to insert, if not the current one
   block: BlockOption?,       // the size of a block, such as 64K
   batch: ByteCount?,         // how much to park when writing is stuck, such as 1M
@@ -25,6 +28,7 @@ Options is cli.Cli {
   recording as "RECORDING"
   edits as "EDITS"
   rate as "--rate HZ"
+  dry_run as "-n --dry-run"
   clips as "--clips FOLDER"
   block as "--block SIZE"
   batch as "--batch SIZE"
@@ -52,10 +56,30 @@ fn run(options: Options) {
   format = audio.Format(options.rate, options.channels, options.bits)
   edits = io.reader_or_stdin(options.edits.path()).read_all().into_text()
     else fail Refusal { message: "the edit list isn't UTF-8" }
-  recording = file_details.open_regular_file(options.recording.path())
+  recording = open_recording(options.recording.path(), options.dry_run)
   chosen = job.Settings { format, block_size: options.block?.size, batch_size: options.batch?.size }
   work = job.prepare(recording, edits, options.clips?.path() else ".", chosen)
+
+  // The report comes first, so that a failure to print can't make a finished edit look undone.
   io.write_stdout(report.text(work.plan, report.cost(work.plan), format))
+  if options.dry_run { return }
+  sockets.ignore_signals([:int, :term, :hup, :quit], () => apply.in_memory(recording, work))
+}
+
+// The lock keeps other runs away until the file is closed.
+fn open_recording(path: Path, is_dry_run: Bool) -> io.File {
+  file = if is_dry_run {
+    file_details.open_regular_file(path)
+  } else {
+    io.open_to_write(path, create: false)
+  }
+
+  if file.stat().kind is not :file { fail file.error(:not_file) }
+  file.lock(wait: 0s, shared: is_dry_run) catch io.Error { reason: :busy, .. } {
+    fail Refusal { message: "{file.name} is in use by another run" }
+  }
+
+  file
 }
 
 fn complain(exit_code: u8, message: Str) -> u8 {
@@ -68,6 +92,8 @@ fn main() -> u8 {
     return match e {
       Refusal(refusal) => complain(1, refusal.message)
       io.Error(error) => complain(1, error.unquoted())
+      apply.Damaged(damage) =>
+        complain(4, "{damage.cause.unquoted()}. The recording may be damaged")
     }
   }
 

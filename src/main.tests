@@ -1,6 +1,6 @@
 // These tests run the real main on a simulated machine.
-import server/scenarios { CommandResult, run_command, write_file }
-import ./model
+import server/scenarios { CommandResult, check_concurrent, main_host, run_command, write_file }
+import ./model { Sketch }
 
 // A frame has 1,000 bytes and lasts a second, so the model's recording fills nearly six blocks.
 const frame_size = 1000
@@ -12,6 +12,21 @@ fn audio_of(labels: [Int]) -> List<u8> {
 }
 
 fn original() -> List<u8> { audio_of(List.filled_by(model.length, frame => frame)) }
+
+fn recording() -> List<u8> {
+  scenarios.read_file_bytes("show") else panic("the recording is gone")
+}
+
+// Returns the number on a line of the report.
+fn figure(report: Str, label: Str) -> Int {
+  line =
+    report.lines().first_where(line => line.starts_with("{label}: ")) else panic("no such line")
+  line[label.size + 2..].cut(' ').0.to_int() else panic("no number")
+}
+
+fn leave_free(size: Int) {
+  main_host().edit_disk(disk => { disk.free_bytes = size })
+}
 
 fn with_edits(edits: Str, scene: fn()) {
   scenarios.run(main, autostart: false, () => {
@@ -44,6 +59,8 @@ test "the report, worked by hand" with scenarios {
 
     """
   with_edits("move 0 1 to 8\ninsert long at end", () => {
+    expect run_command("{command} --dry-run") == CommandResult { stdout: expected }
+    expect recording() == original()
     expect run_command(command) == CommandResult { stdout: expected }
   })
 }
@@ -61,16 +78,16 @@ test "edits that can't be made are refused" with scenarios {
   )
   with_edits(edits, () => {
     expect run_command(command) == refusal(message)
-    expect scenarios.read_file_bytes("show") == original()
+    expect recording() == original()
   })
 }
 
 test "a recording that isn't whole frames of raw audio is refused" with scenarios {
   with_edits("cut 0 1", () => {
     write_file("show", original()[1..])
-    expect run_command(command) == refusal("./show isn't a whole number of 1000-byte frames")
+    expect run_command(command) == refusal("show isn't a whole number of 1000-byte frames")
     write_file("show", concat(["RIFF1234WAVE", original()[12..]]))
-    expect run_command(command) == refusal("./show is a WAV file, and not raw audio")
+    expect run_command(command) == refusal("show is a WAV file, and not raw audio")
   })
 }
 
@@ -78,4 +95,33 @@ test "a wrong option exits with 2" with scenarios {
   option =
     each("--bits 12", "--rate 0", "--channels 0", "--block 1000", "--block 0", "--batch some")
   with_edits("", () => { expect run_command("{command} {option}").exit_code == 2 })
+}
+
+test "any edits give what the model renders, in the space that the dry run said" (
+  sketches: List<Sketch>,
+  has_large_batch: Bool,
+) with scenarios {
+  edits = model.without_conflicts(sketches.first_items(8))
+  arguments = if has_large_batch { "{command} --batch 12K" } else { command }
+  with_edits(model.edit_list_text(edits), () => {
+    dry_run = run_command("{arguments} -n")
+    expect recording() == original()
+    leave_free(figure(dry_run.stdout, "extra disk space"))
+    expect run_command(arguments) == CommandResult { stdout: dry_run.stdout }
+    expect recording() == audio_of(model.render(edits))
+  })
+}
+
+test "a disk that's too full leaves the recording as it was" with scenarios {
+  with_edits("insert long at 1", () => {
+    leave_free(2000)
+    expect run_command(command).exit_code == 1
+    expect recording() == original()
+  })
+}
+
+test "two runs at once act as if one ran after the other" with scenarios {
+  with_edits("move 0 5 to 20\ninsert short at 9", () => {
+    check_concurrent(command, each(command, "{command} -n"), busy: ["in use"])
+  })
 }

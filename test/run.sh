@@ -5,3 +5,4 @@ set -eu
 printf 'AAbbCCdd' > show.raw
 echo 'move 0 1 to end' | "$PROGRAM" show.raw - --rate 1 --channels 1 --bits 16 > report
 grep -qx 'blocks written: 1 of 1' report
+[ "$(cat show.raw)" = bbCCddAA ]
