@@ -1,0 +1,74 @@
+// The spill file. It holds the parked blocks, and says how far the run has got:
+//
+//   page 0    a record of the progress, whose serial number is even
+//   page 1    another, whose number is odd
+//   the rest  the parking area
+//
+// A new record replaces the older of the two, so the newer survives if that write is torn. A record
+// is a CRC-32 of the rest of its page, and then an encoded Progress and zeros.
+import bytes { Bytes }
+import crc
+import io
+import ./rounds { Round }
+import ./sizing { page_size }
+
+pub const header_size = 2 * page_size
+
+// A run takes these steps in order, parking and writing once for each round. No step overwrites
+// what it reads, so one that was interrupted can be taken again.
+pub type Step = reserve | park(Round) | write(Round) | finish
+
+pub data Progress {
+  serial: Size = 0,
+  old_size: Size,
+  plan_checksum: u32,
+  next_step: Step = :reserve,  // All the earlier steps are safely on the disk.
+  sample_checksum: u32 = 0,    // Of some audio that they wrote.
+}
+
+Progress is Bytes { is_saved = true }
+
+pub type Spill { pub readonly file: io.File, pub readonly progress: Progress }
+
+// The file isn't a spill file, or both of its records are damaged.
+pub data Unreadable {}
+
+// The file appears with its first record already in it, so one with no record was never ours.
+pub fn Spill.create(path: Path, progress: Progress) -> Spill {
+  page = encode(progress)
+  io.save_new_private(path, page + page)
+  Spill { file: io.open_to_write(path, create: false), progress }
+}
+
+pub fn Spill.open(path: Path) -> Spill {
+  file = io.open_to_write(path, create: false)
+  header = file.read_exact(0, header_size) else fail Unreadable {}
+  records = header.chunks(page_size).filter_map(page => decode(page))
+  progress = records.max_by(record => record.serial) else fail Unreadable {}
+  Spill { file, progress }
+}
+
+// Records that every step before this one is on the disk.
+pub fn Spill.advance(edit self, next_step: Step, sample_checksum: u32) {
+  @progress = Progress { ..@progress, serial: @progress.serial + 1, next_step, sample_checksum }
+  @save_progress()
+}
+
+pub fn Spill.save_progress(self) {
+  @file.write_at(@progress.serial % 2 * page_size, encode(@progress))
+  @file.sync()
+}
+
+fn encode(progress: Progress) -> List<u8> {
+  var page = List.filled(4, u8(0))
+  bytes.encode_to(progress, edit page)
+  page.grow_to(page_size, 0)
+  page.store_le32(0, crc.crc32(0, page[4..]))
+  page
+}
+
+fn decode(page: [u8]) -> Progress? {
+  if page.le32(0) != crc.crc32(0, page[4..]) { return none }
+  var at = 4
+  bytes.try_decode_at<Progress>(page, edit at)
+}

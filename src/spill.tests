@@ -1,0 +1,30 @@
+import system { FakeDisk }
+
+with Fs, Disk, FileInfo, FileControl = FakeDisk.new()
+
+const start = Progress { old_size: 1000, plan_checksum: 7 }
+
+test "the latest record is the one that's read" {
+  var spill = Spill.create("spill", start)
+  expect Spill.open("spill").progress == start
+  for step in [Step.park(1), Step.write(1), Step.finish] {
+    spill.advance(step, 9)
+    expect Spill.open("spill").progress == spill.progress and spill.progress.next_step == step
+  }
+
+  expect Fs.files["spill"].size == header_size
+}
+
+test "a torn record gives way to the one before it" (position: u16) {
+  var spill = Spill.create("spill", start)
+  spill.advance(:park(1), 0)
+  spill.advance(:write(1), 0)
+  Fs.files["spill"][Int(position) % page_size] ^= 1
+  expect Spill.open("spill").progress.next_step == :park(1)
+}
+
+test "another file is neither read nor replaced" {
+  Fs.files["spill"] = List.filled(each(0, 100, header_size), u8(0))
+  expect Spill.open("spill") fails Unreadable {}
+  expect Spill.create("spill", start) fails io.Error { reason: :exists, .. }
+}
