@@ -12,9 +12,9 @@ import ./timeline
 // Why a run won't start.
 pub data Refusal { message: Text }
 
-pub data Settings { format: Format, block_size: BlockSize?, batch_size: Size? }
+pub data Settings { format: Format, block_size: BlockSize?, batch_size: Size?, in_memory: Bool }
 
-pub data Job { plan: Plan, clips: List<io.File> }
+pub data Job { plan: Plan, clips: List<io.File>, uses_spill: Bool }
 
 pub fn prepare(recording: io.File, edits: Str, clip_folder: Path, settings: Settings) -> Job {
   format = settings.format
@@ -39,12 +39,15 @@ pub fn prepare(recording: io.File, edits: Str, clip_folder: Path, settings: Sett
   }
 
   block_size = settings.block_size else sizing.default_block_size(max(old_size, finished.size))
-  pace = sizing.pace(settings.batch_size else sizing.default_batch_size(old_size), block_size)
+  batch_size = settings.batch_size else sizing.default_batch_size(old_size)
+  pace = sizing.pace(batch_size, block_size, settings.in_memory)
   planned = Plan(finished, old_size, block_size, pace) catch _ {
     fail Refusal { message: "there would be too many blocks, so give a larger --block" }
   }
 
-  Job { plan: planned, clips }
+  // A plan that writes nothing can't be left half done.
+  uses_spill = not settings.in_memory and planned.round_count() > 0
+  Job { plan: planned, clips, uses_spill }
 }
 
 fn open_clip(folder: Path, name: Str, recording: io.File) -> io.File {

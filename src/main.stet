@@ -3,7 +3,6 @@ import cli
 import file_details
 import io
 import settings
-import sockets
 import system
 import ./apply
 import ./audio
@@ -15,13 +14,14 @@ import ./sizing
 data Options {
   recording: cli.File,
   edits: cli.FileOrDash,
-  rate: audio.Rate,          // frames per second
+  rate: audio.Rate,  // frames per second
   channels: audio.Channels,  // samples in a frame
-  bits: audio.Bits,          // bits in a sample
-  dry_run: Bool,             // report the traffic and extra space, and change nothing
-  clips: cli.File?,          // the folder of clips to insert, if not the current one
-  block: BlockOption?,       // the size of a block, such as 64K
-  batch: ByteCount?,         // how much to park when writing is stuck, such as 1M
+  bits: audio.Bits,  // bits in a sample
+  dry_run: Bool,  // report the traffic and extra space, and change nothing
+  in_memory: Bool,  // use no spill file, at the risk of the recording if the run is cut short
+  clips: cli.File?,  // the folder of clips to insert, if not the current one
+  block: BlockOption?,  // the size of a block, such as 64K
+  batch: ByteCount?,  // how much to park when writing is stuck, such as 1M
 }
 
 Options is cli.Cli {
@@ -57,13 +57,28 @@ fn run(options: Options) {
   edits = io.reader_or_stdin(options.edits.path()).read_all().into_text()
     else fail Refusal { message: "the edit list isn't UTF-8" }
   recording = open_recording(options.recording.path(), options.dry_run)
-  chosen = job.Settings { format, block_size: options.block?.size, batch_size: options.batch?.size }
+
+  // The spill file is beside the real file, so that a run that's given a link still finds it.
+  spill_path: Path = "{file_details.resolve_link(options.recording.path())}.spill"
+  if io.exists(spill_path) { fail Refusal { message: "an earlier run left {spill_path}" } }
+
+  chosen = job.Settings {
+    format,
+    block_size: options.block?.size,
+    batch_size: options.batch?.size,
+    in_memory: options.in_memory,
+  }
+
   work = job.prepare(recording, edits, options.clips?.path() else ".", chosen)
 
   // The report comes first, so that a failure to print can't make a finished edit look undone.
-  io.write_stdout(report.text(work.plan, report.cost(work.plan), format))
+  io.write_stdout(report.text(work.plan, report.cost(work), format))
   if options.dry_run { return }
-  sockets.ignore_signals([:int, :term, :hup, :quit], () => apply.in_memory(recording, work))
+  if work.uses_spill {
+    apply.with_spill(recording, work, spill_path)
+  } else {
+    apply.in_memory(recording, work)
+  }
 }
 
 // The lock keeps other runs away until the file is closed.
@@ -92,6 +107,7 @@ fn main() -> u8 {
     return match e {
       Refusal(refusal) => complain(1, refusal.message)
       io.Error(error) => complain(1, error.unquoted())
+      apply.Unfinished(stop) => complain(3, "{stop.cause.unquoted()}. The edit is unfinished")
       apply.Damaged(damage) =>
         complain(4, "{damage.cause.unquoted()}. The recording may be damaged")
     }

@@ -17,6 +17,8 @@ fn recording() -> List<u8> {
   scenarios.read_file_bytes("show") else panic("the recording is gone")
 }
 
+fn has_spill() -> Bool { scenarios.read_file_bytes("show.spill") is not none }
+
 // Returns the number on a line of the report.
 fn figure(report: Str, label: Str) -> Int {
   line =
@@ -59,9 +61,14 @@ test "the report, worked by hand" with scenarios {
 
     """
   with_edits("move 0 1 to 8\ninsert long at end", () => {
-    expect run_command("{command} --dry-run") == CommandResult { stdout: expected }
-    expect recording() == original()
-    expect run_command(command) == CommandResult { stdout: expected }
+    expect run_command("{command} --in-memory --dry-run") == CommandResult { stdout: expected }
+
+    // A spill file is filled with zeros first, and what's parked is written and read once more.
+    report = run_command("{command} --dry-run").stdout
+    expect figure(report, "read") == 11_712 + 18_712
+    expect figure(report, "written") == 25_712 + 8192 + 11_712
+    expect figure(report, "extra disk space") == 8192 + 8192 + 8192
+    expect figure(report, "memory for parking") == 0
   })
 }
 
@@ -100,23 +107,26 @@ test "a wrong option exits with 2" with scenarios {
 test "any edits give what the model renders, in the space that the dry run said" (
   sketches: List<Sketch>,
   has_large_batch: Bool,
+  in_memory: Bool,
 ) with scenarios {
   edits = model.without_conflicts(sketches.first_items(8))
-  arguments = if has_large_batch { "{command} --batch 12K" } else { command }
+  var arguments = if has_large_batch { "{command} --batch 12K" } else { "{command}" }
+  if in_memory { arguments += " --in-memory" }
   with_edits(model.edit_list_text(edits), () => {
     dry_run = run_command("{arguments} -n")
     expect recording() == original()
     leave_free(figure(dry_run.stdout, "extra disk space"))
     expect run_command(arguments) == CommandResult { stdout: dry_run.stdout }
-    expect recording() == audio_of(model.render(edits))
+    expect recording() == audio_of(model.render(edits)) and not has_spill()
   })
 }
 
 test "a disk that's too full leaves the recording as it was" with scenarios {
   with_edits("insert long at 1", () => {
-    leave_free(2000)
-    expect run_command(command).exit_code == 1
-    expect recording() == original()
+    (option, free) = each(("--in-memory", 2000), ("", 2000), ("", 10_000), ("", 18_000))
+    leave_free(free)
+    expect run_command("{command} {option}".trim()).exit_code == 1
+    expect recording() == original() and not has_spill()
   })
 }
 

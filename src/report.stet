@@ -1,19 +1,33 @@
 // What a run costs, and the report that says so.
 import ./audio { Format }
+import ./job { Job }
 import ./plan { Plan }
 import ./sizing { page_size }
+import ./spill
 
 // Each of these is a number of bytes.
 pub data Cost { read: Int, written: Int, disk_space: Int, memory: Int }
 
-pub fn cost(plan: Plan) -> Cost {
+// The traffic leaves out the records of progress, which aren't audio.
+pub fn cost(job: Job) -> Cost {
+  plan = job.plan
   growth = max(plan.finished.size - plan.old_size, 0)
-  Cost {
-    read: plan.totals.bytes_parked + plan.totals.bytes_written - plan.totals.bytes_unparked,
+  var result = Cost {
+    read: plan.totals.bytes_parked + plan.totals.bytes_written,
     written: growth + plan.totals.bytes_written,
     disk_space: growth.round_up(page_size),
-    memory: plan.parking_size(),
+    memory: 0,
   }
+
+  if job.uses_spill {
+    result.written += plan.parking_size() + plan.totals.bytes_parked
+    result.disk_space += spill.header_size + plan.parking_size()
+  } else {
+    result.read -= plan.totals.bytes_unparked
+    result.memory = plan.parking_size()
+  }
+
+  result
 }
 
 pub fn text(plan: Plan, costs: Cost, format: Format) -> Text {

@@ -1,36 +1,73 @@
-// Carries out a plan's transfers on real files.
+// Carries out the steps of a plan on real files.
 import io
 import ./job { Job }
 import ./plan { Place, Transfer }
-import ./rounds { Round }
+import ./spill { Spill, Step }
 
 const buffer_size = 1 << 20
+
+// Where parked blocks wait.
+pub type Area = memory(List<u8>) | spill(Spill)
 
 // What a transfer writes to.
 type Target = recording | parking
 
-pub type Storage { recording: read io.File, job: read Job, parked: List<u8>, buffer: List<u8> }
+pub type Storage { recording: read io.File, job: read Job, area: Area, buffer: List<u8> }
 
-pub fn Storage.new(recording: io.File, job: Job) -> Storage {
-  Storage {
-    recording,
-    job,
-    parked: List.filled(job.plan.parking_size(), u8(0)),
-    buffer: List.filled(buffer_size, u8(0)),
+pub fn Storage.new(recording: io.File, job: Job, take area: Area) -> Storage {
+  Storage { recording, job, area, buffer: List.filled(buffer_size, u8(0)) }
+}
+
+// With a spill file, the step is on the disk when this returns.
+pub fn Storage.perform(edit self, step: Step) {
+  match step {
+    :reserve => @reserve()
+    :park(round) => {
+      @carry(@job.plan.parks(round), :parking)
+      if @area is :spill(parked) { parked.file.sync() }
+    }
+    :write(round) => {
+      @carry(@job.plan.writes(round), :recording)
+      if @area is :spill(_) { @recording.sync() }
+    }
+    :finish => {
+      @recording.resize(@job.plan.finished.size)
+      @recording.sync()
+    }
   }
+}
+
+// Records that all the steps before this one are done.
+pub fn Storage.advance(edit self, next_step: Step) {
+  if edit @area is :spill(parked) { parked.advance(next_step, 0) }
 }
 
 // Takes all the disk space that the run needs, so that a full disk stops it before any audio is
 // overwritten.
-pub fn Storage.reserve(edit self) {
+fn Storage.reserve(edit self) {
+  plan = @job.plan
   @buffer.fill(0)
-  for at in @job.plan.old_size..@job.plan.finished.size by buffer_size {
-    @recording.write_at(at, @buffer[..min(buffer_size, @job.plan.finished.size - at)])
+  if @area is :spill(parked) {
+    pad(parked.file, spill.header_size, spill.header_size + plan.parking_size(), @buffer)
+  }
+
+  if plan.finished.size > plan.old_size {
+    pad(@recording, plan.old_size, plan.finished.size, @buffer)
   }
 }
 
-pub fn Storage.park(edit self, round: Round) { @carry(@job.plan.parks(round), :parking) }
-pub fn Storage.write(edit self, round: Round) { @carry(@job.plan.writes(round), :recording) }
+// Undoes the step :reserve, or a part of it.
+pub fn Storage.release(self) {
+  @recording.resize(@job.plan.old_size)
+  @recording.sync()
+}
+
+// This cuts the file first, because new pages whose sync has failed can't be trusted again.
+fn pad(file: io.File, start: Size, end: Size, zeros: [u8]) {
+  file.resize(start)
+  for at in start..end by buffer_size { file.write_at(at, zeros[..min(buffer_size, end - at)]) }
+  file.sync()
+}
 
 // Transfers that land next to each other are gathered in the buffer, and written together.
 fn Storage.carry(edit self, transfers: [Transfer], target: Target) {
@@ -59,7 +96,10 @@ fn Storage.gather(edit self, source: Place, from: Int, at: Int, size: Int) {
   match source {
     :recording => read_fully(@recording, from, edit into)
     :clip(clip) => read_fully(@job.clips[clip], from, edit into)
-    :parking => into.copy_from(@parked[from..from + size])
+    :parking => match @area {
+      :memory(parked) => into.copy_from(parked[from..from + size])
+      :spill(parked) => read_fully(parked.file, spill.header_size + from, edit into)
+    }
   }
 }
 
@@ -68,7 +108,10 @@ fn Storage.flush(edit self, size: Int, target: Target, to: Int) {
   if size == 0 { return }
   match target {
     :recording => @recording.write_at(to, @buffer[..size])
-    :parking => @parked[to..to + size].copy_from(@buffer[..size])
+    :parking => match edit @area {
+      :memory(parked) => parked[to..to + size].copy_from(@buffer[..size])
+      :spill(parked) => parked.file.write_at(spill.header_size + to, @buffer[..size])
+    }
   }
 }
 
