@@ -2,7 +2,8 @@
 // recording is as it was.
 import io
 import sockets
-import ./job { Job }
+import ./identity
+import ./job { Job, Refusal }
 import ./plan { Plan }
 import ./rounds { Round }
 import ./spill { Progress, Spill, Step }
@@ -29,21 +30,55 @@ pub fn in_memory(recording: io.File, job: Job) {
 }
 
 pub fn with_spill(recording: io.File, job: Job, spill_path: Path) {
-  progress = Progress { old_size: job.plan.old_size, plan_checksum: 0 }
-  var store = Storage(recording, job, :spill(Spill.create(spill_path, progress)))
-  store.perform(:reserve) catch e {
+  progress = Progress {
+    old_size: job.plan.old_size,
+    plan_checksum: identity.plan_checksum(job.plan),
+  }
+
+  follow(recording, job, Spill.create(spill_path, progress), spill_path)
+}
+
+// Refuses to go on with anything but the run that left this spill file.
+pub fn resume(recording: io.File, job: Job, take left: Spill, spill_path: Path) {
+  if identity.plan_checksum(job.plan) != left.progress.plan_checksum {
+    fail Refusal { message: "these edits, clips or options aren't those of the unfinished run" }
+  }
+
+  if not identity.is_as_left(recording, job.plan, left.progress) {
+    fail Refusal { message: "{recording.name} has changed since the unfinished run" }
+  }
+
+  // The run may have been stopped before its last record, or the file's name, reached the disk.
+  {
+    left.save_progress()
+    io.sync_parent(spill_path)
+  } catch cause {
+    fail Unfinished { cause }
+  }
+
+  follow(recording, job, left, spill_path)
+}
+
+// Takes the step that the spill file says is next, and all those after it.
+fn follow(recording: io.File, job: Job, take parked: Spill, spill_path: Path) {
+  first = parked.progress.next_step
+  var store = Storage(recording, job, :spill(parked))
+  store.perform(first) catch cause {
+    if first is not :reserve { fail Unfinished { cause } }
+
+    // No audio has been overwritten yet, so the run can be called off.
     {
       store.release()
       io.remove(spill_path)
     } catch _ {
-      fail Unfinished { cause: e }
+      fail Unfinished { cause }
     }
 
-    fail e
+    fail cause
   }
 
   {
-    carry_on(edit store, job.plan, after: :reserve)
+    carry_on(edit store, job.plan, after: first)
     io.remove(spill_path)
   } catch cause {
     fail Unfinished { cause }

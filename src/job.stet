@@ -16,10 +16,15 @@ pub data Settings { format: Format, block_size: BlockSize?, batch_size: Size?, i
 
 pub data Job { plan: Plan, clips: List<io.File>, uses_spill: Bool }
 
-pub fn prepare(recording: io.File, edits: Str, clip_folder: Path, settings: Settings) -> Job {
+// The old size isn't the file's size if a run has been at work on it.
+pub fn prepare(
+  recording: io.File,
+  old_size: Size,
+  edits: Str,
+  clip_folder: Path,
+  settings: Settings,
+) -> Job {
   format = settings.format
-  check_is_raw(recording)
-  old_size = recording.size()
   length = count_frames(recording, old_size, format)
   list = edit_list.parse(edits, edit_list.Recording { rate: format.rate, length }) catch e {
     fail Refusal { message: "line {e.line}: {e.problem.message}" }
@@ -65,7 +70,7 @@ fn open_clip(folder: Path, name: Str, recording: io.File) -> io.File {
 }
 
 // A WAV header is often a whole number of frames, so nothing else would catch this mistake.
-fn check_is_raw(file: io.File) {
+pub fn check_is_raw(file: io.File) {
   if file.read_exact(0, 12) is some(start)
       and start.starts_with("RIFF")
       and start.ends_with("WAVE") {

@@ -9,6 +9,7 @@ import ./audio
 import ./job { Refusal }
 import ./report
 import ./sizing
+import ./spill { Spill }
 
 // Cuts, moves and repeats parts of a raw recording, and inserts clips, inside the same file.
 data Options {
@@ -19,10 +20,11 @@ data Options {
   bits: audio.Bits,  // bits in a sample
   dry_run: Bool,  // report the traffic and extra space, and change nothing
   in_memory: Bool,  // use no spill file, at the risk of the recording if the run is cut short
+  resume: Bool,  // finish a run that was cut short, given the same edits and options
   clips: cli.File?,  // the folder of clips to insert, if not the current one
   block: BlockOption?,  // the size of a block, such as 64K
   batch: ByteCount?,  // how much to park when writing is stuck, such as 1M
-}
+} where not (resume and (dry_run or in_memory)), "--resume can't go with --dry-run or --in-memory"
 
 Options is cli.Cli {
   recording as "RECORDING"
@@ -52,33 +54,64 @@ type BlockOption = ByteCount
   where 0 < it.size <= 1 << 30 and it.size % sizing.page_size == 0,
     "has to be a multiple of 4K, up to 1G"
 
+// An earlier run left the recording half edited.
+data MustResume { spill_name: Text }
+
 fn run(options: Options) {
-  format = audio.Format(options.rate, options.channels, options.bits)
   edits = io.reader_or_stdin(options.edits.path()).read_all().into_text()
     else fail Refusal { message: "the edit list isn't UTF-8" }
   recording = open_recording(options.recording.path(), options.dry_run)
 
   // The spill file is beside the real file, so that a run that's given a link still finds it.
   spill_path: Path = "{file_details.resolve_link(options.recording.path())}.spill"
-  if io.exists(spill_path) { fail Refusal { message: "an earlier run left {spill_path}" } }
-
-  chosen = job.Settings {
-    format,
-    block_size: options.block?.size,
-    batch_size: options.batch?.size,
-    in_memory: options.in_memory,
+  if options.resume {
+    resume(recording, edits, spill_path, options)
+  } else {
+    start(recording, edits, spill_path, options)
   }
+}
 
-  work = job.prepare(recording, edits, options.clips?.path() else ".", chosen)
+fn start(recording: io.File, edits: Str, spill_path: Path, options: Options) {
+  if io.exists(spill_path) { fail MustResume { spill_name: spill_path.display() } }
+  job.check_is_raw(recording)
+  work = prepare(recording, recording.size(), edits, options)
 
   // The report comes first, so that a failure to print can't make a finished edit look undone.
-  io.write_stdout(report.text(work.plan, report.cost(work), format))
+  io.write_stdout(report.text(work.plan, report.cost(work), options.format()))
   if options.dry_run { return }
   if work.uses_spill {
     apply.with_spill(recording, work, spill_path)
   } else {
     apply.in_memory(recording, work)
   }
+}
+
+// This has to be asked for. If running the same command again resumed, then retrying a run that was
+// killed just after it had finished would make the edits twice.
+fn resume(recording: io.File, edits: Str, spill_path: Path, options: Options) {
+  if not io.exists(spill_path) {
+    fail Refusal { message: "there's no unfinished run to resume" }
+  }
+
+  left = Spill.open(spill_path) catch spill.Unreadable(_) {
+    fail Refusal { message: "{spill_path} is damaged, or isn't a spill file" }
+  }
+
+  work = prepare(recording, left.progress.old_size, edits, options)
+  apply.resume(recording, work, left, spill_path)
+}
+
+fn Options.format(self) -> audio.Format { audio.Format(@rate, @channels, @bits) }
+
+fn prepare(recording: io.File, old_size: Size, edits: Str, options: Options) -> job.Job {
+  chosen = job.Settings {
+    format: options.format(),
+    block_size: options.block?.size,
+    batch_size: options.batch?.size,
+    in_memory: options.in_memory,
+  }
+
+  job.prepare(recording, old_size, edits, options.clips?.path() else ".", chosen)
 }
 
 // The lock keeps other runs away until the file is closed.
@@ -97,6 +130,8 @@ fn open_recording(path: Path, is_dry_run: Bool) -> io.File {
   file
 }
 
+const resume_advice = "To finish it, repeat its command with --resume"
+
 fn complain(exit_code: u8, message: Str) -> u8 {
   io.report(exit_code, "recut: {system.unquoted_line(message)}")
 }
@@ -107,7 +142,9 @@ fn main() -> u8 {
     return match e {
       Refusal(refusal) => complain(1, refusal.message)
       io.Error(error) => complain(1, error.unquoted())
-      apply.Unfinished(stop) => complain(3, "{stop.cause.unquoted()}. The edit is unfinished")
+      MustResume(left) => complain(3, "an unfinished run left {left.spill_name}. {resume_advice}")
+      apply.Unfinished(stop) =>
+        complain(3, "the run is unfinished: {stop.cause.unquoted()}. {resume_advice}")
       apply.Damaged(damage) =>
         complain(4, "{damage.cause.unquoted()}. The recording may be damaged")
     }

@@ -135,3 +135,80 @@ test "two runs at once act as if one ran after the other" with scenarios {
     check_concurrent(command, each(command, "{command} -n"), busy: ["in use"])
   })
 }
+
+// Between them, these swap, slide, grow and shrink the recording.
+const recuts: List<List<Sketch>> = [
+  [:move(0, 9, 20), :insert(true, 13), :cut(21, 22)],
+  [:cut(1, 2), :move(18, 24, 5), :cut(7, 13)],
+]
+
+// Runs the command on a disk that fails at its nth change, and returns the exit code.
+fn run_with_failure(arguments: Str, nth: Int) -> Int {
+  main_host().edit_disk(disk => { disk.failing_changes = [nth] })
+  exit_code = run_command(arguments).exit_code
+  main_host().edit_disk(disk => { disk.failing_changes = [] })
+  exit_code
+}
+
+test "whatever fails, even while resuming, the edit is undone or can be finished" with scenarios {
+  edits = recuts[each(0..recuts.size)]
+  expected = audio_of(model.render(edits))
+  with_edits(model.edit_list_text(edits), () => {
+    exit_code = simulate(() => {
+      first = run_command(command).exit_code
+      if has_spill() { _ = run_command("{command} --resume") }
+      first
+    })
+
+    if has_spill() {
+      expect run_command(command).exit_code == 3
+      expect run_command("{command} --resume") == CommandResult {}
+      expect recording() == expected
+    }
+
+    before_power_loss = recording()
+    scenarios.power_loss()
+    expect recording() == before_power_loss
+    expect recording() == expected or (exit_code != 0 and recording() == original())
+  })
+}
+
+test "the exit code says what a failing disk has left" with scenarios {
+  edits = recuts[0]
+  nth = each(0..70)
+  with_edits(model.edit_list_text(edits), () => {
+    match run_with_failure(command, nth) {
+      0 => expect recording() == audio_of(model.render(edits)) and not has_spill()
+      1 => expect recording() == original()
+      3 => {
+        _ = run_command("{command} --resume")
+        expect recording() == audio_of(model.render(edits)) and not has_spill()
+      }
+      else => panic("unexpected exit code")
+    }
+  })
+}
+
+test "only the run that was cut short can be resumed" with scenarios {
+  edits = model.edit_list_text(recuts[1])
+  resume = "{command} --resume"
+  with_edits(edits, () => {
+    expect run_command(resume) == refusal("there's no unfinished run to resume")
+    expect run_with_failure(command, 25) == 3
+    half_done = recording()
+    expect run_command("{command} {each("-n", "--in-memory")}").exit_code == 3
+
+    different = refusal("these edits, clips or options aren't those of the unfinished run")
+    expect run_command("{resume} --block 8K") == different
+    write_file("edits", "{edits}\ncut 23 24")
+    expect run_command(resume) == different
+    expect recording() == half_done
+
+    write_file("edits", edits)
+    write_file("show", original())
+    expect run_command(resume) == refusal("show has changed since the unfinished run")
+    write_file("show", half_done)
+    expect run_command(resume) == CommandResult {}
+    expect recording() == audio_of(model.render(recuts[1]))
+  })
+}

@@ -1,5 +1,6 @@
 // Carries out the steps of a plan on real files.
 import io
+import ./identity
 import ./job { Job }
 import ./plan { Place, Transfer }
 import ./spill { Spill, Step }
@@ -39,7 +40,9 @@ pub fn Storage.perform(edit self, step: Step) {
 
 // Records that all the steps before this one are done.
 pub fn Storage.advance(edit self, next_step: Step) {
-  if edit @area is :spill(parked) { parked.advance(next_step, 0) }
+  if edit @area is :spill(parked) {
+    parked.advance(next_step, identity.sample_checksum(@recording, @job.plan, next_step))
+  }
 }
 
 // Takes all the disk space that the run needs, so that a full disk stops it before any audio is
