@@ -189,6 +189,19 @@ test "the exit code says what a failing disk has left" with scenarios {
   })
 }
 
+// A record whose sync failed still reads back, until the power goes.
+test "a failure, another while resuming, and then a power cut lose nothing" with scenarios {
+  edits = recuts[1]
+  (first, second) = (each(15..30), each(0..6))
+  with_edits(model.edit_list_text(edits), () => {
+    expect run_with_failure(command, first) == 3
+    _ = run_with_failure("{command} --resume", second)
+    scenarios.power_loss()
+    if has_spill() { expect run_command("{command} --resume") == CommandResult {} }
+    expect recording() == audio_of(model.render(edits))
+  })
+}
+
 test "only the run that was cut short can be resumed" with scenarios {
   edits = model.edit_list_text(recuts[1])
   resume = "{command} --resume"
