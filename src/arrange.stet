@@ -123,9 +123,10 @@ fn Arrangement.add_copies(self, span: Span, count: Size, edit into: Timeline) {
   parts = @uncut_parts(span)
   if parts.is_empty() { return }
 
-  // A wild count is refused at once, and not after its pieces have filled the memory.
+  // A wild count fails at once, and not after its pieces have filled the memory.
   size = parts.sum(part => part.end - part.start) * into.frame_size
   if count > timeline.max_size / size { fail TooLong {} }
+  into.reserve(count * parts.size)
 
   for _ in 0..count {
     for part in parts { into.add(:recording, part.start, part.end - part.start) }

@@ -62,6 +62,8 @@ pub fn Timeline.add(edit self, source: Source, first_frame: Size, frames: Size) 
   @size += size
 }
 
+pub fn Timeline.reserve(edit self, more_pieces: Size) { @pieces.reserve(more_pieces) }
+
 // Visits the pieces that belong from start up to end, in order, and trimmed to fit.
 pub fn Timeline.each_piece(self, start: Size, end: Size, visit: fn(Piece)) {
   require start <= end <= @size
