@@ -9,6 +9,7 @@ import ./audio
 import ./job { Refusal }
 import ./report
 import ./sizing
+import ./space
 import ./spill { Spill }
 
 // Cuts, moves and repeats parts of a raw recording, and inserts clips, inside the same file.
@@ -75,10 +76,13 @@ fn start(recording: io.File, edits: Str, spill_path: Path, options: Options) {
   if io.exists(spill_path) { fail MustResume { spill_name: spill_path.display() } }
   job.check_is_raw(recording)
   work = prepare(recording, recording.size(), edits, options)
+  cost = report.cost(work, space.hole_size(recording))
 
   // The report comes first, so that a failure to print can't make a finished edit look undone.
-  io.write_stdout(report.text(work.plan, report.cost(work), options.format()))
+  io.write_stdout(report.text(work.plan, cost, options.format()))
   if options.dry_run { return }
+
+  space.check_room(recording, cost.disk_space)
   if work.uses_spill {
     apply.with_spill(recording, work, spill_path)
   } else {

@@ -125,8 +125,17 @@ test "a disk that's too full leaves the recording as it was" with scenarios {
   with_edits("insert long at 1", () => {
     (option, free) = each(("--in-memory", 2000), ("", 2000), ("", 10_000), ("", 18_000))
     leave_free(free)
-    expect run_command("{command} {option}".trim()).exit_code == 1
+    result = run_command("{command} {option}".trim())
+    expect result.exit_code == 1 and result.stderr.ends_with("and {free} are free\n")
     expect recording() == original() and not has_spill()
+  })
+}
+
+test "cutting off the end needs no space at all" with scenarios {
+  with_edits("cut 5 end", () => {
+    leave_free(0)
+    expect run_command(command).exit_code == 0
+    expect recording() == original()[..5 * frame_size]
   })
 }
 
@@ -160,8 +169,10 @@ test "whatever fails, even while resuming, the edit is undone or can be finished
       first
     })
 
+    // The simulation may cut the power after this too. That can remove a spill file that was never
+    // synced, which is harmless if the recording is untouched, as is checked below.
+    if has_spill() { expect run_command(command).exit_code == 3 }
     if has_spill() {
-      expect run_command(command).exit_code == 3
       expect run_command("{command} --resume") == CommandResult {}
       expect recording() == expected
     }

@@ -9,13 +9,16 @@ import ./spill
 pub data Cost { read: Int, written: Int, disk_space: Int, memory: Int }
 
 // The traffic leaves out the records of progress, which aren't audio.
-pub fn cost(job: Job) -> Cost {
+pub fn cost(job: Job, hole_size: Size) -> Cost {
   plan = job.plan
   growth = max(plan.finished.size - plan.old_size, 0)
+
+  // A write to a hole in a sparse file takes space too, and any write may be to one.
+  holes_filled = min(hole_size, plan.blocks_written() * plan.block_size)
   var result = Cost {
     read: plan.totals.bytes_parked + plan.totals.bytes_written,
     written: growth + plan.totals.bytes_written,
-    disk_space: growth.round_up(page_size),
+    disk_space: growth.round_up(page_size) + holes_filled,
     memory: 0,
   }
 

@@ -1,0 +1,56 @@
+import system { FakeDisk }
+import ./audio
+import ./report
+
+with Fs, Disk, FileInfo, FileControl = FakeDisk.new(), Signals = sockets.FakeSignals.new()
+
+fn original() -> List<u8> { List.filled_by(50_000, at => u8(at % 251)) }
+
+fn prepared(recording: io.File, in_memory: Bool) -> Job {
+  edits = "move 0 9000 to 40000\nrepeat 20000 27000 2 times"
+  format = audio.Format(1, 1, 8)
+  settings = job.Settings { format, block_size: none, batch_size: 8192, in_memory }
+  job.prepare(recording, 50_000, edits, ".", settings)
+}
+
+fn run(recording: io.File, work: Job) {
+  if work.uses_spill { with_spill(recording, work, "spill") } else { in_memory(recording, work) }
+}
+
+test "a disk that fills up after the check leaves the recording as it was" {
+  Fs.files["show"] = original()
+  recording = io.open_to_write("show")
+  work = prepared(recording, each(true, false))
+
+  // The space runs out in the spill file's header, in its parking area, or in the recording.
+  needed = 7000 + if work.uses_spill { spill.header_size + work.plan.parking_size() } else { 0 }
+  Fs.free_bytes = each(2000, needed / 2, needed - 1)
+  expect run(recording, work) fails io.Error { reason: :full, .. }
+  expect Fs.files["show"] == original() and not Fs.files.has("spill")
+}
+
+test "the report has the traffic that reaches the disk" {
+  Fs.files["show"] = original()
+  recording = io.open_to_write("show")
+  work = prepared(recording, each(true, false))
+  run(recording, work)
+
+  var read_size = 0
+  for call in Disk.read_at_yielding.calls {
+    if call.result is :ok(size) { read_size += size }
+  }
+
+  // The report leaves out the spill file's header, and the page that each step's record writes.
+  var overhead = 0, step = Step.reserve
+  if work.uses_spill {
+    overhead = spill.header_size
+    while step_after(step, work.plan) is some(next) {
+      overhead += 4096
+      step = next
+    }
+  }
+
+  cost = report.cost(work, 0)
+  expect Disk.write_at.calls.sum(call => call.args.data.size) == cost.written + overhead
+  expect read_size == cost.read
+}
