@@ -18,7 +18,7 @@ pub data Damaged { cause: io.Error }
 pub fn in_memory(recording: io.File, job: Job) {
   var store = Storage(recording, job, :memory(List.filled(job.plan.parking_size(), u8(0))))
 
-  // Stopping partway would lose audio, so a request to stop has to wait for the end.
+  // Stopping partway would lose audio, so requests to stop are ignored.
   sockets.ignore_signals([:int, :term, :hup, :quit], () => {
     store.perform(:reserve) catch e {
       store.release() catch cause { fail Damaged { cause } }
