@@ -2,7 +2,7 @@
 import ./blocks { Block, BlockSize, Graph }
 import ./parking { Parking }
 import ./rounds { Pace, Round }
-import ./timeline { Piece, Timeline }
+import ./timeline { Piece, Source, Timeline }
 
 // The parking area is a row of slots, each the size of a block.
 pub type Place = recording | parking | clip(Size)
@@ -89,8 +89,12 @@ pub fn Plan.blocks_in(self, round: Round) -> [Block] {
 
 // Returns what a round copies into the parking area, before it writes.
 pub fn Plan.parks(self, round: Round) -> List<Transfer> {
+  claim all_end_by(result, @parking.slot_count * @block_size)
+
   var transfers = List<Transfer>()
   for block in @blocks_in(round) {
+    invariant all_end_by(transfers, @parking.slot_count * @block_size)
+
     slot = @parking.slot(block) else continue
     from = Int(block) * @block_size
     size = min(@block_size, @old_size - from)
@@ -102,24 +106,47 @@ pub fn Plan.parks(self, round: Round) -> List<Transfer> {
 
 // Returns what a round copies into the recording.
 pub fn Plan.writes(self, round: Round) -> List<Transfer> {
+  claim all_end_by(result, @finished.size)
+  claim @are_right(result, round)
+
   var transfers = List<Transfer>()
   for block in @blocks_in(round) {
+    invariant all_end_by(transfers, @finished.size) and @are_right(transfers, round)
+
     start = Int(block) * @block_size
     @finished.each_piece(start, min(start + @block_size, @finished.size), piece => {
-      var done = 0
-      while done < piece.size {
-        transfer = @fetch(piece.part(piece.at + done, piece.end()), round)
-        add(edit transfers, transfer)
-        done += transfer.size
-      }
+      invariant all_end_by(transfers, @finished.size) and @are_right(transfers, round)
+
+      @add_piece(edit transfers, piece, round)
     })
   }
 
   transfers
 }
 
+fn Plan.add_piece(self, edit transfers: List<Transfer>, piece: Piece, round: Round) {
+  proved require piece.at + piece.size <= @finished.size and @finished.has_part(piece)
+  proved require all_end_by(transfers, @finished.size) and @are_right(transfers, round)
+  claim all_end_by(transfers, @finished.size) and @are_right(transfers, round)
+
+  var done = 0
+  while done < piece.size {
+    invariant all_end_by(transfers, @finished.size) and @are_right(transfers, round)
+
+    transfer = @fetch(piece.part(piece.at + done, piece.end()), round)
+    prove @is_right(transfer, round)
+    add(edit transfers, transfer)
+    done += transfer.size
+  }
+}
+
 // Returns the transfer for as much of the start of a piece as is kept in one place.
 fn Plan.fetch(self, piece: Piece, round: Round) -> Transfer {
+  claim result.to == piece.at and result.size <= piece.size
+  claim every i in 0..result.size {
+    @holds(result.source, result.from + i, piece.source, piece.from + i, round)
+  }
+
   if piece.source is :clip(clip) {
     return Transfer { source: :clip(clip), from: piece.from, to: piece.at, size: piece.size }
   }
@@ -146,5 +173,43 @@ fn add(edit transfers: List<Transfer>, next: Transfer) {
     transfers[transfers.size - 1].size += next.size
   } else {
     transfers.push(next)
+  }
+}
+
+spec fn all_end_by(transfers: [Transfer], end: Int) -> Bool {
+  every transfer in transfers { transfer.to + transfer.size <= end }
+}
+
+spec fn Plan.are_right(self, transfers: [Transfer], round: Round) -> Bool {
+  every transfer in transfers { @is_right(transfer, round) }
+}
+
+// Whether each byte that the transfer writes is the one that the timeline has there.
+spec fn Plan.is_right(self, transfer: Transfer, round: Round) -> Bool {
+  every to in transfer.to..transfer.to + transfer.size {
+    @supplies(transfer.source, transfer.from + to - transfer.to, to, round)
+  }
+}
+
+spec fn Plan.supplies(self, place: Place, from: Int, to: Int, round: Round) -> Bool {
+  any piece in @finished.pieces {
+    piece.at <= to < piece.at + piece.size
+      and @holds(place, from, piece.source, piece.from + to - piece.at, round)
+  }
+}
+
+// Whether, while a round writes, the byte at `at` is the one that the source first had at `offset`.
+spec fn Plan.holds(self, place: Place, at: Int, source: Source, offset: Int, round: Round) -> Bool {
+  if source is :clip(clip) { return place == :clip(clip) and at == offset }
+
+  block = offset / @block_size
+  slot = at / @block_size
+  if not (0 <= block < @parking.round_of.size and block <= 0xffff_ffff) { return false }
+  match place {
+    :recording => at == offset and @parking.is_at(u32(block), :recording, round)
+    :parking => 0 <= slot <= 0xffff_ffff
+      and at % @block_size == offset % @block_size
+      and @parking.is_at(u32(block), :slot(u32(slot)), round)
+    :clip(_) => false
   }
 }

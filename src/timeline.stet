@@ -41,6 +41,16 @@ pub spec fn fills(pieces: [Piece], start: Int, end: Int) -> Bool {
     and pieces[pieces.size - 1].at + pieces[pieces.size - 1].size == end
 }
 
+// Whether this is all or some of one of the timeline's pieces.
+pub spec fn Timeline.has_part(self, part: Piece) -> Bool {
+  any piece in @pieces {
+    piece.source == part.source
+      and piece.at <= part.at
+      and part.at + part.size <= piece.at + piece.size
+      and part.from - piece.from == part.at - piece.at
+  }
+}
+
 // The finished file would be larger than max_size.
 pub data TooLong {}
 
