@@ -59,6 +59,22 @@ type BlockOption = ByteCount
 data MustResume { spill_name: Text }
 
 fn run(options: Options) {
+  // A dry run opens the recording only to read it, and calls nothing that can change a file.
+  claim never uses files except [
+    files.read,
+    io.open_to_write,
+    io.File.lock,
+    apply.in_memory,
+    apply.with_spill,
+    resume,
+  ]
+  claim if options.dry_run {
+    io.open_to_write never called
+      and apply.in_memory never called
+      and apply.with_spill never called
+      and resume never called
+  }
+
   edits = io.reader_or_stdin(options.edits.path()).read_all().into_text()
     else fail Refusal { message: "the edit list isn't UTF-8" }
   recording = open_recording(options.recording.path(), options.dry_run)
