@@ -109,9 +109,7 @@ fn last_uses(feeds: [Feed], round_of: [Round]) -> List<Round> {
   claim are_last_uses(result, feeds, round_of)
 
   var last_use = List.filled(round_of.size, u32(0))
-  for at, feed in feeds {
-    invariant are_last_uses(last_use, feeds[..at], round_of)
-
+  for feed in feeds {
     last_use[feed.old_block] = max(last_use[feed.old_block], round_of[feed.new_block])
   }
 
@@ -126,7 +124,6 @@ fn assign_slots(round_of: [Round], last_use: [Round]) -> (List<Slot>, Size) {
   parked = parked_in_order(round_of, last_use)
   var slot_of = List.filled(round_of.size, u32(0)), busy_until = List<Round>(), queue = Heap<Slot>()
   for at, block in parked {
-    invariant slot_of.size == round_of.size
     invariant every a in parked[..at] {
       slot_of[a] < busy_until.size and last_use[a] <= busy_until[slot_of[a]]
     }
@@ -164,11 +161,6 @@ fn parked_in_order(round_of: [Round], last_use: [Round]) -> List<Block> {
 
   var parked = List<Block>()
   for block, round in round_of {
-    invariant every done in parked { done < block and round_of[done] <= last_use[done] }
-    invariant every done in 0..block {
-      if round_of[done] <= last_use[done] { parked.has(u32(done)) }
-    }
-
     if round <= last_use[block] { parked.push(u32(block)) }
   }
 

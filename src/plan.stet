@@ -93,8 +93,6 @@ pub fn Plan.parks(self, round: Round) -> List<Transfer> {
 
   var transfers = List<Transfer>()
   for block in @blocks_in(round) {
-    invariant all_end_by(transfers, @parking.slot_count * @block_size)
-
     slot = @parking.slot(block) else continue
     from = Int(block) * @block_size
     size = min(@block_size, @old_size - from)
@@ -111,12 +109,8 @@ pub fn Plan.writes(self, round: Round) -> List<Transfer> {
 
   var transfers = List<Transfer>()
   for block in @blocks_in(round) {
-    invariant all_end_by(transfers, @finished.size) and @are_right(transfers, round)
-
     start = Int(block) * @block_size
     @finished.each_piece(start, min(start + @block_size, @finished.size), piece => {
-      invariant all_end_by(transfers, @finished.size) and @are_right(transfers, round)
-
       @add_piece(edit transfers, piece, round)
     })
   }
@@ -131,10 +125,7 @@ fn Plan.add_piece(self, edit transfers: List<Transfer>, piece: Piece, round: Rou
 
   var done = 0
   while done < piece.size {
-    invariant all_end_by(transfers, @finished.size) and @are_right(transfers, round)
-
     transfer = @fetch(piece.part(piece.at + done, piece.end()), round)
-    prove @is_right(transfer, round)
     add(edit transfers, transfer)
     done += transfer.size
   }

@@ -6,7 +6,7 @@ import ./rounds { Pace }
 // by a power cut can't damage another block.
 pub const page_size = 4096
 
-// Smaller blocks need less parking, but each costs about 60 bytes of memory while planning.
+// Smaller blocks need less parking, but each costs about 45 bytes of memory while planning.
 const usual_max_blocks = 1 << 20
 
 const usual_max_batch_size = 4 << 20
