@@ -4,8 +4,16 @@
 - **What should happen if a run is interrupted?** The spec doesn't say, but the recording may be the
   only copy. So blocks are parked in a spill file by default, and a run that was stopped can be
   finished later. Parking in memory, which can't survive a crash, has to be asked for.
+- **May more be parked than a deadlock needs?** We assume so, within limits. A deadlock is broken by
+  a batch of blocks, so that reads and writes stay long. With a spill file, each round waits for the
+  disk, so a round also counts as stuck if less than 1/64 of a batch is ready. Audio that slides by
+  less than that, or by less than a block, is written twice. `--batch 1` parks a block at a time.
 - **What does an edit list look like?** The spec gives no format. Every position in ours refers to
   the recording before any edit, as a pause detector would report it.
+- **What counts as extra space?** We count the recording's growth, the spill file, and the holes of
+  a sparse recording that may get filled. Memory for parking is reported on its own line. We don't
+  count the memory for planning, the file system's own records, or the old blocks that a snapshot or
+  a cloned file keeps alive.
 
 ## Rules that must always hold
 1. The finished file is, byte for byte, what I'd get by rendering my edits into a fresh file.
@@ -14,3 +22,21 @@
 4. A run never takes more extra space than its dry run said.
 5. A dry run, or a run that's refused, leaves my recording as it was.
 6. If a run with a spill file is killed, or the power or the disk fails, I can still finish it.
+
+## Other rules
+- A recording or a clip is refused if it ends in the middle of a frame, or has a WAV header.
+- A position past the end is refused. A part with no frames is allowed, and does nothing.
+- A time that's exactly halfway between two gaps goes to the later one.
+- A clip has to be inside the folder of clips, even through a link, and can't be the recording.
+- A run is refused at once if another has the recording. Dry runs may share it.
+- A run is refused if the disk has less free space than the report's figure.
+- The report is printed before the edit starts, and the edit doesn't start if printing fails.
+  `--resume` prints none.
+- The report's traffic leaves out a page or two at each step, for the record of progress.
+- An edit that only cuts off the end needs no spill file.
+- With no spill file, Ctrl-C and other requests to stop are ignored once writing has begun.
+- Only the user who started a run can read its spill file. If the recording is named by a symbolic
+  link, the spill file goes beside the real file. A run under another hard link won't find it.
+- `--resume` is refused if the plan differs, or if the recording's size or a sample of what was
+  written has changed. It doesn't notice a clip that was replaced by another of the same size.
+- `--resume` with no spill file exits with 1. The run then either never began or had finished.
