@@ -4,6 +4,10 @@
 - **What should happen if a run is interrupted?** The spec doesn't say, but the recording may be the
   only copy. So blocks are parked in a spill file by default, and a run that was stopped can be
   finished later. Parking in memory, which can't survive a crash, has to be asked for.
+- **May a recording have several hard links?** We assume not. A spill file is found by the
+  recording's name, so a run under another name would scramble a half-edited file. Such a recording
+  is refused, even for a dry run, though a run that's unfinished can still be resumed under its own
+  name. A half-edited recording that's renamed or copied without its spill file isn't noticed.
 - **May more be parked than a deadlock needs?** We assume so, within limits. A deadlock is broken by
   a batch of blocks, so that reads and writes stay long. With a spill file, each round waits for the
   disk, so a round also counts as stuck if less than 1/64 of a batch is ready. Audio that slides by
@@ -36,7 +40,7 @@
 - An edit that only cuts off the end needs no spill file.
 - With no spill file, Ctrl-C and other requests to stop are ignored once writing has begun.
 - Only the user who started a run can read its spill file. If the recording is named by a symbolic
-  link, the spill file goes beside the real file. A run under another hard link won't find it.
+  link, the spill file goes beside the real file.
 - `--resume` is refused if the plan differs, or if the recording's size or a sample of what was
   written has changed. It doesn't notice a clip that was replaced by another of the same size.
 - `--resume` with no spill file exits with 1. The run then either never began or had finished.

@@ -90,6 +90,7 @@ fn run(options: Options) {
 
 fn start(recording: io.File, edits: Str, spill_path: Path, options: Options) {
   if io.exists(spill_path) { fail MustResume { spill_name: spill_path.display() } }
+  check_has_one_name(recording)
   job.check_is_raw(recording)
   work = prepare(recording, recording.size(), edits, options)
   cost = report.cost(work, space.hole_size(recording))
@@ -110,6 +111,7 @@ fn start(recording: io.File, edits: Str, spill_path: Path, options: Options) {
 // killed just after it had finished would make the edits twice.
 fn resume(recording: io.File, edits: Str, spill_path: Path, options: Options) {
   if not io.exists(spill_path) {
+    check_has_one_name(recording)
     fail Refusal { message: "there's no unfinished run to resume" }
   }
 
@@ -119,6 +121,16 @@ fn resume(recording: io.File, edits: Str, spill_path: Path, options: Options) {
 
   work = prepare(recording, left.progress.old_size, edits, options)
   apply.resume(recording, work, left, spill_path)
+}
+
+// A spill file is found by the recording's name, and nothing leads from one hard link to another.
+// So a missing spill file shows that no run is unfinished only if there's no other name.
+fn check_has_one_name(recording: io.File) {
+  if file_details.metadata_of(recording).links > 1 {
+    fail Refusal {
+      message: "the recording has other hard links, which could hide an unfinished run",
+    }
+  }
 }
 
 fn Options.format(self) -> audio.Format { audio.Format(@rate, @channels, @bits) }

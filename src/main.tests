@@ -236,3 +236,34 @@ test "only the run that was cut short can be resumed" with scenarios {
     expect recording() == audio_of(model.render(recuts[1]))
   })
 }
+
+const linked_message = "the recording has other hard links, which could hide an unfinished run"
+
+fn link_as(name: Path) {
+  main_host().run_function(() => file_details.make_hard_link("show", name))
+}
+
+test "a recording with another hard link is refused" with scenarios {
+  option = each("", "-n", "--in-memory")
+  with_edits("cut 0 1", () => {
+    link_as("other")
+    expect run_command("{command} {option}".trim()) == refusal(linked_message)
+    expect recording() == original() and not has_spill()
+  })
+}
+
+test "a run under another hard link can't spoil an unfinished one" with scenarios {
+  option = each("", "--in-memory", "--resume")
+  with_edits(model.edit_list_text(recuts[1]), () => {
+    expect run_with_failure(command, 25) == 3
+    half_done = recording()
+    link_as("other")
+    expect run_command("{command.replace("show", "other")} {option}".trim())
+      == refusal(linked_message)
+    expect recording() == half_done
+
+    expect run_command(command).exit_code == 3
+    expect run_command("{command} --resume") == CommandResult {}
+    expect recording() == audio_of(model.render(recuts[1]))
+  })
+}

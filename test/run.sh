@@ -36,6 +36,12 @@ rm ../shows/show.raw.spill
 expect_exit 0 recut link.raw edits
 [ "$(cat ../shows/show.raw)" = '!!CCddAA' ]
 
+# A recording with another hard link is refused, since its spill file could be anywhere.
+ln ../shows/show.raw hard.raw
+expect_exit 1 recut hard.raw edits
+grep -q 'has other hard links' err
+rm hard.raw
+
 # If the report can't be printed, nothing is changed.
 if recut link.raw edits > /dev/full 2> err; then exit 1; fi
 [ "$(cat ../shows/show.raw)" = '!!CCddAA' ]
