@@ -4,6 +4,8 @@
 - **What should happen if a run is interrupted?** The spec doesn't say, but the recording may be the
   only copy. So blocks are parked in a spill file by default, and a run that was stopped can be
   finished later. Parking in memory, which can't survive a crash, has to be asked for.
+- **What if an unfinished run's clip is lost for good?** Rules 1 and 6 then can't both hold. We keep
+  rule 1: `--resume` is refused until the same audio is put back, and nothing overrides that.
 - **May a recording have several hard links?** We assume not. A spill file is found by the
   recording's name, so a run under another name would scramble a half-edited file. Such a recording
   is refused, even for a dry run, though a run that's unfinished can still be resumed under its own
@@ -42,5 +44,7 @@
 - Only the user who started a run can read its spill file. If the recording is named by a symbolic
   link, the spill file goes beside the real file.
 - `--resume` is refused if the plan differs, or if the recording's size or a sample of what was
-  written has changed. It doesn't notice a clip that was replaced by another of the same size.
+  written has changed. It's also refused if any clip's contents have changed, unless every clip is
+  already in the recording. To notice that, a run with a spill file reads each clip once more.
+- No other program may write to the recording or a clip while a run is at work. That isn't noticed.
 - `--resume` with no spill file exits with 1. The run then either never began or had finished.

@@ -33,6 +33,7 @@ pub fn with_spill(recording: io.File, job: Job, spill_path: Path) {
   progress = Progress {
     old_size: job.plan.old_size,
     plan_checksum: identity.plan_checksum(job.plan),
+    clip_checksum: identity.clip_checksum(job.clips),
   }
 
   follow(recording, job, Spill.create(spill_path, progress), spill_path)
@@ -42,6 +43,10 @@ pub fn with_spill(recording: io.File, job: Job, spill_path: Path) {
 pub fn resume(recording: io.File, job: Job, take left: Spill, spill_path: Path) {
   if identity.plan_checksum(job.plan) != left.progress.plan_checksum {
     fail Refusal { message: "these edits, clips or options aren't those of the unfinished run" }
+  }
+
+  if not identity.has_same_clips(job.clips, job.plan, left.progress) {
+    fail Refusal { message: "a clip has changed since the unfinished run" }
   }
 
   if not identity.is_as_left(recording, job.plan, left.progress) {

@@ -7,7 +7,8 @@ with Fs, Disk, FileInfo, FileControl = FakeDisk.new(), Signals = sockets.FakeSig
 fn original() -> List<u8> { List.filled_by(50_000, at => u8(at % 251)) }
 
 fn prepared(recording: io.File, in_memory: Bool) -> Job {
-  edits = "move 0 9000 to 40000\nrepeat 20000 27000 2 times"
+  Fs.files["clip"] = List.filled(3000, u8(255))
+  edits = "move 0 9000 to 40000\nrepeat 20000 27000 2 times\ninsert clip at 30000"
   format = audio.Format(1, 1, 8)
   settings = job.Settings { format, block_size: none, batch_size: 8192, in_memory }
   job.prepare(recording, 50_000, edits, ".", settings)
@@ -23,7 +24,7 @@ test "a disk that fills up after the check leaves the recording as it was" {
   work = prepared(recording, each(true, false))
 
   // The space runs out in the spill file's header, in its parking area, or in the recording.
-  needed = 7000 + if work.uses_spill { spill.header_size + work.plan.parking_size() } else { 0 }
+  needed = 10_000 + if work.uses_spill { spill.header_size + work.plan.parking_size() } else { 0 }
   Fs.free_bytes = each(2000, needed / 2, needed - 1)
   expect run(recording, work) fails io.Error { reason: :full, .. }
   expect Fs.files["show"] == original() and not Fs.files.has("spill")
@@ -53,4 +54,13 @@ test "the report has the traffic that reaches the disk" {
   cost = report.cost(work, 0)
   expect Disk.write_at.calls.sum(call => call.args.data.size) == cost.written + overhead
   expect read_size == cost.read
+}
+
+test "a run that the first release left, with no checksum of its clips, can be finished" {
+  Fs.files["show"] = original()
+  recording = io.open_to_write("show")
+  work = prepared(recording, false)
+  progress = Progress { old_size: 50_000, plan_checksum: identity.plan_checksum(work.plan) }
+  resume(recording, work, Spill.create("spill", progress), "spill")
+  expect Fs.files["show"].size == 60_000 and not Fs.files.has("spill")
 }

@@ -14,7 +14,7 @@ pub data Refusal { message: Text }
 
 pub data Settings { format: Format, block_size: BlockSize?, batch_size: Size?, in_memory: Bool }
 
-pub data Job { plan: Plan, clips: List<io.File>, uses_spill: Bool }
+pub data Job { plan: Plan, clips: List<io.File>, clip_bytes: Int, uses_spill: Bool }
 
 // The old size isn't the file's size if a run has been at work on it.
 pub fn prepare(
@@ -52,7 +52,7 @@ pub fn prepare(
 
   // A plan that writes nothing can't be left half done.
   uses_spill = not settings.in_memory and planned.round_count() > 0
-  Job { plan: planned, clips, uses_spill }
+  Job { plan: planned, clips, clip_bytes: clip_lengths.sum() * format.frame_size, uses_spill }
 }
 
 fn open_clip(folder: Path, name: Str, recording: io.File) -> io.File {

@@ -64,8 +64,9 @@ test "the report, worked by hand" with scenarios {
     expect run_command("{command} --in-memory --dry-run") == CommandResult { stdout: expected }
 
     // A spill file is filled with zeros first, and what's parked is written and read once more.
+    // The clip is read once more too, for its checksum.
     report = run_command("{command} --dry-run").stdout
-    expect figure(report, "read") == 11_712 + 18_712
+    expect figure(report, "read") == 11_712 + 18_712 + 7000
     expect figure(report, "written") == 25_712 + 8192 + 11_712
     expect figure(report, "extra disk space") == 8192 + 8192 + 8192
     expect figure(report, "memory for parking") == 0
@@ -265,5 +266,43 @@ test "a run under another hard link can't spoil an unfinished one" with scenario
     expect run_command(command).exit_code == 3
     expect run_command("{command} --resume") == CommandResult {}
     expect recording() == audio_of(model.render(recuts[1]))
+  })
+}
+
+test "a run isn't finished with a clip that has changed, even by one bit" with scenarios {
+  edits: List<Sketch> = [:move(2, 7, 17), :insert(true, 1), :insert(false, 3)]
+  (name, is_at_end) = (each("short", "long"), each(false, true))
+  with_edits(model.edit_list_text(edits), () => {
+    expect run_with_failure(command, 15) == 3
+    half_done = recording()
+    clip = audio_of(model.clip_labels(name))
+    var other = copy clip
+    other[if is_at_end { other.size - 1 } else { 0 }] ^= 1
+    write_file(name, other)
+    expect run_command("{command} --resume")
+      == refusal("a clip has changed since the unfinished run")
+    expect recording() == half_done
+
+    write_file(name, clip)
+    expect run_command("{command} --resume") == CommandResult {}
+    expect recording() == audio_of(model.render(edits))
+  })
+}
+
+test "wherever a run stopped, another clip's audio never gets in" with scenarios {
+  edits: List<Sketch> = [:cut(0, 9), :insert(true, 0)]
+  nth = each(0..60)
+  with_edits(model.edit_list_text(edits), () => {
+    if run_with_failure(command, nth) != 3 or not has_spill() { return }
+    is_all_written = recording().starts_with(audio_of(model.render(edits)))
+    write_file("long", original()[..7 * frame_size])
+    if run_command("{command} --resume").exit_code != 0 {
+      // A clip that's safely in the recording is no reason to leave the run unfinished.
+      expect not is_all_written
+      write_file("long", audio_of(model.clip_labels("long")))
+      expect run_command("{command} --resume") == CommandResult {}
+    }
+
+    expect recording() == audio_of(model.render(edits))
   })
 }

@@ -23,6 +23,7 @@ pub fn cost(job: Job, hole_size: Size) -> Cost {
   }
 
   if job.uses_spill {
+    result.read += job.clip_bytes  // For their checksum.
     result.written += plan.parking_size() + plan.totals.bytes_parked
     result.disk_space += spill.header_size + plan.parking_size()
   } else {

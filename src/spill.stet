@@ -24,6 +24,7 @@ pub data Progress {
   plan_checksum: u32,
   next_step: Step = :reserve,  // All the earlier steps are safely on the disk.
   sample_checksum: u32 = 0,    // Of some audio that they wrote.
+  clip_checksum: u32? = none,  // The first release didn't record one.
 }
 
 Progress is Bytes { is_saved = true }
