@@ -1,4 +1,5 @@
 // These tests run the real main on a simulated machine.
+import random
 import server/scenarios { CommandResult, check_concurrent, main_host, run_command, write_file }
 import ./model { Sketch }
 
@@ -120,6 +121,75 @@ test "any edits give what the model renders, in the space that the dry run said"
     expect run_command(arguments) == CommandResult { stdout: dry_run.stdout }
     expect recording() == audio_of(model.render(edits)) and not has_spill()
   })
+}
+
+// Frames that are smaller than a block, the same size and larger, and that mostly don't divide it.
+table Layout  | channels: Int | bits: Int {
+  one_byte    | 1             | 8
+  odd         | 333           | 24
+  one_page    | 1024          | 32
+  over_a_page | 4097          | 8
+  three_pages | 1537          | 64
+  huge        | 33_333        | 24
+}
+
+type Pages = Int where 1 <= it <= 5
+
+// Unlike `audio_of`, this has no period, so a byte that's misplaced by any distance shows.
+fn noise_of(labels: [Int], size: Int) -> List<u8> {
+  var noise = List<u8>()
+  for label in labels {
+    var rng = random.new(label)
+    noise.extend(rng.bytes(size))
+  }
+
+  noise
+}
+
+// Expects the model's result, on a disk that has just the space that the dry run said.
+fn check_edits(edits: [Sketch], layout: Layout, options: Str) {
+  size = layout.channels * layout.bits / 8
+  arguments = "show edits --rate 1 --channels {layout.channels} --bits {layout.bits} {options}"
+  before = noise_of(List.filled_by(model.length, frame => frame), size)
+  scenarios.run(main, autostart: false, () => {
+    write_file("show", before)
+    write_file("edits", model.edit_list_text(edits))
+    for name in ["short", "long"] { write_file(name, noise_of(model.clip_labels(name), size)) }
+
+    dry_run = run_command("{arguments} -n")
+    expect recording() == before
+    leave_free(figure(dry_run.stdout, "extra disk space"))
+    expect run_command(arguments) == CommandResult { stdout: dry_run.stdout }
+    expect recording() == noise_of(model.render(edits), size) and not has_spill()
+  })
+}
+
+fn memory_option(in_memory: Bool) -> Str {
+  if in_memory { " --in-memory" } else { "" }
+}
+
+test "any edits give what the model renders, for any size of frame, block and batch" (
+  sketches: List<Sketch>,
+  layout: Layout,
+  block: Pages,
+  batch: Pages,
+  in_memory: Bool,
+) with scenarios {
+  set_time_limit(120s)
+  options = "--block {4 * block}K --batch {4 * block * batch}K{memory_option(in_memory)}"
+  check_edits(model.without_conflicts(sketches.first_items(8)), layout, options)
+}
+
+// The recording has 2.4 MB, and its halves change places.
+test "any edits give what the model renders, with transfers that are longer than the buffer" (
+  sketches: List<Sketch>,
+  has_large_block: Bool,
+  in_memory: Bool,
+) with scenarios {
+  set_time_limit(120s)
+  sizes = if has_large_block { "--block 1540K" } else { "--block 64K --batch 4M" }
+  edits = model.without_conflicts([Sketch.move(0, 11, 24)] + sketches.first_items(4))
+  check_edits(edits, :huge, "{sizes}{memory_option(in_memory)}")
 }
 
 test "a disk that's too full leaves the recording as it was" with scenarios {
