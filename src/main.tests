@@ -136,31 +136,36 @@ table Layout  | channels: Int | bits: Int {
 type Pages = Int where 1 <= it <= 5
 
 // Unlike `audio_of`, this has no period, so a byte that's misplaced by any distance shows.
-fn noise_of(labels: [Int], size: Int) -> List<u8> {
+fn Layout.noise(self, labels: [Int]) -> List<u8> {
   var noise = List<u8>()
   for label in labels {
     var rng = random.new(label)
-    noise.extend(rng.bytes(size))
+    noise.extend(rng.bytes(@channels * @bits / 8))
   }
 
   noise
 }
 
+fn Layout.command(self) -> Text { "show edits --rate 1 --channels {@channels} --bits {@bits}" }
+
+fn with_noise(edits: [Sketch], layout: Layout, scene: fn()) {
+  scenarios.run(main, autostart: false, () => {
+    write_file("show", layout.noise(model.render([])))
+    write_file("edits", model.edit_list_text(edits))
+    for name in ["short", "long"] { write_file(name, layout.noise(model.clip_labels(name))) }
+    scene()
+  })
+}
+
 // Expects the model's result, on a disk that has just the space that the dry run said.
 fn check_edits(edits: [Sketch], layout: Layout, options: Str) {
-  size = layout.channels * layout.bits / 8
-  arguments = "show edits --rate 1 --channels {layout.channels} --bits {layout.bits} {options}"
-  before = noise_of(List.filled_by(model.length, frame => frame), size)
-  scenarios.run(main, autostart: false, () => {
-    write_file("show", before)
-    write_file("edits", model.edit_list_text(edits))
-    for name in ["short", "long"] { write_file(name, noise_of(model.clip_labels(name), size)) }
-
+  arguments = "{layout.command()} {options}"
+  with_noise(edits, layout, () => {
     dry_run = run_command("{arguments} -n")
-    expect recording() == before
+    expect recording() == layout.noise(model.render([]))
     leave_free(figure(dry_run.stdout, "extra disk space"))
     expect run_command(arguments) == CommandResult { stdout: dry_run.stdout }
-    expect recording() == noise_of(model.render(edits), size) and not has_spill()
+    expect recording() == layout.noise(model.render(edits)) and not has_spill()
   })
 }
 
@@ -268,6 +273,33 @@ test "the exit code says what a failing disk has left" with scenarios {
       }
       else => panic("unexpected exit code")
     }
+  })
+}
+
+type Change = Int where 0 <= it < 80
+
+test "any edits can be finished after failures and power cuts, in the space that was reported" (
+  sketches: List<Sketch>,
+  layout: Layout,
+  block: Pages,
+  failures: [Change; 3],
+) with scenarios {
+  set_time_limit(120s)
+  edits = model.without_conflicts([Sketch.move(0, 11, 24)] + sketches.first_items(4))
+  arguments = "{layout.command()} --block {4 * block}K"
+  with_noise(edits, layout, () => {
+    leave_free(figure(run_command("{arguments} -n").stdout, "extra disk space"))
+    expected = layout.noise(model.render(edits))
+    for nth in failures {
+      _ = run_with_failure(if has_spill() { "{arguments} --resume" } else { arguments }, nth)
+      scenarios.power_loss()
+      if has_spill() { continue }
+      if recording() == expected { return }
+      expect recording() == layout.noise(model.render([]))
+    }
+
+    expect run_command(if has_spill() { "{arguments} --resume" } else { arguments }).exit_code == 0
+    expect recording() == expected and not has_spill()
   })
 }
 
