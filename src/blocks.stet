@@ -1,7 +1,7 @@
 // Divides the file into blocks, and works out which old blocks feed each new one. A block's number
 // is the same before and after the edit, so writing a new block destroys the old one of that
 // number.
-import ./timeline { Timeline }
+import ./timeline { Piece, Timeline }
 
 // Blocks needn't hold whole frames, since they only group bytes for reading and writing.
 pub type BlockSize = Int where 1 <= it <= 1 << 30
@@ -20,20 +20,40 @@ pub type Graph {
 
 pub fn Graph.new(finished: Timeline, old_size: Size, block_size: BlockSize) -> Graph {
   require max(old_size, finished.size).ceil_div(block_size) <= max_count
+  claim result.is_changed.size == max(old_size, finished.size).ceil_div(block_size)
+
+  // A block changes exactly if one of its bytes isn't in place already.
+  claim every block, is_changed in result.is_changed {
+    is_changed == changes(finished, block_size, block)
+  }
+
+  // A block that changes is fed by every old block that it has a byte of, and by no other.
+  claim every block, is_changed in result.is_changed {
+    if is_changed { has_feeds(result.feeds, finished, block_size, block) }
+  }
+
+  claim every feed in result.feeds {
+    feed.new_block < result.is_changed.size
+      and result.is_changed[feed.new_block]
+      and is_real(feed, finished, block_size)
+  }
 
   count = max(old_size, finished.size).ceil_div(block_size)
   var is_changed = List.filled(count, false), feeds = List<Feed>(), first_feed: List<Size> = [0]
   for block in 0..count {
-    start = min(block * block_size, finished.size)
-    finished.each_piece(start, min(start + block_size, finished.size), piece => {
-      if not piece.is_in_place() { is_changed[block] = true }
-      if piece.source is :recording {
-        for old_block in piece.from / block_size..(piece.from + piece.size).ceil_div(block_size) {
-          feed = Feed { old_block: u32(old_block), new_block: u32(block) }
-          if feeds.last() != feed { feeds.push(feed) }
-        }
-      }
-    })
+    invariant is_changed.size == count
+      and first_feed.size == block + 1
+      and first_feed[block] == feeds.size
+    invariant every done in 0..block { is_changed[done] == changes(finished, block_size, done) }
+    invariant every done in 0..block {
+      if is_changed[done] { has_feeds(feeds, finished, block_size, done) }
+    }
+
+    invariant every feed in feeds {
+      feed.new_block < block and is_changed[feed.new_block] and is_real(feed, finished, block_size)
+    }
+
+    is_changed[block] = add_block(edit feeds, finished, block_size, u32(block))
 
     // A block that isn't written needs nothing.
     if not is_changed[block] { feeds.truncate(first_feed[block]) }
@@ -41,6 +61,99 @@ pub fn Graph.new(finished: Timeline, old_size: Size, block_size: BlockSize) -> G
   }
 
   Graph { is_changed, feeds, first_feed }
+}
+
+// Adds a new block's feeds, and returns whether it changes.
+fn add_block(
+  edit feeds: List<Feed>,
+  finished: Timeline,
+  block_size: BlockSize,
+  block: Block,
+) -> Bool {
+  claim result == changes(finished, block_size, block)
+  claim has_feeds(feeds, finished, block_size, block)
+  claim (old feeds).is_prefix_of(feeds)
+  claim every i in old feeds.size..feeds.size {
+    feeds[i].new_block == block and is_real(feeds[i], finished, block_size)
+  }
+
+  start = Int(block) * block_size
+  end = start + block_size
+  pieces = finished.pieces_in(start, end)
+  for index, piece in pieces {
+    invariant (old feeds).is_prefix_of(feeds)
+    invariant every done in pieces[..index] { is_fed(feeds, done, block_size, block) }
+    invariant every i in old feeds.size..feeds.size {
+      feeds[i].new_block == block and is_real(feeds[i], finished, block_size)
+    }
+
+    if piece.source is :recording {
+      add_part(edit feeds, piece.part(start, end), block_size, block)
+    }
+  }
+
+  pieces.any(piece => not piece.is_in_place())
+}
+
+fn add_part(edit feeds: List<Feed>, part: Piece, block_size: BlockSize, new_block: Block) {
+  claim (old feeds).is_prefix_of(feeds)
+  claim every old_block in part.from / block_size..(part.from + part.size).ceil_div(block_size) {
+    has_feed(feeds, old_block, new_block)
+  }
+
+  claim every i in old feeds.size..feeds.size {
+    feeds[i].new_block == new_block
+      and part.from / block_size
+        <= feeds[i].old_block
+        < (part.from + part.size).ceil_div(block_size)
+  }
+
+  for old_block in part.from / block_size..(part.from + part.size).ceil_div(block_size) {
+    feed = Feed { old_block: u32(old_block), new_block }
+    if feeds.last() != feed { feeds.push(feed) }
+  }
+}
+
+// Whether one of the block's finished bytes isn't in place already.
+pub spec fn changes(finished: Timeline, block_size: BlockSize, block: Int) -> Bool {
+  any piece in finished.pieces {
+    piece.meets(block * block_size, block * block_size + block_size) and not piece.is_in_place()
+  }
+}
+
+pub spec fn has_feed(feeds: [Feed], old_block: Int, new_block: Int) -> Bool {
+  any feed in feeds { feed.old_block == old_block and feed.new_block == new_block }
+}
+
+// Whether there's a feed for each byte of the recording that the piece puts in the block.
+pub spec fn is_fed(feeds: [Feed], piece: Piece, block_size: BlockSize, block: Int) -> Bool {
+  every at in block * block_size..block * block_size + block_size {
+    if piece.source is :recording and piece.has(at) {
+      has_feed(feeds, piece.origin(at) / block_size, block)
+    }
+  }
+}
+
+pub spec fn has_feeds(
+  feeds: [Feed],
+  finished: Timeline,
+  block_size: BlockSize,
+  block: Int,
+) -> Bool {
+  every piece in finished.pieces { is_fed(feeds, piece, block_size, block) }
+}
+
+// Whether some piece takes bytes from the old block to the new one.
+pub spec fn is_real(feed: Feed, finished: Timeline, block_size: BlockSize) -> Bool {
+  start = feed.new_block * block_size
+  any piece in finished.pieces {
+    from = piece.origin(max(piece.at, start))
+    to = piece.origin(min(piece.at + piece.size, start + block_size))
+    piece.source is :recording
+      and from < to
+      and from < feed.old_block * block_size + block_size
+      and feed.old_block * block_size < to
+  }
 }
 
 pub fn Graph.block_count(self) -> Size { @is_changed.size }

@@ -110,9 +110,10 @@ pub fn Plan.writes(self, round: Round) -> List<Transfer> {
   var transfers = List<Transfer>()
   for block in @blocks_in(round) {
     start = Int(block) * @block_size
-    @finished.each_piece(start, min(start + @block_size, @finished.size), piece => {
-      @add_piece(edit transfers, piece, round)
-    })
+    end = start + @block_size
+    for piece in @finished.pieces_in(start, end) {
+      @add_piece(edit transfers, piece.part(start, end), round)
+    }
   }
 
   transfers

@@ -8,6 +8,16 @@ pub type Source = recording | clip(Size)
 // The bytes at offset `from` in the source, which belong at offset `at` in the finished file.
 pub data Piece { source: Source, from: Size, at: Size, size: Size }
 
+// Whether any of its bytes belongs from start up to end.
+pub spec fn Piece.meets(self, start: Int, end: Int) -> Bool {
+  max(@at, start) < min(@at + @size, end)
+}
+
+pub spec fn Piece.has(self, at: Int) -> Bool { @at <= at < @at + @size }
+
+// The offset in the source of the byte that belongs at `at`.
+pub spec fn Piece.origin(self, at: Int) -> Int { @from + at - @at }
+
 pub fn Piece.end(self) -> Int { @at + @size }
 
 // Whether these bytes are already where they belong.
@@ -15,9 +25,10 @@ pub fn Piece.is_in_place(self) -> Bool { @source is :recording and @from == @at 
 
 // Returns the part of the piece that belongs from start up to end.
 pub fn Piece.part(self, start: Int, end: Int) -> Piece {
-  require @at <= start <= end <= @end()
+  require max(@at, start) <= min(@end(), end)
 
-  Piece { source: @source, from: @from + (start - @at), at: start, size: end - start }
+  at = max(@at, start)
+  Piece { source: @source, from: @from + (at - @at), at, size: min(@end(), end) - at }
 }
 
 pub type Timeline {
@@ -33,6 +44,11 @@ pub type Timeline {
 
   // The pieces fill the file from end to end, with no gap and no overlap.
   claim fills(@pieces, 0, @size)
+  claim every j in 0..@pieces.size {
+    @pieces[j].size > 0
+      and @pieces[j].at + @pieces[j].size <= @size
+      and every i in 0..j { @pieces[i].at + @pieces[i].size <= @pieces[j].at }
+  }
 
 pub spec fn fills(pieces: [Piece], start: Int, end: Int) -> Bool {
   if pieces.is_empty() { return start == end }
@@ -74,16 +90,16 @@ pub fn Timeline.add(edit self, source: Source, first_frame: Size, frames: Size) 
 
 pub fn Timeline.reserve(edit self, more_pieces: Size) { @pieces.reserve(more_pieces) }
 
-// Visits the pieces that belong from start up to end, in order, and trimmed to fit.
-pub fn Timeline.each_piece(self, start: Size, end: Size, visit: fn(Piece)) {
-  require start <= end <= @size
-
-  var index = @pieces.partition_point(piece => piece.end() <= start), at = start
-  while at < end {
-    piece = @pieces[index]
-    stop = min(piece.end(), end)
-    visit(piece.part(at, stop))
-    at = stop
-    index += 1
+// Returns the pieces that have any of the bytes from start up to end, in order.
+pub fn Timeline.pieces_in(self, start: Size, end: Size) -> [Piece] {
+  claim every piece in result { @pieces.has(piece) and piece.meets(start, end) }
+  claim every piece in @pieces {
+    if piece.meets(start, end) { result.has(piece) }
   }
+
+  if start >= end { return [] }
+  first = @pieces.partition_point(piece => piece.end() <= start)
+  var last = first
+  while last < @pieces.size and @pieces[last].at < end { last += 1 }
+  @pieces[first..last]
 }

@@ -19,11 +19,13 @@ test "any range is covered by parts of the pieces" {
   start = each(0..=20)
   end = each(start..=20)
   var offsets = List<Int>()
-  sample().each_piece(start, end, piece => {
+  timeline = sample()
+  for whole in timeline.pieces_in(start, end) {
+    piece = whole.part(start, end)
     expect piece.at == start + offsets.size and piece.size > 0
     expect (piece.source is :recording) == (piece.at < 12)
     for i in 0..piece.size { offsets.push(piece.from + i) }
-  })
+  }
 
   expect offsets == List.filled_by(end - start, i => 20 + start + i)
 }
