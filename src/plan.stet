@@ -26,6 +26,45 @@ pub type Plan {
   round_ends: List<Size>,  // Where each round ends in that list. Round 0 has no blocks.
   pub readonly totals: Totals = Totals {},
 }
+  claim @parking.round_of.size
+    == max(@old_size, @finished.size).ceil_div(@block_size)
+    <= blocks.max_count
+  claim are_rounds(@order, @round_ends, @parking.round_of)
+
+  // A block is written exactly if one of its bytes isn't in place already.
+  claim every block, round in @parking.round_of {
+    (round != rounds.unwritten) == blocks.changes(@finished, @block_size, block)
+  }
+
+  // No block is lost while a later write still needs it.
+  claim every piece in @finished.pieces {
+    every at in piece.at..piece.at + piece.size {
+      if piece.source is :recording {
+        can_feed(@parking, piece.origin(at) / @block_size, at / @block_size)
+      }
+    }
+  }
+
+// If the new block is written, the old one is still somewhere in that round.
+spec fn can_feed(rescues: Parking, old_block: Int, new_block: Int) -> Bool {
+  count = min(rescues.round_of.size, blocks.max_count)
+  if not (0 <= old_block < count and 0 <= new_block < count) { return false }
+  round = rescues.round_of[new_block]
+  round == rounds.unwritten or rescues.locate(u32(old_block), round) is not none
+}
+
+// Whether `order` lists the blocks that are written, and `ends` divides it into their rounds.
+spec fn are_rounds(order: [Block], ends: [Size], round_of: [Round]) -> Bool {
+  1 <= ends.size <= rounds.unwritten
+    and (every end in ends { end <= order.size })
+    and (every block in order { block < round_of.size and 1 <= round_of[block] < ends.size })
+    and (every block, round in round_of {
+      round == rounds.unwritten or any listed in order { listed == block }
+    })
+    and every position, block in order {
+      every round, end in ends { (position < end) == (round_of[block] <= round) }
+    }
+}
 
 pub data TooManyBlocks {}
 
@@ -35,6 +74,16 @@ pub fn Plan.new(
   block_size: BlockSize,
   pace: Pace,
 ) -> Plan {
+  require finished.pieces.all(
+    piece => piece.source is :clip(_) or piece.from + piece.size <= old_size
+  )
+  claim fails == (max(old_size, old finished.size).ceil_div(block_size) > blocks.max_count)
+  claim if succeeds {
+    result.finished == old finished
+      and result.old_size == old_size
+      and result.block_size == block_size
+  }
+
   if max(old_size, finished.size).ceil_div(block_size) > blocks.max_count { fail TooManyBlocks {} }
 
   graph = Graph(finished, old_size, block_size)
@@ -49,20 +98,43 @@ pub fn Plan.new(
 }
 
 fn sort_into_rounds(round_of: [Round]) -> (List<Block>, List<Size>) {
+  proved require round_of.size <= blocks.max_count and every round in round_of { round >= 1 }
+  claim are_rounds(result.0, result.1, round_of)
+
+  order = written_in_order(round_of)
+  var round_ends: List<Size> = [0]
+  for position, block in order {
+    invariant round_ends.size == if position == 0 { 1 } else { round_of[order[position - 1]] + 1 }
+    invariant every end in round_ends { end <= position }
+    invariant every earlier in 0..position {
+      every round, end in round_ends { (earlier < end) == (round_of[order[earlier]] <= round) }
+    }
+
+    round_ends.grow_to(Int(round_of[block]) + 1, position)
+    round_ends[round_of[block]] = position + 1
+  }
+
+  (order, round_ends)
+}
+
+fn written_in_order(round_of: [Round]) -> List<Block> {
+  require round_of.size <= blocks.max_count
+  claim every block in result {
+    block < round_of.size and round_of[block] != rounds.unwritten
+  }
+
+  claim every block, round in round_of { round == rounds.unwritten or result.has(u32(block)) }
+  claim every j in 0..result.size {
+    every i in 0..j { round_of[result[i]] <= round_of[result[j]] }
+  }
+
   var order = List<Block>()
   for block, round in round_of {
     if round != rounds.unwritten { order.push(u32(block)) }
   }
 
   order.sort_by_int(block => round_of[block])
-
-  var round_ends: List<Size> = [0]
-  for position, block in order {
-    round_ends.grow_to(Int(round_of[block]) + 1, position)
-    round_ends[round_of[block]] = position + 1
-  }
-
-  (order, round_ends)
+  order
 }
 
 fn Plan.add_up(self) -> Totals {
@@ -84,6 +156,17 @@ pub fn Plan.blocks_written(self) -> Size { @order.size }
 pub fn Plan.parking_size(self) -> Size { @parking.slot_count * @block_size }
 
 pub fn Plan.blocks_in(self, round: Round) -> [Block] {
+  require 1 <= round <= @round_count()
+  claim every block in result {
+    block < @parking.round_of.size and @parking.round_of[block] == round
+  }
+
+  claim every block, written_in in @parking.round_of {
+    if written_in == round {
+      any listed in result { listed == block }
+    }
+  }
+
   @order[@round_ends[round - 1]..@round_ends[round]]
 }
 

@@ -17,6 +17,12 @@ pub data Pace { narrowest: Size, batch: Size } where 1 <= narrowest <= batch
 
 // Returns the round in which each block is written.
 pub fn choose(graph: Graph, pace: Pace) -> List<Round> {
+  // Exactly the blocks that change get a round.
+  claim result.size == graph.is_changed.size
+  claim every block, round in result {
+    round >= 1 and (round != unwritten) == graph.is_changed[block]
+  }
+
   count = graph.block_count()
 
   // A block that feeds itself has to be parked whenever it's written, so that's no reason to wait.
@@ -35,11 +41,24 @@ pub fn choose(graph: Graph, pace: Pace) -> List<Round> {
 
   var round: Round = 1, first_waiting = 0
   loop {
+    invariant round >= 1 and round_of.size == count and next_ready.is_empty()
+    invariant every block, chosen in round_of {
+      chosen >= 1 and (chosen == unwritten or graph.is_changed[block])
+    }
+
+    invariant every block in 0..first_waiting {
+      not graph.is_changed[block] or round_of[block] != unwritten
+    }
+
     // Taking the earliest blocks that wait keeps reads and writes in long runs, and lets later
     // rounds free the neighbors of what's parked. Taking those that are partly used, or those
     // that a parked block feeds, scatters the writes and parks more.
     if ready.size < pace.narrowest {
       while ready.size < pace.batch and first_waiting < count {
+        invariant (round == unwritten and not ready.is_empty()) or every block in 0..first_waiting {
+          not graph.is_changed[block] or round_of[block] != unwritten
+        }
+
         if graph.is_changed[first_waiting] and round_of[first_waiting] == unwritten {
           round_of[first_waiting] = round
           ready.push(u32(first_waiting))
@@ -53,6 +72,10 @@ pub fn choose(graph: Graph, pace: Pace) -> List<Round> {
 
     round += 1
     for block in ready {
+      invariant every early in 0..first_waiting {
+        not graph.is_changed[early] or round_of[early] != unwritten
+      }
+
       for Feed { old_block, .. } in graph.feeds_of(block) {
         if old_block == block { continue }
         uses[old_block] -= 1
