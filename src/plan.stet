@@ -190,25 +190,61 @@ pub fn Plan.writes(self, round: Round) -> List<Transfer> {
   claim all_end_by(result, @finished.size)
   claim @are_right(result, round)
 
+  // It writes every byte of this round's blocks, and nothing else.
+  claim every at in 0..@finished.size { covers(result, at) == @is_written_in(at, round) }
+
   var transfers = List<Transfer>()
-  for block in @blocks_in(round) {
-    start = Int(block) * @block_size
-    end = start + @block_size
-    for piece in @finished.pieces_in(start, end) {
-      @add_piece(edit transfers, piece.part(start, end), round)
+  written = @blocks_in(round)
+  for index, block in written {
+    invariant all_end_by(transfers, @finished.size) and @are_right(transfers, round)
+    invariant every at in 0..@finished.size {
+      covers(transfers, at) == any done in written[..index] { done == at / @block_size }
     }
+
+    @add_block(edit transfers, block, round)
   }
 
   transfers
+}
+
+fn Plan.add_block(self, edit transfers: List<Transfer>, block: Block, round: Round) {
+  proved require all_end_by(transfers, @finished.size) and @are_right(transfers, round)
+  claim all_end_by(transfers, @finished.size) and @are_right(transfers, round)
+  claim every at in 0..@finished.size {
+    covers(transfers, at) == (covers(old transfers, at) or at / @block_size == block)
+  }
+
+  start = Int(block) * @block_size
+  end = start + @block_size
+  pieces = @finished.pieces_in(start, end)
+  for index, piece in pieces {
+    invariant all_end_by(transfers, @finished.size) and @are_right(transfers, round)
+    invariant every at in 0..@finished.size {
+      covers(transfers, at)
+        == (covers(old transfers, at)
+          or (start <= at < end and any done in pieces[..index] { done.has(at) }))
+    }
+
+    @add_piece(edit transfers, piece.part(start, end), round)
+  }
 }
 
 fn Plan.add_piece(self, edit transfers: List<Transfer>, piece: Piece, round: Round) {
   proved require piece.at + piece.size <= @finished.size and @finished.has_part(piece)
   proved require all_end_by(transfers, @finished.size) and @are_right(transfers, round)
   claim all_end_by(transfers, @finished.size) and @are_right(transfers, round)
+  claim every at in 0..@finished.size {
+    covers(transfers, at) == (covers(old transfers, at) or piece.has(at))
+  }
 
   var done = 0
   while done < piece.size {
+    invariant 0 <= done <= piece.size
+    invariant all_end_by(transfers, @finished.size) and @are_right(transfers, round)
+    invariant every at in 0..@finished.size {
+      covers(transfers, at) == (covers(old transfers, at) or piece.at <= at < piece.at + done)
+    }
+
     transfer = @fetch(piece.part(piece.at + done, piece.end()), round)
     add(edit transfers, transfer)
     done += transfer.size
@@ -249,6 +285,15 @@ fn add(edit transfers: List<Transfer>, next: Transfer) {
   } else {
     transfers.push(next)
   }
+}
+
+spec fn covers(transfers: [Transfer], at: Int) -> Bool {
+  any transfer in transfers { transfer.to <= at < transfer.to + transfer.size }
+}
+
+// Whether the block that has this offset is written in this round.
+spec fn Plan.is_written_in(self, at: Int, round: Round) -> Bool {
+  @parking.round_of.get(at / @block_size) == round
 }
 
 spec fn all_end_by(transfers: [Transfer], end: Int) -> Bool {

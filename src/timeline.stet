@@ -44,6 +44,9 @@ pub type Timeline {
 
   // The pieces fill the file from end to end, with no gap and no overlap.
   claim fills(@pieces, 0, @size)
+  claim every at in 0..@size {
+    any piece in @pieces { piece.has(at) }
+  }
   claim every j in 0..@pieces.size {
     @pieces[j].size > 0
       and @pieces[j].at + @pieces[j].size <= @size
