@@ -1,5 +1,5 @@
 // Turns a timeline into the copies that each round makes. Dry runs and real ones both follow this.
-import ./blocks { Block, BlockSize, Graph }
+import ./blocks { Block, BlockSize, Feed, Graph }
 import ./parking { Parking }
 import ./rounds { Pace, Round }
 import ./timeline { Piece, Source, Timeline }
@@ -41,6 +41,18 @@ pub type Plan {
     every at in piece.at..piece.at + piece.size {
       if piece.source is :recording {
         can_feed(@parking, piece.origin(at) / @block_size, at / @block_size)
+      }
+    }
+  }
+
+  // A block is parked only if it's needed in or after the round that overwrites it.
+  claim every block: Block {
+    if block < @parking.round_of.size and @parking.slot(block) is not none {
+      any feed: Feed {
+        feed.old_block == block
+          and blocks.is_real(feed, @finished, @block_size)
+          and feed.new_block < @parking.round_of.size
+          and @parking.round_of[block] <= @parking.round_of[feed.new_block] < rounds.unwritten
       }
     }
   }
@@ -174,8 +186,21 @@ pub fn Plan.blocks_in(self, round: Round) -> [Block] {
 pub fn Plan.parks(self, round: Round) -> List<Transfer> {
   claim all_end_by(result, @parking.slot_count * @block_size)
 
+  // Each block that's parked in this round is copied whole, from its own place to its own slot.
+  claim every block: Block {
+    if @parking.round_of.get(block) == round { @is_copied(block, result) }
+  }
+
+  // Nothing else is copied.
+  claim every transfer in result { @is_parking(transfer, round) }
+
   var transfers = List<Transfer>()
-  for block in @blocks_in(round) {
+  written = @blocks_in(round)
+  for index, block in written {
+    invariant all_end_by(transfers, @parking.slot_count * @block_size)
+    invariant every done in written[..index] { @is_copied(done, transfers) }
+    invariant every transfer in transfers { @is_parking(transfer, round) }
+
     slot = @parking.slot(block) else continue
     from = Int(block) * @block_size
     size = min(@block_size, @old_size - from)
@@ -294,6 +319,35 @@ spec fn covers(transfers: [Transfer], at: Int) -> Bool {
 // Whether the block that has this offset is written in this round.
 spec fn Plan.is_written_in(self, at: Int, round: Round) -> Bool {
   @parking.round_of.get(at / @block_size) == round
+}
+
+// If the block has a slot, one of the transfers takes all of it there.
+spec fn Plan.is_copied(self, block: Block, transfers: [Transfer]) -> Bool {
+  if block >= @parking.round_of.size { return false }
+  slot = @parking.slot(block) else return true
+  start = block * @block_size
+  any transfer in transfers {
+    transfer.from <= start
+      and min(start + @block_size, @old_size) <= transfer.from + transfer.size
+      and transfer.to + start - transfer.from == slot * @block_size
+  }
+}
+
+// Whether the transfer takes only bytes that are parked in this round, each to its own place.
+spec fn Plan.is_parking(self, transfer: Transfer, round: Round) -> Bool {
+  transfer.source is :recording
+    and transfer.from + transfer.size <= @old_size
+    and every from in transfer.from..transfer.from + transfer.size {
+      @is_written_in(from, round) and @is_parked_at(from, transfer.to + from - transfer.from)
+    }
+}
+
+// Whether the recording's byte at `offset` is in a block that's parked, with its place at `at`.
+spec fn Plan.is_parked_at(self, offset: Int, at: Int) -> Bool {
+  block = offset / @block_size
+  0 <= block < min(@parking.round_of.size, blocks.max_count)
+    and @parking.slot(u32(block)) is some(slot)
+    and at == slot * @block_size + offset % @block_size
 }
 
 spec fn all_end_by(transfers: [Transfer], end: Int) -> Bool {
