@@ -99,7 +99,7 @@ fn carry_on(edit store: Storage, plan: Plan, after: Step) {
   }
 }
 
-fn step_after(step: Step, plan: Plan) -> Step? {
+pub fn step_after(step: Step, plan: Plan) -> Step? {
   round: Round = match step {
     :reserve => 1
     :park(parked) => return :write(parked)

@@ -29,6 +29,9 @@ pub type Plan {
   claim @parking.round_of.size
     == max(@old_size, @finished.size).ceil_div(@block_size)
     <= blocks.max_count
+  claim every piece in @finished.pieces {
+    piece.source is :clip(_) or piece.from + piece.size <= @old_size
+  }
   claim are_rounds(@order, @round_ends, @parking.round_of)
 
   // A block is written exactly if one of its bytes isn't in place already.
@@ -312,12 +315,12 @@ fn add(edit transfers: List<Transfer>, next: Transfer) {
   }
 }
 
-spec fn covers(transfers: [Transfer], at: Int) -> Bool {
+pub spec fn covers(transfers: [Transfer], at: Int) -> Bool {
   any transfer in transfers { transfer.to <= at < transfer.to + transfer.size }
 }
 
 // Whether the block that has this offset is written in this round.
-spec fn Plan.is_written_in(self, at: Int, round: Round) -> Bool {
+pub spec fn Plan.is_written_in(self, at: Int, round: Round) -> Bool {
   @parking.round_of.get(at / @block_size) == round
 }
 
@@ -343,7 +346,7 @@ spec fn Plan.is_parking(self, transfer: Transfer, round: Round) -> Bool {
 }
 
 // Whether the recording's byte at `offset` is in a block that's parked, with its place at `at`.
-spec fn Plan.is_parked_at(self, offset: Int, at: Int) -> Bool {
+pub spec fn Plan.is_parked_at(self, offset: Int, at: Int) -> Bool {
   block = offset / @block_size
   0 <= block < min(@parking.round_of.size, blocks.max_count)
     and @parking.slot(u32(block)) is some(slot)
@@ -373,7 +376,14 @@ spec fn Plan.supplies(self, place: Place, from: Int, to: Int, round: Round) -> B
 }
 
 // Whether, while a round writes, the byte at `at` is the one that the source first had at `offset`.
-spec fn Plan.holds(self, place: Place, at: Int, source: Source, offset: Int, round: Round) -> Bool {
+pub spec fn Plan.holds(
+  self,
+  place: Place,
+  at: Int,
+  source: Source,
+  offset: Int,
+  round: Round,
+) -> Bool {
   if source is :clip(clip) { return place == :clip(clip) and at == offset }
 
   block = offset / @block_size
