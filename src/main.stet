@@ -11,6 +11,7 @@ import ./report
 import ./sizing
 import ./space
 import ./spill { Spill }
+import ./storage { Storage }
 
 // Cuts, moves and repeats parts of a raw recording, and inserts clips, inside the same file.
 data Options {
@@ -58,6 +59,13 @@ type BlockOption = ByteCount
 // An earlier run left the recording half edited.
 data MustResume { spill_name: Text }
 
+spec fn changes_nothing() -> Bool {
+  io.File.write_at never called
+    and io.File.resize never called
+    and io.save_new_private never called
+    and io.remove never called
+}
+
 fn run(options: Options) {
   // A dry run opens the recording only to read it, and calls nothing that can change a file.
   claim never uses files except [
@@ -73,6 +81,30 @@ fn run(options: Options) {
       and apply.in_memory never called
       and apply.with_spill never called
       and resume never called
+  }
+
+  // No run creates or changes a file in any way but the four that `changes_nothing` names.
+  claim never uses files except [
+    files.read,
+    io.open_to_write,
+    io.File.lock,
+    io.File.sync,
+    io.sync_parent,
+    io.File.write_at,
+    io.File.resize,
+    io.save_new_private,
+    io.remove,
+  ]
+  claim before io.open_to_write(create: may_create) { not may_create }
+
+  // A run that's refused changes no file.
+  claim if fails Refusal(_) or fails MustResume(_) { changes_nothing() }
+
+  // A run that ends with a plain error has at most reserved space, and has then given it back.
+  claim if fails io.Error(_) {
+    not Storage.perform returned _
+      and (every Storage.perform(_, step) failed _ { step is :reserve })
+      and (Storage.perform never called or Storage.release returned _)
   }
 
   edits = io.reader_or_stdin(options.edits.path()).read_all().into_text()

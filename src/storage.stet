@@ -19,8 +19,21 @@ pub fn Storage.new(recording: io.File, job: Job, take area: Area) -> Storage {
   Storage { recording, job, area, buffer: List.filled(buffer_size, u8(0)) }
 }
 
+spec fn Storage.is_spill(self, file: io.File) -> Bool {
+  @area is :spill(parked) and parked.file.name == file.name
+}
+
 // With a spill file, the step is on the disk when this returns.
 pub fn Storage.perform(edit self, step: Step) {
+  // Reserving touches none of the old audio.
+  claim before io.File.write_at(file, at, _) {
+    if step is :reserve { (old self).is_spill(file) or at >= old @job.plan.old_size }
+  }
+
+  claim before io.File.resize(file, size) {
+    if step is :reserve { (old self).is_spill(file) or size == old @job.plan.old_size }
+  }
+
   match step {
     :reserve => @reserve()
     :park(round) => {
@@ -61,6 +74,13 @@ fn Storage.reserve(edit self) {
 
 // Undoes the step :reserve, or a part of it.
 pub fn Storage.release(self) {
+  claim io.File.write_at never called
+  claim before io.File.resize(file, size) {
+    file.name == @recording.name and size == @job.plan.old_size
+  }
+
+  claim if succeeds { io.File.resize returned _ }
+
   @recording.resize(@job.plan.old_size)
   @recording.sync()
 }
