@@ -3,7 +3,7 @@
 import io
 import sockets
 import ./identity
-import ./job { Job, Refusal }
+import ./job { Job, Refusal, recording_limit, spill_limit }
 import ./plan { Plan }
 import ./rounds { Round }
 import ./spill { Progress, Spill, Step }
@@ -15,7 +15,23 @@ pub data Unfinished { cause: io.Error }
 // The run stopped partway, and what was parked in memory is gone.
 pub data Damaged { cause: io.Error }
 
+// Whether the file is the recording or the spill file, and the plan lets it be this large.
+spec fn fits(file: io.File, size: Int, plan: Plan, recording: io.File, spill_path: Path) -> Bool {
+  (file.name == recording.name and size <= recording_limit(plan))
+    or (file.name == spill_path.display() and size <= spill_limit(plan))
+}
+
 pub fn in_memory(recording: io.File, job: Job) {
+  claim before io.File.write_at(file, at, bytes) {
+    file.name == recording.name and at + bytes.size <= recording_limit(job.plan)
+  }
+
+  claim before io.File.resize(file, size) {
+    file.name == recording.name and size <= recording_limit(job.plan)
+  }
+
+  claim io.save_new_private never called
+
   var store = Storage(recording, job, :memory(List.filled(job.plan.parking_size(), u8(0))))
 
   // Stopping partway would lose audio, so requests to stop are ignored.
@@ -30,6 +46,15 @@ pub fn in_memory(recording: io.File, job: Job) {
 }
 
 pub fn with_spill(recording: io.File, job: Job, spill_path: Path) {
+  claim before io.File.write_at(file, at, bytes) {
+    fits(file, at + bytes.size, job.plan, recording, spill_path)
+  }
+
+  claim before io.File.resize(file, size) { fits(file, size, job.plan, recording, spill_path) }
+  claim before io.save_new_private(path, bytes, _) {
+    path == spill_path and bytes.size <= spill_limit(job.plan)
+  }
+
   progress = Progress {
     old_size: job.plan.old_size,
     plan_checksum: identity.plan_checksum(job.plan),
@@ -41,6 +66,14 @@ pub fn with_spill(recording: io.File, job: Job, spill_path: Path) {
 
 // Refuses to go on with anything but the run that left this spill file.
 pub fn resume(recording: io.File, job: Job, take left: Spill, spill_path: Path) {
+  proved require left.file.name == spill_path.display()
+  claim before io.File.write_at(file, at, bytes) {
+    fits(file, at + bytes.size, job.plan, recording, spill_path)
+  }
+
+  claim before io.File.resize(file, size) { fits(file, size, job.plan, recording, spill_path) }
+  claim io.save_new_private never called
+
   if identity.plan_checksum(job.plan) != left.progress.plan_checksum {
     fail Refusal { message: "these edits, clips or options aren't those of the unfinished run" }
   }
@@ -93,6 +126,8 @@ fn follow(recording: io.File, job: Job, take parked: Spill, spill_path: Path) {
 fn carry_on(edit store: Storage, plan: Plan, after: Step) {
   var done = after
   while step_after(done, plan) is some(step) {
+    invariant store.is_for_same_run(old store)
+
     store.advance(step)
     store.perform(step)
     done = step

@@ -7,6 +7,7 @@ import ./blocks { BlockSize }
 import ./edit_list
 import ./plan { Plan }
 import ./sizing
+import ./spill
 import ./timeline
 
 // Why a run won't start.
@@ -16,6 +17,13 @@ pub data Settings { format: Format, block_size: BlockSize?, batch_size: Size?, i
 
 pub data Job { plan: Plan, clips: List<io.File>, clip_bytes: Int, uses_spill: Bool }
 
+// The largest that the recording and the spill file get during the run.
+pub spec fn recording_limit(plan: Plan) -> Int { max(plan.old_size, plan.finished.size) }
+
+pub spec fn spill_limit(plan: Plan) -> Int {
+  spill.header_size + plan.parking.slot_count * plan.block_size
+}
+
 // The old size isn't the file's size if a run has been at work on it.
 pub fn prepare(
   recording: io.File,
@@ -24,6 +32,8 @@ pub fn prepare(
   clip_folder: Path,
   settings: Settings,
 ) -> Job {
+  claim if succeeds { result.plan.old_size == old_size }
+
   format = settings.format
   length = count_frames(recording, old_size, format)
   list = edit_list.parse(edits, edit_list.Recording { rate: format.rate, length }) catch e {

@@ -120,7 +120,25 @@ fn run(options: Options) {
   }
 }
 
+// Whether a report has been printed whose figure covers the job, for the size that the file has.
+spec fn was_reported(work: job.Job, recording: io.File) -> Bool {
+  (any io.File.size(file) returned size {
+    file.name == recording.name and size == work.plan.old_size
+  })
+    and any report.text(_, costs, _) returned text {
+      costs.disk_space
+          >= job.recording_limit(work.plan)
+            - work.plan.old_size
+            + (if work.uses_spill { job.spill_limit(work.plan) } else { 0 })
+        and any io.write_stdout(printed) returned _ { printed == text.bytes }
+    }
+}
+
 fn start(recording: io.File, edits: Str, spill_path: Path, options: Options) {
+  // A job is carried out only after its cost was printed.
+  claim before apply.in_memory(file, work) { not work.uses_spill and was_reported(work, file) }
+  claim before apply.with_spill(file, work, _) { work.uses_spill and was_reported(work, file) }
+
   if io.exists(spill_path) { fail MustResume { spill_name: spill_path.display() } }
   check_has_one_name(recording)
   job.check_is_raw(recording)

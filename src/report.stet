@@ -1,6 +1,6 @@
 // What a run costs, and the report that says so.
 import ./audio { Format }
-import ./job { Job }
+import ./job { Job, recording_limit, spill_limit }
 import ./plan { Plan }
 import ./sizing { page_size }
 import ./spill
@@ -10,6 +10,16 @@ pub data Cost { read: Int, written: Int, disk_space: Int, memory: Int }
 
 // The traffic leaves out the records of progress, which aren't audio.
 pub fn cost(job: Job, hole_size: Size) -> Cost {
+  // The figure covers the recording's growth in whole pages, and the spill file at its largest.
+  claim result.disk_space
+    >= recording_limit(job.plan).round_up(page_size)
+      - job.plan.old_size.round_up(page_size)
+      + if job.uses_spill { spill_limit(job.plan) } else { 0 }
+  claim result.disk_space
+    >= recording_limit(job.plan)
+      - job.plan.old_size
+      + if job.uses_spill { spill_limit(job.plan) } else { 0 }
+
   plan = job.plan
   growth = max(plan.finished.size - plan.old_size, 0)
 

@@ -61,8 +61,11 @@ pub fn Spill.save_progress(self) {
 }
 
 fn encode(progress: Progress) -> List<u8> {
+  claim result.size == page_size
+
   var page = List.filled(4, u8(0))
   bytes.encode_to(progress, edit page)
+  if page.size > page_size { panic("a record is a few numbers, so it fits in a page") }
   page.grow_to(page_size, 0)
   page.store_le32(0, crc.crc32(0, page[4..]))
   page

@@ -1,7 +1,7 @@
 // Carries out the steps of a plan on real files.
 import io
 import ./identity
-import ./job { Job }
+import ./job { Job, recording_limit, spill_limit }
 import ./plan { Place, Transfer }
 import ./spill { Spill, Step }
 
@@ -14,17 +14,43 @@ pub type Area = memory(List<u8>) | spill(Spill)
 type Target = recording | parking
 
 pub type Storage { recording: read io.File, job: read Job, area: Area, buffer: List<u8> }
+  claim every method { @is_for_same_run(old self) }
 
 pub fn Storage.new(recording: io.File, job: Job, take area: Area) -> Storage {
   Storage { recording, job, area, buffer: List.filled(buffer_size, u8(0)) }
 }
 
-spec fn Storage.is_spill(self, file: io.File) -> Bool {
-  @area is :spill(parked) and parked.file.name == file.name
+pub spec fn Storage.is_for_same_run(self, other: Storage) -> Bool {
+  @recording.name == other.recording.name
+    and identical(@job.plan, other.job.plan)
+    and @spill_name() == other.spill_name()
+}
+
+spec fn Storage.spill_name(self) -> Text? {
+  if @area is :spill(parked) { parked.file.name } else { none }
+}
+
+spec fn Storage.is_spill(self, file: io.File) -> Bool { @spill_name() == file.name }
+
+spec fn Storage.fits(self, file: io.File, size: Int) -> Bool {
+  (file.name == @recording.name and size <= recording_limit(@job.plan))
+    or (@is_spill(file) and size <= spill_limit(@job.plan))
+}
+
+// How much of the target may be written.
+spec fn Storage.room(self, target: Target) -> Int {
+  match target {
+    :recording => @job.plan.finished.size
+    :parking => @job.plan.parking.slot_count * @job.plan.block_size
+  }
 }
 
 // With a spill file, the step is on the disk when this returns.
 pub fn Storage.perform(edit self, step: Step) {
+  // No file grows past what the plan allows.
+  claim before io.File.write_at(file, at, bytes) { (old self).fits(file, at + bytes.size) }
+  claim before io.File.resize(file, size) { (old self).fits(file, size) }
+
   // Reserving touches none of the old audio.
   claim before io.File.write_at(file, at, _) {
     if step is :reserve { (old self).is_spill(file) or at >= old @job.plan.old_size }
@@ -94,10 +120,17 @@ fn pad(file: io.File, start: Size, end: Size, zeros: [u8]) {
 
 // Transfers that land next to each other are gathered in the buffer, and written together.
 fn Storage.carry(edit self, transfers: [Transfer], target: Target) {
+  proved require every transfer in transfers { transfer.to + transfer.size <= @room(target) }
+  claim before io.File.write_at(file, at, bytes) { (old self).fits(file, at + bytes.size) }
+
   var start = 0, filled = 0
   for transfer in transfers {
+    invariant @is_for_same_run(old self) and start + filled <= @room(target)
+
     var done = 0
     while done < transfer.size {
+      invariant @is_for_same_run(old self) and start + filled <= @room(target)
+
       if filled == buffer_size or transfer.to + done != start + filled {
         @flush(filled, target, start)
         (start, filled) = (transfer.to + done, 0)
