@@ -39,6 +39,7 @@
 - The report is printed before the edit starts, and the edit doesn't start if printing fails.
   `--resume` prints none.
 - The report's traffic leaves out a page or two at each step, for the record of progress.
+- Space that's preallocated past the recording's end is given back when the edit starts.
 - An edit that only cuts off the end needs no spill file.
 - With no spill file, Ctrl-C and other requests to stop are ignored once writing has begun.
 - Only the user who started a run can read its spill file. If the recording is named by a symbolic

@@ -95,6 +95,10 @@ fn Storage.reserve(edit self) {
 
   if plan.finished.size > plan.old_size {
     pad(@recording, plan.old_size, plan.finished.size, @buffer)
+  } else {
+    // Like `pad`, this frees any space that's preallocated past the end. That space makes a sparse
+    // file's holes look smaller, so the report's figure holds only once it's gone.
+    @recording.resize(plan.old_size)
   }
 }
 
