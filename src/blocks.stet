@@ -44,13 +44,8 @@ pub fn Graph.new(finished: Timeline, old_size: Size, block_size: BlockSize) -> G
     invariant is_changed.size == count
       and first_feed.size == block + 1
       and first_feed[block] == feeds.size
-    invariant every done in 0..block { is_changed[done] == changes(finished, block_size, done) }
     invariant every done in 0..block {
       if is_changed[done] { has_feeds(feeds, finished, block_size, done) }
-    }
-
-    invariant every feed in feeds {
-      feed.new_block < block and is_changed[feed.new_block] and is_real(feed, finished, block_size)
     }
 
     is_changed[block] = add_block(edit feeds, finished, block_size, u32(block))
@@ -81,11 +76,7 @@ fn add_block(
   end = start + block_size
   pieces = finished.pieces_in(start, end)
   for index, piece in pieces {
-    invariant (old feeds).is_prefix_of(feeds)
     invariant every done in pieces[..index] { is_fed(feeds, done, block_size, block) }
-    invariant every i in old feeds.size..feeds.size {
-      feeds[i].new_block == block and is_real(feeds[i], finished, block_size)
-    }
 
     if piece.source is :recording {
       add_part(edit feeds, piece.part(start, end), block_size, block)

@@ -121,9 +121,6 @@ fn sort_into_rounds(round_of: [Round]) -> (List<Block>, List<Size>) {
   for position, block in order {
     invariant round_ends.size == if position == 0 { 1 } else { round_of[order[position - 1]] + 1 }
     invariant every end in round_ends { end <= position }
-    invariant every earlier in 0..position {
-      every round, end in round_ends { (earlier < end) == (round_of[order[earlier]] <= round) }
-    }
 
     round_ends.grow_to(Int(round_of[block]) + 1, position)
     round_ends[round_of[block]] = position + 1
@@ -224,7 +221,6 @@ pub fn Plan.writes(self, round: Round) -> List<Transfer> {
   var transfers = List<Transfer>()
   written = @blocks_in(round)
   for index, block in written {
-    invariant all_end_by(transfers, @finished.size) and @are_right(transfers, round)
     invariant every at in 0..@finished.size {
       covers(transfers, at) == any done in written[..index] { done == at / @block_size }
     }
@@ -268,7 +264,6 @@ fn Plan.add_piece(self, edit transfers: List<Transfer>, piece: Piece, round: Rou
   var done = 0
   while done < piece.size {
     invariant 0 <= done <= piece.size
-    invariant all_end_by(transfers, @finished.size) and @are_right(transfers, round)
     invariant every at in 0..@finished.size {
       covers(transfers, at) == (covers(old transfers, at) or piece.at <= at < piece.at + done)
     }

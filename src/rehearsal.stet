@@ -65,13 +65,6 @@ fn park(plan: Plan, recording: [Byte], edit area: List<Byte>, round: Round) {
     }
 
     for i in 0..transfer.size {
-      invariant is_same_elsewhere(area, old area, transfers)
-      invariant every at in 0..area.size {
-        if covers(transfers[..index], at) or transfer.to <= at < transfer.to + i {
-          is_new(plan, area[at], at, round)
-        }
-      }
-
       area[transfer.to + i] = fetch(transfer.source, transfer.from + i, recording, area)
     }
   }
@@ -115,11 +108,7 @@ fn fetch(place: Place, at: Int, recording: [Byte], area: [Byte]) -> Byte {
 fn spoil(edit bytes: List<Byte>, transfers: [Transfer]) {
   claim is_same_elsewhere(bytes, old bytes, transfers)
 
-  for transfer in transfers {
-    invariant is_same_elsewhere(bytes, old bytes, transfers)
-
-    bytes[transfer.to..transfer.to + transfer.size].fill(:junk)
-  }
+  for transfer in transfers { bytes[transfer.to..transfer.to + transfer.size].fill(:junk) }
 }
 
 spec fn is_of(byte: Byte, source: Source, offset: Int) -> Bool {

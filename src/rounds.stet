@@ -41,13 +41,8 @@ pub fn choose(graph: Graph, pace: Pace) -> List<Round> {
 
   var round: Round = 1, first_waiting = 0
   loop {
-    invariant round >= 1 and round_of.size == count and next_ready.is_empty()
     invariant every block, chosen in round_of {
       chosen >= 1 and (chosen == unwritten or graph.is_changed[block])
-    }
-
-    invariant every block in 0..first_waiting {
-      not graph.is_changed[block] or round_of[block] != unwritten
     }
 
     // Taking the earliest blocks that wait keeps reads and writes in long runs, and lets later
