@@ -64,3 +64,15 @@ test "a run that the first release left, with no checksum of its clips, can be f
   resume(recording, work, Spill.create("spill", progress), "spill")
   expect Fs.files["show"].size == 60_000 and not Fs.files.has("spill")
 }
+
+test "a clip that gets shorter during a run stops it" {
+  Fs.files["show"] = original()
+  recording = io.open_to_write("show")
+  work = prepared(recording, each(true, false))
+  io.open_to_write("clip").resize(2999)
+  if work.uses_spill {
+    expect run(recording, work) fails Unfinished { cause: io.Error { reason: :changed, .. } }
+  } else {
+    expect run(recording, work) fails Damaged { cause: io.Error { reason: :changed, .. } }
+  }
+}

@@ -316,6 +316,33 @@ test "a failure, another while resuming, and then a power cut lose nothing" with
   })
 }
 
+// A run may stop when its spill file has a name, but before that name is on the disk.
+test "a resumed run doesn't rely on a spill file that a power cut could remove" with scenarios {
+  edits = recuts[1]
+  first = each(0..10)
+  with_edits(model.edit_list_text(edits), () => {
+    _ = run_with_failure(command, first)
+    if not has_spill() { return }
+    expect run_with_failure("{command} --resume", 20) == 3
+    scenarios.power_loss()
+    expect run_command("{command} --resume") == CommandResult {}
+    expect recording() == audio_of(model.render(edits))
+  })
+}
+
+test "a recording whose size has changed, or a damaged spill file, isn't resumed" with scenarios {
+  with_edits(model.edit_list_text(recuts[1]), () => {
+    expect run_with_failure(command, 25) == 3
+    changed = if each(true, false) { recording() + original() } else { copy recording()[..23_000] }
+    write_file("show", changed)
+    expect run_command("{command} --resume") == refusal("show has changed since the unfinished run")
+    write_file("show.spill", original())
+    expect run_command("{command} --resume")
+      == refusal("show.spill is damaged, or isn't a spill file")
+    expect recording() == changed
+  })
+}
+
 test "only the run that was cut short can be resumed" with scenarios {
   edits = model.edit_list_text(recuts[1])
   resume = "{command} --resume"
