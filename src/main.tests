@@ -276,6 +276,19 @@ test "the exit code says what a failing disk has left" with scenarios {
   })
 }
 
+test "a run that has made its edits and removed its spill file isn't unfinished" with scenarios {
+  with_edits("cut 0 1", () => {
+    before = main_host().edit_disk(disk => disk.changes_tried)
+    _ = run_command(command)
+    changes = main_host().edit_disk(disk => disk.changes_tried) - before
+
+    // The last change is the sync of the spill file's removal.
+    write_file("show", original())
+    expect run_with_failure(command, changes - 1) == 0
+    expect recording() == original()[frame_size..] and not has_spill()
+  })
+}
+
 type Change = Int where 0 <= it < 80
 
 test "any edits can be finished after failures and power cuts, in the space that was reported" (
