@@ -228,8 +228,11 @@ const recuts: List<List<Sketch>> = [
 ]
 
 // Runs the command on a disk that fails at its nth change, and returns the exit code.
-fn run_with_failure(arguments: Str, nth: Int) -> Int {
-  main_host().edit_disk(disk => { disk.failing_changes = [nth] })
+fn run_with_failure(arguments: Str, nth: Int) -> Int { run_with_failures(arguments, [nth]) }
+
+// Each number is how many changes succeed before the next failure.
+fn run_with_failures(arguments: Str, gaps: [Int]) -> Int {
+  main_host().edit_disk(disk => { disk.failing_changes = copy gaps })
   exit_code = run_command(arguments).exit_code
   main_host().edit_disk(disk => { disk.failing_changes = [] })
   exit_code
@@ -260,15 +263,19 @@ test "whatever fails, even while resuming, the edit is undone or can be finished
   })
 }
 
+// The second failure hits whatever the run does about the first.
 test "the exit code says what a failing disk has left" with scenarios {
+  set_time_limit(120s)
   edits = recuts[0]
-  nth = each(0..70)
+  (first, second) = (each(0..70), each(0, 1, 2, 3, 4, 1000))
   with_edits(model.edit_list_text(edits), () => {
-    match run_with_failure(command, nth) {
-      0 => expect recording() == audio_of(model.render(edits)) and not has_spill()
+    exit_code = run_with_failures(command, [first, second])
+    expect has_spill() == (exit_code == 3)
+    match exit_code {
+      0 => expect recording() == audio_of(model.render(edits))
       1 => expect recording() == original()
       3 => {
-        _ = run_command("{command} --resume")
+        expect run_command("{command} --resume") == CommandResult {}
         expect recording() == audio_of(model.render(edits)) and not has_spill()
       }
       else => panic("unexpected exit code")
