@@ -61,7 +61,12 @@ pub fn with_spill(recording: io.File, job: Job, spill_path: Path) {
     clip_checksum: identity.clip_checksum(job.clips),
   }
 
-  follow(recording, job, Spill.create(spill_path, progress), spill_path)
+  parked = Spill.create(spill_path, progress) catch cause {
+    if may_exist(spill_path) { fail Unfinished { cause } }
+    fail cause
+  }
+
+  follow(recording, job, parked, spill_path)
 }
 
 // Refuses to go on with anything but the run that left this spill file.
@@ -107,7 +112,7 @@ fn follow(recording: io.File, job: Job, take parked: Spill, spill_path: Path) {
     // No audio has been overwritten yet, so the run can be called off.
     {
       store.release()
-      io.remove(spill_path)
+      remove_spill(spill_path)
     } catch _ {
       fail Unfinished { cause }
     }
@@ -117,10 +122,22 @@ fn follow(recording: io.File, job: Job, take parked: Spill, spill_path: Path) {
 
   {
     carry_on(edit store, job.plan, after: first)
-    io.remove(spill_path)
+    remove_spill(spill_path)
   } catch cause {
     fail Unfinished { cause }
   }
+}
+
+// It's enough that the file is gone. If a power cut brings it back, its run can still be resumed.
+fn remove_spill(path: Path) {
+  io.remove(path) catch cause {
+    if may_exist(path) { fail cause }
+  }
+}
+
+// A call that fails to create or remove a file may still have done so.
+fn may_exist(path: Path) -> Bool {
+  io.exists(path) catch _ { true }
 }
 
 fn carry_on(edit store: Storage, plan: Plan, after: Step) {
