@@ -100,6 +100,13 @@ test "a recording that isn't whole frames of raw audio is refused" with scenario
   })
 }
 
+test "a WAV file of over 4 GB, which starts with RF64, is refused" with scenarios {
+  with_edits("cut 0 1", () => {
+    write_file("show", concat(["RF641234WAVE", original()[12..]]))
+    expect run_command(command) == refusal("show is a WAV file, and not raw audio")
+  })
+}
+
 test "a wrong option exits with 2" with scenarios {
   option =
     each("--bits 12", "--rate 0", "--channels 0", "--block 1000", "--block 0", "--batch some")
