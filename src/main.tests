@@ -107,6 +107,27 @@ test "a WAV file of over 4 GB, which starts with RF64, is refused" with scenario
   })
 }
 
+// The standard form, the big-endian one, the EBU's and the ITU's for long files, and Sony's Wave64.
+const wav_starts: List<List<u8>> = [
+  concat(["RIFF1234WAVE"]),
+  concat(["RIFX1234WAVE"]),
+  concat(["RF641234WAVE"]),
+  concat(["BW641234WAVE"]),
+  [0x72, 0x69, 0x66, 0x66, 0x2e, 0x91, 0xcf, 0x11, 0xa5, 0xd6, 0x28, 0xdb],
+]
+
+test "no form of WAV file is taken for raw audio, but a near miss is" with scenarios {
+  (name, shown) = each(("show", "show"), ("long", "./long"))
+  var contents = wav_starts[each(0..wav_starts.size)] + original()[12..]
+  with_edits("insert long at 1", () => {
+    write_file(name, contents)
+    expect run_command(command) == refusal("{shown} is a WAV file, and not raw audio")
+    contents[each(0, 11)] ^= 1
+    write_file(name, contents)
+    expect run_command(command).exit_code == 0
+  })
+}
+
 test "a wrong option exits with 2" with scenarios {
   option =
     each("--bits 12", "--rate 0", "--channels 0", "--block 1000", "--block 0", "--batch some")
