@@ -30,7 +30,8 @@
 6. If a run with a spill file is killed, or the power or the disk fails, I can still finish it.
 
 ## Other rules
-- A recording or a clip is refused if it ends in the middle of a frame, or has a WAV header.
+- A recording or a clip is refused if it ends in the middle of a frame, or has a WAV header (RIFF,
+  RIFX, RF64, BW64 or Wave64). Other headers, such as AIFF's, are taken for audio.
 - A position past the end is refused. A part with no frames is allowed, and does nothing.
 - A time that's exactly halfway between two gaps goes to the later one.
 - A clip has to be inside the folder of clips, even through a link, and can't be the recording.
