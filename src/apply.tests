@@ -30,6 +30,17 @@ test "a disk that fills up after the check leaves the recording as it was" {
   expect Fs.files["show"] == original() and not Fs.files.has("spill")
 }
 
+test "a disk with no room for a sparse recording's holes leaves it as it was" {
+  Fs.files["show"] = copy original()[..20_000]
+  recording = io.open_to_write("show")
+  recording.resize(50_000)
+  before = copy Fs.files["show"]
+  work = prepared(recording, true)
+  Fs.free_bytes = 15_000  // It grows by 10,000.
+  expect run(recording, work) fails io.Error { reason: :full, .. }
+  expect Fs.files["show"] == before
+}
+
 test "the report has the traffic that reaches the disk" {
   Fs.files["show"] = original()
   recording = io.open_to_write("show")
