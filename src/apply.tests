@@ -1,6 +1,8 @@
 import system { FakeDisk }
 import ./audio
+import ./model { Sketch }
 import ./report
+import ./space
 
 with Fs, Disk, FileInfo, FileControl = FakeDisk.new(), Signals = sockets.FakeSignals.new()
 
@@ -39,6 +41,35 @@ test "a disk with no room for a sparse recording's holes leaves it as it was" {
   Fs.free_bytes = 15_000  // It grows by 10,000.
   expect run(recording, work) fails io.Error { reason: :full, .. }
   expect Fs.files["show"] == before
+}
+
+// The recording's frames have 2,000 bytes, and those from `hole` on have no space on the disk.
+test "a run reserves no more than it reported, and then needs no more space" (
+  sketches: List<Sketch>,
+  hole: model.Point,
+  in_memory: Bool,
+) {
+  Fs.files["show"] = copy original()[..hole * 2000]
+  for name in ["short", "long"] { Fs.files[name] = copy original()[..6000] }
+  recording = io.open_to_write("show")
+  recording.resize(model.length * 2000)
+  edits = model.edit_list_text(model.without_conflicts(sketches.first_items(4)))
+  format = audio.Format(1, 1000, 16)
+  settings = job.Settings { format, block_size: none, batch_size: none, in_memory }
+  work = job.prepare(recording, recording.size(), edits, ".", settings)
+
+  Fs.free_bytes = report.cost(work, space.hole_size(recording)).disk_space
+  area: storage.Area = if work.uses_spill {
+    :spill(Spill.create("spill", Progress { old_size: 0, plan_checksum: 0 }))
+  } else {
+    :memory(List.filled(work.plan.parking_size(), u8(0)))
+  }
+
+  var store = Storage(recording, work, area)
+  store.perform(:reserve)
+  Fs.free_bytes = 0
+  carry_on(edit store, work.plan, after: :reserve)
+  expect recording.size() == work.plan.finished.size
 }
 
 test "the report has the traffic that reaches the disk" {
