@@ -1,3 +1,4 @@
+import file_details
 import system { FakeDisk }
 import ./audio
 import ./model { Sketch }
@@ -32,6 +33,13 @@ test "a disk that fills up after the check leaves the recording as it was" {
   expect Fs.files["show"] == original() and not Fs.files.has("spill")
 }
 
+// The fake disk's metadata hides a file's holes, so this corrects its next answer.
+fn show_holes(recording: io.File, filled: Size) {
+  var details = file_details.metadata_of(recording)
+  details.blocks = filled.ceil_div(512)
+  FileInfo.stat_of.answer_next(:ok(details))
+}
+
 test "a disk with no room for a sparse recording's holes leaves it as it was" {
   Fs.files["show"] = copy original()[..20_000]
   recording = io.open_to_write("show")
@@ -39,6 +47,7 @@ test "a disk with no room for a sparse recording's holes leaves it as it was" {
   before = copy Fs.files["show"]
   work = prepared(recording, true)
   Fs.free_bytes = 15_000  // It grows by 10,000.
+  show_holes(recording, 20_000)
   expect run(recording, work) fails io.Error { reason: :full, .. }
   expect Fs.files["show"] == before
 }
@@ -58,6 +67,7 @@ test "a run reserves no more than it reported, and then needs no more space" (
   settings = job.Settings { format, block_size: none, batch_size: none, in_memory }
   work = job.prepare(recording, recording.size(), edits, ".", settings)
 
+  show_holes(recording, hole * 2000)
   Fs.free_bytes = report.cost(work, space.hole_size(recording)).disk_space
   area: storage.Area = if work.uses_spill {
     :spill(Spill.create("spill", Progress { old_size: 0, plan_checksum: 0 }))
@@ -66,6 +76,7 @@ test "a run reserves no more than it reported, and then needs no more space" (
   }
 
   var store = Storage(recording, work, area)
+  show_holes(recording, hole * 2000)
   store.perform(:reserve)
   Fs.free_bytes = 0
   carry_on(edit store, work.plan, after: :reserve)

@@ -62,6 +62,7 @@ data MustResume { spill_name: Text }
 spec fn changes_nothing() -> Bool {
   io.File.write_at never called
     and io.File.resize never called
+    and space.allocate never called
     and io.save_new_private never called
     and io.remove never called
 }
@@ -83,7 +84,7 @@ fn run(options: Options) {
       and resume never called
   }
 
-  // No run creates or changes a file in any way but the four that `changes_nothing` names.
+  // No run creates or changes a file in any way but the five that `changes_nothing` names.
   claim never uses files except [
     files.read,
     io.open_to_write,
@@ -92,6 +93,7 @@ fn run(options: Options) {
     io.sync_parent,
     io.File.write_at,
     io.File.resize,
+    space.allocate,
     io.save_new_private,
     io.remove,
   ]

@@ -5,6 +5,9 @@ import system { Disk }
 import ./job { Refusal }
 import ./sizing { page_size }
 
+// Some file systems want room for all that one call asks for, even the part that has it already.
+const allocation_step = 1 << 20
+
 // Returns how much of a sparse file has no space on the disk yet.
 pub fn hole_size(file: io.File) -> Size {
   details = file_details.metadata_of(file)
@@ -16,5 +19,16 @@ pub fn hole_size(file: io.File) -> Size {
 pub fn check_room(file: io.File, needed: Int) {
   if Disk.free_space(file.handle) is :ok(free) and free < needed {
     fail Refusal { message: "this needs {needed} bytes of extra disk space, and {free} are free" }
+  }
+}
+
+// Gives space to any holes in this part of the file, if its file system can. No byte changes.
+pub fn allocate(file: io.File, start: Size, end: Size) {
+  for at in start..end by allocation_step {
+    match Disk.reserve(file.handle, at, min(allocation_step, end - at)) {
+      :done => {}
+      :failed(:unsupported) => return
+      :failed(reason) => fail file.error(reason)
+    }
   }
 }

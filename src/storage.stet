@@ -3,6 +3,8 @@ import io
 import ./identity
 import ./job { Job, recording_limit, spill_limit }
 import ./plan { Place, Transfer }
+import ./rounds
+import ./space
 import ./spill { Spill, Step }
 
 const buffer_size = 1 << 20
@@ -50,6 +52,10 @@ pub fn Storage.perform(edit self, step: Step) {
   // No file grows past what the plan allows.
   claim before io.File.write_at(file, at, bytes) { (old self).fits(file, at + bytes.size) }
   claim before io.File.resize(file, size) { (old self).fits(file, size) }
+
+  claim before space.allocate(file, _, end) {
+    file.name == old @recording.name and end <= old @job.plan.old_size
+  }
 
   // Reserving touches none of the old audio.
   claim before io.File.write_at(file, at, _) {
@@ -100,6 +106,21 @@ fn Storage.reserve(edit self) {
     // file's holes look smaller, so the report's figure holds only once it's gone.
     @recording.resize(plan.old_size)
   }
+
+  if space.hole_size(@recording) > 0 { @reserve_holes() }
+}
+
+// Gives space on the disk to each run of old blocks that will be written.
+fn Storage.reserve_holes(self) {
+  plan = @job.plan
+  var start = 0
+  for run in plan.parking.round_of.chunks_by(round => round == rounds.unwritten) {
+    end = min(start + run.size * plan.block_size, min(plan.old_size, plan.finished.size))
+    if run[0] != rounds.unwritten { space.allocate(@recording, start, end) }
+    start = end
+  }
+
+  @recording.sync()
 }
 
 // Undoes the step :reserve, or a part of it.
