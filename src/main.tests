@@ -364,6 +364,17 @@ test "a failure, another while resuming, and then a power cut lose nothing" with
   })
 }
 
+test "a damaged record of progress doesn't send a run back to a step that it has left"
+    with scenarios {
+  page = each(0, 1)
+  with_edits("cut 0 1", () => {
+    expect run_with_failure(command, each(20..30)) == 3
+    main_host().edit_disk(disk => { disk.files["show.spill"][page * 4096 + 100] ^= 1 })
+    expect run_command("{command} --resume") == CommandResult {}
+    expect recording() == original()[frame_size..]
+  })
+}
+
 // A run may stop when its spill file has a name, but before that name is on the disk.
 test "a resumed run doesn't rely on a spill file that a power cut could remove" with scenarios {
   edits = recuts[1]
