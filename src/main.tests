@@ -375,6 +375,38 @@ test "a damaged record of progress doesn't send a run back to a step that it has
   })
 }
 
+test "wherever any run stopped, either record of progress is enough to finish it" (
+  sketches: List<Sketch>,
+  nth: Change,
+  is_first_page: Bool,
+) with scenarios {
+  edits = model.without_conflicts([Sketch.move(0, 11, 24)] + sketches.first_items(4))
+  with_edits(model.edit_list_text(edits), () => {
+    if run_with_failure(command, nth) != 3 { return }
+    at = if is_first_page { 0 } else { 4096 }
+    main_host().edit_disk(disk => { disk.files["show.spill"][at..at + 4096].fill(0x55) })
+    expect run_command("{command} --resume") == CommandResult {}
+    expect recording() == audio_of(model.render(edits))
+  })
+}
+
+test "power cuts that garble what a resumed run is writing lose nothing" with scenarios {
+  set_time_limit(120s)
+  (first, second, seed) = (each(20..32), each(1..6), each(0..8))
+  with_edits("cut 0 1", () => {
+    expect run_with_failure(command, first) == 3
+    main_host().edit_disk(disk => { disk.garbles_torn_writes = true })
+    for changes in [second, 1] {
+      main_host().edit_disk(disk => { disk.power_loss_after = changes })
+      expect run_command("{command} --resume").exit_code == 3
+      main_host().edit_disk(disk => disk.restart(seed))
+    }
+
+    expect run_command("{command} --resume") == CommandResult {}
+    expect recording() == original()[frame_size..]
+  })
+}
+
 // A run may stop when its spill file has a name, but before that name is on the disk.
 test "a resumed run doesn't rely on a spill file that a power cut could remove" with scenarios {
   edits = recuts[1]
