@@ -39,7 +39,7 @@
 - A run is refused if the disk has less free space than the report's figure.
 - The report is printed before the edit starts, and the edit doesn't start if printing fails.
   `--resume` prints none.
-- The report's traffic leaves out a page or two at each step, for the record of progress.
+- The report's traffic leaves out a few pages at each step, for the records of progress.
 - Space that's preallocated past the recording's end is given back when the edit starts.
 - A sparse recording's holes keep the space that was reserved for them, even if the run is called
   off. On a file system that can't reserve it, they get it only as they're written.

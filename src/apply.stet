@@ -93,7 +93,7 @@ pub fn resume(recording: io.File, job: Job, take left: Spill, spill_path: Path) 
 
   // The run may have been stopped before its last record, or the file's name, reached the disk.
   {
-    left.save_progress()
+    left.confirm()
     io.sync_parent(spill_path)
   } catch cause {
     fail Unfinished { cause }

@@ -94,12 +94,12 @@ test "the report has the traffic that reaches the disk" {
     if call.result is :ok(size) { read_size += size }
   }
 
-  // The report leaves out the spill file's header, and the page that each step's record writes.
+  // The report leaves out the spill file's header, and the two records of each step.
   var overhead = 0, step = Step.reserve
   if work.uses_spill {
     overhead = spill.header_size
     while step_after(step, work.plan) is some(next) {
-      overhead += 4096
+      overhead += 2 * 4096
       step = next
     }
   }

@@ -295,7 +295,7 @@ test "whatever fails, even while resuming, the edit is undone or can be finished
 test "the exit code says what a failing disk has left" with scenarios {
   set_time_limit(120s)
   edits = recuts[0]
-  (first, second) = (each(0..70), each(0, 1, 2, 3, 4, 1000))
+  (first, second) = (each(0..110), each(0, 1, 2, 3, 4, 1000))
   with_edits(model.edit_list_text(edits), () => {
     exit_code = run_with_failures(command, [first, second])
     expect has_spill() == (exit_code == 3)
@@ -324,7 +324,7 @@ test "a run that has made its edits and removed its spill file isn't unfinished"
   })
 }
 
-type Change = Int where 0 <= it < 80
+type Change = Int where 0 <= it < 130
 
 test "any edits can be finished after failures and power cuts, in the space that was reported" (
   sketches: List<Sketch>,
@@ -354,7 +354,7 @@ test "any edits can be finished after failures and power cuts, in the space that
 // A record whose sync failed still reads back, until the power goes.
 test "a failure, another while resuming, and then a power cut lose nothing" with scenarios {
   edits = recuts[1]
-  (first, second) = (each(15..30), each(0..6))
+  (first, second) = (each(15..40), each(0..10))
   with_edits(model.edit_list_text(edits), () => {
     expect run_with_failure(command, first) == 3
     _ = run_with_failure("{command} --resume", second)
@@ -511,7 +511,7 @@ test "a run isn't finished with a clip that has changed, even by one bit" with s
 
 test "wherever a run stopped, another clip's audio never gets in" with scenarios {
   edits: List<Sketch> = [:cut(0, 9), :insert(true, 0)]
-  nth = each(0..60)
+  nth = each(0..100)
   with_edits(model.edit_list_text(edits), () => {
     if run_with_failure(command, nth) != 3 or not has_spill() { return }
     is_all_written = recording().starts_with(audio_of(model.render(edits)))

@@ -4,8 +4,10 @@
 //   page 1    another, whose number is odd
 //   the rest  the parking area
 //
-// A new record replaces the older of the two, so the newer survives if that write is torn. A record
-// is a CRC-32 of the rest of its page, and then an encoded Progress and zeros.
+// A new record replaces the older of the two, so the newer survives if that write is torn. A step
+// destroys what the one before it read, so it begins only once both records name it. Either is then
+// enough to resume from. A record is a CRC-32 of the rest of its page, and then an encoded Progress
+// and zeros.
 import bytes { Bytes }
 import crc
 import io
@@ -29,7 +31,11 @@ pub data Progress {
 
 Progress is Bytes { is_saved = true }
 
-pub type Spill { pub readonly file: io.File, pub readonly progress: Progress }
+pub type Spill {
+  pub readonly file: io.File,
+  pub readonly progress: Progress,
+  has_both_records: Bool = true,
+}
 
 // The file isn't a spill file, or both of its records are damaged.
 pub data Unreadable {}
@@ -46,16 +52,31 @@ pub fn Spill.open(path: Path) -> Spill {
   header = file.read_exact(0, header_size) else fail Unreadable {}
   records = header.chunks(page_size).filter_map(page => decode(page))
   progress = records.max_by(record => record.serial) else fail Unreadable {}
-  Spill { file, progress }
+  Spill { file, progress, has_both_records: records.size == 2 }
 }
 
 // Records that every step before this one is on the disk.
 pub fn Spill.advance(edit self, next_step: Step, sample_checksum: u32) {
-  @progress = Progress { ..@progress, serial: @progress.serial + 1, next_step, sample_checksum }
-  @save_progress()
+  @progress = Progress { ..@progress, next_step, sample_checksum }
+  @replace_older_record()
+  @replace_older_record()
 }
 
-pub fn Spill.save_progress(self) {
+// Puts the progress that an earlier run left in both records, and on the disk.
+pub fn Spill.confirm(edit self) {
+  // The newer record reads back even if its sync failed. But if the other is torn, then that was
+  // written later, so this one is on the disk, and mustn't be put at risk.
+  if @has_both_records { @save_progress() }
+  @replace_older_record()
+}
+
+fn Spill.replace_older_record(edit self) {
+  @progress.serial += 1
+  @save_progress()
+  @has_both_records = true
+}
+
+fn Spill.save_progress(self) {
   @file.write_at(@progress.serial % 2 * page_size, encode(@progress))
   @file.sync()
 }

@@ -15,12 +15,12 @@ test "the latest record is the one that's read" {
   expect Fs.files["spill"].size == header_size
 }
 
-test "a torn record gives way to the one before it" (position: u16) {
+test "a damaged record gives way to the other, which names the same step" (position: u16) {
   var spill = Spill.create("spill", start)
   spill.advance(:park(1), 0)
   spill.advance(:write(1), 0)
-  Fs.files["spill"][Int(position) % page_size] ^= 1
-  expect Spill.open("spill").progress.next_step == :park(1)
+  Fs.files["spill"][Int(position) % header_size] ^= 1
+  expect Spill.open("spill").progress.next_step == :write(1)
 }
 
 test "another file is neither read nor replaced" {
