@@ -526,3 +526,25 @@ test "wherever a run stopped, another clip's audio never gets in" with scenarios
     expect recording() == audio_of(model.render(edits))
   })
 }
+
+test "a backup that's put back isn't taken for the half-edited recording" with scenarios {
+  // The edit starts in the second page of its first block.
+  arguments = "{command} --block 8K"
+  with_edits("cut 5 6", () => {
+    expect run_with_failure(arguments, 26) == 3
+    write_file("show", original())
+    expect run_command("{arguments} --resume")
+      == refusal("show has changed since the unfinished run")
+    expect recording() == original()
+  })
+}
+
+test "audio that was added after a run stopped isn't cut off as its padding" with scenarios {
+  with_edits("insert long at 1", () => {
+    expect run_with_failures(command, [8, 0]) == 3
+    longer = original() + audio_of([50, 51])
+    write_file("show", longer)
+    expect run_command("{command} --resume").exit_code == 1
+    expect recording() == longer
+  })
+}
