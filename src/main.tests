@@ -548,3 +548,47 @@ test "audio that was added after a run stopped isn't cut off as its padding" wit
     expect recording() == longer
   })
 }
+
+type StandIn = backup | earlier_copy | another_take | longer_take
+
+// The frames from one point to the other are all alike, as in a silence.
+fn with_silence(labels: [Int], silence: [model.Point; 2]) -> List<u8> {
+  audio_of(labels.map(label => if silence[0] <= label < silence[1] { 77 } else { label }))
+}
+
+// The recording's frames all differ from the original's, and the clips' don't.
+fn retake(labels: [Int]) -> List<u8> {
+  audio_of(labels.map(label => if label < model.length { label + 30 } else { label }))
+}
+
+test "whatever has taken the recording's place, resuming edits it rightly or leaves it alone" (
+  sketches: List<Sketch>,
+  silence: [model.Point; 2],
+  failures: [Change; 2],
+  has_large_block: Bool,
+) with scenarios {
+  set_time_limit(120s)
+  kind = each(StandIn.all)
+  edits = model.without_conflicts([Sketch.move(0, 11, 24)] + sketches.first_items(3))
+  arguments = "{command} --block {if has_large_block { "8K" } else { "4K" }}"
+  with_edits(model.edit_list_text(edits), () => {
+    backup = with_silence(model.render([]), silence)
+    write_file("show", backup)
+    if run_with_failures(arguments, [failures[0] % 40, 0]) != 3 { return }
+    earlier = recording()
+    if kind is :earlier_copy and run_with_failure("{arguments} --resume", failures[1]) != 3 {
+      return
+    }
+
+    (stand_in, expected) = match kind {
+      :backup => (backup, with_silence(model.render(edits), silence))
+      :earlier_copy => (earlier, with_silence(model.render(edits), silence))
+      :another_take => (retake(model.render([])), retake(model.render(edits)))
+      :longer_take => (backup + original()[..500], List<u8>())  // It can only be refused.
+    }
+
+    write_file("show", stand_in)
+    exit_code = run_command("{arguments} --resume").exit_code
+    expect (exit_code, recording()) == if exit_code == 0 { (0, expected) } else { (1, stand_in) }
+  })
+}
