@@ -39,7 +39,8 @@
 - A run is refused if the disk has less free space than the report's figure.
 - The report is printed before the edit starts, and the edit doesn't start if printing fails.
   `--resume` prints none.
-- The report's traffic leaves out a few pages at each step, for the records of progress.
+- The report's traffic leaves out a few pages at each step, for the records of progress, and the
+  samples of old audio.
 - Space that's preallocated past the recording's end is given back when the edit starts.
 - A sparse recording's holes keep the space that was reserved for them, even if the run is called
   off. On a file system that can't reserve it, they get it only as they're written.
@@ -47,8 +48,12 @@
 - With no spill file, Ctrl-C and other requests to stop are ignored once writing has begun.
 - Only the user who started a run can read its spill file. If the recording is named by a symbolic
   link, the spill file goes beside the real file.
-- `--resume` is refused if the plan differs, or if the recording's size or a sample of what was
-  written has changed. It's also refused if any clip's contents have changed, unless every clip is
-  already in the recording. To notice that, a run with a spill file reads each clip once more.
+- `--resume` is refused if the plan differs, or if the recording has changed: its size, any byte
+  that an earlier step wrote, or one of 64 sampled pages of old audio. So it reads all that was
+  written. It can't check the blocks of the step that was interrupted.
+- If a run stopped while reserving space, `--resume` is refused while anything but zeros is past the
+  recording's old end, since that may be new audio. The message says what size to cut it back to.
+- `--resume` is also refused if any clip's contents have changed, unless every clip is already in
+  the recording. To notice that, a run with a spill file reads each clip once more.
 - No other program may write to the recording or a clip while a run is at work. That isn't noticed.
 - `--resume` with no spill file exits with 1. The run then either never began or had finished.

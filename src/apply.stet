@@ -59,6 +59,8 @@ pub fn with_spill(recording: io.File, job: Job, spill_path: Path) {
     old_size: job.plan.old_size,
     plan_checksum: identity.plan_checksum(job.plan),
     clip_checksum: identity.clip_checksum(job.clips),
+    written_checksum: 0,
+    old_samples: identity.old_samples(recording, job.plan),
   }
 
   parked = Spill.create(spill_path, progress) catch cause {
@@ -87,13 +89,19 @@ pub fn resume(recording: io.File, job: Job, take left: Spill, spill_path: Path) 
     fail Refusal { message: "a clip has changed since the unfinished run" }
   }
 
-  if not identity.is_as_left(recording, job.plan, left.progress) {
+  written = identity.written_checksum(recording, job.plan, left.progress.next_step)
+  if not identity.is_as_left(recording, job.plan, left.progress, written) {
     fail Refusal { message: "{recording.name} has changed since the unfinished run" }
+  }
+
+  if left.progress.next_step is :reserve and not identity.has_only_padding(recording, job.plan) {
+    advice = "If that isn't audio, cut it back to {job.plan.old_size} bytes"
+    fail Refusal { message: "{recording.name} has grown since the unfinished run. {advice}" }
   }
 
   // The run may have been stopped before its last record, or the file's name, reached the disk.
   {
-    left.confirm()
+    left.confirm(written)
     io.sync_parent(spill_path)
   } catch cause {
     fail Unfinished { cause }

@@ -1,3 +1,4 @@
+import crc
 import file_details
 import system { FakeDisk }
 import ./audio
@@ -70,7 +71,7 @@ test "a run reserves no more than it reported, and then needs no more space" (
   show_holes(recording, hole * 2000)
   Fs.free_bytes = report.cost(work, space.hole_size(recording)).disk_space
   area: storage.Area = if work.uses_spill {
-    :spill(Spill.create("spill", Progress { old_size: 0, plan_checksum: 0 }))
+    :spill(Spill.create("spill", Progress { old_size: 0, plan_checksum: 0, written_checksum: 0 }))
   } else {
     :memory(List.filled(work.plan.parking_size(), u8(0)))
   }
@@ -116,6 +117,25 @@ test "a run that the first release left, with no checksum of its clips, can be f
   progress = Progress { old_size: 50_000, plan_checksum: identity.plan_checksum(work.plan) }
   resume(recording, work, Spill.create("spill", progress), "spill")
   expect Fs.files["show"].size == 60_000 and not Fs.files.has("spill")
+}
+
+test "a run that an earlier release left is checked by its one sample, and can be finished" {
+  Fs.files["show"] = original()
+  recording = io.open_to_write("show")
+  work = prepared(recording, false)
+  plan = work.plan
+  start = Progress { old_size: 50_000, plan_checksum: identity.plan_checksum(plan) }
+  run(recording, work)
+  finished = copy Fs.files["show"]
+
+  at = Int(plan.blocks_in(plan.round_count())[0]) * 4096
+  sample_checksum = crc.crc32(0, finished[at..at + 4096])
+  left = Spill.create("spill", Progress { ..start, next_step: :finish, sample_checksum })
+  recording.write_at(at, [finished[at] ^ 1])
+  expect resume(recording, work, left, "spill") fails Refusal(_)
+  recording.write_at(at, [finished[at]])
+  resume(recording, work, Spill.open("spill"), "spill")
+  expect Fs.files["show"] == finished and not Fs.files.has("spill")
 }
 
 test "a clip that gets shorter during a run stops it" {

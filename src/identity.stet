@@ -7,6 +7,8 @@ import ./rounds { Round }
 import ./sizing { page_size }
 import ./spill { Progress, Step }
 
+const sample_count = 64
+
 // Covers all that decides the transfers, so it also catches a release that plans differently.
 pub fn plan_checksum(plan: Plan) -> u32 {
   var sum = add(add(0, plan.old_size), plan.block_size)
@@ -57,18 +59,39 @@ fn rounds_done(plan: Plan, step: Step) -> Round {
   }
 }
 
-// Covers a page from the last round that was written before this step, or is 0 if there's none.
-pub fn sample_checksum(recording: io.File, plan: Plan, step: Step) -> u32 {
-  round = rounds_done(plan, step)
-  if round == 0 { return 0 }
-  start = Int(plan.blocks_in(round)[0]) * plan.block_size
-  page = recording.read_exact(start, min(page_size, plan.finished.size - start))
-    else fail recording.error(:changed)
+// Covers all that was written to the recording before this step, in the order that it was written.
+pub fn written_checksum(recording: io.File, plan: Plan, step: Step) -> u32 {
+  var sum: u32 = 0
+  for round in 1..=rounds_done(plan, step) {
+    for transfer in plan.writes(round) {
+      recording.read_with(transfer.to, transfer.size, chunk => { sum = crc.crc32(sum, chunk) })
+    }
+  }
+
+  sum
+}
+
+// Each covers a page of the recording before any edit. Reading all of it could cost more than the
+// edit does.
+pub fn old_samples(recording: io.File, plan: Plan) -> List<u32> {
+  sample_starts(plan).map(start => page_checksum(recording, start, plan.old_size))
+}
+
+fn sample_starts(plan: Plan) -> List<Int> {
+  pages = plan.old_size.ceil_div(page_size)
+  count = min(pages, sample_count)
+  List.filled_by(count, i => i * pages / count * page_size)
+}
+
+fn page_checksum(recording: io.File, start: Int, limit: Int) -> u32 {
+  page =
+    recording.read_exact(start, min(page_size, limit - start)) else fail recording.error(:changed)
   crc.crc32(0, page)
 }
 
-// Whether the recording looks as the run left it, and not like a backup that has been put back.
-pub fn is_as_left(recording: io.File, plan: Plan, progress: Progress) -> Bool {
+// Whether the recording is as the run left it, and not a backup or another take that has been put
+// in its place. `written` is its `written_checksum` as it is now.
+pub fn is_as_left(recording: io.File, plan: Plan, progress: Progress, written: u32) -> Bool {
   size = recording.size()
   full_size = max(plan.old_size, plan.finished.size)
   has_right_size = match progress.next_step {
@@ -77,6 +100,42 @@ pub fn is_as_left(recording: io.File, plan: Plan, progress: Progress) -> Bool {
     :finish => size == full_size or size == plan.finished.size
   }
 
-  has_right_size
-    and sample_checksum(recording, plan, progress.next_step) == progress.sample_checksum
+  if not has_right_size { return false }
+  expected = progress.written_checksum else return has_old_style_sample(recording, plan, progress)
+  written == expected and has_old_samples(recording, plan, progress)
+}
+
+// Compares the samples that no step has begun to overwrite or cut off.
+fn has_old_samples(recording: io.File, plan: Plan, progress: Progress) -> Bool {
+  step = progress.next_step
+  last_begun = if step is :write(round) { round } else { rounds_done(plan, step) }
+  starts = sample_starts(plan)
+  for index, expected in progress.old_samples {
+    start = starts[index]
+    is_touched = plan.parking.round_of[start / plan.block_size] <= last_begun
+      or (step is :finish and start + page_size > plan.finished.size)
+    if not is_touched and page_checksum(recording, start, plan.old_size) != expected {
+      return false
+    }
+  }
+
+  true
+}
+
+// Earlier releases recorded only a page from the last round that they had written.
+fn has_old_style_sample(recording: io.File, plan: Plan, progress: Progress) -> Bool {
+  round = rounds_done(plan, progress.next_step)
+  if round == 0 { return true }
+  start = Int(plan.blocks_in(round)[0]) * plan.block_size
+  page_checksum(recording, start, plan.finished.size) == progress.sample_checksum
+}
+
+// Reserving adds only zeros, and when it's taken again it cuts off whatever is past the old end.
+pub fn has_only_padding(recording: io.File, plan: Plan) -> Bool {
+  var is_padding = true
+  recording.read_with(at: plan.old_size, f: chunk => {
+    if chunk.any(byte => byte != 0) { is_padding = false }
+  })
+
+  is_padding
 }

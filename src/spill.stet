@@ -24,9 +24,11 @@ pub data Progress {
   serial: Size = 0,
   old_size: Size,
   plan_checksum: u32,
-  next_step: Step = :reserve,  // All the earlier steps are safely on the disk.
-  sample_checksum: u32 = 0,    // Of some audio that they wrote.
-  clip_checksum: u32? = none,  // The first release didn't record one.
+  next_step: Step = :reserve,     // All the earlier steps are safely on the disk.
+  sample_checksum: u32 = 0,       // Earlier releases recorded this in place of the last two fields.
+  clip_checksum: u32? = none,     // The first release didn't record one.
+  written_checksum: u32? = none,  // Of all the audio that the earlier steps wrote.
+  old_samples: List<u32> = [],    // Of pages of the recording, before any edit.
 }
 
 Progress is Bytes { is_saved = true }
@@ -55,15 +57,23 @@ pub fn Spill.open(path: Path) -> Spill {
   Spill { file, progress, has_both_records: records.size == 2 }
 }
 
+// Counts audio that has been written to the recording toward the next record.
+pub fn Spill.add_written(edit self, audio: [u8]) {
+  sum = @progress.written_checksum else panic("a run starts or resumes with a checksum")
+  @progress.written_checksum = crc.crc32(sum, audio)
+}
+
 // Records that every step before this one is on the disk.
-pub fn Spill.advance(edit self, next_step: Step, sample_checksum: u32) {
-  @progress = Progress { ..@progress, next_step, sample_checksum }
+pub fn Spill.advance(edit self, next_step: Step) {
+  @progress.next_step = next_step
   @replace_older_record()
   @replace_older_record()
 }
 
 // Puts the progress that an earlier run left in both records, and on the disk.
-pub fn Spill.confirm(edit self) {
+pub fn Spill.confirm(edit self, written_checksum: u32) {
+  @progress.written_checksum = written_checksum  // An earlier release's record has none.
+
   // The newer record reads back even if its sync failed. But if the other is torn, then that was
   // written later, so this one is on the disk, and mustn't be put at risk.
   if @has_both_records { @save_progress() }
@@ -86,7 +96,7 @@ fn encode(progress: Progress) -> List<u8> {
 
   var page = List.filled(4, u8(0))
   bytes.encode_to(progress, edit page)
-  if page.size > page_size { panic("a record is a few numbers, so it fits in a page") }
+  if page.size > page_size { panic("a record is under 100 numbers, so it fits in a page") }
   page.grow_to(page_size, 0)
   page.store_le32(0, crc.crc32(0, page[4..]))
   page

@@ -8,7 +8,7 @@ test "the latest record is the one that's read" {
   var spill = Spill.create("spill", start)
   expect Spill.open("spill").progress == start
   for step in [Step.park(1), Step.write(1), Step.finish] {
-    spill.advance(step, 9)
+    spill.advance(step)
     expect Spill.open("spill").progress == spill.progress and spill.progress.next_step == step
   }
 
@@ -17,8 +17,8 @@ test "the latest record is the one that's read" {
 
 test "a damaged record gives way to the other, which names the same step" (position: u16) {
   var spill = Spill.create("spill", start)
-  spill.advance(:park(1), 0)
-  spill.advance(:write(1), 0)
+  spill.advance(:park(1))
+  spill.advance(:write(1))
   Fs.files["spill"][Int(position) % header_size] ^= 1
   expect Spill.open("spill").progress.next_step == :write(1)
 }

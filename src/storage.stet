@@ -1,6 +1,5 @@
 // Carries out the steps of a plan on real files.
 import io
-import ./identity
 import ./job { Job, recording_limit, spill_limit }
 import ./plan { Place, Transfer }
 import ./rounds
@@ -85,9 +84,7 @@ pub fn Storage.perform(edit self, step: Step) {
 
 // Records that all the steps before this one are done.
 pub fn Storage.advance(edit self, next_step: Step) {
-  if edit @area is :spill(parked) {
-    parked.advance(next_step, identity.sample_checksum(@recording, @job.plan, next_step))
-  }
+  if edit @area is :spill(parked) { parked.advance(next_step) }
 }
 
 // Takes all the disk space that the run needs, so that a full disk stops it before any audio is
@@ -188,7 +185,10 @@ fn Storage.gather(edit self, source: Place, from: Int, at: Int, size: Int) {
 fn Storage.flush(edit self, size: Int, target: Target, to: Int) {
   if size == 0 { return }
   match target {
-    :recording => @recording.write_at(to, @buffer[..size])
+    :recording => {
+      @recording.write_at(to, @buffer[..size])
+      if edit @area is :spill(parked) { parked.add_written(@buffer[..size]) }
+    }
     :parking => match edit @area {
       :memory(parked) => parked[to..to + size].copy_from(@buffer[..size])
       :spill(parked) => parked.file.write_at(spill.header_size + to, @buffer[..size])
