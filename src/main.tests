@@ -592,3 +592,12 @@ test "whatever has taken the recording's place, resuming edits it rightly or lea
     expect (exit_code, recording()) == if exit_code == 0 { (0, expected) } else { (1, stand_in) }
   })
 }
+
+test "a run whose edits were piped in can be finished" with scenarios {
+  with_edits("", () => {
+    main_host().edit_disk(disk => { disk.failing_changes = [25] })
+    expect run_command(command.replace("edits", "-"), input: "cut 0 1").exit_code == 3
+    expect run_command("{command.replace("edits ", "")} --resume") == CommandResult {}
+    expect recording() == original()[frame_size..]
+  })
+}
