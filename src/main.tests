@@ -593,11 +593,33 @@ test "whatever has taken the recording's place, resuming edits it rightly or lea
   })
 }
 
+const resume_without_edits = "{command.replace("edits ", "")} --resume"
+
 test "a run whose edits were piped in can be finished" with scenarios {
   with_edits("", () => {
     main_host().edit_disk(disk => { disk.failing_changes = [25] })
     expect run_command(command.replace("edits", "-"), input: "cut 0 1").exit_code == 3
-    expect run_command("{command.replace("edits ", "")} --resume") == CommandResult {}
+    expect run_command(resume_without_edits) == CommandResult {}
     expect recording() == original()[frame_size..]
+  })
+}
+
+// The comment's length moves the end of the list across a few pages.
+test "wherever any run stopped, it can be finished without its edit list" (
+  sketches: List<Sketch>,
+  comment_size: u16,
+  failures: [Change; 2],
+) with scenarios {
+  set_time_limit(120s)
+  edits = model.without_conflicts([Sketch.move(0, 11, 24)] + sketches.first_items(4))
+  with_edits("#{"é".repeat(comment_size % 5000)}\n{model.edit_list_text(edits)}", () => {
+    leave_free(figure(run_command("{command} -n").stdout, "extra disk space"))
+    if run_with_failure(command, failures[0]) != 3 { return }
+    main_host().run_function(() => io.remove("edits"))
+    exit_code = run_with_failure(resume_without_edits, failures[1])
+    scenarios.power_loss()
+    is_called_off = exit_code != 0 and not has_spill()
+    if has_spill() { expect run_command(resume_without_edits) == CommandResult {} }
+    expect recording() == if is_called_off { original() } else { audio_of(model.render(edits)) }
   })
 }
