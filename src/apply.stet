@@ -16,9 +16,9 @@ pub data Unfinished { cause: io.Error }
 pub data Damaged { cause: io.Error }
 
 // Whether the file is the recording or the spill file, and the plan lets it be this large.
-spec fn fits(file: io.File, size: Int, plan: Plan, recording: io.File, spill_path: Path) -> Bool {
-  (file.name == recording.name and size <= recording_limit(plan))
-    or (file.name == spill_path.display() and size <= spill_limit(plan))
+spec fn fits(file: io.File, size: Int, job: Job, recording: io.File, spill_path: Path) -> Bool {
+  (file.name == recording.name and size <= recording_limit(job.plan))
+    or (file.name == spill_path.display() and size <= spill_limit(job))
 }
 
 pub fn in_memory(recording: io.File, job: Job) {
@@ -47,12 +47,12 @@ pub fn in_memory(recording: io.File, job: Job) {
 
 pub fn with_spill(recording: io.File, job: Job, spill_path: Path) {
   claim before io.File.write_at(file, at, bytes) {
-    fits(file, at + bytes.size, job.plan, recording, spill_path)
+    fits(file, at + bytes.size, job, recording, spill_path)
   }
 
-  claim before io.File.resize(file, size) { fits(file, size, job.plan, recording, spill_path) }
+  claim before io.File.resize(file, size) { fits(file, size, job, recording, spill_path) }
   claim before io.save_new_private(path, bytes, _) {
-    path == spill_path and bytes.size <= spill_limit(job.plan)
+    path == spill_path and bytes.size <= spill_limit(job)
   }
 
   progress = Progress {
@@ -63,7 +63,7 @@ pub fn with_spill(recording: io.File, job: Job, spill_path: Path) {
     old_samples: identity.old_samples(recording, job.plan),
   }
 
-  parked = Spill.create(spill_path, progress) catch cause {
+  parked = Spill.create(spill_path, progress, job.input_pages) catch cause {
     if may_exist(spill_path) { fail Unfinished { cause } }
     fail cause
   }
@@ -75,10 +75,10 @@ pub fn with_spill(recording: io.File, job: Job, spill_path: Path) {
 pub fn resume(recording: io.File, job: Job, take left: Spill, spill_path: Path) {
   proved require left.file.name == spill_path.display()
   claim before io.File.write_at(file, at, bytes) {
-    fits(file, at + bytes.size, job.plan, recording, spill_path)
+    fits(file, at + bytes.size, job, recording, spill_path)
   }
 
-  claim before io.File.resize(file, size) { fits(file, size, job.plan, recording, spill_path) }
+  claim before io.File.resize(file, size) { fits(file, size, job, recording, spill_path) }
   claim io.save_new_private never called
 
   if identity.plan_checksum(job.plan) != left.progress.plan_checksum {

@@ -28,7 +28,8 @@ test "a disk that fills up after the check leaves the recording as it was" {
   work = prepared(recording, each(true, false))
 
   // The space runs out in the spill file's header, in its parking area, or in the recording.
-  needed = 10_000 + if work.uses_spill { spill.header_size + work.plan.parking_size() } else { 0 }
+  needed = 10_000
+    + if work.uses_spill { work.parking_start() + work.plan.parking_size() } else { 0 }
   Fs.free_bytes = each(2000, needed / 2, needed - 1)
   expect run(recording, work) fails io.Error { reason: :full, .. }
   expect Fs.files["show"] == original() and not Fs.files.has("spill")
@@ -70,8 +71,9 @@ test "a run reserves no more than it reported, and then needs no more space" (
 
   show_holes(recording, hole * 2000)
   Fs.free_bytes = report.cost(work, space.hole_size(recording)).disk_space
+  progress = Progress { old_size: 0, plan_checksum: 0, written_checksum: 0 }
   area: storage.Area = if work.uses_spill {
-    :spill(Spill.create("spill", Progress { old_size: 0, plan_checksum: 0, written_checksum: 0 }))
+    :spill(Spill.create("spill", progress, work.input_pages))
   } else {
     :memory(List.filled(work.plan.parking_size(), u8(0)))
   }
@@ -95,10 +97,10 @@ test "the report has the traffic that reaches the disk" {
     if call.result is :ok(size) { read_size += size }
   }
 
-  // The report leaves out the spill file's header, and the two records of each step.
+  // The report leaves out the spill file's first two records, and the two of each step.
   var overhead = 0, step = Step.reserve
   if work.uses_spill {
-    overhead = spill.header_size
+    overhead = spill.records_size
     while step_after(step, work.plan) is some(next) {
       overhead += 2 * 4096
       step = next
@@ -115,7 +117,7 @@ test "a run that the first release left, with no checksum of its clips, can be f
   recording = io.open_to_write("show")
   work = prepared(recording, false)
   progress = Progress { old_size: 50_000, plan_checksum: identity.plan_checksum(work.plan) }
-  resume(recording, work, Spill.create("spill", progress), "spill")
+  resume(recording, work, Spill.create("spill", progress, []), "spill")
   expect Fs.files["show"].size == 60_000 and not Fs.files.has("spill")
 }
 
@@ -130,7 +132,7 @@ test "a run that an earlier release left is checked by its one sample, and can b
 
   at = Int(plan.blocks_in(plan.round_count())[0]) * 4096
   sample_checksum = crc.crc32(0, finished[at..at + 4096])
-  left = Spill.create("spill", Progress { ..start, next_step: :finish, sample_checksum })
+  left = Spill.create("spill", Progress { ..start, next_step: :finish, sample_checksum }, [])
   recording.write_at(at, [finished[at] ^ 1])
   expect resume(recording, work, left, "spill") fails Refusal(_)
   recording.write_at(at, [finished[at]])

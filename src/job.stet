@@ -7,7 +7,7 @@ import ./blocks { BlockSize }
 import ./edit_list
 import ./plan { Plan }
 import ./sizing
-import ./spill
+import ./spill { Spill }
 import ./timeline
 
 // Why a run won't start.
@@ -15,13 +15,22 @@ pub data Refusal { message: Text }
 
 pub data Settings { format: Format, block_size: BlockSize?, batch_size: Size?, in_memory: Bool }
 
-pub data Job { plan: Plan, clips: List<io.File>, clip_bytes: Int, uses_spill: Bool }
+pub data Job {
+  plan: Plan,
+  clips: List<io.File>,
+  clip_bytes: Int,
+  uses_spill: Bool,
+  input_pages: List<u8>,  // As the spill file has them.
+}
+
+// Where the spill file's parking area starts.
+pub fn Job.parking_start(self) -> Int { spill.records_size + @input_pages.size }
 
 // The largest that the recording and the spill file get during the run.
 pub spec fn recording_limit(plan: Plan) -> Int { max(plan.old_size, plan.finished.size) }
 
-pub spec fn spill_limit(plan: Plan) -> Int {
-  spill.header_size + plan.parking.slot_count * plan.block_size
+pub spec fn spill_limit(job: Job) -> Int {
+  spill.records_size + job.input_pages.size + job.plan.parking.slot_count * job.plan.block_size
 }
 
 // The old size isn't the file's size if a run has been at work on it.
@@ -62,7 +71,25 @@ pub fn prepare(
 
   // A plan that writes nothing can't be left half done.
   uses_spill = not settings.in_memory and planned.round_count() > 0
-  Job { plan: planned, clips, clip_bytes: clip_lengths.sum() * format.frame_size, uses_spill }
+  clip_bytes = clip_lengths.sum() * format.frame_size
+  input_pages = spill.Inputs { edits }.pages()
+  Job { plan: planned, clips, clip_bytes, uses_spill, input_pages }
+}
+
+// Plans the run that left this spill file again. With no edits, it uses those that were saved.
+pub fn prepare_rest(
+  recording: io.File,
+  left: Spill,
+  edits: Str?,
+  clip_folder: Path,
+  settings: Settings,
+) -> Job {
+  input_pages = left.input_pages
+  saved = spill.decode<spill.Inputs>(input_pages)
+  text = edits
+    else saved?.edits
+    else fail Refusal { message: "the spill file has no copy of the edits, so give EDITS" }
+  Job { ..prepare(recording, left.progress.old_size, text, clip_folder, settings), input_pages }
 }
 
 fn open_clip(folder: Path, name: Str, recording: io.File) -> io.File {

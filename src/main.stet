@@ -1,4 +1,5 @@
 // recut RECORDING EDITS --rate HZ --channels N --bits N
+// recut RECORDING [EDITS] --resume --rate HZ --channels N --bits N
 import cli
 import file_details
 import io
@@ -16,17 +17,19 @@ import ./storage { Storage }
 // Cuts, moves and repeats parts of a raw recording, and inserts clips, inside the same file.
 data Options {
   recording: cli.File,
-  edits: cli.FileOrDash,
+  edits: cli.FileOrDash?,  // the edit list, which --resume doesn't need
   rate: audio.Rate,  // frames per second
   channels: audio.Channels,  // samples in a frame
   bits: audio.Bits,  // bits in a sample
   dry_run: Bool,  // report the traffic and extra space, and change nothing
   in_memory: Bool,  // use no spill file, at the risk of the recording if the run is cut short
-  resume: Bool,  // finish a run that was cut short, given the same edits and options
+  resume: Bool,  // finish a run that was cut short, given the same options
   clips: cli.File?,  // the folder of clips to insert, if not the current one
   block: BlockOption?,  // the size of a block, such as 64K
   batch: ByteCount?,  // how much to park when writing is stuck, such as 1M
-} where not (resume and (dry_run or in_memory)), "--resume can't go with --dry-run or --in-memory"
+}
+  where not (resume and (dry_run or in_memory)), "--resume can't go with --dry-run or --in-memory",
+    resume or edits is not none, "EDITS is required"
 
 Options is cli.Cli {
   recording as "RECORDING"
@@ -109,8 +112,7 @@ fn run(options: Options) {
       and (Storage.perform never called or Storage.release returned _)
   }
 
-  edits = io.reader_or_stdin(options.edits.path()).read_all().into_text()
-    else fail Refusal { message: "the edit list isn't UTF-8" }
+  edits: Text? = if options.edits is some(file) { read_edits(file) } else { none }
   recording = open_recording(options.recording.path(), options.dry_run)
 
   // The spill file is beside the real file, so that a run that's given a link still finds it.
@@ -118,8 +120,13 @@ fn run(options: Options) {
   if options.resume {
     resume(recording, edits, spill_path, options)
   } else {
-    start(recording, edits, spill_path, options)
+    start(recording, edits else panic("only --resume may have no edits"), spill_path, options)
   }
+}
+
+fn read_edits(file: cli.FileOrDash) -> Text {
+  io.reader_or_stdin(file.path()).read_all().into_text()
+    else fail Refusal { message: "the edit list isn't UTF-8" }
 }
 
 // Whether a report has been printed whose figure covers the job, for the size that the file has.
@@ -131,7 +138,7 @@ spec fn was_reported(work: job.Job, recording: io.File) -> Bool {
       costs.disk_space
           >= job.recording_limit(work.plan)
             - work.plan.old_size
-            + (if work.uses_spill { job.spill_limit(work.plan) } else { 0 })
+            + (if work.uses_spill { job.spill_limit(work) } else { 0 })
         and any io.write_stdout(printed) returned _ { printed == text.bytes }
     }
 }
@@ -144,7 +151,7 @@ fn start(recording: io.File, edits: Str, spill_path: Path, options: Options) {
   if io.exists(spill_path) { fail MustResume { spill_name: spill_path.display() } }
   check_has_one_name(recording)
   job.check_is_raw(recording)
-  work = prepare(recording, recording.size(), edits, options)
+  work = job.prepare(recording, recording.size(), edits, options.clip_folder(), options.settings())
   cost = report.cost(work, space.hole_size(recording))
 
   // The report comes first, so that a failure to print can't make a finished edit look undone.
@@ -161,7 +168,7 @@ fn start(recording: io.File, edits: Str, spill_path: Path, options: Options) {
 
 // This has to be asked for. If running the same command again resumed, then retrying a run that was
 // killed just after it had finished would make the edits twice.
-fn resume(recording: io.File, edits: Str, spill_path: Path, options: Options) {
+fn resume(recording: io.File, edits: Str?, spill_path: Path, options: Options) {
   if not io.exists(spill_path) {
     check_has_one_name(recording)
     fail Refusal { message: "there's no unfinished run to resume" }
@@ -171,7 +178,7 @@ fn resume(recording: io.File, edits: Str, spill_path: Path, options: Options) {
     fail Refusal { message: "{spill_path} is damaged, or isn't a spill file" }
   }
 
-  work = prepare(recording, left.progress.old_size, edits, options)
+  work = job.prepare_rest(recording, left, edits, options.clip_folder(), options.settings())
   apply.resume(recording, work, left, spill_path)
 }
 
@@ -187,15 +194,15 @@ fn check_has_one_name(recording: io.File) {
 
 fn Options.format(self) -> audio.Format { audio.Format(@rate, @channels, @bits) }
 
-fn prepare(recording: io.File, old_size: Size, edits: Str, options: Options) -> job.Job {
-  chosen = job.Settings {
-    format: options.format(),
-    block_size: options.block?.size,
-    batch_size: options.batch?.size,
-    in_memory: options.in_memory,
-  }
+fn Options.clip_folder(self) -> Path { @clips?.path() else "." }
 
-  job.prepare(recording, old_size, edits, options.clips?.path() else ".", chosen)
+fn Options.settings(self) -> job.Settings {
+  job.Settings {
+    format: @format(),
+    block_size: @block?.size,
+    batch_size: @batch?.size,
+    in_memory: @in_memory,
+  }
 }
 
 // The lock keeps other runs away until the file is closed.
@@ -214,7 +221,7 @@ fn open_recording(path: Path, is_dry_run: Bool) -> io.File {
   file
 }
 
-const resume_advice = "To finish it, repeat its command with --resume"
+const resume_advice = "To finish it, repeat its command with --resume in place of EDITS"
 
 fn complain(exit_code: u8, message: Str) -> u8 {
   io.report(exit_code, "recut: {system.unquoted_line(message)}")

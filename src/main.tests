@@ -65,11 +65,11 @@ test "the report, worked by hand" with scenarios {
     expect run_command("{command} --in-memory --dry-run") == CommandResult { stdout: expected }
 
     // A spill file is filled with zeros first, and what's parked is written and read once more.
-    // The clip is read once more too, for its checksum.
+    // The clip is read once more too, for its checksum, and the edit list is saved in a page.
     report = run_command("{command} --dry-run").stdout
     expect figure(report, "read") == 11_712 + 18_712 + 7000
-    expect figure(report, "written") == 25_712 + 8192 + 11_712
-    expect figure(report, "extra disk space") == 8192 + 8192 + 8192
+    expect figure(report, "written") == 25_712 + 8192 + 11_712 + 4096
+    expect figure(report, "extra disk space") == 8192 + 8192 + 8192 + 4096
     expect figure(report, "memory for parking") == 0
   })
 }
@@ -132,6 +132,12 @@ test "a wrong option exits with 2" with scenarios {
   option =
     each("--bits 12", "--rate 0", "--channels 0", "--block 1000", "--block 0", "--batch some")
   with_edits("", () => { expect run_command("{command} {option}").exit_code == 2 })
+}
+
+test "only --resume may leave out the edits" with scenarios {
+  with_edits("", () => {
+    expect run_command(command.replace("edits ", "")).exit_code == 2
+  })
 }
 
 test "any edits give what the model renders, in the space that the dry run said" (
@@ -621,5 +627,17 @@ test "wherever any run stopped, it can be finished without its edit list" (
     is_called_off = exit_code != 0 and not has_spill()
     if has_spill() { expect run_command(resume_without_edits) == CommandResult {} }
     expect recording() == if is_called_off { original() } else { audio_of(model.render(edits)) }
+  })
+}
+
+test "if the saved edit list is damaged, the run can be finished by giving it again"
+    with scenarios {
+  with_edits("cut 0 1", () => {
+    expect run_with_failure(command, 25) == 3
+    main_host().edit_disk(disk => { disk.files["show.spill"][8192 + 12] ^= 1 })
+    expect run_command(resume_without_edits)
+      == refusal("the spill file has no copy of the edits, so give EDITS")
+    expect run_command("{command} --resume") == CommandResult {}
+    expect recording() == original()[frame_size..]
   })
 }

@@ -3,7 +3,6 @@ import ./audio { Format }
 import ./job { Job, recording_limit, spill_limit }
 import ./plan { Plan }
 import ./sizing { page_size }
-import ./spill
 
 // Each of these is a number of bytes.
 pub data Cost { read: Int, written: Int, disk_space: Int, memory: Int }
@@ -14,11 +13,11 @@ pub fn cost(job: Job, hole_size: Size) -> Cost {
   claim result.disk_space
     >= recording_limit(job.plan).round_up(page_size)
       - job.plan.old_size.round_up(page_size)
-      + if job.uses_spill { spill_limit(job.plan) } else { 0 }
+      + if job.uses_spill { spill_limit(job) } else { 0 }
   claim result.disk_space
     >= recording_limit(job.plan)
       - job.plan.old_size
-      + if job.uses_spill { spill_limit(job.plan) } else { 0 }
+      + if job.uses_spill { spill_limit(job) } else { 0 }
 
   plan = job.plan
   growth = max(plan.finished.size - plan.old_size, 0)
@@ -34,8 +33,8 @@ pub fn cost(job: Job, hole_size: Size) -> Cost {
 
   if job.uses_spill {
     result.read += job.clip_bytes  // For their checksum.
-    result.written += plan.parking_size() + plan.totals.bytes_parked
-    result.disk_space += spill.header_size + plan.parking_size()
+    result.written += job.input_pages.size + plan.parking_size() + plan.totals.bytes_parked
+    result.disk_space += job.parking_start() + plan.parking_size()
   } else {
     result.read -= plan.totals.bytes_unparked
     result.memory = plan.parking_size()

@@ -2,19 +2,21 @@
 //
 //   page 0    a record of the progress, whose serial number is even
 //   page 1    another, whose number is odd
+//   then      the run's inputs, in whole pages that are never rewritten
 //   the rest  the parking area
 //
 // A new record replaces the older of the two, so the newer survives if that write is torn. A step
 // destroys what the one before it read, so it begins only once both records name it. Either is then
-// enough to resume from. A record is a CRC-32 of the rest of its page, and then an encoded Progress
-// and zeros.
+// enough to resume from.
+//
+// A record, like the inputs, is a CRC-32 of the rest of it, and then an encoded value and zeros.
 import bytes { Bytes }
 import crc
 import io
 import ./rounds { Round }
 import ./sizing { page_size }
 
-pub const header_size = 2 * page_size
+pub const records_size = 2 * page_size
 
 // A run takes these steps in order, parking and writing once for each round. No step overwrites
 // what it reads, so one that was interrupted can be taken again.
@@ -25,17 +27,27 @@ pub data Progress {
   old_size: Size,
   plan_checksum: u32,
   next_step: Step = :reserve,     // All the earlier steps are safely on the disk.
-  sample_checksum: u32 = 0,       // Earlier releases recorded this in place of the last two fields.
+  sample_checksum: u32 = 0,       // Earlier releases recorded this in place of written_checksum.
   clip_checksum: u32? = none,     // The first release didn't record one.
   written_checksum: u32? = none,  // Of all the audio that the earlier steps wrote.
   old_samples: List<u32> = [],    // Of pages of the recording, before any edit.
+  inputs_size: Size = 0,          // Earlier releases saved no inputs.
 }
 
 Progress is Bytes { is_saved = true }
 
+// What it takes to plan the run again. A list that was piped in exists nowhere else, and can't be
+// worked out again from a half-edited recording.
+pub data Inputs { edits: Text }
+
+Inputs is Bytes { is_saved = true }
+
+pub fn Inputs.pages(self) -> List<u8> { encode(self) }
+
 pub type Spill {
   pub readonly file: io.File,
   pub readonly progress: Progress,
+  pub readonly input_pages: List<u8>,
   has_both_records: Bool = true,
 }
 
@@ -43,18 +55,20 @@ pub type Spill {
 pub data Unreadable {}
 
 // The file appears with its first record already in it, so one with no record was never ours.
-pub fn Spill.create(path: Path, progress: Progress) -> Spill {
-  page = encode(progress)
-  io.save_new_private(path, page + page)
-  Spill { file: io.open_to_write(path, create: false), progress }
+pub fn Spill.create(path: Path, start: Progress, input_pages: [u8]) -> Spill {
+  progress = Progress { ..start, inputs_size: input_pages.size }
+  page = encode_record(progress)
+  io.save_new_private(path, page + page + input_pages)
+  Spill { file: io.open_to_write(path, create: false), progress, input_pages }
 }
 
 pub fn Spill.open(path: Path) -> Spill {
   file = io.open_to_write(path, create: false)
-  header = file.read_exact(0, header_size) else fail Unreadable {}
-  records = header.chunks(page_size).filter_map(page => decode(page))
+  header = file.read_exact(0, records_size) else fail Unreadable {}
+  records = header.chunks(page_size).filter_map(page => decode<Progress>(page))
   progress = records.max_by(record => record.serial) else fail Unreadable {}
-  Spill { file, progress, has_both_records: records.size == 2 }
+  input_pages = file.read_exact(records_size, progress.inputs_size) else fail Unreadable {}
+  Spill { file, progress, input_pages, has_both_records: records.size == 2 }
 }
 
 // Counts audio that has been written to the recording toward the next record.
@@ -87,23 +101,29 @@ fn Spill.replace_older_record(edit self) {
 }
 
 fn Spill.save_progress(self) {
-  @file.write_at(@progress.serial % 2 * page_size, encode(@progress))
+  @file.write_at(@progress.serial % 2 * page_size, encode_record(@progress))
   @file.sync()
 }
 
-fn encode(progress: Progress) -> List<u8> {
+fn encode_record(progress: Progress) -> List<u8> {
   claim result.size == page_size
 
-  var page = List.filled(4, u8(0))
-  bytes.encode_to(progress, edit page)
-  if page.size > page_size { panic("a record is under 100 numbers, so it fits in a page") }
-  page.grow_to(page_size, 0)
-  page.store_le32(0, crc.crc32(0, page[4..]))
+  page = encode(progress)
+  if page.size != page_size { panic("a record is under 100 numbers, so it fits in a page") }
   page
 }
 
-fn decode(page: [u8]) -> Progress? {
-  if page.le32(0) != crc.crc32(0, page[4..]) { return none }
+fn encode<T: Bytes<bytes.Anywhere>>(value: T) -> List<u8> {
+  var pages = List.filled(4, u8(0))
+  bytes.encode_to(value, edit pages)
+  pages.grow_to(pages.size.round_up(page_size), 0)
+  pages.store_le32(0, crc.crc32(0, pages[4..]))
+  pages
+}
+
+// Returns none if the pages are damaged, or there are none.
+pub fn decode<T: Bytes<bytes.Anywhere>>(pages: [u8]) -> T? {
+  if try pages.le32(0) != crc.crc32(0, pages[4..]) { return none }
   var at = 4
-  bytes.try_decode_at<Progress>(page, edit at)
+  bytes.try_decode_at<T>(pages, edit at)
 }

@@ -24,6 +24,7 @@ pub fn Storage.new(recording: io.File, job: Job, take area: Area) -> Storage {
 pub spec fn Storage.is_for_same_run(self, other: Storage) -> Bool {
   @recording.name == other.recording.name
     and identical(@job.plan, other.job.plan)
+    and @job.input_pages.size == other.job.input_pages.size
     and @spill_name() == other.spill_name()
 }
 
@@ -35,7 +36,7 @@ spec fn Storage.is_spill(self, file: io.File) -> Bool { @spill_name() == file.na
 
 spec fn Storage.fits(self, file: io.File, size: Int) -> Bool {
   (file.name == @recording.name and size <= recording_limit(@job.plan))
-    or (@is_spill(file) and size <= spill_limit(@job.plan))
+    or (@is_spill(file) and size <= spill_limit(@job))
 }
 
 // How much of the target may be written.
@@ -93,7 +94,7 @@ fn Storage.reserve(edit self) {
   plan = @job.plan
   @buffer.fill(0)
   if @area is :spill(parked) {
-    pad(parked.file, spill.header_size, spill.header_size + plan.parking_size(), @buffer)
+    pad(parked.file, @job.parking_start(), @job.parking_start() + plan.parking_size(), @buffer)
   }
 
   if plan.finished.size > plan.old_size {
@@ -176,7 +177,7 @@ fn Storage.gather(edit self, source: Place, from: Int, at: Int, size: Int) {
     :clip(clip) => read_fully(@job.clips[clip], from, edit into)
     :parking => match @area {
       :memory(parked) => into.copy_from(parked[from..from + size])
-      :spill(parked) => read_fully(parked.file, spill.header_size + from, edit into)
+      :spill(parked) => read_fully(parked.file, @job.parking_start() + from, edit into)
     }
   }
 }
@@ -191,7 +192,7 @@ fn Storage.flush(edit self, size: Int, target: Target, to: Int) {
     }
     :parking => match edit @area {
       :memory(parked) => parked[to..to + size].copy_from(@buffer[..size])
-      :spill(parked) => parked.file.write_at(spill.header_size + to, @buffer[..size])
+      :spill(parked) => parked.file.write_at(@job.parking_start() + to, @buffer[..size])
     }
   }
 }
