@@ -641,3 +641,14 @@ test "if the saved edit list is damaged, the run can be finished by giving it ag
     expect recording() == original()[frame_size..]
   })
 }
+
+test "a clip that's already in the recording needn't exist to finish the run" with scenarios {
+  edits: List<Sketch> = [:cut(0, 9), :insert(true, 0)]
+  with_edits(model.edit_list_text(edits), () => {
+    expect run_with_failure(command, 50) == 3
+    expect recording().starts_with(audio_of(model.clip_labels("long")))
+    main_host().run_function(() => io.remove("long"))
+    expect run_command("{command} --resume") == CommandResult {}
+    expect recording() == audio_of(model.render(edits))
+  })
+}
