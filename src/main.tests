@@ -652,3 +652,50 @@ test "a clip that's already in the recording needn't exist to finish the run" wi
     expect recording() == audio_of(model.render(edits))
   })
 }
+
+// Whether each of the clip's frames is where the finished recording has it.
+fn is_in_recording(name: Str, edits: [Sketch]) -> Bool {
+  audio = recording()
+  for index, label in model.render(edits) {
+    frame = audio.slice(index * frame_size, (index + 1) * frame_size)
+    if model.clip_labels(name).has(label) and frame != audio_of([label]) { return false }
+  }
+
+  true
+}
+
+type Fate = removed | shortened | replaced
+
+test "whatever happens to a clip, it holds up a run only while it's needed" (
+  sketches: List<Sketch>,
+  places: [model.Point; 2],
+  nth: Change,
+  fate: Fate,
+) with scenarios {
+  set_time_limit(120s)
+  name = each("short", "long")
+  inserts: List<Sketch> = [:insert(false, places[0]), :insert(true, places[1]), :move(0, 11, 24)]
+  edits = model.without_conflicts(inserts + sketches.first_items(3))
+  with_edits(model.edit_list_text(edits), () => {
+    if run_with_failure(command, nth) != 3 { return }
+    is_used_up = is_in_recording(name, edits)
+
+    // This is enough to finish the step that was interrupted, and to record that.
+    if is_used_up and run_with_failure(resume_without_edits, 16) != 3 { return }
+    clip = audio_of(model.clip_labels(name))
+    match fate {
+      :removed => main_host().run_function(() => io.remove("./{name}"))
+      :shortened => write_file(name, clip[frame_size..])
+      :replaced => write_file(name, clip.reversed())
+    }
+
+    if not is_used_up {
+      half_done = recording()
+      expect run_command(resume_without_edits).exit_code == 1 and recording() == half_done
+      write_file(name, clip)
+    }
+
+    expect run_command(resume_without_edits) == CommandResult {}
+    expect recording() == audio_of(model.render(edits))
+  })
+}
