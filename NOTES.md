@@ -53,7 +53,9 @@
   written. It can't check the blocks of the step that was interrupted.
 - If a run stopped while reserving space, `--resume` is refused while anything but zeros is past the
   recording's old end, since that may be new audio. The message says what size to cut it back to.
-- `--resume` is also refused if any clip's contents have changed, unless every clip is already in
-  the recording. To notice that, a run with a spill file reads each clip once more.
+- `--resume` is also refused if a clip that it still needs has changed. To notice that, a run with a
+  spill file reads each clip once more, and so does its dry run. A clip that's used up may be gone.
+- If the spill file's copy of the edit list is damaged, `--resume` needs the list and every clip,
+  and checks only the clips' lengths.
 - No other program may write to the recording or a clip while a run is at work. That isn't noticed.
 - `--resume` with no spill file exits with 1. The run then either never began or had finished.

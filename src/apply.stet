@@ -58,7 +58,6 @@ pub fn with_spill(recording: io.File, job: Job, spill_path: Path) {
   progress = Progress {
     old_size: job.plan.old_size,
     plan_checksum: identity.plan_checksum(job.plan),
-    clip_checksum: identity.clip_checksum(job.clips),
     written_checksum: 0,
     old_samples: identity.old_samples(recording, job.plan),
   }
@@ -71,7 +70,7 @@ pub fn with_spill(recording: io.File, job: Job, spill_path: Path) {
   follow(recording, job, parked, spill_path)
 }
 
-// Refuses to go on with anything but the run that left this spill file.
+// The job comes from `job.prepare_rest`. Refuses a recording that isn't as the run left it.
 pub fn resume(recording: io.File, job: Job, take left: Spill, spill_path: Path) {
   proved require left.file.name == spill_path.display()
   claim before io.File.write_at(file, at, bytes) {
@@ -80,14 +79,6 @@ pub fn resume(recording: io.File, job: Job, take left: Spill, spill_path: Path) 
 
   claim before io.File.resize(file, size) { fits(file, size, job, recording, spill_path) }
   claim io.save_new_private never called
-
-  if identity.plan_checksum(job.plan) != left.progress.plan_checksum {
-    fail Refusal { message: "these edits, clips or options aren't those of the unfinished run" }
-  }
-
-  if not identity.has_same_clips(job.clips, job.plan, left.progress) {
-    fail Refusal { message: "a clip has changed since the unfinished run" }
-  }
 
   written = identity.written_checksum(recording, job.plan, left.progress.next_step)
   if not identity.is_as_left(recording, job.plan, left.progress, written) {

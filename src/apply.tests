@@ -10,12 +10,21 @@ with Fs, Disk, FileInfo, FileControl = FakeDisk.new(), Signals = sockets.FakeSig
 
 fn original() -> List<u8> { List.filled_by(50_000, at => u8(at % 251)) }
 
+const edit_list = "move 0 9000 to 40000\nrepeat 20000 27000 2 times\ninsert clip at 30000"
+
+fn byte_settings(in_memory: Bool) -> job.Settings {
+  job.Settings { format: audio.Format(1, 1, 8), block_size: none, batch_size: 8192, in_memory }
+}
+
 fn prepared(recording: io.File, in_memory: Bool) -> Job {
   Fs.files["clip"] = List.filled(3000, u8(255))
-  edits = "move 0 9000 to 40000\nrepeat 20000 27000 2 times\ninsert clip at 30000"
-  format = audio.Format(1, 1, 8)
-  settings = job.Settings { format, block_size: none, batch_size: 8192, in_memory }
-  job.prepare(recording, 50_000, edits, ".", settings)
+  job.prepare(recording, 50_000, edit_list, ".", byte_settings(in_memory))
+}
+
+fn resume_prepared(recording: io.File) {
+  left = Spill.open("spill")
+  work = job.prepare_rest(recording, left, edit_list, ".", byte_settings(false))
+  resume(recording, work, left, "spill")
 }
 
 fn run(recording: io.File, work: Job) {
@@ -117,7 +126,21 @@ test "a run that the first release left, with no checksum of its clips, can be f
   recording = io.open_to_write("show")
   work = prepared(recording, false)
   progress = Progress { old_size: 50_000, plan_checksum: identity.plan_checksum(work.plan) }
-  resume(recording, work, Spill.create("spill", progress, []), "spill")
+  _ = Spill.create("spill", progress, [])
+  resume_prepared(recording)
+  expect Fs.files["show"].size == 60_000 and not Fs.files.has("spill")
+}
+
+test "a run that an earlier release left is checked by its one checksum of the clips" {
+  Fs.files["show"] = original()
+  recording = io.open_to_write("show")
+  plan_checksum = identity.plan_checksum(prepared(recording, false).plan)
+  clip_checksum = crc.crc32(0, Fs.files["clip"])
+  _ = Spill.create("spill", Progress { old_size: 50_000, plan_checksum, clip_checksum }, [])
+  Fs.files["clip"][2999] ^= 1
+  expect resume_prepared(recording) fails Refusal(_)
+  Fs.files["clip"][2999] ^= 1
+  resume_prepared(recording)
   expect Fs.files["show"].size == 60_000 and not Fs.files.has("spill")
 }
 
@@ -132,11 +155,11 @@ test "a run that an earlier release left is checked by its one sample, and can b
 
   at = Int(plan.blocks_in(plan.round_count())[0]) * 4096
   sample_checksum = crc.crc32(0, finished[at..at + 4096])
-  left = Spill.create("spill", Progress { ..start, next_step: :finish, sample_checksum }, [])
+  _ = Spill.create("spill", Progress { ..start, next_step: :finish, sample_checksum }, [])
   recording.write_at(at, [finished[at] ^ 1])
-  expect resume(recording, work, left, "spill") fails Refusal(_)
+  expect resume_prepared(recording) fails Refusal(_)
   recording.write_at(at, [finished[at]])
-  resume(recording, work, Spill.open("spill"), "spill")
+  resume_prepared(recording)
   expect Fs.files["show"] == finished and not Fs.files.has("spill")
 }
 

@@ -5,7 +5,7 @@ import io
 import ./plan { Plan }
 import ./rounds { Round }
 import ./sizing { page_size }
-import ./spill { Progress, Step }
+import ./spill { Clip, Progress, Step }
 
 const sample_count = 64
 
@@ -26,28 +26,38 @@ pub fn plan_checksum(plan: Plan) -> u32 {
 
 fn add(sum: u32, number: Int) -> u32 { crc.crc32(sum, u64.wrap(number).le_bytes()) }
 
-// Covers every byte of the clips. Their times would miss a replacement that kept them, and would
-// refuse a clip that was put back from a backup.
-pub fn clip_checksum(clips: [io.File]) -> u32 {
+// Covers every byte of the clip. Its time would miss a replacement that kept it, and would refuse a
+// clip that was put back from a backup.
+pub fn describe_clip(clip: io.File) -> Clip {
+  Clip { size: clip.size(), checksum: add_file(0, clip) }
+}
+
+// Earlier releases recorded one checksum for all the clips.
+pub fn old_style_clip_checksum(clips: [io.File?]) -> u32 {
   var sum: u32 = 0
   for clip in clips {
-    clip.read_with(f: chunk => { sum = crc.crc32(sum, chunk) })
+    sum = add_file(sum, clip else panic("all the clips were opened"))
   }
 
   sum
 }
 
-// Whether the rest of the run would get the audio that it started with. Once the last of that is
-// written, the clips no longer matter, and the user may not have them.
-pub fn has_same_clips(clips: [io.File], plan: Plan, progress: Progress) -> Bool {
-  expected = progress.clip_checksum else return true
-  for round in rounds_done(plan, progress.next_step) + 1..=plan.round_count() {
-    if plan.writes(round).any(transfer => transfer.source is :clip(_)) {
-      return clip_checksum(clips) == expected
+fn add_file(before: u32, file: io.File) -> u32 {
+  var sum = before
+  file.read_with(f: chunk => { sum = crc.crc32(sum, chunk) })
+  sum
+}
+
+// Returns the clips that this step, or a later one, reads.
+pub fn clips_needed(plan: Plan, step: Step) -> Set<Size> {
+  var needed = Set<Size>()
+  for round in rounds_done(plan, step) + 1..=plan.round_count() {
+    for transfer in plan.writes(round) {
+      if transfer.source is :clip(clip) { needed.add(clip) }
     }
   }
 
-  true
+  needed
 }
 
 // Returns how many rounds were written before this step.

@@ -4,10 +4,11 @@ import io
 import ./arrange
 import ./audio { Format }
 import ./blocks { BlockSize }
-import ./edit_list
+import ./edit_list { EditList }
+import ./identity
 import ./plan { Plan }
 import ./sizing
-import ./spill { Spill }
+import ./spill { Inputs, Spill }
 import ./timeline
 
 // Why a run won't start.
@@ -17,8 +18,8 @@ pub data Settings { format: Format, block_size: BlockSize?, batch_size: Size?, i
 
 pub data Job {
   plan: Plan,
-  clips: List<io.File>,
-  clip_bytes: Int,
+  clips: List<io.File?>,  // None for one that's used up.
+  clip_bytes: Int,        // Read for the spill file's checksums.
   uses_spill: Bool,
   input_pages: List<u8>,  // As the spill file has them.
 }
@@ -43,15 +44,99 @@ pub fn prepare(
 ) -> Job {
   claim if succeeds { result.plan.old_size == old_size }
 
+  list = read_list(edits, count_frames(recording, old_size, settings.format), settings.format)
+  clips = list.clip_names.map(name => open_clip(clip_folder, name, recording))
+  lengths: List<Size> = clips.map(clip => count_frames(clip, clip.size(), settings.format))
+  planned = plan_edits(list, old_size, lengths, settings)
+
+  // A plan that writes nothing can't be left half done.
+  uses_spill = not settings.in_memory and planned.round_count() > 0
+  saved = if uses_spill { clips.map(clip => identity.describe_clip(clip)) } else { [] }
+  var files = List<io.File?>()
+  for clip in take clips { files.push(clip) }
+  Job {
+    plan: planned,
+    clips: files,
+    clip_bytes: saved.sum(clip => clip.size),
+    uses_spill,
+    input_pages: Inputs { edits, clips: saved }.pages(),
+  }
+}
+
+const other_run = "these edits, clips or options aren't those of the unfinished run"
+const other_clip = "a clip has changed since the unfinished run"
+
+// Plans the run that left this spill file again, and refuses any other. With no edits, it uses
+// those that were saved. A clip that's used up isn't opened, since the user may no longer have it.
+pub fn prepare_rest(
+  recording: io.File,
+  left: Spill,
+  edits: Str?,
+  clip_folder: Path,
+  settings: Settings,
+) -> Job {
+  saved = spill.decode<Inputs>(left.input_pages)
+  text = edits
+    else saved?.edits
+    else fail Refusal { message: "the spill file has no copy of the edits, so give EDITS" }
+  inputs = saved else return prepare_without_inputs(recording, left, text, clip_folder, settings)
+
   format = settings.format
-  length = count_frames(recording, old_size, format)
-  list = edit_list.parse(edits, edit_list.Recording { rate: format.rate, length }) catch e {
-    fail Refusal { message: "line {e.line}: {e.problem.message}" }
+  old_size = left.progress.old_size
+  list = read_list(text, count_frames(recording, old_size, format), format)
+  if list.clip_names.size != inputs.clips.size { fail Refusal { message: other_run } }
+  lengths: List<Size> = inputs.clips.map(clip => clip.size / format.frame_size)
+  planned = plan_edits(list, old_size, lengths, settings)
+  check_same_plan(planned, left)
+
+  var clips = List.filled_by<io.File?>(inputs.clips.size, _ => none)
+  for index in identity.clips_needed(planned, left.progress.next_step) {
+    clip = open_clip(clip_folder, list.clip_names[index], recording)
+    if identity.describe_clip(clip) != inputs.clips[index] { fail Refusal { message: other_clip } }
+    clips[index] = clip
   }
 
-  clips = list.clip_names.map(name => open_clip(clip_folder, name, recording))
-  clip_lengths: List<Size> = clips.map(clip => count_frames(clip, clip.size(), format))
-  finished = arrange.arrange(list.edits, length, clip_lengths, format.frame_size) catch e {
+  Job { plan: planned, clips, clip_bytes: 0, uses_spill: true, input_pages: left.input_pages }
+}
+
+// For a spill file from an earlier release, or one whose inputs are damaged. Only the clips
+// themselves can then say how long they are.
+fn prepare_without_inputs(
+  recording: io.File,
+  left: Spill,
+  edits: Str,
+  clip_folder: Path,
+  settings: Settings,
+) -> Job {
+  job = prepare(recording, left.progress.old_size, edits, clip_folder, settings)
+  check_same_plan(job.plan, left)
+  if left.progress.clip_checksum is some(expected)
+      and not identity.clips_needed(job.plan, left.progress.next_step).is_empty()
+      and identity.old_style_clip_checksum(job.clips) != expected {
+    fail Refusal { message: other_clip }
+  }
+
+  Job { ..job, input_pages: left.input_pages }
+}
+
+fn check_same_plan(plan: Plan, left: Spill) {
+  if identity.plan_checksum(plan) != left.progress.plan_checksum {
+    fail Refusal { message: other_run }
+  }
+}
+
+fn read_list(edits: Str, length: Size, format: Format) -> EditList {
+  edit_list.parse(edits, edit_list.Recording { rate: format.rate, length }) catch e {
+    fail Refusal { message: "line {e.line}: {e.problem.message}" }
+  }
+}
+
+// The clips' lengths are in frames.
+fn plan_edits(list: EditList, old_size: Size, lengths: [Size], settings: Settings) -> Plan {
+  claim if succeeds { result.old_size == old_size }
+
+  frame_size = settings.format.frame_size
+  finished = arrange.arrange(list.edits, old_size / frame_size, lengths, frame_size) catch e {
     message = match e {
       arrange.Conflict(:overlap(line, other)) => "line {line}: overlaps the move on line {other}"
       arrange.Conflict(:lands_inside(line, other)) =>
@@ -65,31 +150,9 @@ pub fn prepare(
   block_size = settings.block_size else sizing.default_block_size(max(old_size, finished.size))
   batch_size = settings.batch_size else sizing.default_batch_size(old_size)
   pace = sizing.pace(batch_size, block_size, settings.in_memory)
-  planned = Plan(finished, old_size, block_size, pace) catch _ {
+  Plan(finished, old_size, block_size, pace) catch _ {
     fail Refusal { message: "there would be too many blocks, so give a larger --block" }
   }
-
-  // A plan that writes nothing can't be left half done.
-  uses_spill = not settings.in_memory and planned.round_count() > 0
-  clip_bytes = clip_lengths.sum() * format.frame_size
-  input_pages = spill.Inputs { edits }.pages()
-  Job { plan: planned, clips, clip_bytes, uses_spill, input_pages }
-}
-
-// Plans the run that left this spill file again. With no edits, it uses those that were saved.
-pub fn prepare_rest(
-  recording: io.File,
-  left: Spill,
-  edits: Str?,
-  clip_folder: Path,
-  settings: Settings,
-) -> Job {
-  input_pages = left.input_pages
-  saved = spill.decode<spill.Inputs>(input_pages)
-  text = edits
-    else saved?.edits
-    else fail Refusal { message: "the spill file has no copy of the edits, so give EDITS" }
-  Job { ..prepare(recording, left.progress.old_size, text, clip_folder, settings), input_pages }
 }
 
 fn open_clip(folder: Path, name: Str, recording: io.File) -> io.File {

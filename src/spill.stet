@@ -26,19 +26,25 @@ pub data Progress {
   serial: Size = 0,
   old_size: Size,
   plan_checksum: u32,
-  next_step: Step = :reserve,     // All the earlier steps are safely on the disk.
-  sample_checksum: u32 = 0,       // Earlier releases recorded this in place of written_checksum.
-  clip_checksum: u32? = none,     // The first release didn't record one.
+  next_step: Step = :reserve,  // All the earlier steps are safely on the disk.
+
+  // Only earlier releases recorded these two.
+  sample_checksum: u32 = 0,
+  clip_checksum: u32? = none,
+
+  // They recorded none of these.
   written_checksum: u32? = none,  // Of all the audio that the earlier steps wrote.
   old_samples: List<u32> = [],    // Of pages of the recording, before any edit.
-  inputs_size: Size = 0,          // Earlier releases saved no inputs.
+  inputs_size: Size = 0,
 }
 
 Progress is Bytes { is_saved = true }
 
 // What it takes to plan the run again. A list that was piped in exists nowhere else, and can't be
 // worked out again from a half-edited recording.
-pub data Inputs { edits: Text }
+pub data Inputs { edits: Text, clips: List<Clip> }
+
+pub data Clip { size: Size, checksum: u32 }
 
 Inputs is Bytes { is_saved = true }
 
