@@ -699,3 +699,22 @@ test "whatever happens to a clip, it holds up a run only while it's needed" (
     expect recording() == audio_of(model.render(edits))
   })
 }
+
+// Makes a file as most programs do, with nothing synced.
+fn write_unsynced(path: Path, contents: [u8]) {
+  main_host().run_function(() => {
+    io.remove(path)
+    io.open_to_write(path, durable: false).write_at(0, contents)
+  })
+}
+
+test "a power cut doesn't take a clip that was made just before the run" with scenarios {
+  edits: List<Sketch> = [:move(2, 7, 17), :insert(true, 1)]
+  with_edits(model.edit_list_text(edits), () => {
+    write_unsynced("long", audio_of(model.clip_labels("long")))
+    expect run_with_failure(command, 25) == 3
+    scenarios.power_loss()
+    expect run_command("{command} --resume") == CommandResult {}
+    expect recording() == audio_of(model.render(edits))
+  })
+}
