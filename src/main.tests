@@ -718,3 +718,26 @@ test "a power cut doesn't take a clip that was made just before the run" with sc
     expect recording() == audio_of(model.render(edits))
   })
 }
+
+test "once there's a spill file, a power cut can take nothing that the run needs" (
+  sketches: List<Sketch>,
+  nth: Change,
+) with scenarios {
+  set_time_limit(120s)
+  fixed: List<Sketch> = [:insert(false, 3), :insert(true, 20), :move(0, 11, 24)]
+  edits = model.without_conflicts(fixed + sketches.first_items(3))
+  with_edits("", () => {
+    main_host().run_function(() => io.make_folders("clips"))
+    for name in ["short", "long"] {
+      write_unsynced("clips/{name}", audio_of(model.clip_labels(name)))
+    }
+
+    write_unsynced("edits", model.edit_list_text(edits))
+    write_unsynced("show", original())
+    _ = run_with_failure("{command} --clips clips", nth)
+    scenarios.power_loss()
+    if not has_spill() { return }
+    expect run_command("{resume_without_edits} --clips clips") == CommandResult {}
+    expect recording() == audio_of(model.render(edits))
+  })
+}
