@@ -44,6 +44,7 @@
 - Space that's preallocated past the recording's end is given back when the edit starts.
 - A sparse recording's holes keep the space that was reserved for them, even if the run is called
   off. On a file system that can't reserve it, they get it only as they're written.
+- A run with a spill file first syncs the recording, the clips and the folders that name the clips.
 - An edit that only cuts off the end needs no spill file.
 - With no spill file, Ctrl-C and other requests to stop are ignored once writing has begun.
 - Only the user who started a run can read its spill file. If the recording is named by a symbolic

@@ -55,6 +55,7 @@ pub fn with_spill(recording: io.File, job: Job, spill_path: Path) {
     path == spill_path and bytes.size <= spill_limit(job)
   }
 
+  sync_sources(recording, job)
   progress = Progress {
     old_size: job.plan.old_size,
     plan_checksum: identity.plan_checksum(job.plan),
@@ -68,6 +69,22 @@ pub fn with_spill(recording: io.File, job: Job, spill_path: Path) {
   }
 
   follow(recording, job, parked, spill_path)
+}
+
+// The recording or a clip may have been made a moment ago. A power cut mustn't take what the rest
+// of the run needs.
+fn sync_sources(recording: io.File, job: Job) {
+  recording.sync()
+  for entry in job.clips {
+    clip = entry else panic("a new run needs every clip")
+
+    // A disk that can't be written may refuse to sync, and has nothing to lose.
+    clip.file.sync() catch io.Error { reason: :invalid | :read_only | :unsupported, .. } {
+      continue
+    }
+
+    io.sync_parent(clip.path)
+  }
 }
 
 // The job comes from `job.prepare_rest`. Refuses a recording that isn't as the run left it.

@@ -174,3 +174,13 @@ test "a clip that gets shorter during a run stops it" {
     expect run(recording, work) fails Damaged { cause: io.Error { reason: :changed, .. } }
   }
 }
+
+test "a clip may be on a disk that can't sync" {
+  Fs.files["show"] = original()
+  recording = io.open_to_write("show")
+  work = prepared(recording, false)
+  Disk.sync_yielding.answer_next(:done)  // The recording's.
+  Disk.sync_yielding.answer_next(:failed(each(:invalid, :read_only, :unsupported)))
+  run(recording, work)
+  expect Fs.files["show"].size == 60_000
+}

@@ -32,17 +32,7 @@ pub fn describe_clip(clip: io.File) -> Clip {
   Clip { size: clip.size(), checksum: add_file(0, clip) }
 }
 
-// Earlier releases recorded one checksum for all the clips.
-pub fn old_style_clip_checksum(clips: [io.File?]) -> u32 {
-  var sum: u32 = 0
-  for clip in clips {
-    sum = add_file(sum, clip else panic("all the clips were opened"))
-  }
-
-  sum
-}
-
-fn add_file(before: u32, file: io.File) -> u32 {
+pub fn add_file(before: u32, file: io.File) -> u32 {
   var sum = before
   file.read_with(f: chunk => { sum = crc.crc32(sum, chunk) })
   sum

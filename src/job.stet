@@ -16,12 +16,18 @@ pub data Refusal { message: Text }
 
 pub data Settings { format: Format, block_size: BlockSize?, batch_size: Size?, in_memory: Bool }
 
+pub data OpenClip { path: Path, file: io.File }
+
 pub data Job {
   plan: Plan,
-  clips: List<io.File?>,  // None for one that's used up.
-  clip_bytes: Int,        // Read for the spill file's checksums.
+  clips: List<OpenClip?>,  // None for one that's used up.
+  clip_bytes: Int,         // Read for the spill file's checksums.
   uses_spill: Bool,
   input_pages: List<u8>,  // As the spill file has them.
+}
+
+pub fn Job.clip_file(self, index: Size) -> read io.File {
+  (@clips[index] else panic("a clip that's needed is open")).file
 }
 
 // Where the spill file's parking area starts.
@@ -46,17 +52,18 @@ pub fn prepare(
 
   list = read_list(edits, count_frames(recording, old_size, settings.format), settings.format)
   clips = list.clip_names.map(name => open_clip(clip_folder, name, recording))
-  lengths: List<Size> = clips.map(clip => count_frames(clip, clip.size(), settings.format))
+  lengths: List<Size> =
+    clips.map(clip => count_frames(clip.file, clip.file.size(), settings.format))
   planned = plan_edits(list, old_size, lengths, settings)
 
   // A plan that writes nothing can't be left half done.
   uses_spill = not settings.in_memory and planned.round_count() > 0
-  saved = if uses_spill { clips.map(clip => identity.describe_clip(clip)) } else { [] }
-  var files = List<io.File?>()
-  for clip in take clips { files.push(clip) }
+  saved = if uses_spill { clips.map(clip => identity.describe_clip(clip.file)) } else { [] }
+  var all_open = List<OpenClip?>()
+  for clip in take clips { all_open.push(clip) }
   Job {
     plan: planned,
-    clips: files,
+    clips: all_open,
     clip_bytes: saved.sum(clip => clip.size),
     uses_spill,
     input_pages: Inputs { edits, clips: saved }.pages(),
@@ -89,10 +96,13 @@ pub fn prepare_rest(
   planned = plan_edits(list, old_size, lengths, settings)
   check_same_plan(planned, left)
 
-  var clips = List.filled_by<io.File?>(inputs.clips.size, _ => none)
+  var clips = List.filled_by<OpenClip?>(inputs.clips.size, _ => none)
   for index in identity.clips_needed(planned, left.progress.next_step) {
     clip = open_clip(clip_folder, list.clip_names[index], recording)
-    if identity.describe_clip(clip) != inputs.clips[index] { fail Refusal { message: other_clip } }
+    if identity.describe_clip(clip.file) != inputs.clips[index] {
+      fail Refusal { message: other_clip }
+    }
+
     clips[index] = clip
   }
 
@@ -112,11 +122,18 @@ fn prepare_without_inputs(
   check_same_plan(job.plan, left)
   if left.progress.clip_checksum is some(expected)
       and not identity.clips_needed(job.plan, left.progress.next_step).is_empty()
-      and identity.old_style_clip_checksum(job.clips) != expected {
+      and job.old_style_clip_checksum() != expected {
     fail Refusal { message: other_clip }
   }
 
   Job { ..job, input_pages: left.input_pages }
+}
+
+// Earlier releases recorded one checksum for all the clips.
+fn Job.old_style_clip_checksum(self) -> u32 {
+  var sum: u32 = 0
+  for index in 0..@clips.size { sum = identity.add_file(sum, @clip_file(index)) }
+  sum
 }
 
 fn check_same_plan(plan: Plan, left: Spill) {
@@ -155,7 +172,7 @@ fn plan_edits(list: EditList, old_size: Size, lengths: [Size], settings: Setting
   }
 }
 
-fn open_clip(folder: Path, name: Str, recording: io.File) -> io.File {
+fn open_clip(folder: Path, name: Str, recording: io.File) -> OpenClip {
   path = folder.inside(name)
     else fail Refusal { message: "{name} isn't in the folder of clips, which --clips sets" }
   clip = file_details.open_regular_file(path)
@@ -166,7 +183,7 @@ fn open_clip(folder: Path, name: Str, recording: io.File) -> io.File {
   }
 
   check_is_raw(clip)
-  clip
+  OpenClip { path, file: clip }
 }
 
 // A WAV header is often a whole number of frames, so nothing else would catch this mistake.

@@ -174,8 +174,7 @@ fn Storage.gather(edit self, source: Place, from: Int, at: Int, size: Int) {
   edit into = @buffer[at..at + size]
   match source {
     :recording => read_fully(@recording, from, edit into)
-    :clip(clip) =>
-      read_fully(@job.clips[clip] else panic("a clip that's needed is open"), from, edit into)
+    :clip(clip) => read_fully(@job.clip_file(clip), from, edit into)
     :parking => match @area {
       :memory(parked) => into.copy_from(parked[from..from + size])
       :spill(parked) => read_fully(parked.file, @job.parking_start() + from, edit into)
