@@ -30,6 +30,8 @@ pub fn arrange(
   clip_lengths: [Size],
   frame_size: FrameSize,
 ) -> Timeline {
+  claim if succeeds { result.frame_size == frame_size }
+
   var cuts = List<Span>(), moves = List<Move>(), additions = List<Addition>()
   for Edit { line, action } in edits {
     match action {
@@ -95,6 +97,8 @@ fn merged(take spans: List<Span>) -> List<Span> {
 // Adds a span, and all that's added inside it. No move lands inside a moved span, so this recurses
 // just once.
 fn Arrangement.play(self, span: Span, has_edges: Bool, edit into: Timeline) {
+  claim into.frame_size == old into.frame_size
+
   first = if has_edges {
     place(span.start, clings: false)
   } else {

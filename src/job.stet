@@ -49,6 +49,9 @@ pub fn prepare(
   settings: Settings,
 ) -> Job {
   claim if succeeds { result.plan.old_size == old_size }
+  claim if succeeds {
+    result.plan.finished.frame_size == settings.format.frame_size
+  }
 
   list = read_list(edits, count_frames(recording, old_size, settings.format), settings.format)
   clips = list.clip_names.map(name => open_clip(clip_folder, name, recording))
@@ -151,6 +154,7 @@ fn read_list(edits: Str, length: Size, format: Format) -> EditList {
 // The clips' lengths are in frames.
 fn plan_edits(list: EditList, old_size: Size, lengths: [Size], settings: Settings) -> Plan {
   claim if succeeds { result.old_size == old_size }
+  claim if succeeds { result.finished.frame_size == settings.format.frame_size }
 
   frame_size = settings.format.frame_size
   finished = arrange.arrange(list.edits, old_size / frame_size, lengths, frame_size) catch e {

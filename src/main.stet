@@ -143,10 +143,18 @@ spec fn was_reported(work: job.Job, recording: io.File) -> Bool {
     }
 }
 
+spec fn has_frames_of(work: job.Job, options: Options) -> Bool {
+  work.plan.finished.frame_size * 8 == options.channels * options.bits
+}
+
 fn start(recording: io.File, edits: Str, spill_path: Path, options: Options) {
   // A job is carried out only after its cost was printed.
   claim before apply.in_memory(file, work) { not work.uses_spill and was_reported(work, file) }
   claim before apply.with_spill(file, work, _) { work.uses_spill and was_reported(work, file) }
+
+  // Its pieces are whole frames of the format that the user gave.
+  claim before apply.in_memory(_, work) { has_frames_of(work, options) }
+  claim before apply.with_spill(_, work, _) { has_frames_of(work, options) }
 
   if io.exists(spill_path) { fail MustResume { spill_name: spill_path.display() } }
   check_has_one_name(recording)
