@@ -5,21 +5,32 @@
   only copy. So blocks are parked in a spill file by default, and a run that was stopped can be
   finished later. Parking in memory, which can't survive a crash, has to be asked for.
 - **What if an unfinished run's clip is lost for good?** Rules 1 and 6 then can't both hold. We keep
-  rule 1: `--resume` is refused until the same audio is put back, and nothing overrides that.
+  rule 1: if the clip is still needed, `--resume` is refused until the same audio is put back, and
+  nothing overrides that. Copying the clips into the spill file would keep both, for more space.
+- **What if parked audio is damaged while a run waits to be resumed?** It has no checksum, so the
+  damage goes into the finished file unreported. A checksum could only warn, or leave the run
+  unfinishable, since that's the only copy.
+- **Should a recording that another program is writing be refused?** We assume that nobody writes to
+  it, or to a clip, during a run. If a recorder is still appending, its new audio is cut off, and a
+  clip that's rewritten goes in as it's found. Neither is reported. On Linux we could refuse a file
+  that's open for writing, but that would also refuse a pipeline that just hasn't closed it yet.
 - **May a recording have several hard links?** We assume not. A spill file is found by the
   recording's name, so a run under another name would scramble a half-edited file. Such a recording
   is refused, even for a dry run, though a run that's unfinished can still be resumed under its own
-  name. A half-edited recording that's renamed or copied without its spill file isn't noticed.
+  name. A half-edited recording that's renamed or copied without its spill file isn't noticed, and
+  a new run scrambles it. A mark in an extended attribute could catch that, on disks that have them.
 - **May more be parked than a deadlock needs?** We assume so, within limits. A deadlock is broken by
   a batch of blocks, so that reads and writes stay long. With a spill file, each round waits for the
   disk, so a round also counts as stuck if less than 1/64 of a batch is ready. Audio that slides by
   less than that, or by less than a block, is written twice. `--batch 1` parks a block at a time.
+  Finely shuffled audio needs far more than a few blocks: 58 MB for 10,000 segments of a 1.4 GB file.
 - **What does an edit list look like?** The spec gives no format. Every position in ours refers to
   the recording before any edit, as a pause detector would report it.
 - **What counts as extra space?** We count the recording's growth, the spill file, and the holes of
   a sparse recording that may get filled. Memory for parking is reported on its own line. We don't
   count the memory for planning, the file system's own records, or the old blocks that a snapshot or
-  a cloned file keeps alive.
+  a cloned file keeps alive. We round up to 4 KB, so a disk with larger clusters, such as exFAT, may
+  take up to two clusters more.
 
 ## Rules that must always hold
 1. The finished file is, byte for byte, what I'd get by rendering my edits into a fresh file.
@@ -58,5 +69,7 @@
   spill file reads each clip once more, and so does its dry run. A clip that's used up may be gone.
 - If the spill file's copy of the edit list is damaged, `--resume` needs the list and every clip,
   and checks only the clips' lengths.
-- No other program may write to the recording or a clip while a run is at work. That isn't noticed.
-- `--resume` with no spill file exits with 1. The run then either never began or had finished.
+- Each repetition of a part takes about 80 bytes of memory, so repeating one frame for ten minutes
+  takes over 2 GB. A run that runs out of memory exits with 102.
+- `--resume` with no spill file exits with 1. The run then either never began or had finished. After
+  a kill that leaves no spill file, only the recording itself can show which.
