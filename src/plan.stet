@@ -263,7 +263,6 @@ fn Plan.add_piece(self, edit transfers: List<Transfer>, piece: Piece, round: Rou
 
   var done = 0
   while done < piece.size {
-    invariant 0 <= done <= piece.size
     invariant every at in 0..@finished.size {
       covers(transfers, at) == (covers(old transfers, at) or piece.at <= at < piece.at + done)
     }
