@@ -741,3 +741,24 @@ test "once there's a spill file, a power cut can take nothing that the run needs
     expect recording() == audio_of(model.render(edits))
   })
 }
+
+const in_use = "is in use by another run, or by a program that has it open for writing"
+
+test "no run starts while another program has the recording open for writing" with scenarios {
+  option = each("", "-n", "--in-memory", "--resume")
+  name = each("show", "link")
+  arguments = "{command.replace("show", name)} {option}"
+  with_edits("cut 0 1", () => {
+    main_host().run_function(() => file_details.make_symlink("show", "link"))
+    if option == "--resume" { expect run_with_failure(command, 25) == 3 }
+    before = recording()
+    writer = main_host().run_function(() => io.open_to_write("show"))
+    expect run_command(arguments.trim()) == refusal("{name} {in_use}")
+    expect recording() == before and has_spill() == (option == "--resume")
+
+    // A program that only reads it is no obstacle.
+    _ = take writer
+    _reader = main_host().run_function(() => io.open("show"))
+    expect run_command(arguments.trim()).exit_code == 0
+  })
+}
