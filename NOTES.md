@@ -47,6 +47,8 @@
 - A time that's exactly halfway between two gaps goes to the later one.
 - A clip has to be inside the folder of clips, even through a link, and can't be the recording.
 - A run is refused at once if another has the recording. Dry runs may share it.
+- Any run, even a dry or resumed one, is refused while another program has the recording open for
+  writing. Where the system can't tell, it goes ahead.
 - A run is refused if the disk has less free space than the report's figure.
 - The report is printed before the edit starts, and the edit doesn't start if printing fails.
   `--resume` prints none.

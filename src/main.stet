@@ -113,10 +113,11 @@ fn run(options: Options) {
   }
 
   edits: Text? = if options.edits is some(file) { read_edits(file) } else { none }
-  recording = open_recording(options.recording.path(), options.dry_run)
+  real_path = file_details.resolve_link(options.recording.path())
+  recording = open_recording(options.recording.path(), real_path, options.dry_run)
 
   // The spill file is beside the real file, so that a run that's given a link still finds it.
-  spill_path: Path = "{file_details.resolve_link(options.recording.path())}.spill"
+  spill_path: Path = "{real_path}.spill"
   if options.resume {
     resume(recording, edits, spill_path, options)
   } else {
@@ -214,7 +215,14 @@ fn Options.settings(self) -> job.Settings {
 }
 
 // The lock keeps other runs away until the file is closed.
-fn open_recording(path: Path, is_dry_run: Bool) -> io.File {
+fn open_recording(path: Path, real_path: Path, is_dry_run: Bool) -> io.File {
+  // This comes first, since our own handle would count.
+  if io.is_open_for_writing(real_path) == true {
+    fail Refusal {
+      message: "{path} is in use by another run, or by a program that has it open for writing",
+    }
+  }
+
   file = if is_dry_run {
     file_details.open_regular_file(path)
   } else {

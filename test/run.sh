@@ -42,6 +42,14 @@ expect_exit 1 recut hard.raw edits
 grep -q 'has other hard links' err
 rm hard.raw
 
+# So is one that another program has open for writing.
+exec 3>> ../shows/show.raw
+for option in --dry-run --in-memory --resume; do
+  expect_exit 1 recut link.raw edits "$option"
+  grep -q 'in use' err
+done
+exec 3>&-
+
 # If the report can't be printed, nothing is changed.
 if recut link.raw edits > /dev/full 2> err; then exit 1; fi
 [ "$(cat ../shows/show.raw)" = '!!CCddAA' ]
