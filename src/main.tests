@@ -1,5 +1,6 @@
 // These tests run the real main on a simulated machine.
 import random
+import sim
 import server/scenarios { CommandResult, check_concurrent, main_host, run_command, write_file }
 import ./model { Sketch }
 
@@ -760,5 +761,39 @@ test "no run starts while another program has the recording open for writing" wi
     _ = take writer
     _reader = main_host().run_function(() => io.open("show"))
     expect run_command(arguments.trim()).exit_code == 0
+  })
+}
+
+// Runs the command, and calls `meddle` just before its nth file operation, with the number that
+// `sim.kill` takes. Returns none if the run had fewer.
+fn run_with_meddling(arguments: Str, nth: Int, meddle: concurrent fn(Int)) -> CommandResult? {
+  (result, meddled) = sim.pause_at_file_operation(nth, 1m, () => run_command(arguments), meddle)
+  if meddled is none { none } else { result }
+}
+
+// Unlike `write_file`, these two change the file that a run has open.
+fn overwrite(path: Path, at: Int, contents: [u8]) {
+  main_host().run_function(() => {
+    file = io.open_to_write(path, create: false)
+    file.write_at(at, contents)
+    file.sync()
+  })
+}
+
+fn resize(path: Path, size: Int) {
+  main_host().run_function(() => io.open_to_write(path, create: false).resize(size))
+}
+
+fn append(audio: [u8]) { overwrite("show", recording().size, audio) }
+
+test "audio that's appended during a run isn't cut off" with scenarios {
+  added = audio_of([50])
+  with_edits("cut 10 20", () => {
+    result = run_with_meddling(command, 60, _ => append(added))
+    expect result?.exit_code == 3
+    expect recording()[24_000..] == added
+    resize("show", 24_000)
+    expect run_command(resume_without_edits) == CommandResult {}
+    expect recording() == audio_of(model.render([:cut(10, 20)]))
   })
 }
