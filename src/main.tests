@@ -797,3 +797,90 @@ test "audio that's appended during a run isn't cut off" with scenarios {
     expect recording() == audio_of(model.render([:cut(10, 20)]))
   })
 }
+
+fn number_after(text: Str, words: Str) -> Int {
+  rest = text.cut_text(words).1 else panic("the message doesn't say")
+  rest[..rest.skip(0, ascii_set("0123456789"))].to_int() else panic("no number")
+}
+
+// Expects to get the new audio and the edited recording by doing what the message says.
+fn check_advice_on_growth(result: CommandResult, added: [u8], expected: [u8]) {
+  message = result.stderr
+  expect message.contains("grown")
+  if has_spill() {
+    size = number_after(message, "cut it back to ")
+    if message.contains("since the unfinished run") {
+      expect result.exit_code == 1 and recording()[size..].ends_with(added)
+    } else {
+      expect result.exit_code == 3 and recording()[size..] == added
+    }
+
+    grown = recording()
+    expect run_command(resume_without_edits).exit_code == 1 and recording() == grown
+    resize("show", size)
+    expect run_command(resume_without_edits) == CommandResult {}
+    expect recording() == expected
+  } else if result.exit_code == 1 {
+    expect recording() == original() + added
+  } else {
+    expect result.exit_code == 4
+    expect recording()[number_after(message, "new audio starts at byte ")..] == added
+    audio = copy recording()[..number_after(message, "audio ends at byte ")]
+    expect audio == if message.contains("wasn't edited") { original() } else { copy expected }
+  }
+}
+
+type Course = straight | in_memory | killed | resumed
+
+// Each has the bytes to append, which for a cut restore the old size, and the number of resizes.
+const growth_cases: List<(List<Sketch>, Int, Int)> = [
+  ([:cut(10, 20)], 10_000, 2),
+  ([:cut(22, 23)], 1000, 2),
+  ([:cut(20, 24)], 4000, 2),
+  ([:insert(true, 22)], 2000, 2),
+  ([:insert(false, 22)], 9000, 2),
+  ([:move(0, 1, 3)], 1000, 1),
+]
+
+// No program can see audio that arrives between its look at a file's size and its very next call.
+// So that moment before each resize is the only one that may lose any.
+test "whenever audio is appended, it's kept, and the message says where" with scenarios {
+  set_time_limit(120s)
+  (edits, added_size, resizes) = growth_cases[each(0..growth_cases.size)]
+  course = each(Course.all)
+  added = List.filled(added_size, u8(99))
+  expected = audio_of(model.render(edits))
+  with_edits(model.edit_list_text(edits), () => {
+    var losses = 0
+    for nth in 1..1000 {
+      write_file("show", original())
+      var arguments = "{command}{memory_option(course is :in_memory)}"
+      if course is :resumed {
+        if run_with_failures(command, [6, 0]) != 3 { return }
+        arguments = resume_without_edits
+      }
+
+      var result = run_with_meddling(arguments, nth, process => {
+        if course is :killed { sim.kill(process) }
+        append(added)
+      }) else break
+
+      if course is :killed {
+        if not has_spill() {
+          expect recording() == original() + added or recording() == expected + added
+          continue
+        }
+
+        result = run_command(resume_without_edits)
+      }
+
+      if result.exit_code != 0 {
+        check_advice_on_growth(result, added, expected)
+      } else if recording() != expected + added {
+        losses += 1
+      }
+    }
+
+    expect losses == if course is :killed { 0 } else { resizes }
+  })
+}
