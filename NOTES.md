@@ -49,6 +49,10 @@
 - A run is refused at once if another has the recording. Dry runs may share it.
 - Any run, even a dry or resumed one, is refused while another program has the recording open for
   writing. Where the system can't tell, it goes ahead.
+- If the recording grows during a run, nothing is cut off. That's a plain refusal if it's seen before
+  any space is reserved. Later, a run with a spill file exits with 3 and gives the size to cut it back
+  to, and `--resume` is refused until that's done. A run with none exits with 4, and gives the bytes
+  at which the edited audio ends and the new audio starts, or says that it made no edit.
 - A run is refused if the disk has less free space than the report's figure.
 - The report is printed before the edit starts, and the edit doesn't start if printing fails.
   `--resume` prints none.

@@ -7,13 +7,16 @@ import ./job { Job, Refusal, recording_limit, spill_limit }
 import ./plan { Plan }
 import ./rounds { Round }
 import ./spill { Progress, Spill, Step }
-import ./storage { Storage }
+import ./storage { Grown, Storage }
 
 // The run stopped partway, and its spill file has what's needed to finish it.
 pub data Unfinished { cause: io.Error }
 
 // The run stopped partway, and what was parked in memory is gone.
 pub data Damaged { cause: io.Error }
+
+// The run is over, but another program got in its way. Each problem is a message for the user.
+pub data Flawed { problems: List<Text> }
 
 // Whether the file is the recording or the spill file, and the plan lets it be this large.
 spec fn fits(file: io.File, size: Int, job: Job, recording: io.File, spill_path: Path) -> Bool {
@@ -32,17 +35,43 @@ pub fn in_memory(recording: io.File, job: Job) {
 
   claim io.save_new_private never called
 
-  var store = Storage(recording, job, :memory(List.filled(job.plan.parking_size(), u8(0))))
+  plan = job.plan
+  var store =
+    Storage(recording, plan.old_size, job, :memory(List.filled(plan.parking_size(), u8(0))))
+  job.check_sources(recording)
 
   // Stopping partway would lose audio, so requests to stop are ignored.
   sockets.ignore_signals([:int, :term, :hup, :quit], () => {
-    store.perform(:reserve) catch e {
-      store.release() catch cause { fail Damaged { cause } }
-      fail e
+    reserve_in_memory(edit store) catch Grown(grown) {
+      fail Flawed { problems: [growth_text(grown, "It wasn't edited. The old", plan.old_size)] }
     }
 
-    carry_on(edit store, job.plan, after: :reserve) catch cause { fail Damaged { cause } }
+    problems = finish_in_memory(edit store, recording, plan) catch cause { fail Damaged { cause } }
+    if not problems.is_empty() { fail Flawed { problems } }
   })
+}
+
+fn reserve_in_memory(edit store: Storage) {
+  store.perform(:reserve) catch io.Error(error) {
+    store.release() catch io.Error(cause) { fail Damaged { cause } }
+    fail error
+  }
+}
+
+// Returns the problems that other programs caused.
+fn finish_in_memory(edit store: Storage, recording: io.File, plan: Plan) -> List<Text> {
+  var problems = List<Text>()
+  carry_on(edit store, plan, after: :reserve) catch Grown(grown) {
+    recording.sync()  // Only the last step looks for growth, so all the audio has been written.
+    problems.push(growth_text(grown, "The edited", plan.finished.size))
+  }
+
+  problems
+}
+
+fn growth_text(grown: Grown, which: Str, end: Size) -> Text {
+  "{grown.name} has grown during the run. {which} audio ends at byte {end}, "
+    + "and the new audio starts at byte {grown.start}"
 }
 
 pub fn with_spill(recording: io.File, job: Job, spill_path: Path) {
@@ -63,12 +92,13 @@ pub fn with_spill(recording: io.File, job: Job, spill_path: Path) {
     old_samples: identity.old_samples(recording, job.plan),
   }
 
+  job.check_sources(recording)
   parked = Spill.create(spill_path, progress, job.input_pages) catch cause {
     if may_exist(spill_path) { fail Unfinished { cause } }
     fail cause
   }
 
-  follow(recording, job, parked, spill_path)
+  follow(recording, job.plan.old_size, job, parked, spill_path)
 }
 
 // The recording or a clip may have been made a moment ago. A power cut mustn't take what the rest
@@ -98,8 +128,15 @@ pub fn resume(recording: io.File, job: Job, take left: Spill, spill_path: Path) 
   claim io.save_new_private never called
 
   written = identity.written_checksum(recording, job.plan, left.progress.next_step)
-  if not identity.is_as_left(recording, job.plan, left.progress, written) {
-    fail Refusal { message: "{recording.name} has changed since the unfinished run" }
+  size = recording.size()
+  size_as_left = identity.size_as_left(recording, size, job.plan, left.progress)
+  changed = "{recording.name} has changed since the unfinished run"
+  if size < size_as_left or not identity.is_as_left(recording, job.plan, left.progress, written) {
+    fail Refusal { message: changed }
+  }
+
+  if size > size_as_left {
+    fail Refusal { message: "{changed}: it has grown. {growth_advice(size_as_left)}" }
   }
 
   if left.progress.next_step is :reserve and not identity.has_only_padding(recording, job.plan) {
@@ -115,21 +152,26 @@ pub fn resume(recording: io.File, job: Job, take left: Spill, spill_path: Path) 
     fail Unfinished { cause }
   }
 
-  follow(recording, job, left, spill_path)
+  follow(recording, size, job, left, spill_path)
 }
 
-// Takes the step that the spill file says is next, and all those after it.
-fn follow(recording: io.File, job: Job, take parked: Spill, spill_path: Path) {
+pub fn growth_advice(size: Size) -> Text {
+  "Save the new audio at its end, and cut it back to {size} bytes"
+}
+
+// Takes the step that the spill file says is next, and all those after it. Any failure but a plain
+// io.Error leaves the spill file.
+fn follow(recording: io.File, size: Size, job: Job, take parked: Spill, spill_path: Path) {
   first = parked.progress.next_step
-  var store = Storage(recording, job, :spill(parked))
-  store.perform(first) catch cause {
+  var store = Storage(recording, size, job, :spill(parked))
+  store.perform(first) catch io.Error(cause) {
     if first is not :reserve { fail Unfinished { cause } }
 
     // No audio has been overwritten yet, so the run can be called off.
     {
       store.release()
       remove_spill(spill_path)
-    } catch _ {
+    } catch io.Error(_) {
       fail Unfinished { cause }
     }
 
@@ -139,7 +181,7 @@ fn follow(recording: io.File, job: Job, take parked: Spill, spill_path: Path) {
   {
     carry_on(edit store, job.plan, after: first)
     remove_spill(spill_path)
-  } catch cause {
+  } catch io.Error(cause) {
     fail Unfinished { cause }
   }
 }

@@ -87,7 +87,7 @@ test "a run reserves no more than it reported, and then needs no more space" (
     :memory(List.filled(work.plan.parking_size(), u8(0)))
   }
 
-  var store = Storage(recording, work, area)
+  var store = Storage(recording, work.plan.old_size, work, area)
   show_holes(recording, hole * 2000)
   store.perform(:reserve)
   Fs.free_bytes = 0

@@ -8,6 +8,7 @@ import ./sizing { page_size }
 import ./spill { Clip, Progress, Step }
 
 const sample_count = 64
+const old_end_size = 128
 
 // Covers all that decides the transfers, so it also catches a release that plans differently.
 pub fn plan_checksum(plan: Plan) -> u32 {
@@ -89,18 +90,43 @@ fn page_checksum(recording: io.File, start: Int, limit: Int) -> u32 {
   crc.crc32(0, page)
 }
 
-// Whether the recording is as the run left it, and not a backup or another take that has been put
-// in its place. `written` is its `written_checksum` as it is now.
-pub fn is_as_left(recording: io.File, plan: Plan, progress: Progress, written: u32) -> Bool {
-  size = recording.size()
+// Returns the last few of the bytes that finishing will cut off.
+pub fn old_end(recording: io.File, plan: Plan) -> List<u8> {
+  size = (plan.old_size - plan.finished.size).clamp(0, old_end_size)
+  recording.read_exact(plan.old_size - size, size) else fail recording.error(:changed)
+}
+
+// Returns the size that the run left the recording with. `size` is the one that it has now.
+pub fn size_as_left(recording: io.File, size: Size, plan: Plan, progress: Progress) -> Size {
   full_size = max(plan.old_size, plan.finished.size)
-  has_right_size = match progress.next_step {
-    :reserve => plan.old_size <= size <= full_size
-    :park(_) | :write(_) => size == full_size
-    :finish => size == full_size or size == plan.finished.size
+  match progress.next_step {
+    :reserve => if plan.old_size <= size <= full_size { size } else { plan.old_size }
+    :park(_) | :write(_) => full_size
+    :finish => if has_old_end(recording, plan, progress.old_end) and size >= full_size {
+      full_size
+    } else {
+      plan.finished.size
+    }
+  }
+}
+
+// The size alone can't tell an end that's still to be cut off from audio that came after the cut.
+fn has_old_end(recording: io.File, plan: Plan, expected: [u8]) -> Bool {
+  start = plan.old_size - expected.size
+  found = recording.read_exact(start, expected.size) else return false
+  for i, byte in found {
+    // A cut that was lost with the power may still have cleared the rest of its page.
+    is_cleared = byte == 0 and start + i < plan.finished.size.round_up(page_size)
+    if byte != expected[i] and not is_cleared { return false }
   }
 
-  if not has_right_size { return false }
+  true
+}
+
+// Whether the recording's audio is as the run left it, and not a backup or another take that has
+// been put in its place. It has to have at least its `size_as_left`, and `written` is its
+// `written_checksum` as it is now.
+pub fn is_as_left(recording: io.File, plan: Plan, progress: Progress, written: u32) -> Bool {
   expected = progress.written_checksum else return has_old_style_sample(recording, plan, progress)
   written == expected and has_old_samples(recording, plan, progress)
 }

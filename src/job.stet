@@ -73,6 +73,15 @@ pub fn prepare(
   }
 }
 
+// Refuses a new run if another program has changed its files since it was planned.
+pub fn Job.check_sources(self, recording: io.File) {
+  size = recording.size()
+  if size != @plan.old_size {
+    change = if size > @plan.old_size { "grown" } else { "changed" }
+    fail Refusal { message: "{recording.name} has {change} since the run began" }
+  }
+}
+
 const other_run = "these edits, clips or options aren't those of the unfinished run"
 const other_clip = "a clip has changed since the unfinished run"
 

@@ -243,6 +243,10 @@ fn complain(exit_code: u8, message: Str) -> u8 {
   io.report(exit_code, "recut: {system.unquoted_line(message)}")
 }
 
+fn complain_unfinished(reason: Str) -> u8 {
+  complain(3, "the run is unfinished: {reason}. {resume_advice}")
+}
+
 fn main() -> u8 {
   options = cli.read<Options>("recut") catch e { return cli.report(e) }
   run(options) catch e {
@@ -250,8 +254,13 @@ fn main() -> u8 {
       Refusal(refusal) => complain(1, refusal.message)
       io.Error(error) => complain(1, error.unquoted())
       MustResume(left) => complain(3, "an unfinished run left {left.spill_name}. {resume_advice}")
-      apply.Unfinished(stop) =>
-        complain(3, "the run is unfinished: {stop.cause.unquoted()}. {resume_advice}")
+      apply.Unfinished(stop) => complain_unfinished(stop.cause.unquoted())
+      storage.Grown(grown) =>
+        complain_unfinished("{grown.name} has grown. {apply.growth_advice(grown.start)}")
+      apply.Flawed(flawed) => {
+        for problem in flawed.problems { _ = complain(4, problem) }
+        4
+      }
       apply.Damaged(damage) =>
         complain(4, "{damage.cause.unquoted()}. The recording may be damaged")
     }

@@ -431,9 +431,18 @@ test "a resumed run doesn't rely on a spill file that a power cut could remove" 
 test "a recording whose size has changed, or a damaged spill file, isn't resumed" with scenarios {
   with_edits(model.edit_list_text(recuts[1]), () => {
     expect run_with_failure(command, 25) == 3
-    changed = if each(true, false) { recording() + original() } else { copy recording()[..23_000] }
+    (changed, advice) = if each(true, false) {
+      (
+        recording() + original(),
+        ": it has grown. Save the new audio at its end, and cut it back to 24000 bytes",
+      )
+    } else {
+      (copy recording()[..23_000], "")
+    }
+
     write_file("show", changed)
-    expect run_command("{command} --resume") == refusal("show has changed since the unfinished run")
+    expect run_command("{command} --resume")
+      == refusal("show has changed since the unfinished run{advice}")
     write_file("show.spill", original())
     expect run_command("{command} --resume")
       == refusal("show.spill is damaged, or isn't a spill file")
@@ -500,7 +509,7 @@ test "a run isn't finished with a clip that has changed, even by one bit" with s
   edits: List<Sketch> = [:move(2, 7, 17), :insert(true, 1), :insert(false, 3)]
   (name, is_at_end) = (each("short", "long"), each(false, true))
   with_edits(model.edit_list_text(edits), () => {
-    expect run_with_failure(command, 15) == 3
+    expect run_with_failure(command, 16) == 3
     half_done = recording()
     clip = audio_of(model.clip_labels(name))
     var other = copy clip
@@ -856,7 +865,8 @@ test "whenever audio is appended, it's kept, and the message says where" with sc
       write_file("show", original())
       var arguments = "{command}{memory_option(course is :in_memory)}"
       if course is :resumed {
-        if run_with_failures(command, [6, 0]) != 3 { return }
+        if edits == [:cut(20, 24)] { return }  // It has no spill file.
+        expect run_with_failures(command, [8, 0]) == 3
         arguments = resume_without_edits
       }
 

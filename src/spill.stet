@@ -36,6 +36,7 @@ pub data Progress {
   written_checksum: u32? = none,  // Of all the audio that the earlier steps wrote.
   old_samples: List<u32> = [],    // Of pages of the recording, before any edit.
   inputs_size: Size = 0,
+  old_end: List<u8> = [],  // The last few of the bytes that the step :finish cuts off.
 }
 
 Progress is Bytes { is_saved = true }
@@ -82,6 +83,8 @@ pub fn Spill.add_written(edit self, audio: [u8]) {
   sum = @progress.written_checksum else panic("a run starts or resumes with a checksum")
   @progress.written_checksum = crc.crc32(sum, audio)
 }
+
+pub fn Spill.set_old_end(edit self, take old_end: List<u8>) { @progress.old_end = old_end }
 
 // Records that every step before this one is on the disk.
 pub fn Spill.advance(edit self, next_step: Step) {

@@ -5,6 +5,7 @@ import ./plan { Place, Transfer }
 import ./rounds
 import ./space
 import ./spill { Spill, Step }
+import ./identity
 
 const buffer_size = 1 << 20
 
@@ -14,11 +15,20 @@ pub type Area = memory(List<u8>) | spill(Spill)
 // What a transfer writes to.
 type Target = recording | parking
 
-pub type Storage { recording: read io.File, job: read Job, area: Area, buffer: List<u8> }
+// Another program has added audio to the recording, from `start` on.
+pub data Grown { name: Text, start: Size }
+
+pub type Storage {
+  recording: read io.File,
+  size: Size,  // The recording's, unless another program has changed it.
+  job: read Job,
+  area: Area,
+  buffer: List<u8>,
+}
   claim every method { @is_for_same_run(old self) }
 
-pub fn Storage.new(recording: io.File, job: Job, take area: Area) -> Storage {
-  Storage { recording, job, area, buffer: List.filled(buffer_size, u8(0)) }
+pub fn Storage.new(recording: io.File, size: Size, job: Job, take area: Area) -> Storage {
+  Storage { recording, size, job, area, buffer: List.filled(buffer_size, u8(0)) }
 }
 
 pub spec fn Storage.is_for_same_run(self, other: Storage) -> Bool {
@@ -47,6 +57,10 @@ spec fn Storage.room(self, target: Target) -> Int {
   }
 }
 
+spec fn was_last_seen_with(file: io.File, size: Int) -> Bool {
+  last io.File.size(seen) returned found and seen.name == file.name and found == size
+}
+
 // With a spill file, the step is on the disk when this returns.
 pub fn Storage.perform(edit self, step: Step) {
   // No file grows past what the plan allows.
@@ -63,7 +77,14 @@ pub fn Storage.perform(edit self, step: Step) {
   }
 
   claim before io.File.resize(file, size) {
-    if step is :reserve { (old self).is_spill(file) or size == old @job.plan.old_size }
+    if step is :reserve { (old self).is_spill(file) or size >= old @job.plan.old_size }
+  }
+
+  // The recording is resized only when it has just been seen to have a size that this run gave it.
+  claim before io.File.resize(file, _) {
+    (old self).is_spill(file)
+      or was_last_seen_with(file, old @size)
+      or (step is :reserve and was_last_seen_with(file, old @job.plan.old_size))
   }
 
   match step {
@@ -77,15 +98,32 @@ pub fn Storage.perform(edit self, step: Step) {
       if @area is :spill(_) { @recording.sync() }
     }
     :finish => {
-      @recording.resize(@job.plan.finished.size)
+      if @job.plan.finished.size < @job.plan.old_size { @resize(@job.plan.finished.size) }
       @recording.sync()
+      @check_size()
     }
   }
 }
 
+// Audio that's appended between these two calls is lost, so nothing may come between them.
+fn Storage.resize(edit self, size: Size) {
+  @check_size()
+  @recording.resize(size)
+  @size = size
+}
+
+fn Storage.check_size(self) {
+  size = @recording.size()
+  if size > @size { fail Grown { name: @recording.name, start: @size } }
+  if size < @size { fail @recording.error(:changed) }
+}
+
 // Records that all the steps before this one are done.
 pub fn Storage.advance(edit self, next_step: Step) {
-  if edit @area is :spill(parked) { parked.advance(next_step) }
+  if edit @area is :spill(parked) {
+    if next_step is :finish { parked.set_old_end(identity.old_end(@recording, @job.plan)) }
+    parked.advance(next_step)
+  }
 }
 
 // Takes all the disk space that the run needs, so that a full disk stops it before any audio is
@@ -94,15 +132,18 @@ fn Storage.reserve(edit self) {
   plan = @job.plan
   @buffer.fill(0)
   if @area is :spill(parked) {
+    // Both files are cut first, because new pages whose sync has failed can't be trusted again.
+    parked.file.resize(@job.parking_start())
     pad(parked.file, @job.parking_start(), @job.parking_start() + plan.parking_size(), @buffer)
   }
 
+  // This also frees any space that's preallocated past the end. That space makes a sparse file's
+  // holes look smaller, so the report's figure holds only once it's gone.
+  @resize(plan.old_size)
   if plan.finished.size > plan.old_size {
+    // It grows all at once, so that anything that's appended lands beyond the zeros.
+    @resize(plan.finished.size)
     pad(@recording, plan.old_size, plan.finished.size, @buffer)
-  } else {
-    // Like `pad`, this frees any space that's preallocated past the end. That space makes a sparse
-    // file's holes look smaller, so the report's figure holds only once it's gone.
-    @recording.resize(plan.old_size)
   }
 
   if space.hole_size(@recording) > 0 { @reserve_holes() }
@@ -122,21 +163,21 @@ fn Storage.reserve_holes(self) {
 }
 
 // Undoes the step :reserve, or a part of it.
-pub fn Storage.release(self) {
+pub fn Storage.release(edit self) {
   claim io.File.write_at never called
   claim before io.File.resize(file, size) {
-    file.name == @recording.name and size == @job.plan.old_size
+    file.name == old @recording.name
+      and size == old @job.plan.old_size
+      and was_last_seen_with(file, old @size)
   }
 
   claim if succeeds { io.File.resize returned _ }
 
-  @recording.resize(@job.plan.old_size)
+  @resize(@job.plan.old_size)
   @recording.sync()
 }
 
-// This cuts the file first, because new pages whose sync has failed can't be trusted again.
 fn pad(file: io.File, start: Size, end: Size, zeros: [u8]) {
-  file.resize(start)
   for at in start..end by buffer_size { file.write_at(at, zeros[..min(buffer_size, end - at)]) }
   file.sync()
 }
