@@ -894,3 +894,19 @@ test "whenever audio is appended, it's kept, and the message says where" with sc
     expect losses == if course is :killed { 0 } else { resizes }
   })
 }
+
+fn rename(from: Path, to: Path) { main_host().run_function(() => file_details.move(from, to)) }
+
+fn command_for(name: Str, option: Str = "") -> Text {
+  "{command.replace("show", name)} {option}".trim()
+}
+
+test "a half-edited recording that's renamed isn't edited afresh" with scenarios {
+  with_edits("move 0 11 to end", () => {
+    expect run_with_failure(command, 30) == 3
+    half_done = recording()
+    rename("show", "take")
+    expect run_command(command_for("take")).exit_code == 3
+    expect scenarios.read_file_bytes("take") == half_done
+  })
+}
