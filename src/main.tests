@@ -910,3 +910,169 @@ test "a half-edited recording that's renamed isn't edited afresh" with scenarios
     expect scenarios.read_file_bytes("take") == half_done
   })
 }
+
+// What happens to both files before the recording alone is renamed.
+type Journey = stayed | renamed | moved_to_other_disk
+
+// Returns the recording's new path.
+fn Journey.make(self) -> Path {
+  if self is :stayed { return "show" }
+  main_host().run_function(() => io.make_folders("far"))
+  main_host().edit_disk(disk => disk.mount("far"))
+  path: Path = if self is :renamed { "pair" } else { "far/show" }
+  rename("show", path)
+  rename("show.spill", "{path}.spill")
+  path
+}
+
+fn Journey.folder(self) -> Path {
+  if self is :moved_to_other_disk { "far" } else { "." }
+}
+
+test "wherever a run stopped, its recording is known under any name, and no other is held up" (
+  sketches: List<Sketch>,
+  nth: Change,
+  has_grown: Bool,
+  is_name_reused: Bool,
+) with scenarios {
+  set_time_limit(120s)
+  journey = each(Journey.all)
+  edits = model.without_conflicts([Sketch.move(0, 11, 24)] + sketches.first_items(3))
+  expected = audio_of(model.render(edits))
+  with_edits(model.edit_list_text(edits), () => {
+    if run_with_failures(command, [nth % 60, 0]) != 3 { return }
+    half_done = recording()
+    path = journey.make()
+    new_path: Path = "{journey.folder()}/take"
+    rename(path, new_path)
+    if has_grown { overwrite(new_path, half_done.size, audio_of([50])) }
+    if is_name_reused { write_file(path.display(), audio_of([60, 61])) }
+
+    // A copy that's still all the original's audio is as good as any other recording.
+    if journey is not :moved_to_other_disk or half_done != original() {
+      before = main_host().edit_disk(disk => disk.changes_tried)
+      for option in ["", "-n", "--in-memory", "--resume", "--block 8K"] {
+        result = run_command(command_for(new_path.display(), option))
+        expect result.exit_code == 3 and result.stdout == ""
+        expect result.stderr.contains("{path}.spill")
+          and result.stderr.contains("{path}. To finish")
+      }
+
+      expect main_host().edit_disk(disk => disk.changes_tried) == before
+    }
+
+    twin: Path = "{journey.folder()}/twin"
+    main_host().run_function(() => io.save(twin, original()))
+
+    // On another disk, only the audio can tell them apart, and the first round's has no checksum
+    // yet.
+    step = main_host().run_function(() => Spill.open("{path}.spill").progress.next_step)
+    is_alike = journey is :moved_to_other_disk and step == :write(1) and half_done.size == 24_000
+    expect run_command(command_for(twin.display())).exit_code == if is_alike { 3 } else { 0 }
+
+    resize(new_path, half_done.size)
+    rename(new_path, path)
+    expect run_command(command_for(path.display(), "--resume")) == CommandResult {}
+    expect scenarios.read_file_bytes(path.display()) == expected
+  })
+}
+
+test "two half-edited recordings that swap names aren't resumed as each other" with scenarios {
+  with_edits("move 0 11 to end", () => {
+    write_file("twin", original())
+    expect run_with_failure(command, 20) == 3 and run_with_failure(command_for("twin"), 35) == 3
+    for (from, to) in [("show", "spare"), ("twin", "show"), ("spare", "twin")] {
+      rename("./{from}", "./{to}")
+    }
+
+    result = run_command(resume_without_edits)
+    expect result.exit_code == 3 and result.stderr.contains("twin.spill")
+  })
+}
+
+test "a spill file doesn't hold up new audio in its recording's old inode" with scenarios {
+  with_edits("move 0 11 to end", () => {
+    expect run_with_failure(command, 30) == 3
+    rename("show", "take")
+    overwrite("take", 0, each(original(), retake(model.render([]))))
+    expect run_command(command_for("take")).exit_code == 0
+  })
+}
+
+test "copies of both files, or of the spill file, don't hold up the first pair" with scenarios {
+  with_edits("move 0 11 to end", () => {
+    expect run_with_failure(command, 30) == 3
+    main_host().run_function(() => {
+      io.copy_file("show", "pair")
+      io.copy_file("show.spill", "pair.spill")
+      io.copy_file("show.spill", "backup.spill")
+    })
+
+    for name in each(["show", "pair"], ["pair", "show"]) {
+      expect run_command(command_for(name, "--resume")) == CommandResult {}
+      expect scenarios.read_file_bytes(name) == audio_of(model.render([:move(0, 11, 24)]))
+      expect run_command(command_for(name, "-n")).exit_code == 0
+    }
+  })
+}
+
+// Runs a list from standard input, at ten bytes a second.
+fn run_small(arguments: Str, edits: Str) -> CommandResult {
+  run_command("{arguments} --rate 10 --channels 1 --bits 8", input: edits)
+}
+
+// The result of an edit in one block, which is written only if there's a clip.
+fn small_result(old_size: Int, new_size: Int) -> CommandResult {
+  blocks = if new_size > old_size { 1 } else { 0 }
+  stdout = """
+    old size: {old_size} bytes (0:00:0{old_size / 10}.{old_size % 10}00)
+    new size: {new_size} bytes (0:00:0{new_size / 10}.{new_size % 10}00)
+    block size: 4096 bytes
+    blocks written: {blocks} of 1
+    rounds: {blocks}
+    blocks parked: {blocks} (at most {blocks} at once)
+    read: {blocks * 25} bytes
+    written: {blocks * 30} bytes
+    extra disk space: {blocks * 4096} bytes
+    memory for parking: {blocks * 4096} bytes
+
+    """
+  CommandResult { stdout }
+}
+
+test "a name that merely ends in .spill holds nothing up, unless it's the recording's own"
+    with scenarios {
+  scenarios.run(main, autostart: false, () => {
+    for name in ["s.raw", "oil.spill"] { write_file(name, "0123456789abcdefghij") }
+    write_file("ad.raw", "VWXYZ")
+    write_file("notes.spill", "not a spill file\n")
+    write_file("empty.raw.spill", "")
+    write_file("old.spill/notes.txt", "a folder\n")
+    for name in ["long.spill", "private.spill", ".spill", "..spill"] {
+      write_file(name, original())
+    }
+
+    main_host().edit_disk(disk => { disk.denied = ["private.spill"] })
+    main_host().run_function(() => {
+      file_details.make_symlink("gone", "dangling.spill")
+      file_details.make_symlink("loop.spill", "loop.spill")
+      file_details.make_pipe("pipe.spill", 0o600)
+    })
+
+    expect run_small("s.raw -", "cut 1 end\n") == small_result(20, 10)
+    expect run_small("s.raw --resume", "") == refusal("there's no unfinished run to resume")
+    write_file("s.raw", "0123456789abcdefghij")
+    expect run_small("s.raw - --in-memory", "insert ad.raw at 1\n") == small_result(20, 25)
+    expect run_small("s.raw - --dry-run", "cut 2 end\n") == small_result(25, 20)
+    expect run_small("oil.spill -", "cut 1.5 end\n") == small_result(20, 15)
+
+    write_file("s.raw.spill", "not a spill file\n")
+    expect run_small("s.raw -", "cut 1 end\n") == CommandResult {
+      exit_code: 3,
+      stderr: "recut: an unfinished run left s.raw.spill. {resume_advice}\n",
+    }
+
+    expect run_small("s.raw --resume", "")
+      == refusal("s.raw.spill is damaged, or isn't a spill file")
+  })
+}
