@@ -66,6 +66,10 @@
 - With no spill file, Ctrl-C and other requests to stop are ignored once writing has begun.
 - Only the user who started a run can read its spill file. If the recording is named by a symbolic
   link, the spill file goes beside the real file.
+- Any run on a half-edited recording that was renamed within its folder changes nothing, exits with
+  3, and gives the spill file and the name to put back. The recording is known by its inode, its time
+  of creation and its audio, or by its audio alone if both files have since moved to another disk.
+  Anything else whose name ends in ".spill" is ignored, unless it's RECORDING.spill.
 - `--resume` is refused if the plan differs, or if the recording has changed: its size, any byte
   that an earlier step wrote, or one of 64 sampled pages of old audio. So it reads all that was
   written. It can't check the blocks of the step that was interrupted.

@@ -90,6 +90,7 @@ pub fn with_spill(recording: io.File, job: Job, spill_path: Path) {
     plan_checksum: identity.plan_checksum(job.plan),
     written_checksum: 0,
     old_samples: identity.old_samples(recording, job.plan),
+    recording_id: spill.file_id(recording),
   }
 
   job.check_sources(recording)
@@ -146,7 +147,7 @@ pub fn resume(recording: io.File, job: Job, take left: Spill, spill_path: Path) 
 
   // The run may have been stopped before its last record, or the file's name, reached the disk.
   {
-    left.confirm(written)
+    left.confirm(recording, written)
     io.sync_parent(spill_path)
   } catch cause {
     fail Unfinished { cause }

@@ -131,6 +131,14 @@ pub fn is_as_left(recording: io.File, plan: Plan, progress: Progress, written: u
   written == expected and has_old_samples(recording, plan, progress)
 }
 
+// Whether the file has the audio that the run left, though more may have been appended.
+pub fn could_be_left(file: io.File, plan: Plan, progress: Progress) -> Bool {
+  size = file.size()
+  size >= size_as_left(file, size, plan, progress)
+    and has_old_samples(file, plan, progress)
+    and progress.written_checksum == written_checksum(file, plan, progress.next_step)
+}
+
 // Compares the samples that no step has begun to overwrite or cut off.
 fn has_old_samples(recording: io.File, plan: Plan, progress: Progress) -> Bool {
   step = progress.next_step

@@ -69,7 +69,7 @@ pub fn prepare(
     clips: all_open,
     clip_bytes: saved.sum(clip => clip.size),
     uses_spill,
-    input_pages: Inputs { edits, clips: saved }.pages(),
+    input_pages: Inputs { edits, clips: saved, settings }.pages(),
   }
 }
 
@@ -100,14 +100,8 @@ pub fn prepare_rest(
     else fail Refusal { message: "the spill file has no copy of the edits, so give EDITS" }
   inputs = saved else return prepare_without_inputs(recording, left, text, clip_folder, settings)
 
-  format = settings.format
-  old_size = left.progress.old_size
-  list = read_list(text, count_frames(recording, old_size, format), format)
-  if list.clip_names.size != inputs.clips.size { fail Refusal { message: other_run } }
-  lengths: List<Size> = inputs.clips.map(clip => clip.size / format.frame_size)
-  planned = plan_edits(list, old_size, lengths, settings)
-  check_same_plan(planned, left)
-
+  _ = count_frames(recording, left.progress.old_size, settings.format)
+  (list, planned) = plan_again(left, text, inputs.clips, settings)
   var clips = List.filled_by<OpenClip?>(inputs.clips.size, _ => none)
   for index in identity.clips_needed(planned, left.progress.next_step) {
     clip = open_clip(clip_folder, list.clip_names[index], recording)
@@ -119,6 +113,30 @@ pub fn prepare_rest(
   }
 
   Job { plan: planned, clips, clip_bytes: 0, uses_spill: true, input_pages: left.input_pages }
+}
+
+// Returns none unless the spill file alone is enough to plan its run again.
+pub fn saved_plan(left: Spill) -> Plan? {
+  inputs = try spill.decode<Inputs>(left.input_pages)
+  settings = try inputs.settings
+  (_, planned) = plan_again(left, inputs.edits, inputs.clips, settings) catch _ { return none }
+  planned
+}
+
+fn plan_again(
+  left: Spill,
+  edits: Str,
+  clips: [spill.Clip],
+  settings: Settings,
+) -> (EditList, Plan) {
+  format = settings.format
+  old_size = left.progress.old_size
+  list = read_list(edits, old_size / format.frame_size, format)
+  if list.clip_names.size != clips.size { fail Refusal { message: other_run } }
+  lengths: List<Size> = clips.map(clip => clip.size / format.frame_size)
+  planned = plan_edits(list, old_size, lengths, settings)
+  check_same_plan(planned, left)
+  (list, planned)
 }
 
 // For a spill file from an earlier release, or one whose inputs are damaged. Only the clips

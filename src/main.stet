@@ -13,6 +13,7 @@ import ./sizing
 import ./space
 import ./spill { Spill }
 import ./storage { Storage }
+import ./renames
 
 // Cuts, moves and repeats parts of a raw recording, and inserts clips, inside the same file.
 data Options {
@@ -115,6 +116,7 @@ fn run(options: Options) {
   edits: Text? = if options.edits is some(file) { read_edits(file) } else { none }
   real_path = file_details.resolve_link(options.recording.path())
   recording = open_recording(options.recording.path(), real_path, options.dry_run)
+  renames.check_name(recording, real_path)
 
   // The spill file is beside the real file, so that a run that's given a link still finds it.
   spill_path: Path = "{real_path}.spill"
@@ -254,6 +256,10 @@ fn main() -> u8 {
       Refusal(refusal) => complain(1, refusal.message)
       io.Error(error) => complain(1, error.unquoted())
       MustResume(left) => complain(3, "an unfinished run left {left.spill_name}. {resume_advice}")
+      renames.Renamed(renamed) => {
+        problem = "{renamed.name} is half edited, by a run that left {renamed.old_name}.spill"
+        complain(3, "{problem}. Rename it back to {renamed.old_name}. {resume_advice}")
+      }
       apply.Unfinished(stop) => complain_unfinished(stop.cause.unquoted())
       storage.Grown(grown) =>
         complain_unfinished("{grown.name} has grown. {apply.growth_advice(grown.start)}")

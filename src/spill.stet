@@ -13,6 +13,8 @@
 import bytes { Bytes }
 import crc
 import io
+import unix { FileInfo }
+import ./job { Settings }
 import ./rounds { Round }
 import ./sizing { page_size }
 
@@ -37,13 +39,28 @@ pub data Progress {
   old_samples: List<u32> = [],    // Of pages of the recording, before any edit.
   inputs_size: Size = 0,
   old_end: List<u8> = [],  // The last few of the bytes that the step :finish cuts off.
+  recording_id: FileId? = none,
+  spill_id: FileId? = none,  // None in the first records, which are made before the file is.
 }
 
 Progress is Bytes { is_saved = true }
 
+// Tells a file from the others on its disk, whatever its name. An inode alone is soon used again,
+// and a device's number can change at a restart.
+pub data FileId { inode: Int, created: Int? }
+
+pub fn file_id(file: io.File) -> FileId {
+  created = if FileInfo.id_of(file.handle) is :ok(id) { id.created } else { none }
+  FileId { inode: file.stat().inode, created }
+}
+
 // What it takes to plan the run again. A list that was piped in exists nowhere else, and can't be
 // worked out again from a half-edited recording.
-pub data Inputs { edits: Text, clips: List<Clip> }
+pub data Inputs {
+  edits: Text,
+  clips: List<Clip>,
+  settings: Settings? = none,  // Earlier releases didn't save these.
+}
 
 pub data Clip { size: Size, checksum: u32 }
 
@@ -66,11 +83,14 @@ pub fn Spill.create(path: Path, start: Progress, input_pages: [u8]) -> Spill {
   progress = Progress { ..start, inputs_size: input_pages.size }
   page = encode_record(progress)
   io.save_new_private(path, page + page + input_pages)
-  Spill { file: io.open_to_write(path, create: false), progress, input_pages }
+  file = io.open_to_write(path, create: false)
+  spill_id = file_id(file)
+  Spill { file, progress: Progress { ..progress, spill_id }, input_pages }
 }
 
-pub fn Spill.open(path: Path) -> Spill {
-  file = io.open_to_write(path, create: false)
+pub fn Spill.open(path: Path) -> Spill { Spill.of(io.open_to_write(path, create: false)) }
+
+pub fn Spill.of(take file: io.File) -> Spill {
   header = file.read_exact(0, records_size) else fail Unreadable {}
   records = header.chunks(page_size).filter_map(page => decode<Progress>(page))
   progress = records.max_by(record => record.serial) else fail Unreadable {}
@@ -94,8 +114,12 @@ pub fn Spill.advance(edit self, next_step: Step) {
 }
 
 // Puts the progress that an earlier run left in both records, and on the disk.
-pub fn Spill.confirm(edit self, written_checksum: u32) {
+pub fn Spill.confirm(edit self, recording: io.File, written_checksum: u32) {
   @progress.written_checksum = written_checksum  // An earlier release's record has none.
+
+  // The files may have been moved to another disk.
+  @progress.recording_id = file_id(recording)
+  @progress.spill_id = file_id(@file)
 
   // The newer record reads back even if its sync failed. But if the other is torn, then that was
   // written later, so this one is on the disk, and mustn't be put at risk.

@@ -1,0 +1,71 @@
+// Notices a half-edited recording that has been renamed without its spill file, by looking at the
+// other spill files in its folder. Nothing here changes a file.
+import file_details
+import io
+import ./identity
+import ./job
+import ./spill { Spill }
+
+pub data Renamed { name: Text, old_name: Text }
+
+// The path is the recording's own, and not a link's.
+pub fn check_name(recording: io.File, path: Path) {
+  folder: Path = path.parent() else "."
+  names = io.list_names(folder) catch io.Error { reason: :denied, .. } { return }
+  for name in names {
+    stem = name.strip_suffix(".spill") else continue
+    old_path = folder.inside(stem) else continue
+    if has_name(recording, old_path) or not is_spill_for(recording, old_path) { continue }
+
+    // The one that was found may be just a copy of the recording's own.
+    if is_spill_for(recording, path) { return }
+    fail Renamed { name: path.display(), old_name: old_path.display() }
+  }
+}
+
+fn has_name(file: io.File, path: Path) -> Bool {
+  named = file_details.metadata(path, follow: false) else return false
+  stat = file.stat()
+  named.device == stat.device and named.inode == stat.inode
+}
+
+// Whether PATH.spill was left by a run on this recording.
+fn is_spill_for(recording: io.File, path: Path) -> Bool {
+  file = open_if_readable("{path}.spill") else return false
+  left = Spill.of(file) catch spill.Unreadable(_) { return false }
+  progress = left.progress
+  has_same_id = progress.recording_id == spill.file_id(recording)
+
+  // A move to another disk gives both files new ids, so the spill file's shows whether to go by
+  // them.
+  are_ids_valid = if progress.spill_id is some(id) {
+    id == spill.file_id(left.file)
+  } else {
+    has_same_id
+  }
+
+  if are_ids_valid and not has_same_id { return false }
+
+  // Even a file with the same id may have other audio by now.
+  plan = job.saved_plan(left) else return has_same_id
+  if not identity.could_be_left(recording, plan, progress) { return false }
+  if are_ids_valid { return true }
+
+  // Only the audio is left to go by, so a file that has the right name as well comes first.
+  if not has_name(recording, path)
+      and open_if_readable(path) is some(named)
+      and identity.could_be_left(named, plan, progress) {
+    return false
+  }
+
+  is_padded = min(recording.size(), plan.finished.size) > plan.old_size
+  has_same_id or is_padded or progress.next_step is not :reserve | :park(1)
+}
+
+// Anything at all may have such a name, so only a fault of the disk or the system is a failure.
+fn open_if_readable(path: Path) -> io.File? {
+  file_details.open_regular_file(path) catch e {
+    if e.reason is :other | :too_many { fail e }
+    return none
+  }
+}
