@@ -1076,3 +1076,13 @@ test "a name that merely ends in .spill holds nothing up, unless it's the record
       == refusal("s.raw.spill is damaged, or isn't a spill file")
   })
 }
+
+test "a clip that's rewritten during a run doesn't go in" with scenarios {
+  with_edits("cut 2 4\ninsert long at 20", () => {
+    result = run_with_meddling(command, 80, _ => overwrite("long", 0, original()[..7000]))
+    expect result?.exit_code == 3
+    overwrite("long", 0, audio_of(model.clip_labels("long")))
+    expect run_command(resume_without_edits) == CommandResult {}
+    expect recording() == audio_of(model.render([:cut(2, 4), :insert(true, 20)]))
+  })
+}
