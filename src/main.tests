@@ -1086,3 +1086,135 @@ test "a clip that's rewritten during a run doesn't go in" with scenarios {
     expect recording() == audio_of(model.render([:cut(2, 4), :insert(true, 20)]))
   })
 }
+
+table ClipChange        | is_write: Bool {
+  rewritten             | true
+  shortened             | true
+  lengthened            | true
+  rewritten_with_time   | true
+  rewritten_and_deleted | true
+  deleted               | false
+  renamed               | false
+  replaced_by_name      | false
+  made_private          | false
+}
+
+fn ClipChange.make(self) {
+  other = copy original()[..7000]
+  main_host().run_function(() => {
+    before = file_details.metadata_of(io.open("long"))
+    if self is :rewritten | :rewritten_with_time | :rewritten_and_deleted {
+      io.open_to_write("long").write_at(0, other)
+    }
+
+    match self {
+      :rewritten => {}
+      :shortened => io.open_to_write("long").resize(1500)
+      :lengthened => io.open_to_write("long").resize(8000)
+      :rewritten_with_time => file_details.set_times("long", before.modified, before.accessed)
+      :rewritten_and_deleted | :deleted => io.remove("long")
+      :renamed => io.rename("long", "trash")
+      :replaced_by_name => io.save("long", other)
+      :made_private => file_details.chmod("long", 0o600)
+    }
+  })
+}
+
+// The frames of the long clip become zeros.
+fn without_clip(take audio: List<u8>, edits: [Sketch]) -> List<u8> {
+  for index, label in model.render(edits) {
+    if model.clip_labels("long").has(label) {
+      audio[index * frame_size..(index + 1) * frame_size].fill(0)
+    }
+  }
+
+  audio
+}
+
+type Operation = Int where 1 <= it <= 200
+
+test "whenever a clip changes, the result has its first audio, or the run says that it hasn't" (
+  sketches: List<Sketch>,
+  place: model.Point,
+  nth: Operation,
+  course: Course,
+) with scenarios {
+  set_time_limit(120s)
+  change = each(ClipChange.all)
+  fixed: List<Sketch> = [:insert(true, place), :move(0, 11, 24)]
+  edits = model.without_conflicts(fixed + sketches.first_items(3))
+  expected = audio_of(model.render(edits))
+  with_edits(model.edit_list_text(edits), () => {
+    var arguments = "{command}{memory_option(course is :in_memory)}"
+    if course is :resumed {
+      expect run_with_failures(command, [8, 0]) == 3
+      arguments = resume_without_edits
+    }
+
+    // The count starts once the run has opened its clips.
+    result = run_with_meddling(arguments, 50 + nth, process => {
+      change.make()
+      if course is :killed { sim.kill(process) }
+    }) else return
+
+    if course is not :killed {
+      if result.exit_code == 0 or not change.is_write {
+        expect result.exit_code == 0 and recording() == expected and not has_spill()
+        return
+      }
+
+      expect result.stderr.contains("./long") and result.stderr.contains("changed")
+      if result.exit_code == 4 {
+        expect course is :in_memory
+        expect without_clip(recording(), edits) == without_clip(expected, edits)
+        return
+      }
+
+      if course is not :resumed {
+        expect result.exit_code == if has_spill() { 3 } else { 1 }
+      }
+    }
+
+    if not has_spill() {
+      expect recording() == original() or (course is :killed and recording() == expected)
+      return
+    }
+
+    write_file("long", audio_of(model.clip_labels("long")))
+    expect run_command(resume_without_edits) == CommandResult {}
+    expect recording() == expected
+  })
+}
+
+// Only the first round reads the clip.
+test "a write to a clip is refused, then reported, and after its last use ignored" with scenarios {
+  set_time_limit(120s)
+  in_memory = each(false, true)
+  change = each(ClipChange.all)
+  with_edits("cut 0 20\ninsert long at 0", () => {
+    var exit_codes = List<Int>()
+    for nth in 32..1000 {
+      for name in ["show.spill", "long"] { main_host().run_function(() => io.remove("./{name}")) }
+      write_file("show", original())
+      write_file("long", audio_of(model.clip_labels("long")))
+      arguments = "{command}{memory_option(in_memory)}"
+      result = run_with_meddling(arguments, nth, _ => change.make()) else break
+      exit_codes.push(result.exit_code)
+    }
+
+    exit_codes.dedup()
+    expect exit_codes
+      == if not change.is_write { [0] } else if in_memory { [1, 4, 0] } else { [1, 3, 0] }
+  })
+}
+
+test "a clip's checksum shows a write that its times don't" with scenarios {
+  with_edits("cut 2 4\ninsert long at 20", () => {
+    result = run_with_meddling(command, 80, _ => {
+      ClipChange.rewritten_with_time.make()
+      ClipChange.deleted.make()
+    })
+
+    expect result?.exit_code == 3
+  })
+}
