@@ -53,6 +53,11 @@
   any space is reserved. Later, a run with a spill file exits with 3 and gives the size to cut it back
   to, and `--resume` is refused until that's done. A run with none exits with 4, and gives the bytes
   at which the edited audio ends and the new audio starts, or says that it made no edit.
+- A clip counts as changed if its size or times move between the run's opening it, which follows
+  reading the edit list, and its last use. That's a plain refusal if it's seen before any space is
+  reserved. Later, a run with a spill file exits with 3. One with none uses what it finds, with zeros
+  for any part that's missing, and exits with 4. Deleting or renaming an open clip, or setting its
+  mode or owner, doesn't count.
 - A run is refused if the disk has less free space than the report's figure.
 - The report is printed before the edit starts, and the edit doesn't start if printing fails.
   `--resume` prints none.

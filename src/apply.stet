@@ -46,7 +46,10 @@ pub fn in_memory(recording: io.File, job: Job) {
       fail Flawed { problems: [growth_text(grown, "It wasn't edited. The old", plan.old_size)] }
     }
 
-    problems = finish_in_memory(edit store, recording, plan) catch cause { fail Damaged { cause } }
+    problems = finish_in_memory(edit store, recording, job) catch io.Error(cause) {
+      fail Damaged { cause }
+    }
+
     if not problems.is_empty() { fail Flawed { problems } }
   })
 }
@@ -59,11 +62,18 @@ fn reserve_in_memory(edit store: Storage) {
 }
 
 // Returns the problems that other programs caused.
-fn finish_in_memory(edit store: Storage, recording: io.File, plan: Plan) -> List<Text> {
+fn finish_in_memory(edit store: Storage, recording: io.File, job: Job) -> List<Text> {
   var problems = List<Text>()
-  carry_on(edit store, plan, after: :reserve) catch Grown(grown) {
+  carry_on(edit store, job.plan, after: :reserve) catch Grown(grown) {
     recording.sync()  // Only the last step looks for growth, so all the audio has been written.
-    problems.push(growth_text(grown, "The edited", plan.finished.size))
+    problems.push(growth_text(grown, "The edited", job.plan.finished.size))
+  }
+
+  for index in store.changed_clips {
+    name = job.clip(index).file.name
+    problems.push(
+      "{name} changed during the run. The edit was made, but may have the wrong audio there"
+    )
   }
 
   problems

@@ -44,10 +44,15 @@ test "a disk that fills up after the check leaves the recording as it was" {
   expect Fs.files["show"] == original() and not Fs.files.has("spill")
 }
 
-// The fake disk's metadata hides a file's holes, so this corrects its next answer.
-fn show_holes(recording: io.File, filled: Size) {
+// The fake disk's metadata hides a file's holes, so this corrects its next answer, or the one after
+// that if a clip will be looked at first.
+fn show_holes(recording: io.File, filled: Size, clip: read io.File? = none) {
   var details = file_details.metadata_of(recording)
   details.blocks = filled.ceil_div(512)
+  if clip is some(file) {
+    FileInfo.stat_of.answer_next(:ok(file_details.metadata_of(file)))
+  }
+
   FileInfo.stat_of.answer_next(:ok(details))
 }
 
@@ -58,7 +63,7 @@ test "a disk with no room for a sparse recording's holes leaves it as it was" {
   before = copy Fs.files["show"]
   work = prepared(recording, true)
   Fs.free_bytes = 15_000  // It grows by 10,000.
-  show_holes(recording, 20_000)
+  show_holes(recording, 20_000, work.clip(0).file)
   expect run(recording, work) fails io.Error { reason: :full, .. }
   expect Fs.files["show"] == before
 }
@@ -163,16 +168,13 @@ test "a run that an earlier release left is checked by its one sample, and can b
   expect Fs.files["show"] == finished and not Fs.files.has("spill")
 }
 
-test "a clip that gets shorter during a run stops it" {
+test "a clip that gets shorter before a run writes stops it" {
   Fs.files["show"] = original()
   recording = io.open_to_write("show")
   work = prepared(recording, each(true, false))
   io.open_to_write("clip").resize(2999)
-  if work.uses_spill {
-    expect run(recording, work) fails Unfinished { cause: io.Error { reason: :changed, .. } }
-  } else {
-    expect run(recording, work) fails Damaged { cause: io.Error { reason: :changed, .. } }
-  }
+  expect run(recording, work) fails Refusal { message: "./clip has changed since the run began" }
+  expect Fs.files["show"] == original() and not Fs.files.has("spill")
 }
 
 test "a clip may be on a disk that can't sync" {

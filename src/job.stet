@@ -1,9 +1,9 @@
 // Reads and checks all that a run needs, and plans it. Nothing here changes a file.
-import file_details
 import io
 import ./arrange
 import ./audio { Format }
 import ./blocks { BlockSize }
+import ./clip_file { OpenClip }
 import ./edit_list { EditList }
 import ./identity
 import ./plan { Plan }
@@ -16,8 +16,6 @@ pub data Refusal { message: Text }
 
 pub data Settings { format: Format, block_size: BlockSize?, batch_size: Size?, in_memory: Bool }
 
-pub data OpenClip { path: Path, file: io.File }
-
 pub data Job {
   plan: Plan,
   clips: List<OpenClip?>,  // None for one that's used up.
@@ -26,8 +24,8 @@ pub data Job {
   input_pages: List<u8>,  // As the spill file has them.
 }
 
-pub fn Job.clip_file(self, index: Size) -> read io.File {
-  (@clips[index] else panic("a clip that's needed is open")).file
+pub fn Job.clip(self, index: Size) -> read OpenClip {
+  @clips[index] else panic("a clip that's needed is open")
 }
 
 // Where the spill file's parking area starts.
@@ -63,7 +61,10 @@ pub fn prepare(
   uses_spill = not settings.in_memory and planned.round_count() > 0
   saved = if uses_spill { clips.map(clip => identity.describe_clip(clip.file)) } else { [] }
   var all_open = List<OpenClip?>()
-  for clip in take clips { all_open.push(clip) }
+  for index, clip in take clips {
+    all_open.push(OpenClip { ..clip, checksum: saved.get(index)?.checksum })
+  }
+
   Job {
     plan: planned,
     clips: all_open,
@@ -79,6 +80,15 @@ pub fn Job.check_sources(self, recording: io.File) {
   if size != @plan.old_size {
     change = if size > @plan.old_size { "grown" } else { "changed" }
     fail Refusal { message: "{recording.name} has {change} since the run began" }
+  }
+
+  // Otherwise the spill file could have the checksum of a clip's later audio, and refuse its first.
+  for index in 0..@clips.size {
+    clip = @clip(index)
+    var look = copy clip.first_look
+    if clip.was_written(edit look) {
+      fail Refusal { message: "{clip.file.name} has changed since the run began" }
+    }
   }
 }
 
@@ -106,10 +116,10 @@ pub fn prepare_rest(
   for index in identity.clips_needed(planned, left.progress.next_step) {
     clip = open_clip(clip_folder, list.clip_names[index], recording)
     if identity.describe_clip(clip.file) != inputs.clips[index] {
-      fail Refusal { message: other_clip }
+      fail Refusal { message: "{other_clip}: {clip.file.name}" }
     }
 
-    clips[index] = clip
+    clips[index] = OpenClip { ..clip, checksum: inputs.clips[index].checksum }
   }
 
   Job { plan: planned, clips, clip_bytes: 0, uses_spill: true, input_pages: left.input_pages }
@@ -162,7 +172,7 @@ fn prepare_without_inputs(
 // Earlier releases recorded one checksum for all the clips.
 fn Job.old_style_clip_checksum(self) -> u32 {
   var sum: u32 = 0
-  for index in 0..@clips.size { sum = identity.add_file(sum, @clip_file(index)) }
+  for index in 0..@clips.size { sum = identity.add_file(sum, @clip(index).file) }
   sum
 }
 
@@ -206,15 +216,15 @@ fn plan_edits(list: EditList, old_size: Size, lengths: [Size], settings: Setting
 fn open_clip(folder: Path, name: Str, recording: io.File) -> OpenClip {
   path = folder.inside(name)
     else fail Refusal { message: "{name} isn't in the folder of clips, which --clips sets" }
-  clip = file_details.open_regular_file(path)
+  clip = OpenClip.open(path)
 
   // Its blocks would be read with no regard for whether they had been overwritten.
-  if clip.stat().is_same_file(recording.stat()) {
+  if clip.file.stat().is_same_file(recording.stat()) {
     fail Refusal { message: "{name} is the recording itself, so use `copy`" }
   }
 
-  check_is_raw(clip)
-  OpenClip { path, file: clip }
+  check_is_raw(clip.file)
+  clip
 }
 
 // A WAV header is often a whole number of frames, so nothing else would catch this mistake.

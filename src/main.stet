@@ -263,6 +263,8 @@ fn main() -> u8 {
       apply.Unfinished(stop) => complain_unfinished(stop.cause.unquoted())
       storage.Grown(grown) =>
         complain_unfinished("{grown.name} has grown. {apply.growth_advice(grown.start)}")
+      storage.ClipChanged(clip) =>
+        complain_unfinished("{clip.name} has changed. Put its first audio back")
       apply.Flawed(flawed) => {
         for problem in flawed.problems { _ = complain(4, problem) }
         4

@@ -516,7 +516,7 @@ test "a run isn't finished with a clip that has changed, even by one bit" with s
     other[if is_at_end { other.size - 1 } else { 0 }] ^= 1
     write_file(name, other)
     expect run_command("{command} --resume")
-      == refusal("a clip has changed since the unfinished run")
+      == refusal("a clip has changed since the unfinished run: ./{name}")
     expect recording() == half_done
 
     write_file(name, clip)
@@ -1147,7 +1147,7 @@ test "whenever a clip changes, the result has its first audio, or the run says t
   with_edits(model.edit_list_text(edits), () => {
     var arguments = "{command}{memory_option(course is :in_memory)}"
     if course is :resumed {
-      expect run_with_failures(command, [8, 0]) == 3
+      expect run_with_failures(command, [10, 0]) == 3
       arguments = resume_without_edits
     }
 
@@ -1186,25 +1186,26 @@ test "whenever a clip changes, the result has its first audio, or the run says t
   })
 }
 
-// Only the first round reads the clip.
 test "a write to a clip is refused, then reported, and after its last use ignored" with scenarios {
   set_time_limit(120s)
   in_memory = each(false, true)
   change = each(ClipChange.all)
   with_edits("cut 0 20\ninsert long at 0", () => {
-    var exit_codes = List<Int>()
-    for nth in 32..1000 {
+    var exit_codes: List<Int> = [0]
+    for nth in 1..1000 {
       for name in ["show.spill", "long"] { main_host().run_function(() => io.remove("./{name}")) }
       write_file("show", original())
       write_file("long", audio_of(model.clip_labels("long")))
       arguments = "{command}{memory_option(in_memory)}"
       result = run_with_meddling(arguments, nth, _ => change.make()) else break
-      exit_codes.push(result.exit_code)
+
+      // There's no report if the clip was missing, or not whole frames, when the run opened it.
+      if result.stdout != "" { exit_codes.push(result.exit_code) }
     }
 
     exit_codes.dedup()
     expect exit_codes
-      == if not change.is_write { [0] } else if in_memory { [1, 4, 0] } else { [1, 3, 0] }
+      == if not change.is_write { [0] } else if in_memory { [0, 1, 4, 0] } else { [0, 1, 3, 0] }
   })
 }
 

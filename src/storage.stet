@@ -5,6 +5,7 @@ import ./plan { Place, Transfer }
 import ./rounds
 import ./space
 import ./spill { Spill, Step }
+import ./clip_file { Look }
 import ./identity
 
 const buffer_size = 1 << 20
@@ -18,12 +19,17 @@ type Target = recording | parking
 // Another program has added audio to the recording, from `start` on.
 pub data Grown { name: Text, start: Size }
 
+// Another program has written to a clip that's still needed.
+pub data ClipChanged { name: Text }
+
 pub type Storage {
   recording: read io.File,
   size: Size,  // The recording's, unless another program has changed it.
   job: read Job,
   area: Area,
   buffer: List<u8>,
+  last_looks: Map<Size, Look> = Map(),            // At each clip that has been read.
+  pub readonly changed_clips: Set<Size> = Set(),  // Those that were used even so.
 }
   claim every method { @is_for_same_run(old self) }
 
@@ -215,7 +221,18 @@ fn Storage.gather(edit self, source: Place, from: Int, at: Int, size: Int) {
   edit into = @buffer[at..at + size]
   match source {
     :recording => read_fully(@recording, from, edit into)
-    :clip(clip) => read_fully(@job.clip_file(clip), from, edit into)
+    :clip(index) => {
+      clip = @job.clip(index)
+      is_whole = read_or_clear(clip.file, from, edit into)
+
+      // A write moves the clip's times before its bytes, so a look after the read can't miss one.
+      edit look = @last_looks.get_or_insert(index, clip.first_look)
+      if not is_whole or clip.was_written(edit look) {
+        // With no spill file, stopping would ruin the recording.
+        if @area is :spill(_) { fail ClipChanged { name: clip.file.name } }
+        @changed_clips.add(index)
+      }
+    }
     :parking => match @area {
       :memory(parked) => into.copy_from(parked[from..from + size])
       :spill(parked) => read_fully(parked.file, @job.parking_start() + from, edit into)
@@ -240,4 +257,11 @@ fn Storage.flush(edit self, size: Int, target: Target, to: Int) {
 
 fn read_fully(file: io.File, at: Int, edit into: [u8]) {
   if file.read_at(at, edit into) < into.size { fail file.error(:changed) }
+}
+
+// Gives zeros for what's past the end of the file, and returns whether there was no need to.
+fn read_or_clear(file: io.File, at: Int, edit into: [u8]) -> Bool {
+  size = file.read_at(at, edit into)
+  into[size..].fill(0)
+  size == into.size
 }

@@ -1,0 +1,47 @@
+// A clip that a run has open, and whether another program has written to it.
+import file_details
+import io
+import unix { Metadata }
+import ./identity
+
+pub data OpenClip {
+  path: Path,
+  file: io.File,
+  first_look: Look,
+  checksum: u32? = none,  // Only a run with a spill file has one.
+}
+
+// What the system said of a clip at one moment.
+pub data Look { details: Metadata, has_its_name: Bool }
+
+pub fn OpenClip.open(path: Path) -> OpenClip {
+  file = file_details.open_regular_file(path)
+  first_look = Look { details: file_details.metadata_of(file), has_its_name: true }
+  OpenClip { path, file, first_look }
+}
+
+// Whether the clip has been written to since the last look. If not, this is the new last look.
+pub fn OpenClip.was_written(self, edit last_look: Look) -> Bool {
+  before = last_look.details
+  details = file_details.metadata_of(@file)
+  if details.size != before.size or details.modified != before.modified { return true }
+  if details.changed == before.changed { return false }
+
+  // A write whose time was put back, as by `cp -p`, moves only the time of change. But so does
+  // deleting the clip, renaming it or setting its permissions.
+  look = Look { details, has_its_name: @has_its_name() }
+  if look.labels() == last_look.labels() { return true }
+  if @checksum is some(expected) and identity.add_file(0, @file) != expected { return true }
+  last_look = look
+  false
+}
+
+fn OpenClip.has_its_name(self) -> Bool {
+  // The run doesn't need the name any more, so a failure to look it up mustn't stop it.
+  found = io.stat(@path) catch _ { return false }
+  found is some(named) and named.is_same_file(@file.stat())
+}
+
+fn Look.labels(self) -> (Bool, [Int; 4]) {
+  (@has_its_name, [@details.links, @details.mode, @details.user, @details.group])
+}
