@@ -1219,3 +1219,23 @@ test "a clip's checksum shows a write that its times don't" with scenarios {
     expect result?.exit_code == 3
   })
 }
+
+// The records of progress and a short edit list come before this.
+const first_other_page = 3
+
+// Changes every byte in these pages of the spill file, as far as it goes.
+fn damage_pages(first: Int, count: Int) {
+  contents = scenarios.read_file_bytes("show.spill") else return
+  start = min(first * 4096, contents.size)
+  overwrite("show.spill", start, contents[start..].first_items(count * 4096).map(byte => byte +% 1))
+}
+
+test "damage to parked audio is reported" with scenarios {
+  with_edits("move 0 11 to end", () => {
+    expect run_with_failure(command, 30) == 3
+    damage_pages(first_other_page, 100)
+    result = run_command(resume_without_edits)
+    expect recording() != audio_of(model.render([:move(0, 11, 24)]))
+    expect result.exit_code == 4 and result.stderr.contains("damaged") and not has_spill()
+  })
+}
