@@ -1239,3 +1239,104 @@ test "damage to parked audio is reported" with scenarios {
     expect result.exit_code == 4 and result.stderr.contains("damaged") and not has_spill()
   })
 }
+
+// Returns the frames that a message says to listen to.
+fn listed_frames(message: Str) -> List<Int> {
+  var frames = List<Int>()
+  for line in message.lines() {
+    ["recut:", from, "to", to] = line.words().list() else continue
+    [start, end] =
+      [from, to].filter_map(time => audio.parse_position(time, 1)) else panic("no times")
+    for frame in start..end { frames.push(frame) }
+  }
+
+  frames
+}
+
+fn wrong_frames(edits: [Sketch]) -> List<Int> {
+  (found, labels) = (recording(), model.render(edits))
+  expect found.size == labels.size * frame_size
+  List.filled_by(labels.size, i => i).filter(i => {
+    found[i * frame_size..(i + 1) * frame_size] != audio_of([labels[i]])
+  })
+}
+
+type Page = Int where 0 <= it <= 7
+type Harm = pages(first: Page, count: Page) | cut_short(Page)
+
+fn Harm.make(self) {
+  match self {
+    :pages(first, count) => damage_pages(first_other_page + first, count)
+    :cut_short(kept) => if scenarios.read_file_bytes("show.spill") is some(contents) {
+      resize("show.spill", min((first_other_page + kept) * 4096, contents.size))
+    }
+  }
+}
+
+test "whatever parked audio is damaged, --resume lists just the frames that are wrong" (
+  sketches: List<Sketch>,
+  batch: Pages,
+  nth: Change,
+  harm: Harm,
+  kill_at: Operation,
+  is_all_damaged_next: Bool,
+) with scenarios {
+  set_time_limit(120s)
+  edits = model.without_conflicts([Sketch.move(0, 11, 24)] + sketches.first_items(3))
+  arguments = "{command} --batch {4 * batch}K"
+  with_edits(model.edit_list_text(edits), () => {
+    if run_with_failure(arguments, 12 + nth % 40) != 3 { return }
+    harm.make()
+    (first, _) =
+      sim.pause_at_file_operation(kill_at, 1m, () => run_command("{arguments} --resume"), sim.kill)
+    var result = first
+    if has_spill() {
+      if is_all_damaged_next { damage_pages(first_other_page, 100) }
+      result = run_command("{arguments} --resume")
+      expect result.exit_code == if wrong_frames(edits).is_empty() { 0 } else { 4 }
+    }
+
+    expect listed_frames(result.stderr) == wrong_frames(edits) and not has_spill()
+  })
+}
+
+test "a byte of parked audio that's damaged while a run is going doesn't go unreported" (
+  sketches: List<Sketch>,
+  block: Pages,
+  nth: Operation,
+  position: u16,
+) with scenarios {
+  set_time_limit(120s)
+  edits = model.without_conflicts([Sketch.move(0, 11, 24)] + sketches.first_items(3))
+  with_edits(model.edit_list_text(edits), () => {
+    result = run_with_meddling("{command} --block {4 * block}K", 50 + nth / 2, _ => {
+      contents = scenarios.read_file_bytes("show.spill") else return
+      start = first_other_page * 4096
+      if contents.size == start { return }
+      at = start + Int(position) * 7919 % (contents.size - start)
+      overwrite("show.spill", at, [contents[at] ^ 1])
+    }) else return
+
+    listed = listed_frames(result.stderr)
+    expect wrong_frames(edits).all(frame => listed.has(frame))
+    expect result.exit_code == if listed.is_empty() { 0 } else { 4 }
+  })
+}
+
+// One block stays parked while others come and go.
+test "two power cuts that garble what's being written raise no false alarm" with scenarios {
+  set_time_limit(120s)
+  edits: List<Sketch> = [:move(0, 1, 14)]
+  (first, second, seed) = (each(18..36), each(1..12), each(1..5))
+  with_edits(model.edit_list_text(edits), () => {
+    main_host().edit_disk(disk => { disk.garbles_torn_writes = true })
+    for (arguments, changes) in [(command, first), (resume_without_edits[..], second)] {
+      main_host().edit_disk(disk => { disk.power_loss_after = changes })
+      expect run_command(arguments).exit_code == 3
+      main_host().edit_disk(disk => disk.restart(seed))
+    }
+
+    expect run_command(resume_without_edits) == CommandResult {}
+    expect recording() == audio_of(model.render(edits))
+  })
+}
