@@ -84,6 +84,12 @@
   spill file reads each clip once more, and so does its dry run. A clip that's used up may be gone.
 - If the spill file's copy of the edit list is damaged, `--resume` needs the list and every clip,
   and checks only the clips' lengths.
+- If parked audio is damaged or cut off, while a run waits or is going, the run still finishes. It
+  prints the times of all that came from each damaged block, rounded outward, then removes the spill
+  file, and exits with 4. Damage to a block that's no longer needed is ignored. A block also counts
+  as damaged if both copies of its checksum are.
+- The checksums take 8 KB of extra space for each 1,024 blocks that are parked at once, rounded up.
+  The report counts that, and the traffic of writing them and reading parked blocks back.
 - Each repetition of a part takes about 80 bytes of memory, so repeating one frame for ten minutes
   takes over 2 GB. A run that runs out of memory exits with 102.
 - `--resume` with no spill file exits with 1. The run then either never began or had finished. After

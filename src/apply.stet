@@ -6,6 +6,7 @@ import ./identity
 import ./job { Job, Refusal, recording_limit, spill_limit }
 import ./plan { Plan }
 import ./rounds { Round }
+import ./spans { Span }
 import ./spill { Progress, Spill, Step }
 import ./storage { Grown, Storage }
 
@@ -101,6 +102,7 @@ pub fn with_spill(recording: io.File, job: Job, spill_path: Path) {
     written_checksum: 0,
     old_samples: identity.old_samples(recording, job.plan),
     recording_id: spill.file_id(recording),
+    table_size: job.table_size,
   }
 
   job.check_sources(recording)
@@ -175,6 +177,7 @@ pub fn growth_advice(size: Size) -> Text {
 fn follow(recording: io.File, size: Size, job: Job, take parked: Spill, spill_path: Path) {
   first = parked.progress.next_step
   var store = Storage(recording, size, job, :spill(parked))
+  store.load_slots() catch cause { fail Unfinished { cause } }
   store.perform(first) catch io.Error(cause) {
     if first is not :reserve { fail Unfinished { cause } }
 
@@ -189,11 +192,21 @@ fn follow(recording: io.File, size: Size, job: Job, take parked: Spill, spill_pa
     fail cause
   }
 
-  {
-    carry_on(edit store, job.plan, after: first)
-    remove_spill(spill_path)
-  } catch io.Error(cause) {
-    fail Unfinished { cause }
+  carry_on(edit store, job.plan, after: first) catch io.Error(cause) { fail Unfinished { cause } }
+
+  // The times are printed while the spill file is still there, so that a kill can't lose them.
+  parts = store.damaged_parts()
+  if not parts.is_empty() { print_damage(parts, job) }
+  remove_spill(spill_path) catch cause { fail Unfinished { cause } }
+  if not parts.is_empty() {
+    fail Flawed { problems: ["the edit is finished, with that damage"] }
+  }
+}
+
+fn print_damage(parts: [Span], job: Job) {
+  io.print_error("recut: parked audio was damaged, so listen to these parts of the finished file:")
+  for part in parts {
+    io.print_error("recut: {job.format.span_text(part.start, part.end)}")
   }
 }
 

@@ -37,8 +37,7 @@ test "a disk that fills up after the check leaves the recording as it was" {
   work = prepared(recording, each(true, false))
 
   // The space runs out in the spill file's header, in its parking area, or in the recording.
-  needed = 10_000
-    + if work.uses_spill { work.parking_start() + work.plan.parking_size() } else { 0 }
+  needed = 10_000 + if work.uses_spill { work.spill_size() } else { 0 }
   Fs.free_bytes = each(2000, needed / 2, needed - 1)
   expect run(recording, work) fails io.Error { reason: :full, .. }
   expect Fs.files["show"] == original() and not Fs.files.has("spill")
@@ -166,6 +165,23 @@ test "a run that an earlier release left is checked by its one sample, and can b
   recording.write_at(at, [finished[at]])
   resume_prepared(recording)
   expect Fs.files["show"] == finished and not Fs.files.has("spill")
+}
+
+test "a run whose spill file has no tables, as the last release's had, can be finished from any step" {
+  Fs.files["show"] = original()
+  recording = io.open_to_write("show")
+  run(recording, prepared(recording, true))
+  finished = copy Fs.files["show"]
+  recording.resize(0)
+  recording.write_at(0, original())
+
+  work = Job { ..prepared(recording, false), table_size: 0 }
+  Fs.failing_changes = [each(15..45)]
+  expect run(recording, work) fails Unfinished(_)
+  expect Fs.files["spill"].size == 3 * 4096 + work.plan.parking_size()
+  Fs.free_bytes = 0
+  resume_prepared(io.open_to_write("show"))
+  expect Fs.files["show"] == finished
 }
 
 test "a clip that gets shorter before a run writes stops it" {

@@ -22,8 +22,17 @@ pub fn Format.frames_in(self, size: Size) -> Size? {
 // Returns how long this many bytes play for, as in 1:02:03.450, rounded down.
 pub fn Format.duration_text(self, size: Size) -> Text {
   frames = size / @frame_size
-  seconds = frames / @rate
-  thousandths = frames % @rate * 1000 / @rate
+  clock_text(frames / @rate, frames % @rate * 1000 / @rate)
+}
+
+// Returns the times of the bytes from start up to end, rounded outward.
+pub fn Format.span_text(self, start: Size, end: Size) -> Text {
+  frames = end.ceil_div(@frame_size)
+  thousandths = (frames % @rate * 1000).ceil_div(@rate)
+  "{@duration_text(start)} to {clock_text(frames / @rate + thousandths / 1000, thousandths % 1000)}"
+}
+
+fn clock_text(seconds: Int, thousandths: Int) -> Text {
   minutes = seconds / 60
   "{minutes / 60}:{(minutes % 60).zero_pad(2)}:{(seconds % 60).zero_pad(2)}.{thousandths.zero_pad(3)}"
 }

@@ -36,3 +36,7 @@ test "sizes and durations" {
   expect format.frames_in(12) == 2 and format.frames_in(13) is none
   expect format.duration_text(6 * 48 * 3_723_450) == "1:02:03.450"
 }
+
+expect Format(48_000, 2, 16).span_text(192_000, 384_000) == "0:00:01.000 to 0:00:02.000"
+expect Format(48_000, 2, 16).span_text(191_999, 384_001) == "0:00:00.999 to 0:00:02.001"
+expect Format(48_000, 2, 16).span_text(0, 11_519_996) == "0:00:00.000 to 0:01:00.000"

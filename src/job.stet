@@ -18,24 +18,33 @@ pub data Settings { format: Format, block_size: BlockSize?, batch_size: Size?, i
 
 pub data Job {
   plan: Plan,
+  format: Format,
   clips: List<OpenClip?>,  // None for one that's used up.
   clip_bytes: Int,         // Read for the spill file's checksums.
   uses_spill: Bool,
   input_pages: List<u8>,  // As the spill file has them.
+  table_size: Size,       // Of each of the spill file's two tables of checksums.
 }
 
 pub fn Job.clip(self, index: Size) -> read OpenClip {
   @clips[index] else panic("a clip that's needed is open")
 }
 
-// Where the spill file's parking area starts.
-pub fn Job.parking_start(self) -> Int { spill.records_size + @input_pages.size }
+// Where the parts of the spill file start.
+pub fn Job.first_table_start(self) -> Int { spill.records_size + @input_pages.size }
+pub fn Job.parking_start(self) -> Int { @first_table_start() + @table_size }
+pub fn Job.second_table_start(self) -> Int { @parking_start() + @plan.parking_size() }
+
+pub fn Job.spill_size(self) -> Int { @second_table_start() + @table_size }
 
 // The largest that the recording and the spill file get during the run.
 pub spec fn recording_limit(plan: Plan) -> Int { max(plan.old_size, plan.finished.size) }
 
 pub spec fn spill_limit(job: Job) -> Int {
-  spill.records_size + job.input_pages.size + job.plan.parking.slot_count * job.plan.block_size
+  spill.records_size
+    + job.input_pages.size
+    + 2 * job.table_size
+    + job.plan.parking.slot_count * job.plan.block_size
 }
 
 // The old size isn't the file's size if a run has been at work on it.
@@ -65,12 +74,15 @@ pub fn prepare(
     all_open.push(OpenClip { ..clip, checksum: saved.get(index)?.checksum })
   }
 
+  table_size = (4 * planned.parking.slot_count).round_up(sizing.page_size)
   Job {
     plan: planned,
+    format: settings.format,
     clips: all_open,
     clip_bytes: saved.sum(clip => clip.size),
     uses_spill,
     input_pages: Inputs { edits, clips: saved, settings }.pages(),
+    table_size,
   }
 }
 
@@ -122,7 +134,15 @@ pub fn prepare_rest(
     clips[index] = OpenClip { ..clip, checksum: inputs.clips[index].checksum }
   }
 
-  Job { plan: planned, clips, clip_bytes: 0, uses_spill: true, input_pages: left.input_pages }
+  Job {
+    plan: planned,
+    format: settings.format,
+    clips,
+    clip_bytes: 0,
+    uses_spill: true,
+    input_pages: left.input_pages,
+    table_size: left.progress.table_size,
+  }
 }
 
 // Returns none unless the spill file alone is enough to plan its run again.
@@ -166,7 +186,7 @@ fn prepare_without_inputs(
     fail Refusal { message: other_clip }
   }
 
-  Job { ..job, input_pages: left.input_pages }
+  Job { ..job, input_pages: left.input_pages, table_size: left.progress.table_size }
 }
 
 // Earlier releases recorded one checksum for all the clips.

@@ -67,10 +67,12 @@ test "the report, worked by hand" with scenarios {
 
     // A spill file is filled with zeros first, and what's parked is written and read once more.
     // The clip is read once more too, for its checksum, and the edit list is saved in a page.
+    // Two tables of a page each are filled with zeros, and written in each round. The rounds check
+    // four slots in all.
     report = run_command("{command} --dry-run").stdout
-    expect figure(report, "read") == 11_712 + 18_712 + 7000
-    expect figure(report, "written") == 25_712 + 8192 + 11_712 + 4096
-    expect figure(report, "extra disk space") == 8192 + 8192 + 8192 + 4096
+    expect figure(report, "read") == 11_712 + 18_712 + 7000 + 4 * 4096
+    expect figure(report, "written") == 25_712 + 8192 + 11_712 + 4096 + 4 * 8192
+    expect figure(report, "extra disk space") == 8192 + 8192 + 8192 + 4096 + 8192
     expect figure(report, "memory for parking") == 0
   })
 }

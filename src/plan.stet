@@ -2,6 +2,7 @@
 import ./blocks { Block, BlockSize, Feed, Graph }
 import ./parking { Parking }
 import ./rounds { Pace, Round }
+import ./spans { Span }
 import ./timeline { Piece, Source, Timeline }
 
 // The parking area is a row of slots, each the size of a block.
@@ -15,6 +16,8 @@ pub data Totals {
   bytes_parked: Int = 0,
   bytes_written: Int = 0,
   bytes_unparked: Int = 0,  // Those of the written bytes that come from the parking area.
+  parking_rounds: Int = 0,
+  slots_read: Int = 0,  // Each counts once for every round that reads it.
 }
 
 pub type Plan {
@@ -153,8 +156,11 @@ fn Plan.add_up(self) -> Totals {
   var totals = Totals {}
   for round in 1..=@round_count() {
     totals.blocks_parked += @blocks_in(round).count(block => @parking.slot(block) is not none)
-    totals.bytes_parked += @parks(round).sum(transfer => transfer.size)
-    for transfer in @writes(round) {
+    (parks, writes) = (@parks(round), @writes(round))
+    totals.bytes_parked += parks.sum(transfer => transfer.size)
+    if not parks.is_empty() { totals.parking_rounds += 1 }
+    totals.slots_read += @slots_read_by(writes).sum(span => span.end - span.start)
+    for transfer in writes {
       totals.bytes_written += transfer.size
       if transfer.source is :parking { totals.bytes_unparked += transfer.size }
     }
@@ -166,6 +172,22 @@ fn Plan.add_up(self) -> Totals {
 pub fn Plan.round_count(self) -> Round { u32(@round_ends.size - 1) }
 pub fn Plan.blocks_written(self) -> Size { @order.size }
 pub fn Plan.parking_size(self) -> Size { @parking.slot_count * @block_size }
+
+// Returns none if the transfer isn't from the parking area.
+pub fn Plan.slots_of(self, transfer: Transfer) -> Span? {
+  if transfer.source is not :parking { return none }
+  end = transfer.from + transfer.size
+  Span { start: transfer.from / @block_size, end: end.ceil_div(@block_size) }
+}
+
+pub fn Plan.slots_read_by(self, transfers: [Transfer]) -> List<Span> {
+  var slots = List<Span>()
+  for transfer in transfers {
+    if @slots_of(transfer) is some(span) { spans.add(edit slots, span) }
+  }
+
+  spans.joined(slots)
+}
 
 pub fn Plan.blocks_in(self, round: Round) -> [Block] {
   require 1 <= round <= @round_count()

@@ -9,14 +9,26 @@ test "swapping two blocks parks one of them" {
   expect plan.writes(1) == [Transfer { source: :recording, from: 10, to: 0, size: 10 }]
   expect plan.parks(2).is_empty()
   expect plan.writes(2) == [Transfer { source: :parking, from: 0, to: 10, size: 10 }]
-  expect plan.totals
-    == Totals { blocks_parked: 1, bytes_parked: 10, bytes_written: 20, bytes_unparked: 10 }
+  expect plan.totals == Totals {
+    blocks_parked: 1,
+    bytes_parked: 10,
+    bytes_written: 20,
+    bytes_unparked: 10,
+    parking_rounds: 1,
+    slots_read: 1,
+  }
 }
 
 test "a long cut parks only the block that it starts in" {
   plan = Plan(samples.of_ranges([(0, 105), (333, 10_000)]), 10_000, 10, one_at_a_time)
-  expect plan.totals
-    == Totals { blocks_parked: 1, bytes_parked: 10, bytes_written: 9672, bytes_unparked: 5 }
+  expect plan.totals == Totals {
+    blocks_parked: 1,
+    bytes_parked: 10,
+    bytes_written: 9672,
+    bytes_unparked: 5,
+    parking_rounds: 1,
+    slots_read: 1,
+  }
 }
 
 test "moving any share of a recording to its end parks few blocks at once" {

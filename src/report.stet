@@ -32,9 +32,11 @@ pub fn cost(job: Job, hole_size: Size) -> Cost {
   }
 
   if job.uses_spill {
-    result.read += job.clip_bytes  // For their checksum.
+    result.read += job.clip_bytes                            // For their checksum.
+    result.read += plan.totals.slots_read * plan.block_size  // To check them.
+    result.written += 2 * job.table_size * (1 + plan.totals.parking_rounds)
     result.written += job.input_pages.size + plan.parking_size() + plan.totals.bytes_parked
-    result.disk_space += job.parking_start() + plan.parking_size()
+    result.disk_space += job.spill_size()
   } else {
     result.read -= plan.totals.bytes_unparked
     result.memory = plan.parking_size()

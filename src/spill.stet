@@ -3,20 +3,27 @@
 //   page 0    a record of the progress, whose serial number is even
 //   page 1    another, whose number is odd
 //   then      the run's inputs, in whole pages that are never rewritten
-//   the rest  the parking area
+//   then      a table with a checksum for each slot, in whole pages
+//   then      the parking area
+//   the rest  a second copy of the table
 //
 // A new record replaces the older of the two, so the newer survives if that write is torn. A step
 // destroys what the one before it read, so it begins only once both records name it. Either is then
 // enough to resume from.
+//
+// Likewise, a power cut can't tear both tables. The first is written while a round parks, and the
+// second only once a record says that it has. They're apart so that one accident seldom hits both.
 //
 // A record, like the inputs, is a CRC-32 of the rest of it, and then an encoded value and zeros.
 import bytes { Bytes }
 import crc
 import io
 import unix { FileInfo }
+import ./damage { Damage }
 import ./job { Settings }
 import ./rounds { Round }
 import ./sizing { page_size }
+import ./spans { Span }
 
 pub const records_size = 2 * page_size
 
@@ -41,6 +48,8 @@ pub data Progress {
   old_end: List<u8> = [],  // The last few of the bytes that the step :finish cuts off.
   recording_id: FileId? = none,
   spill_id: FileId? = none,  // None in the first records, which are made before the file is.
+  table_size: Size = 0,      // With no tables, parked audio isn't checked.
+  damage: Damage = Damage {},
 }
 
 Progress is Bytes { is_saved = true }
@@ -106,10 +115,22 @@ pub fn Spill.add_written(edit self, audio: [u8]) {
 
 pub fn Spill.set_old_end(edit self, take old_end: List<u8>) { @progress.old_end = old_end }
 
+pub fn Spill.add_damage(edit self, round: Round, slots: [Span]) {
+  @progress.damage.add(round, slots)
+}
+
 // Records that every step before this one is on the disk.
 pub fn Spill.advance(edit self, next_step: Step) {
   @progress.next_step = next_step
   @replace_older_record()
+  @replace_older_record()
+}
+
+// Like `advance`, for the step after parking. The second table shares the second record's sync.
+pub fn Spill.advance_with_table(edit self, next_step: Step, at: Int, pages: [u8]) {
+  @progress.next_step = next_step
+  @replace_older_record()
+  @file.write_at(at, pages)
   @replace_older_record()
 }
 
@@ -142,7 +163,10 @@ fn encode_record(progress: Progress) -> List<u8> {
   claim result.size == page_size
 
   page = encode(progress)
-  if page.size != page_size { panic("a record is under 100 numbers, so it fits in a page") }
+  if page.size != page_size {
+    panic("each part of a record has a limit, so it fits in a page")
+  }
+
   page
 }
 

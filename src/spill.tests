@@ -28,3 +28,30 @@ test "another file is neither read nor replaced" {
   expect Spill.open("spill") fails Unreadable {}
   expect Spill.create("spill", start, []) fails io.Error { reason: :exists, .. }
 }
+
+test "the largest record fits in its page, however much damage is found" {
+  id = FileId { inode: Int.min_value(), created: Int.min_value() }
+  sum: u32 = 0xffff_ffff
+  var progress = Progress {
+    serial: 1 << 56,
+    old_size: 1 << 56,
+    plan_checksum: sum,
+    next_step: :write(sum),
+    sample_checksum: sum,
+    clip_checksum: sum,
+    written_checksum: sum,
+    old_samples: List.filled(64, sum),
+    inputs_size: 1 << 56,
+    old_end: List.filled(128, u8(255)),
+    recording_id: id,
+    spill_id: id,
+    table_size: 1 << 56,
+  }
+
+  var round: Round = 1 << 30
+  while progress.damage.all_from is none {
+    progress.damage.add(round, [Span { start: 0, end: 1 }])
+    expect decode<Progress>(encode_record(progress)) == progress
+    round += 1
+  }
+}

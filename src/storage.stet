@@ -2,8 +2,10 @@
 import io
 import ./job { Job, recording_limit, spill_limit }
 import ./plan { Place, Transfer }
-import ./rounds
+import ./rounds { Round }
+import ./slots { Slots }
 import ./space
+import ./spans { Span }
 import ./spill { Spill, Step }
 import ./clip_file { Look }
 import ./identity
@@ -28,13 +30,21 @@ pub type Storage {
   job: read Job,
   area: Area,
   buffer: List<u8>,
+  slots: Slots,
   last_looks: Map<Size, Look> = Map(),            // At each clip that has been read.
   pub readonly changed_clips: Set<Size> = Set(),  // Those that were used even so.
 }
   claim every method { @is_for_same_run(old self) }
 
 pub fn Storage.new(recording: io.File, size: Size, job: Job, take area: Area) -> Storage {
-  Storage { recording, size, job, area, buffer: List.filled(buffer_size, u8(0)) }
+  Storage {
+    recording,
+    size,
+    job,
+    area,
+    buffer: List.filled(buffer_size, u8(0)),
+    slots: Slots(job.plan),
+  }
 }
 
 pub spec fn Storage.is_for_same_run(self, other: Storage) -> Bool {
@@ -95,20 +105,66 @@ pub fn Storage.perform(edit self, step: Step) {
 
   match step {
     :reserve => @reserve()
-    :park(round) => {
-      @carry(@job.plan.parks(round), :parking)
-      if @area is :spill(parked) { parked.file.sync() }
-    }
-    :write(round) => {
-      @carry(@job.plan.writes(round), :recording)
-      if @area is :spill(_) { @recording.sync() }
-    }
+    :park(round) => @park(round)
+    :write(round) => @write(round)
     :finish => {
       if @job.plan.finished.size < @job.plan.old_size { @resize(@job.plan.finished.size) }
       @recording.sync()
       @check_size()
     }
   }
+}
+
+fn Storage.park(edit self, round: Round) {
+  if @area is :spill(parked) { @slots.enter_round(@job.plan, parked.progress.damage, round) }
+  @carry(@job.plan.parks(round), :parking)
+  @save_table(@job.first_table_start())
+}
+
+fn Storage.write(edit self, round: Round) {
+  transfers = @job.plan.writes(round)
+  @carry(transfers, :recording)
+  if edit @area is :spill(parked) {
+    // Slots are checked after they're used, so that damage can't slip in between. If the run stops
+    // before its next record, it takes this step again, and finds the same damage.
+    if @job.table_size > 0 {
+      found = @slots.find_damage(parked.file, @job, @job.plan.slots_read_by(transfers))
+      parked.add_damage(round, found)
+    }
+
+    @recording.sync()
+  }
+}
+
+// Picks up the checksums that an earlier run left.
+pub fn Storage.load_slots(edit self) {
+  :spill(parked) = @area else return
+  progress = parked.progress
+  match progress.next_step {
+    :park(round) => @slots = Slots.load(parked.file, @job, progress.damage, round - 1)
+    :write(round) => {
+      @slots = Slots.load(parked.file, @job, progress.damage, round)
+      @save_table(@job.second_table_start())  // It may not have reached the disk.
+    }
+    :reserve | :finish => {}
+  }
+}
+
+// Returns the bytes of the finished file that damaged audio has gone to, in this run or an earlier
+// one.
+pub fn Storage.damaged_parts(self) -> List<Span> {
+  :spill(parked) = @area else return []
+  parked.progress.damage.finished_parts(@job.plan)
+}
+
+// Writes one of the tables, and syncs the whole spill file.
+fn Storage.save_table(self, at: Int) {
+  :spill(parked) = @area else return
+  if @job.table_size > 0 {
+    parked.file.write_at(at, @slots.table_pages(@job.table_size))
+  }
+
+  parked.file.sync()
 }
 
 // Audio that's appended between these two calls is lost, so nothing may come between them.
@@ -128,7 +184,12 @@ fn Storage.check_size(self) {
 pub fn Storage.advance(edit self, next_step: Step) {
   if edit @area is :spill(parked) {
     if next_step is :finish { parked.set_old_end(identity.old_end(@recording, @job.plan)) }
-    parked.advance(next_step)
+    if parked.progress.next_step is :park(_) and @job.table_size > 0 {
+      pages = @slots.table_pages(@job.table_size)
+      parked.advance_with_table(next_step, @job.second_table_start(), pages)
+    } else {
+      parked.advance(next_step)
+    }
   }
 }
 
@@ -139,8 +200,8 @@ fn Storage.reserve(edit self) {
   @buffer.fill(0)
   if @area is :spill(parked) {
     // Both files are cut first, because new pages whose sync has failed can't be trusted again.
-    parked.file.resize(@job.parking_start())
-    pad(parked.file, @job.parking_start(), @job.parking_start() + plan.parking_size(), @buffer)
+    parked.file.resize(@job.first_table_start())
+    pad(parked.file, @job.first_table_start(), @job.spill_size(), @buffer)
   }
 
   // This also frees any space that's preallocated past the end. That space makes a sparse file's
@@ -235,7 +296,11 @@ fn Storage.gather(edit self, source: Place, from: Int, at: Int, size: Int) {
     }
     :parking => match @area {
       :memory(parked) => into.copy_from(parked[from..from + size])
-      :spill(parked) => read_fully(parked.file, @job.parking_start() + from, edit into)
+      :spill(parked) => {
+        // With checksums, audio that's missing is reported like any other damage.
+        is_whole = read_or_clear(parked.file, @job.parking_start() + from, edit into)
+        if not is_whole and @job.table_size == 0 { fail parked.file.error(:changed) }
+      }
     }
   }
 }
@@ -250,7 +315,10 @@ fn Storage.flush(edit self, size: Int, target: Target, to: Int) {
     }
     :parking => match edit @area {
       :memory(parked) => parked[to..to + size].copy_from(@buffer[..size])
-      :spill(parked) => parked.file.write_at(@job.parking_start() + to, @buffer[..size])
+      :spill(parked) => {
+        parked.file.write_at(@job.parking_start() + to, @buffer[..size])
+        @slots.add_parked(@job.plan, to, @buffer[..size])
+      }
     }
   }
 }

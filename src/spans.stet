@@ -1,0 +1,19 @@
+// Ranges of bytes or of slots.
+
+pub data Span { start: Size, end: Size }
+
+// Joins the span to the last one if it starts in it, or just after it.
+pub fn add(edit spans: List<Span>, next: Span) {
+  if spans.last() is some(last) and last.start <= next.start <= last.end {
+    spans[spans.size - 1].end = max(last.end, next.end)
+  } else {
+    spans.push(next)
+  }
+}
+
+// Returns the fewest spans that cover the same numbers, in order.
+pub fn joined(spans: [Span]) -> List<Span> {
+  var result = List<Span>()
+  for span in spans.sorted_by(span => span.start) { add(edit result, span) }
+  result
+}
