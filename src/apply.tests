@@ -193,6 +193,15 @@ test "a clip that gets shorter before a run writes stops it" {
   expect Fs.files["show"] == original() and not Fs.files.has("spill")
 }
 
+test "a recording grows on a disk that can't allocate" {
+  Fs.files["show"] = original()
+  recording = io.open_to_write("show")
+  work = prepared(recording, each(true, false))
+  Disk.reserve.answer_next(:failed(:unsupported))
+  run(recording, work)
+  expect Fs.files["show"].size == 60_000
+}
+
 test "a clip may be on a disk that can't sync" {
   Fs.files["show"] = original()
   recording = io.open_to_write("show")

@@ -814,6 +814,13 @@ fn number_after(text: Str, words: Str) -> Int {
   rest[..rest.skip(0, ascii_set("0123456789"))].to_int() else panic("no number")
 }
 
+// Whether the recording has just the added audio from `start` on, and then any of the edit's
+// padding.
+fn is_rest(start: Int, added: [u8], padded_size: Int) -> Bool {
+  padding = List.filled(max(padded_size - start - added.size, 0), u8(0))
+  recording()[start..] == added or recording()[start..] == added + padding
+}
+
 // Expects to get the new audio and the edited recording by doing what the message says.
 fn check_advice_on_growth(result: CommandResult, added: [u8], expected: [u8]) {
   message = result.stderr
@@ -823,7 +830,7 @@ fn check_advice_on_growth(result: CommandResult, added: [u8], expected: [u8]) {
     if message.contains("since the unfinished run") {
       expect result.exit_code == 1 and recording()[size..].ends_with(added)
     } else {
-      expect result.exit_code == 3 and recording()[size..] == added
+      expect result.exit_code == 3 and is_rest(size, added, expected.size)
     }
 
     grown = recording()
@@ -835,7 +842,7 @@ fn check_advice_on_growth(result: CommandResult, added: [u8], expected: [u8]) {
     expect recording() == original() + added
   } else {
     expect result.exit_code == 4
-    expect recording()[number_after(message, "new audio starts at byte ")..] == added
+    expect is_rest(number_after(message, "new audio starts at byte "), added, expected.size)
     audio = copy recording()[..number_after(message, "audio ends at byte ")]
     expect audio == if message.contains("wasn't edited") { original() } else { copy expected }
   }
@@ -843,21 +850,22 @@ fn check_advice_on_growth(result: CommandResult, added: [u8], expected: [u8]) {
 
 type Course = straight | in_memory | killed | resumed
 
-// Each has the bytes to append, which for a cut restore the old size, and the number of resizes.
+// Each has the bytes to append, which for a cut restore the old size, and how often the file is
+// truncated.
 const growth_cases: List<(List<Sketch>, Int, Int)> = [
   ([:cut(10, 20)], 10_000, 2),
   ([:cut(22, 23)], 1000, 2),
   ([:cut(20, 24)], 4000, 2),
-  ([:insert(true, 22)], 2000, 2),
-  ([:insert(false, 22)], 9000, 2),
+  ([:insert(true, 22)], 2000, 1),
+  ([:insert(false, 22)], 9000, 1),
   ([:move(0, 1, 3)], 1000, 1),
 ]
 
 // No program can see audio that arrives between its look at a file's size and its very next call.
-// So that moment before each resize is the only one that may lose any.
+// So that moment before each truncation is the only one that may lose any.
 test "whenever audio is appended, it's kept, and the message says where" with scenarios {
   set_time_limit(120s)
-  (edits, added_size, resizes) = growth_cases[each(0..growth_cases.size)]
+  (edits, added_size, truncations) = growth_cases[each(0..growth_cases.size)]
   course = each(Course.all)
   added = List.filled(added_size, u8(99))
   expected = audio_of(model.render(edits))
@@ -893,7 +901,7 @@ test "whenever audio is appended, it's kept, and the message says where" with sc
       }
     }
 
-    expect losses == if course is :killed { 0 } else { resizes }
+    expect losses == if course is :killed { 0 } else { truncations }
   })
 }
 
