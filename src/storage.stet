@@ -84,7 +84,7 @@ pub fn Storage.perform(edit self, step: Step) {
   claim before io.File.resize(file, size) { (old self).fits(file, size) }
 
   claim before space.allocate(file, _, end) {
-    file.name == old @recording.name and end <= old @job.plan.old_size
+    file.name == old @recording.name and end <= recording_limit(old @job.plan)
   }
 
   // Reserving touches none of the old audio.
@@ -208,12 +208,27 @@ fn Storage.reserve(edit self) {
   // holes look smaller, so the report's figure holds only once it's gone.
   @resize(plan.old_size)
   if plan.finished.size > plan.old_size {
-    // It grows all at once, so that anything that's appended lands beyond the zeros.
-    @resize(plan.finished.size)
+    @lengthen(plan.finished.size)
     pad(@recording, plan.old_size, plan.finished.size, @buffer)
   }
 
   if space.hole_size(@recording) > 0 { @reserve_holes() }
+}
+
+// The recording grows all at once, so that anything that's appended later lands beyond its padding.
+fn Storage.lengthen(edit self, size: Size) {
+  start = @size
+
+  // Unlike a resize, allocating can't cut off audio that has just arrived. Not every disk can do
+  // it.
+  @check_size()
+  space.allocate(@recording, size - 1, size)
+  if @recording.size() < size { @resize(size) }
+  @size = size
+
+  added = @recording.read_exact(start, min(size - start, buffer_size))
+    else fail @recording.error(:changed)
+  if added.any(byte => byte != 0) { fail Grown { name: @recording.name, start } }
 }
 
 // Gives space on the disk to each run of old blocks that will be written.
