@@ -1,36 +1,18 @@
 # Notes
 
 ## Open questions
-- **What should happen if a run is interrupted?** The spec doesn't say, but the recording may be the
-  only copy. So blocks are parked in a spill file by default, and a run that was stopped can be
-  finished later. Parking in memory, which can't survive a crash, has to be asked for.
-- **What if an unfinished run's clip is lost for good?** Rules 1 and 6 then can't both hold. We keep
-  rule 1: if the clip is still needed, `--resume` is refused until the same audio is put back, and
-  nothing overrides that. Copying the clips into the spill file would keep both, for more space.
-- **What if parked audio is damaged while a run waits to be resumed?** It has no checksum, so the
-  damage goes into the finished file unreported. A checksum could only warn, or leave the run
-  unfinishable, since that's the only copy.
-- **Should a recording that another program is writing be refused?** We assume that nobody writes to
-  it, or to a clip, during a run. If a recorder is still appending, its new audio is cut off, and a
-  clip that's rewritten goes in as it's found. Neither is reported. On Linux we could refuse a file
-  that's open for writing, but that would also refuse a pipeline that just hasn't closed it yet.
-- **May a recording have several hard links?** We assume not. A spill file is found by the
-  recording's name, so a run under another name would scramble a half-edited file. Such a recording
-  is refused, even for a dry run, though a run that's unfinished can still be resumed under its own
-  name. A half-edited recording that's renamed or copied without its spill file isn't noticed, and
-  a new run scrambles it. A mark in an extended attribute could catch that, on disks that have them.
-- **May more be parked than a deadlock needs?** We assume so, within limits. A deadlock is broken by
-  a batch of blocks, so that reads and writes stay long. With a spill file, each round waits for the
-  disk, so a round also counts as stuck if less than 1/64 of a batch is ready. Audio that slides by
-  less than that, or by less than a block, is written twice. `--batch 1` parks a block at a time.
-  Finely shuffled audio needs far more than a few blocks: 58 MB for 10,000 segments of a 1.4 GB file.
-- **What does an edit list look like?** The spec gives no format. Every position in ours refers to
-  the recording before any edit, as a pause detector would report it.
-- **What counts as extra space?** We count the recording's growth, the spill file, and the holes of
-  a sparse recording that may get filled. Memory for parking is reported on its own line. We don't
-  count the memory for planning, the file system's own records, or the old blocks that a snapshot or
-  a cloned file keeps alive. We round up to 4 KB, so a disk with larger clusters, such as exFAT, may
-  take up to two clusters more.
+- **Is a blind moment before a truncation acceptable?** No system call truncates a file only if its
+  size is unchanged. So audio that's appended just as a run truncates the recording is lost, with exit
+  code 0. That's some tens of microseconds as the edit starts, and again at its end if the file
+  shrinks. We count it among the writers that go unnoticed. The first truncation frees preallocated
+  space, which rule 4 needs for a sparse recording, so we've kept it.
+- **May very scattered damage be listed too widely?** A record of progress has room for about 1,500
+  separate places, or about 400 separate accidents. Past that, all audio that's unparked from then on
+  is listed, which covers every wrong byte, but not to within a block. We assume that's enough.
+- **May a look-alike be held up after a move to another disk?** The recording is then known only by
+  its audio. If the run stopped in its first round, and the recording is no longer under its name, a
+  file that matches it outside that round's blocks, such as a backup, can't be told from it. We hold
+  that file up too, since the other choice could scramble the real one.
 
 ## Rules that must always hold
 1. The finished file is, byte for byte, what I'd get by rendering my edits into a fresh file.
@@ -38,9 +20,23 @@
 3. No block of my recording is lost while a later write still needs it.
 4. A run never takes more extra space than its dry run said.
 5. A dry run, or a run that's refused, leaves my recording as it was.
-6. If a run with a spill file is killed, or the power or the disk fails, I can still finish it.
+6. If a run with a spill file is killed, or the power or the disk fails, I can still finish it. But a
+   clip that's needed and lost blocks the run, until the same audio is put back.
+7. Within README.md's limits, I never get wrong or lost audio with exit code 0 because the recording
+   grew or was renamed, a clip was rewritten, or parked audio was damaged.
+8. A run that's only killed, or loses power, still finishes exactly, with no false alarm.
 
 ## Other rules
+- Blocks are parked in a spill file by default. Parking in memory has to be asked for.
+- A recording with several hard links is refused even for a dry run, though a run that's unfinished
+  can still be resumed under its own name.
+- More may be parked than a deadlock needs. A deadlock is broken by a batch of blocks, and with a
+  spill file, a round also counts as stuck if less than 1/64 of a batch is ready. Audio that slides
+  by less than that, or by less than a block, is written twice. `--batch 1` parks a block at a time.
+  Finely shuffled audio needs far more than a few blocks: 58 MB for 10,000 segments of a 1.4 GB file.
+- Extra space is the recording's growth, the spill file, and the holes of a sparse recording that may
+  get filled, rounded up to 4 KB. Memory for parking is reported on its own line. Memory for planning
+  and the file system's own records aren't counted.
 - A recording or a clip is refused if it ends in the middle of a frame, or has a WAV header (RIFF,
   RIFX, RF64, BW64 or Wave64). Other headers, such as AIFF's, are taken for audio.
 - A position past the end is refused. A part with no frames is allowed, and does nothing.
@@ -53,6 +49,7 @@
   any space is reserved. Later, a run with a spill file exits with 3 and gives the size to cut it back
   to, and `--resume` is refused until that's done. A run with none exits with 4, and gives the bytes
   at which the edited audio ends and the new audio starts, or says that it made no edit.
+  Audio that arrives just as the recording is lengthened may be followed by zeros.
 - A clip counts as changed if its size or times move between the run's opening it, which follows
   reading the edit list, and its last use. That's a plain refusal if it's seen before any space is
   reserved. Later, a run with a spill file exits with 3. One with none uses what it finds, with zeros
@@ -90,6 +87,8 @@
   as damaged if both copies of its checksum are.
 - The checksums take 8 KB of extra space for each 1,024 blocks that are parked at once, rounded up.
   The report counts that, and the traffic of writing them and reading parked blocks back.
+- An earlier release's spill file resumes with the checks that it had. So damage to its parked audio
+  isn't noticed, and nor is a rename until this release has resumed it.
 - Each repetition of a part takes about 80 bytes of memory, so repeating one frame for ten minutes
   takes over 2 GB. A run that runs out of memory exits with 102.
 - `--resume` with no spill file exits with 1. The run then either never began or had finished. After
