@@ -7,7 +7,7 @@
   shrinks. We count it among the writers that go unnoticed. The first truncation frees preallocated
   space, which rule 4 needs for a sparse recording, so we've kept it.
 - **May very scattered damage be listed too widely?** A record of progress has room for about 1,500
-  separate places, or about 400 separate accidents. Past that, all audio that's unparked from then on
+  separate places, or about 350 separate accidents. Past that, all audio that's unparked from then on
   is listed, which covers every wrong byte, but not to within a block. We assume that's enough.
 - **May a look-alike be held up after a move to another disk?** The recording is then known only by
   its audio. If the run stopped in its first round, and the recording is no longer under its name, a

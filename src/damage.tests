@@ -26,3 +26,9 @@ test "with more places than a record has room for, all the parked audio is liste
   damage.add(2, every_other_slot(2000))
   expect damage.finished_parts(swap_halves(4000)) == [Span { start: 40_000, end: 80_000 }]
 }
+
+test "there's room for 350 separate accidents" {
+  var damage = Damage {}
+  for round in 1000..1350 { damage.add(u32(round), [Span { start: 0, end: 1000 }]) }
+  expect damage.all_from is none
+}
