@@ -1350,3 +1350,13 @@ test "two power cuts that garble what's being written raise no false alarm" with
     expect recording() == audio_of(model.render(edits))
   })
 }
+
+test "wherever a run stopped, one damaged table of checksums raises no false alarm" with scenarios {
+  with_edits("move 0 11 to end", () => {
+    expect run_with_failure(command, each(14..34)) == 3
+    pages = main_host().edit_disk(disk => disk.files["show.spill"].size / 4096)
+    damage_pages(each(first_other_page, pages - 1), 1)
+    expect run_command(resume_without_edits) == CommandResult {}
+    expect recording() == audio_of(model.render([:move(0, 11, 24)]))
+  })
+}
