@@ -25,23 +25,29 @@ pub fn Slots.new(plan: Plan) -> Slots {
   Slots { occupants: [], is_damaged: List.filled(plan.parking.slot_count, false) }
 }
 
-// Returns the slots as an earlier run left them, once this round had parked its blocks.
-pub fn Slots.load(file: io.File, job: Job, known: Damage, last_round: Round) -> Slots {
+// Returns the slots as an earlier run left them, once this round had parked its blocks, and
+// whether the second table lacks a checksum that the first has right.
+pub fn Slots.load(file: io.File, job: Job, known: Damage, last_round: Round) -> (Slots, Bool) {
   var slots = Slots(job.plan)
   for round in 1..=last_round { slots.enter_round(job.plan, known, round) }
-  if job.table_size == 0 { return slots }
+  if job.table_size == 0 { return (slots, false) }
 
   first = read_table(file, job.first_table_start(), job.table_size)
   second = read_table(file, job.second_table_start(), job.table_size)
+  var is_second_torn = false
   for slot in 0..slots.occupants.size {
-    // Where the tables disagree, the audio shows which is right, if either is.
-    is_second_right = first[slot] != second[slot]
-      and slots.read_back(file, job, Span { start: slot, end: slot + 1 })[0].checksum
-        == second[slot]
-    slots.occupants[slot].checksum = if is_second_right { second[slot] } else { first[slot] }
+    slots.occupants[slot].checksum = second[slot]
+    if first[slot] == second[slot] { continue }
+
+    // The audio shows which is right, if either is.
+    found = slots.read_back(file, job, Span { start: slot, end: slot + 1 })
+    if found[0].checksum == first[slot] {
+      slots.occupants[slot].checksum = first[slot]
+      is_second_torn = true
+    }
   }
 
-  slots
+  (slots, is_second_torn)
 }
 
 // A table that has been cut off the file is just another damaged one.

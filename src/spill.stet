@@ -11,8 +11,8 @@
 // destroys what the one before it read, so it begins only once both records name it. Either is then
 // enough to resume from.
 //
-// Likewise, a power cut can't tear both tables. The first is written while a round parks, and the
-// second only once a record says that it has. They're apart so that one accident seldom hits both.
+// Likewise, a table is written only while the other is whole and on the disk, so a power cut can't
+// tear both. They're apart so that one accident seldom hits both.
 //
 // A record, like the inputs, is a CRC-32 of the rest of it, and then an encoded value and zeros.
 import bytes { Bytes }
@@ -123,14 +123,6 @@ pub fn Spill.add_damage(edit self, round: Round, slots: [Span]) {
 pub fn Spill.advance(edit self, next_step: Step) {
   @progress.next_step = next_step
   @replace_older_record()
-  @replace_older_record()
-}
-
-// Like `advance`, for the step after parking. The second table shares the second record's sync.
-pub fn Spill.advance_with_table(edit self, next_step: Step, at: Int, pages: [u8]) {
-  @progress.next_step = next_step
-  @replace_older_record()
-  @file.write_at(at, pages)
   @replace_older_record()
 }
 

@@ -118,7 +118,11 @@ pub fn Storage.perform(edit self, step: Step) {
 fn Storage.park(edit self, round: Round) {
   if @area is :spill(parked) { @slots.enter_round(@job.plan, parked.progress.damage, round) }
   @carry(@job.plan.parks(round), :parking)
-  @save_table(@job.first_table_start())
+  if @area is :spill(parked) {
+    @write_table(parked, @job.first_table_start())
+    parked.file.sync()
+    @write_table(parked, @job.second_table_start())  // The next record's sync saves this one.
+  }
 }
 
 fn Storage.write(edit self, round: Round) {
@@ -140,31 +144,32 @@ fn Storage.write(edit self, round: Round) {
 pub fn Storage.load_slots(edit self) {
   :spill(parked) = @area else return
   progress = parked.progress
-  match progress.next_step {
-    :park(round) => @slots = Slots.load(parked.file, @job, progress.damage, round - 1)
-    :write(round) => {
-      @slots = Slots.load(parked.file, @job, progress.damage, round)
-      @save_table(@job.second_table_start())  // It may not have reached the disk.
-    }
-    :reserve | :finish => {}
+  last_round = match progress.next_step {
+    :park(round) => round - 1
+    :write(round) => round
+    :reserve | :finish => return
+  }
+
+  (loaded, is_second_torn) = Slots.load(parked.file, @job, progress.damage, last_round)
+  @slots = loaded
+
+  // After parking, the second table may read back well without having reached the disk.
+  if is_second_torn or progress.next_step is :write(_) {
+    @write_table(parked, @job.second_table_start())
+    parked.file.sync()
   }
 }
 
-// Returns the bytes of the finished file that damaged audio has gone to, in this run or an earlier
-// one.
+// Returns the bytes of the finished file that damaged audio has gone to, in any run.
 pub fn Storage.damaged_parts(self) -> List<Span> {
   :spill(parked) = @area else return []
   parked.progress.damage.finished_parts(@job.plan)
 }
 
-// Writes one of the tables, and syncs the whole spill file.
-fn Storage.save_table(self, at: Int) {
-  :spill(parked) = @area else return
+fn Storage.write_table(self, parked: Spill, at: Int) {
   if @job.table_size > 0 {
     parked.file.write_at(at, @slots.table_pages(@job.table_size))
   }
-
-  parked.file.sync()
 }
 
 // Audio that's appended between these two calls is lost, so nothing may come between them.
@@ -184,12 +189,7 @@ fn Storage.check_size(self) {
 pub fn Storage.advance(edit self, next_step: Step) {
   if edit @area is :spill(parked) {
     if next_step is :finish { parked.set_old_end(identity.old_end(@recording, @job.plan)) }
-    if parked.progress.next_step is :park(_) and @job.table_size > 0 {
-      pages = @slots.table_pages(@job.table_size)
-      parked.advance_with_table(next_step, @job.second_table_start(), pages)
-    } else {
-      parked.advance(next_step)
-    }
+    parked.advance(next_step)
   }
 }
 
@@ -219,8 +219,7 @@ fn Storage.reserve(edit self) {
 fn Storage.lengthen(edit self, size: Size) {
   start = @size
 
-  // Unlike a resize, allocating can't cut off audio that has just arrived. Not every disk can do
-  // it.
+  // Unlike a resize, allocating can't cut off audio that has just arrived. Some disks can't do it.
   @check_size()
   space.allocate(@recording, size - 1, size)
   if @recording.size() < size { @resize(size) }
