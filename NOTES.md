@@ -1,18 +1,7 @@
 # Notes
 
 ## Open questions
-- **Is a blind moment before a truncation acceptable?** No system call truncates a file only if its
-  size is unchanged. So audio that's appended just as a run truncates the recording is lost, with exit
-  code 0. That's some tens of microseconds as the edit starts, and again at its end if the file
-  shrinks. We count it among the writers that go unnoticed. The first truncation frees preallocated
-  space, which rule 4 needs for a sparse recording, so we've kept it.
-- **May very scattered damage be listed too widely?** A record of progress has room for about 1,500
-  separate places, or about 350 separate accidents. Past that, all audio that's unparked from then on
-  is listed, which covers every wrong byte, but not to within a block. We assume that's enough.
-- **May a look-alike be held up after a move to another disk?** The recording is then known only by
-  its audio. If the run stopped in its first round, and the recording is no longer under its name, a
-  file that matches it outside that round's blocks, such as a backup, can't be told from it. We hold
-  that file up too, since the other choice could scramble the real one.
+None.
 
 ## Rules that must always hold
 1. The finished file is, byte for byte, what I'd get by rendering my edits into a fresh file.
@@ -25,6 +14,9 @@
 7. Within README.md's limits, I never get wrong or lost audio with exit code 0 because the recording
    grew or was renamed, a clip was rewritten, or parked audio was damaged.
 8. A run that's only killed, or loses power, still finishes exactly, with no false alarm.
+9. Fading never changes the finished file's length, or any frame outside a fade.
+10. A faded sample never lies outside the two that it blends, so fading can't clip.
+11. No frame is faded twice: however often a run is killed and resumed, it ends with the same bytes.
 
 ## Other rules
 - Blocks are parked in a spill file by default. Parking in memory has to be asked for.
@@ -50,6 +42,8 @@
   to, and `--resume` is refused until that's done. A run with none exits with 4, and gives the bytes
   at which the edited audio ends and the new audio starts, or says that it made no edit.
   Audio that arrives just as the recording is lengthened may be followed by zeros.
+- Audio that's appended just as a run truncates the recording is lost, with exit code 0. That's some
+  tens of microseconds as the edit starts, and again at its end if the file shrinks.
 - A clip counts as changed if its size or times move between the run's opening it, which follows
   reading the edit list, and its last use. That's a plain refusal if it's seen before any space is
   reserved. Later, a run with a spill file exits with 3. One with none uses what it finds, with zeros
@@ -72,6 +66,9 @@
   3, and gives the spill file and the name to put back. The recording is known by its inode, its time
   of creation and its audio, or by its audio alone if both files have since moved to another disk.
   Anything else whose name ends in ".spill" is ignored, unless it's RECORDING.spill.
+- After a move to another disk, a look-alike is held up too, if the run stopped in its first round and
+  the recording is no longer under its name. That's a file, such as a backup, that matches the
+  recording outside that round's blocks.
 - `--resume` is refused if the plan differs, or if the recording has changed: its size, any byte
   that an earlier step wrote, or one of 64 sampled pages of old audio. So it reads all that was
   written. It can't check the blocks of the step that was interrupted.
@@ -79,12 +76,20 @@
   recording's old end, since that may be new audio. The message says what size to cut it back to.
 - `--resume` is also refused if a clip that it still needs has changed. To notice that, a run with a
   spill file reads each clip once more, and so does its dry run. A clip that's used up may be gone.
+  It isn't used up while a fade still needs it.
+- `--resume` is refused if any join's fade would have another length, or its samples another size,
+  encoding or byte order. Options that come to the same fades are accepted: `5f` for `4f`, either byte
+  order for 8 bits, and any encoding if nothing is faded.
 - If the spill file's copy of the edit list is damaged, `--resume` needs the list and every clip,
   and checks only the clips' lengths.
 - If parked audio is damaged or cut off, while a run waits or is going, the run still finishes. It
   prints the times of all that came from each damaged block, rounded outward, then removes the spill
   file, and exits with 4. Damage to a block that's no longer needed is ignored. A block also counts
   as damaged if both copies of its checksum are.
+- The times that are listed as damaged cover the faded frames that drew on damaged audio.
+- A run keeps track of about 1,500 separate damaged places, or about 350 separate accidents. Past
+  that, it lists all audio that's unparked from then on, which covers every wrong byte, but not to
+  within a block.
 - The checksums take 8 KB of extra space for each 1,024 blocks that are parked at once, rounded up.
   The report counts that, and the traffic of writing them and reading parked blocks back.
 - An earlier release's spill file resumes with the checks that it had. So damage to its parked audio
@@ -93,3 +98,7 @@
   takes over 2 GB. A run that runs out of memory exits with 102.
 - `--resume` with no spill file exits with 1. The run then either never began or had finished. After
   a kill that leaves no spill file, only the recording itself can show which.
+- `--encoding` and `--big-endian` are allowed without `--fade`, and then do nothing, though `float`
+  still needs `--bits 32`. A fade of under two frames fades nothing, but still needs `--encoding`.
+- `--joins` gives a clip's name with no folder of clips before it, and prints nothing if there's no
+  join.
