@@ -6,10 +6,11 @@ import ./blocks { BlockSize }
 import ./clip_file { OpenClip }
 import ./edit_list { EditList }
 import ./identity
+import ./joins
 import ./plan { Plan }
 import ./sizing
 import ./spill { Inputs, Spill }
-import ./timeline
+import ./timeline { Timeline }
 
 // Why a run won't start.
 pub data Refusal { message: Text }
@@ -60,10 +61,7 @@ pub fn prepare(
     result.plan.finished.frame_size == settings.format.frame_size
   }
 
-  list = read_list(edits, count_frames(recording, old_size, settings.format), settings.format)
-  clips = list.clip_names.map(name => open_clip(clip_folder, name, recording))
-  lengths: List<Size> =
-    clips.map(clip => count_frames(clip.file, clip.file.size(), settings.format))
+  (list, clips, lengths) = open_sources(recording, old_size, edits, clip_folder, settings.format)
   planned = plan_edits(list, old_size, lengths, settings)
 
   // A plan that writes nothing can't be left half done.
@@ -84,6 +82,27 @@ pub fn prepare(
     input_pages: Inputs { edits, clips: saved, settings }.pages(),
     table_size,
   }
+}
+
+// Returns what --joins prints.
+pub fn list_joins(recording: io.File, edits: Str, clip_folder: Path, settings: Settings) -> Text {
+  (old_size, format) = (recording.size(), settings.format)
+  (list, _, lengths) = open_sources(recording, old_size, edits, clip_folder, format)
+  joins.listing(arrange_edits(list, old_size, lengths, format), list.clip_names, format)
+}
+
+// Returns the edit list, its clips, and their lengths in frames.
+fn open_sources(
+  recording: io.File,
+  old_size: Size,
+  edits: Str,
+  clip_folder: Path,
+  format: Format,
+) -> (EditList, List<OpenClip>, List<Size>) {
+  list = read_list(edits, count_frames(recording, old_size, format), format)
+  clips = list.clip_names.map(name => open_clip(clip_folder, name, recording))
+  lengths: List<Size> = clips.map(clip => count_frames(clip.file, clip.file.size(), format))
+  (list, clips, lengths)
 }
 
 // Refuses a new run if another program has changed its files since it was planned.
@@ -213,8 +232,18 @@ fn plan_edits(list: EditList, old_size: Size, lengths: [Size], settings: Setting
   claim if succeeds { result.old_size == old_size }
   claim if succeeds { result.finished.frame_size == settings.format.frame_size }
 
-  frame_size = settings.format.frame_size
-  finished = arrange.arrange(list.edits, old_size / frame_size, lengths, frame_size) catch e {
+  finished = arrange_edits(list, old_size, lengths, settings.format)
+  block_size = settings.block_size else sizing.default_block_size(max(old_size, finished.size))
+  batch_size = settings.batch_size else sizing.default_batch_size(old_size)
+  pace = sizing.pace(batch_size, block_size, settings.in_memory)
+  Plan(finished, old_size, block_size, pace) catch _ {
+    fail Refusal { message: "there would be too many blocks, so give a larger --block" }
+  }
+}
+
+fn arrange_edits(list: EditList, old_size: Size, lengths: [Size], format: Format) -> Timeline {
+  frame_size = format.frame_size
+  arrange.arrange(list.edits, old_size / frame_size, lengths, frame_size) catch e {
     message = match e {
       arrange.Conflict(:overlap(line, other)) => "line {line}: overlaps the move on line {other}"
       arrange.Conflict(:lands_inside(line, other)) =>
@@ -223,13 +252,6 @@ fn plan_edits(list: EditList, old_size: Size, lengths: [Size], settings: Setting
     }
 
     fail Refusal { message }
-  }
-
-  block_size = settings.block_size else sizing.default_block_size(max(old_size, finished.size))
-  batch_size = settings.batch_size else sizing.default_batch_size(old_size)
-  pace = sizing.pace(batch_size, block_size, settings.in_memory)
-  Plan(finished, old_size, block_size, pace) catch _ {
-    fail Refusal { message: "there would be too many blocks, so give a larger --block" }
   }
 }
 

@@ -23,6 +23,7 @@ data Options {
   channels: audio.Channels,  // samples in a frame
   bits: audio.Bits,  // bits in a sample
   dry_run: Bool,  // report the traffic and extra space, and change nothing
+  joins: Bool,  // list the joins in place of the report, and change nothing
   in_memory: Bool,  // use no spill file, at the risk of the recording if the run is cut short
   resume: Bool,  // finish a run that was cut short, given the same options
   clips: cli.File?,  // the folder of clips to insert, if not the current one
@@ -30,6 +31,7 @@ data Options {
   batch: ByteCount?,  // how much to park when writing is stuck, such as 1M
 }
   where not (resume and (dry_run or in_memory)), "--resume can't go with --dry-run or --in-memory",
+    not (resume and joins), "--resume can't go with --joins",
     resume or edits is not none, "EDITS is required"
 
 Options is cli.Cli {
@@ -81,7 +83,7 @@ fn run(options: Options) {
     apply.with_spill,
     resume,
   ]
-  claim if options.dry_run {
+  claim if options.dry_run or options.joins {
     io.open_to_write never called
       and apply.in_memory never called
       and apply.with_spill never called
@@ -115,7 +117,7 @@ fn run(options: Options) {
 
   edits: Text? = if options.edits is some(file) { read_edits(file) } else { none }
   real_path = file_details.resolve_link(options.recording.path())
-  recording = open_recording(options.recording.path(), real_path, options.dry_run)
+  recording = open_recording(options.recording.path(), real_path, options.dry_run or options.joins)
   renames.check_name(recording, real_path)
 
   // The spill file is beside the real file, so that a run that's given a link still finds it.
@@ -162,6 +164,11 @@ fn start(recording: io.File, edits: Str, spill_path: Path, options: Options) {
   if io.exists(spill_path) { fail MustResume { spill_name: spill_path.display() } }
   check_has_one_name(recording)
   job.check_is_raw(recording)
+  if options.joins {
+    io.write_stdout(job.list_joins(recording, edits, options.clip_folder(), options.settings()))
+    return
+  }
+
   work = job.prepare(recording, recording.size(), edits, options.clip_folder(), options.settings())
   cost = report.cost(work, space.hole_size(recording))
 

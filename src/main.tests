@@ -1360,3 +1360,32 @@ test "wherever a run stopped, one damaged table of checksums raises no false ala
     expect recording() == audio_of(model.render([:move(0, 11, 24)]))
   })
 }
+
+fn with_small_files(files: [(Str, Str)], scene: fn()) {
+  scenarios.run(main, autostart: false, () => {
+    for (name, contents) in files { write_file(name, contents) }
+    scene()
+  })
+}
+
+const twenty = "0123456789abcdefghij"
+
+test "the file's edges aren't joins, and nor are edits that leave frames in order" with scenarios {
+  edits =
+    "cut 0 0.2\ncut 0.5 0.8\ncut 0.7 1\nmove 1.2 1.4 to 1.4\ninsert empty.raw at 1.6\ncut 1.9 end\n"
+  with_small_files([("s.raw", twenty), ("empty.raw", "")], () => {
+    expect run_small("s.raw - --joins", edits)
+      == CommandResult { stdout: "0:00:00.300 (3f): fade 0f, into 0:00:01.000\n" }
+    expect run_small("s.raw - --joins", each("", "cut 0 1", "cut 0 end")) == CommandResult {}
+    expect scenarios.read_file("s.raw") == twenty
+  })
+}
+
+test "the joins of an unfinished run aren't listed" with scenarios {
+  with_edits("cut 1 2", () => {
+    expect run_with_failure(command, 25) == 3
+    expect run_command("{command} --joins").exit_code == 3
+    result = run_command("{resume_without_edits} --joins")
+    expect result.exit_code == 2 and result.stdout == "" and result.stderr.contains("joins")
+  })
+}
