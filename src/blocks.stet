@@ -1,6 +1,7 @@
 // Divides the file into blocks, and works out which old blocks feed each new one. A block's number
 // is the same before and after the edit, so writing a new block destroys the old one of that
 // number.
+import ./fades { Fade }
 import ./timeline { Piece, Timeline }
 
 // Blocks needn't hold whole frames, since they only group bytes for reading and writing.
@@ -9,7 +10,7 @@ pub type Block = u32
 
 pub const max_count = 1 << 31
 
-// The new block holds some of the old one's bytes.
+// The new block holds some of the old one's bytes, or a fade that draws on them.
 pub data Feed { old_block: Block, new_block: Block }
 
 pub type Graph {
@@ -78,12 +79,27 @@ fn add_block(
   for index, piece in pieces {
     invariant every done in pieces[..index] { is_fed(feeds, done, block_size, block) }
 
-    if piece.source is :recording {
-      add_part(edit feeds, piece.part(start, end), block_size, block)
+    part = piece.part(start, end)
+    match part.source {
+      :recording => add_part(edit feeds, part, block_size, block)
+      :fade(fade) => add_fade(edit feeds, finished.fades[fade], part, block_size, block)
+      :clip(_) => {}
     }
   }
 
   pieces.any(piece => not piece.is_in_place())
+}
+
+fn add_fade(
+  edit feeds: List<Feed>,
+  fade: Fade,
+  part: Piece,
+  block_size: BlockSize,
+  new_block: Block,
+) {
+  [outgoing, incoming] = fade.inputs(part.from, part.from + part.size)
+  if outgoing.source is :recording { add_part(edit feeds, outgoing, block_size, new_block) }
+  if incoming.source is :recording { add_part(edit feeds, incoming, block_size, new_block) }
 }
 
 fn add_part(edit feeds: List<Feed>, part: Piece, block_size: BlockSize, new_block: Block) {

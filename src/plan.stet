@@ -5,8 +5,12 @@ import ./rounds { Pace, Round }
 import ./spans { Span }
 import ./timeline { Piece, Source, Timeline }
 
-// The parking area is a row of slots, each the size of a block.
-pub type Place = recording | parking | clip(Size)
+// The parking area is a row of slots, each the size of a block. A fade's bytes aren't kept
+// anywhere, and are blended as they're written.
+pub type Place = recording | parking | clip(Size) | fade(Size)
+
+// A transfer from a fade is blended all at once, so it's never longer than this.
+const max_blend_size = 256 << 10
 
 // Bytes to copy from one offset to another.
 pub data Transfer { source: Place, from: Size, to: Size, size: Size }
@@ -15,7 +19,8 @@ pub data Totals {
   blocks_parked: Int = 0,
   bytes_parked: Int = 0,
   bytes_written: Int = 0,
-  bytes_unparked: Int = 0,  // Those of the written bytes that come from the parking area.
+  bytes_fetched: Int = 0,   // To make those that are written.
+  bytes_unparked: Int = 0,  // Those of the fetched bytes that come from the parking area.
   parking_rounds: Int = 0,
   slots_read: Int = 0,  // Each counts once for every round that reads it.
 }
@@ -33,7 +38,7 @@ pub type Plan {
     == max(@old_size, @finished.size).ceil_div(@block_size)
     <= blocks.max_count
   claim every piece in @finished.pieces {
-    piece.source is :clip(_) or piece.from + piece.size <= @old_size
+    piece.source is not :recording or piece.from + piece.size <= @old_size
   }
   claim are_rounds(@order, @round_ends, @parking.round_of)
 
@@ -93,7 +98,7 @@ pub fn Plan.new(
   pace: Pace,
 ) -> Plan {
   require finished.pieces.all(
-    piece => piece.source is :clip(_) or piece.from + piece.size <= old_size
+    piece => piece.source is not :recording or piece.from + piece.size <= old_size
   )
   claim fails == (max(old_size, old finished.size).ceil_div(block_size) > blocks.max_count)
   claim if succeeds {
@@ -159,9 +164,11 @@ fn Plan.add_up(self) -> Totals {
     (parks, writes) = (@parks(round), @writes(round))
     totals.bytes_parked += parks.sum(transfer => transfer.size)
     if not parks.is_empty() { totals.parking_rounds += 1 }
-    totals.slots_read += @slots_read_by(writes).sum(span => span.end - span.start)
-    for transfer in writes {
-      totals.bytes_written += transfer.size
+    totals.bytes_written += writes.sum(transfer => transfer.size)
+    reads = @reads(writes, round)
+    totals.slots_read += @slots_read_by(reads).sum(span => span.end - span.start)
+    for transfer in reads {
+      totals.bytes_fetched += transfer.size
       if transfer.source is :parking { totals.bytes_unparked += transfer.size }
     }
   }
@@ -253,6 +260,28 @@ pub fn Plan.writes(self, round: Round) -> List<Transfer> {
   transfers
 }
 
+// Returns what a round reads to make these writes: the same, with each fade's inputs in its place.
+pub fn Plan.reads(self, take writes: List<Transfer>, round: Round) -> List<Transfer> {
+  var inputs = List<Transfer>()
+  for write in writes {
+    if write.source is :fade(fade) { inputs.append(@fade_reads(fade, write, round)) }
+  }
+
+  writes.retain(write => write.source is not :fade(_))
+  writes.append(inputs)
+  writes
+}
+
+// Returns the transfers that gather the inputs for a write from this fade.
+pub fn Plan.fade_reads(self, fade: Size, write: Transfer, round: Round) -> List<Transfer> {
+  var transfers = List<Transfer>()
+  for input in @finished.fades[fade].inputs(write.from, write.from + write.size) {
+    @add_piece(edit transfers, input, round)
+  }
+
+  transfers
+}
+
 fn Plan.add_block(self, edit transfers: List<Transfer>, block: Block, round: Round) {
   proved require all_end_by(transfers, @finished.size) and @are_right(transfers, round)
   claim all_end_by(transfers, @finished.size) and @are_right(transfers, round)
@@ -306,6 +335,15 @@ fn Plan.fetch(self, piece: Piece, round: Round) -> Transfer {
     return Transfer { source: :clip(clip), from: piece.from, to: piece.at, size: piece.size }
   }
 
+  if piece.source is :fade(fade) {
+    return Transfer {
+      source: :fade(fade),
+      from: piece.from,
+      to: piece.at,
+      size: min(piece.size, max_blend_size),
+    }
+  }
+
   offset = piece.from % @block_size
   size = min(piece.size, @block_size - offset)
   match @parking.locate(u32(piece.from / @block_size), round) else panic("the plan lost a block") {
@@ -324,7 +362,8 @@ fn add(edit transfers: List<Transfer>, next: Transfer) {
   if transfers.last() is some(last)
       and last.source == next.source
       and last.from + last.size == next.from
-      and last.to + last.size == next.to {
+      and last.to + last.size == next.to
+      and (next.source is not :fade(_) or last.size + next.size <= max_blend_size) {
     transfers[transfers.size - 1].size += next.size
   } else {
     transfers.push(next)
@@ -401,6 +440,7 @@ pub spec fn Plan.holds(
   round: Round,
 ) -> Bool {
   if source is :clip(clip) { return place == :clip(clip) and at == offset }
+  if source is :fade(fade) { return place == :fade(fade) and at == offset }
 
   block = offset / @block_size
   slot = at / @block_size
@@ -410,6 +450,6 @@ pub spec fn Plan.holds(
     :parking => 0 <= slot <= 0xffff_ffff
       and at % @block_size == offset % @block_size
       and @parking.is_at(u32(block), :slot(u32(slot)), round)
-    :clip(_) => false
+    :clip(_) | :fade(_) => false
   }
 }

@@ -13,6 +13,7 @@ test "swapping two blocks parks one of them" {
     blocks_parked: 1,
     bytes_parked: 10,
     bytes_written: 20,
+    bytes_fetched: 20,
     bytes_unparked: 10,
     parking_rounds: 1,
     slots_read: 1,
@@ -25,6 +26,7 @@ test "a long cut parks only the block that it starts in" {
     blocks_parked: 1,
     bytes_parked: 10,
     bytes_written: 9672,
+    bytes_fetched: 9672,
     bytes_unparked: 5,
     parking_rounds: 1,
     slots_read: 1,
@@ -35,6 +37,21 @@ test "moving any share of a recording to its end parks few blocks at once" {
   split = each(3, 1234, 38_197, 50_015, 77_777, 99_991)
   plan = Plan(samples.of_ranges([(split, 100_000), (0, split)]), 100_000, 10, one_at_a_time)
   expect plan.parking.slot_count <= 200  // Of 10,000.
+}
+
+test "a fade's block is parked, and both of its sides are read" {
+  plan = Plan(samples.faded(samples.of_ranges([(0, 10), (30, 40)]), 4), 41, 10, one_at_a_time)
+  fade = Transfer { source: :fade(0), from: 0, to: 8, size: 4 }
+  expect plan.writes(1) == [
+    Transfer { source: :parking, from: 0, to: 0, size: 8 },
+    fade,
+    Transfer { source: :recording, from: 32, to: 12, size: 8 },
+  ]
+  expect plan.fade_reads(0, fade, 1) == [
+    Transfer { source: :parking, from: 8, to: 0, size: 4 },
+    Transfer { source: :recording, from: 28, to: 4, size: 4 },
+  ]
+  expect plan.totals.bytes_fetched == 24 and plan.totals.bytes_unparked == 12
 }
 
 test "too many blocks are refused" {
@@ -49,6 +66,7 @@ fn Memory.value(self, source: Place, at: Int) -> Int {
     :recording => @recording[at]
     :parking => @parking[at]
     :clip(_) => 100 + at
+    :fade(_) => panic("these timelines have no fades")
   }
 }
 

@@ -6,7 +6,7 @@ import ./apply
 import ./plan { Place, Plan, Transfer, covers }
 import ./rounds { Round }
 import ./spill { Step }
-import ./timeline { Source }
+import ./timeline { Piece, Source }
 
 pub type Byte = of(Source, offset: Int) | junk
 
@@ -92,9 +92,49 @@ fn write(plan: Plan, edit recording: List<Byte>, area: [Byte], round: Round) {
         }
       }
 
-      recording[transfer.to + i] = fetch(transfer.source, transfer.from + i, recording, area)
+      recording[transfer.to + i] = if transfer.source is :fade(fade) {
+        blend(plan, fade, transfer, i, recording, area, round)
+      } else {
+        fetch(transfer.source, transfer.from + i, recording, area)
+      }
     }
   }
+}
+
+// Returns a byte of a write from a fade. It's junk unless every byte that's gathered for the write
+// is the one that the fade draws on, as it was before any edit.
+fn blend(
+  plan: Plan,
+  fade: Size,
+  transfer: Transfer,
+  offset: Int,
+  recording: [Byte],
+  area: [Byte],
+  round: Round,
+) -> Byte {
+  reads = plan.fade_reads(fade, transfer, round)
+  [outgoing, incoming] =
+    plan.finished.fades[fade].inputs(transfer.from, transfer.from + transfer.size)
+  if gathers(reads, outgoing, recording, area) and gathers(reads, incoming, recording, area) {
+    :of(:fade(fade), transfer.from + offset)
+  } else {
+    :junk
+  }
+}
+
+// Whether each of the input's bytes is read to its place, and nothing else is.
+fn gathers(reads: [Transfer], input: Piece, recording: [Byte], area: [Byte]) -> Bool {
+  for at in input.at..input.end() {
+    if not reads.any(part => part.to <= at < part.to + part.size) { return false }
+    expected = Byte.of(input.source, input.from + at - input.at)
+    for Transfer { source, from, to, size } in reads {
+      if to <= at < to + size and fetch(source, from + at - to, recording, area) != expected {
+        return false
+      }
+    }
+  }
+
+  true
 }
 
 fn fetch(place: Place, at: Int, recording: [Byte], area: [Byte]) -> Byte {
@@ -102,6 +142,7 @@ fn fetch(place: Place, at: Int, recording: [Byte], area: [Byte]) -> Byte {
     :recording => recording.get(at) else :junk
     :parking => area.get(at) else :junk
     :clip(clip) => :of(:clip(clip), at)
+    :fade(_) => :junk
   }
 }
 

@@ -1,4 +1,6 @@
 // Timelines for tests. Their frames are single bytes.
+import ./joins
+import ./pcm
 import ./timeline { Timeline }
 
 // Makes a timeline from ranges of the recording, each given by its start and end.
@@ -28,7 +30,12 @@ pub fn of_stretches(stretches: [Stretch]) -> Timeline {
   result
 }
 
-// Returns the offset in the recording of each finished byte, or none if it's from a clip.
+pub fn faded(stretches: Timeline, length: Size, old_size: Size = source_size) -> Timeline {
+  coding = pcm.Coding { encoding: :unsigned, sample_size: 1, is_big_endian: false }
+  joins.faded(stretches, joins.Fading { length, coding }, old_size, [source_size])
+}
+
+// Returns the offset in the recording of each finished byte, or none if it's from a clip or a fade.
 pub fn origins(finished: Timeline) -> List<Int?> {
   var result = List<Int?>()
   for piece in finished.pieces {

@@ -117,7 +117,7 @@ pub fn Storage.perform(edit self, step: Step) {
 
 fn Storage.park(edit self, round: Round) {
   if @area is :spill(parked) { @slots.enter_round(@job.plan, parked.progress.damage, round) }
-  @carry(@job.plan.parks(round), :parking)
+  @carry(@job.plan.parks(round), :parking, round)
   if @area is :spill(parked) {
     @write_table(parked, @job.first_table_start())
     parked.file.sync()
@@ -127,12 +127,13 @@ fn Storage.park(edit self, round: Round) {
 
 fn Storage.write(edit self, round: Round) {
   transfers = @job.plan.writes(round)
-  @carry(transfers, :recording)
+  @carry(transfers, :recording, round)
   if edit @area is :spill(parked) {
     // Slots are checked after they're used, so that damage can't slip in between. If the run stops
     // before its next record, it takes this step again, and finds the same damage.
     if @job.table_size > 0 {
-      found = @slots.find_damage(parked.file, @job, @job.plan.slots_read_by(transfers))
+      used = @job.plan.slots_read_by(@job.plan.reads(transfers, round))
+      found = @slots.find_damage(parked.file, @job, used)
       parked.add_damage(round, found)
     }
 
@@ -264,7 +265,7 @@ fn pad(file: io.File, start: Size, end: Size, zeros: [u8]) {
 }
 
 // Transfers that land next to each other are gathered in the buffer, and written together.
-fn Storage.carry(edit self, transfers: [Transfer], target: Target) {
+fn Storage.carry(edit self, transfers: [Transfer], target: Target, round: Round) {
   proved require every transfer in transfers { transfer.to + transfer.size <= @room(target) }
   claim before io.File.write_at(file, at, bytes) { (old self).fits(file, at + bytes.size) }
 
@@ -276,19 +277,41 @@ fn Storage.carry(edit self, transfers: [Transfer], target: Target) {
     while done < transfer.size {
       invariant @is_for_same_run(old self) and start + filled <= @room(target)
 
-      if filled == buffer_size or transfer.to + done != start + filled {
+      // Splitting a transfer from a fade would read some audio twice.
+      least_size = if transfer.source is :fade(_) { transfer.size } else { 1 }
+      if filled + least_size > buffer_size or transfer.to + done != start + filled {
         @flush(filled, target, start)
         (start, filled) = (transfer.to + done, 0)
       }
 
       size = min(transfer.size - done, buffer_size - filled)
-      @gather(transfer.source, transfer.from + done, filled, size)
+      if transfer.source is :fade(fade) {
+        @blend(fade, Transfer { ..transfer, from: transfer.from + done, to: filled, size }, round)
+      } else {
+        @gather(transfer.source, transfer.from + done, filled, size)
+      }
+
       filled += size
       done += size
     }
   }
 
   @flush(filled, target, start)
+}
+
+// Makes a transfer from a fade into the buffer. Its inputs go past the part that's flushed.
+fn Storage.blend(edit self, fade: Size, transfer: Transfer, round: Round) {
+  for input in @job.plan.fade_reads(fade, transfer, round) {
+    at = buffer_size + input.to
+    @buffer.grow_to(at + input.size, 0)
+    @gather(input.source, input.from, at, input.size)
+  }
+
+  @job.plan.finished.fades[fade].render(
+    transfer.from,
+    @buffer[buffer_size..],
+    edit @buffer[..buffer_size][transfer.to..transfer.to + transfer.size],
+  )
 }
 
 // Reads into the buffer at offset `at`.
@@ -316,6 +339,7 @@ fn Storage.gather(edit self, source: Place, from: Int, at: Int, size: Int) {
         if not is_whole and @job.table_size == 0 { fail parked.file.error(:changed) }
       }
     }
+    :fade(_) => panic("a fade is blended, and never draws on another")
   }
 }
 

@@ -1,9 +1,10 @@
-// The finished file, described as a series of pieces of the old recording and of clips.
+// The finished file, described as a series of pieces of the old recording, of clips and of fades.
 import ./audio { FrameSize }
+import ./fades { Fade }
 
 pub const max_size = 1 << 56
 
-pub type Source = recording | clip(Size)
+pub type Source = recording | clip(Size) | fade(Size)
 
 // The bytes at offset `from` in the source, which belong at offset `at` in the finished file.
 pub data Piece { source: Source, from: Size, at: Size, size: Size }
@@ -35,6 +36,7 @@ pub type Timeline {
   pub readonly frame_size: FrameSize,
   pub readonly pieces: List<Piece> = [],
   pub readonly size: Size = 0,
+  pub readonly fades: List<Fade> = [],
 }
   // Every piece is taken from between two frames, lands between two frames, and is whole frames.
   claim @size % @frame_size == 0
@@ -89,6 +91,11 @@ pub fn Timeline.add(edit self, source: Source, first_frame: Size, frames: Size) 
   }
 
   @size += size
+}
+
+pub fn Timeline.add_fade(edit self, fade: Fade) {
+  @fades.push(fade)
+  @add(:fade(@fades.size - 1), 0, fade.frames)
 }
 
 pub fn Timeline.reserve(edit self, more_pieces: Size) { @pieces.reserve(more_pieces) }
