@@ -2,6 +2,8 @@ import crc
 import file_details
 import system { FakeDisk }
 import ./audio
+import ./joins
+import ./pcm
 import ./model { Sketch }
 import ./report
 import ./space
@@ -102,7 +104,28 @@ test "a run reserves no more than it reported, and then needs no more space" (
 test "the report has the traffic that reaches the disk" {
   Fs.files["show"] = original()
   recording = io.open_to_write("show")
-  work = prepared(recording, each(true, false))
+  check_traffic(recording, prepared(recording, each(true, false)))
+}
+
+// The longer fades outgrow the buffer, and their samples straddle its end and those of blocks.
+test "the report has the traffic that fades take" {
+  Fs.files["show"] = List.filled(3_000_000, u8(1))
+  Fs.files["clip"] = List.filled(3000, u8(255))
+  recording = io.open_to_write("show")
+  coding = pcm.Coding { encoding: :signed, sample_size: 3, is_big_endian: false }
+  settings = job.Settings {
+    format: audio.Format(1, 2, 24),
+    block_size: none,
+    batch_size: 2 << 20,
+    in_memory: each(true, false),
+    fading: joins.Fading { length: each(100, 250_000), coding },
+  }
+
+  edits = "move 0 250001 to end\ninsert clip at 260000"
+  check_traffic(recording, job.prepare(recording, 3_000_000, edits, ".", settings))
+}
+
+fn check_traffic(recording: io.File, work: Job) {
   run(recording, work)
 
   var read_size = 0

@@ -6,7 +6,7 @@ import ./blocks { BlockSize }
 import ./clip_file { OpenClip }
 import ./edit_list { EditList }
 import ./identity
-import ./joins
+import ./joins { Fading }
 import ./plan { Plan }
 import ./sizing
 import ./spill { Inputs, Spill }
@@ -15,7 +15,13 @@ import ./timeline { Timeline }
 // Why a run won't start.
 pub data Refusal { message: Text }
 
-pub data Settings { format: Format, block_size: BlockSize?, batch_size: Size?, in_memory: Bool }
+pub data Settings {
+  format: Format,
+  block_size: BlockSize?,
+  batch_size: Size?,
+  in_memory: Bool,
+  fading: Fading? = none,
+}
 
 pub data Job {
   plan: Plan,
@@ -88,7 +94,8 @@ pub fn prepare(
 pub fn list_joins(recording: io.File, edits: Str, clip_folder: Path, settings: Settings) -> Text {
   (old_size, format) = (recording.size(), settings.format)
   (list, _, lengths) = open_sources(recording, old_size, edits, clip_folder, format)
-  joins.listing(arrange_edits(list, old_size, lengths, format), list.clip_names, format)
+  stretches = arrange_edits(list, old_size, lengths, format)
+  joins.listing(stretches, settings.fading?.length else 0, list.clip_names, format)
 }
 
 // Returns the edit list, its clips, and their lengths in frames.
@@ -232,7 +239,13 @@ fn plan_edits(list: EditList, old_size: Size, lengths: [Size], settings: Setting
   claim if succeeds { result.old_size == old_size }
   claim if succeeds { result.finished.frame_size == settings.format.frame_size }
 
-  finished = arrange_edits(list, old_size, lengths, settings.format)
+  var finished = arrange_edits(list, old_size, lengths, settings.format)
+  if settings.fading is some(fading) {
+    finished = joins.faded(finished, fading, old_size / finished.frame_size, lengths) catch _ {
+      panic("fading keeps the length")
+    }
+  }
+
   block_size = settings.block_size else sizing.default_block_size(max(old_size, finished.size))
   batch_size = settings.batch_size else sizing.default_batch_size(old_size)
   pace = sizing.pace(batch_size, block_size, settings.in_memory)

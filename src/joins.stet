@@ -63,7 +63,7 @@ fn file_length(stretch: Piece, old_length: Size, clip_lengths: [Size]) -> Size {
 }
 
 // Returns a line for each join.
-pub fn listing(stretches: Timeline, clip_names: [Text], format: Format) -> Text {
+pub fn listing(stretches: Timeline, fade_length: Size, clip_names: [Text], format: Format) -> Text {
   var lines = ""
   for index in 1..stretches.pieces.size {
     incoming = stretches.pieces[index]
@@ -74,7 +74,7 @@ pub fn listing(stretches: Timeline, clip_names: [Text], format: Format) -> Text 
       format.duration_text(incoming.from)
     }
 
-    lines.add("{place}: fade 0f, into {origin}\n")
+    lines.add("{place}: fade {2 * half_fade(stretches, index, fade_length)}f, into {origin}\n")
   }
 
   lines

@@ -8,6 +8,8 @@ import system
 import ./apply
 import ./audio
 import ./job { Refusal }
+import ./joins { Fading }
+import ./pcm
 import ./report
 import ./sizing
 import ./space
@@ -22,6 +24,9 @@ data Options {
   rate: audio.Rate,  // frames per second
   channels: audio.Channels,  // samples in a frame
   bits: audio.Bits,  // bits in a sample
+  fade: FadeLength?,  // crossfade each join for this long, such as 0.01 or 480f
+  encoding: pcm.Encoding?,  // what a sample is, which --fade needs to know
+  big_endian: Bool,  // a sample starts with its most significant byte
   dry_run: Bool,  // report the traffic and extra space, and change nothing
   joins: Bool,  // list the joins in place of the report, and change nothing
   in_memory: Bool,  // use no spill file, at the risk of the recording if the run is cut short
@@ -32,12 +37,17 @@ data Options {
 }
   where not (resume and (dry_run or in_memory)), "--resume can't go with --dry-run or --in-memory",
     not (resume and joins), "--resume can't go with --joins",
-    resume or edits is not none, "EDITS is required"
+    resume or edits is not none, "EDITS is required",
+    fade is none or encoding is not none, "--fade needs --encoding signed, unsigned or float",
+    encoding != :float or bits == 32, "--encoding float needs --bits 32",
+    is_countable(fade, rate), "--fade is too long"
 
 Options is cli.Cli {
   recording as "RECORDING"
   edits as "EDITS"
   rate as "--rate HZ"
+  fade as "--fade LENGTH"
+  encoding as "--encoding"
   dry_run as "-n --dry-run"
   clips as "--clips FOLDER"
   block as "--block SIZE"
@@ -61,6 +71,27 @@ ByteCount is FromText {
 type BlockOption = ByteCount
   where 0 < it.size <= 1 << 30 and it.size % sizing.page_size == 0,
     "has to be a multiple of 4K, up to 1G"
+
+// It's kept as it was written, since a time can't be counted in frames without the rate.
+data FadeLength { written: Text }
+
+FadeLength is Shown {
+  fn text(self) -> Text { @written }
+}
+
+FadeLength is FromText {
+  misfit = "has to be a time or a count of frames, such as 0.01 or 480f"
+
+  fn read(text: Str) -> FadeLength? {
+    _ = try audio.parse_position(text, 1)
+    FadeLength { written: text }
+  }
+}
+
+fn is_countable(fade: FadeLength?, rate: audio.Rate) -> Bool {
+  length = fade else return true
+  audio.parse_position(length.written, rate) is not none
+}
 
 // An earlier run left the recording half edited.
 data MustResume { spill_name: Text }
@@ -220,6 +251,17 @@ fn Options.settings(self) -> job.Settings {
     block_size: @block?.size,
     batch_size: @batch?.size,
     in_memory: @in_memory,
+    fading: @fading(),
+  }
+}
+
+fn Options.fading(self) -> Fading? {
+  fade = try @fade
+  length = audio.parse_position(fade.written, @rate) else panic("--fade was checked")
+  encoding = @encoding else panic("--fade comes with --encoding")
+  Fading {
+    length,
+    coding: pcm.Coding { encoding, sample_size: @bits / 8, is_big_endian: @big_endian },
   }
 }
 

@@ -1389,3 +1389,146 @@ test "the joins of an unfinished run aren't listed" with scenarios {
     expect result.exit_code == 2 and result.stdout == "" and result.stderr.contains("joins")
   })
 }
+
+const small_fade = "s.raw - --fade 0.4 --encoding unsigned"
+
+test "a cut is faded, worked by hand" with scenarios {
+  with_small_files([("s.raw", twenty)], () => {
+    expect run_small("{small_fade}{memory_option(each(false, true))}", "cut 0.8 1.2\n").exit_code
+      == 0
+    expect scenarios.read_file("s.raw") == "012345?HR[efghij"
+  })
+}
+
+test "with no join, a fade costs nothing" with scenarios {
+  with_small_files([("s.raw", twenty)], () => {
+    expect run_small(small_fade, "cut 1.5 end\n") == small_result(20, 15)
+  })
+}
+
+test "each join is listed with its fade, which a short stretch limits" with scenarios {
+  with_small_files([("s.raw", twenty), ("ad.raw", "XYZ")], () => {
+    stdout = """
+      0:00:00.800 (8f): fade 4f, into 0:00:01.200
+      0:00:01.400 (14f): fade 2f, into clip ad.raw
+      0:00:01.700 (17f): fade 2f, into 0:00:01.800
+
+      """
+    expect run_small("{small_fade} --joins", "cut 0.8 1.2\ninsert ad.raw at 1.8\n")
+      == CommandResult { stdout }
+  })
+}
+
+test "a fade has an even length, and a single frame gets none" with scenarios {
+  with_small_files([("s.raw", "0123456789abcdefghijklmnopqrstuvwxyzABCD")], () => {
+    edits = "move 3 end to 0\nrepeat 0.2 0.8 2 times\ncut 1.5 2\ncut 2.1 2.4\n"
+    stdout = """
+      0:00:01.000 (10f): fade 4f, into 0:00:00.000
+      0:00:01.800 (18f): fade 4f, into 0:00:00.200
+      0:00:03.100 (31f): fade 0f, into 0:00:02.000
+      0:00:03.200 (32f): fade 0f, into 0:00:02.400
+
+      """
+    expect run_small("s.raw - --fade 5f --encoding signed --joins", edits)
+      == CommandResult { stdout }
+  })
+}
+
+test "a clip that follows itself makes a join" with scenarios {
+  with_small_files([("s.raw", "abcdef".repeat(12)), ("ad two.raw", "UVWXYZ".repeat(7))], () => {
+    options = "--rate 3 --channels 2 --bits 24 --fade 1:00 --encoding signed --big-endian --joins"
+    input = "insert ad two.raw at 0\ninsert ad two.raw at 0\ncut 0 2f\ncopy 5f 8f to end\n"
+    stdout = """
+      0:00:02.333 (7f): fade 6f, into clip ad two.raw
+      0:00:04.666 (14f): fade 6f, into 0:00:00.666
+      0:00:08.000 (24f): fade 2f, into 0:00:01.666
+
+      """
+    expect run_command("s.raw - {options}", input: input) == CommandResult { stdout }
+  })
+}
+
+test "a mistake in the options for fading exits with 2" with scenarios {
+  (options, word) = each(
+    ("--fade 0.4", "encoding"),
+    ("--fade 0", "encoding"),
+    ("--fade 0.4 --encoding float", "float"),
+    ("--encoding float", "float"),
+    ("--fade 0.4 --encoding alaw", "encoding"),
+    ("--fade end --encoding signed", "fade"),
+    ("--fade -1 --encoding signed", "fade"),
+    ("--fade 1.5f --encoding signed", "fade"),
+    ("--fade 72057594037927936 --encoding signed", "fade"),
+  )
+  with_small_files([("s.raw", twenty)], () => {
+    result =
+      run_command("s.raw - --rate 10 --channels 1 --bits 16 {options}", input: "cut 0.2 0.4\n")
+    expect result.exit_code == 2 and result.stdout == "" and result.stderr.lines()[0].contains(word)
+    expect scenarios.read_file("s.raw") == twenty
+  })
+}
+
+type FadeFrames = Int where 0 <= it <= model.length
+
+// The options for fading. Only some layouts can be floats, and the others are then signed.
+data Fades { frames: FadeFrames, encoding: model.Encoding, is_big_endian: Bool }
+
+fn Fades.encoding_for(self, layout: Layout) -> model.Encoding {
+  if @encoding is :float and layout.bits != 32 { :signed } else { @encoding }
+}
+
+fn Fades.command(self, layout: Layout) -> Text {
+  order = if @is_big_endian { " --big-endian" } else { "" }
+  "{layout.command()} --fade {@frames}f --encoding {@encoding_for(layout).name}{order}"
+}
+
+fn Fades.render(self, edits: [Sketch], layout: Layout) -> List<u8> {
+  model.render_faded(edits, @frames).flat_map(frame => match frame {
+    :plain(label) => layout.noise([label])
+    :faded(outgoing, incoming, k, n) => {
+      (first, second) = (@turned(layout.noise([outgoing])), @turned(layout.noise([incoming])))
+      var blended = List<u8>()
+      for at in 0..first.size by layout.bits / 8 {
+        end = at + layout.bits / 8
+        blended += model.fade_sample(first[at..end], second[at..end], k, n, @encoding_for(layout))
+      }
+
+      @turned(blended)
+    }
+  })
+}
+
+// Takes a frame's samples to the model's byte order, or back.
+fn Fades.turned(self, frame: [u8]) -> List<u8> {
+  if @is_big_endian { copy frame } else { frame.reversed() }
+}
+
+fn check_fades(edits: [Sketch], layout: Layout, fades: Fades, options: Str) {
+  arguments = "{fades.command(layout)} {options}"
+  with_noise(edits, layout, () => {
+    dry_run = run_command("{arguments} -n")
+    leave_free(figure(dry_run.stdout, "extra disk space"))
+    expect run_command(arguments) == CommandResult { stdout: dry_run.stdout }
+    expect recording() == fades.render(edits, layout) and not has_spill()
+  })
+}
+
+test "any fades give what the model renders, in the space that the dry run said" (
+  sketches: List<Sketch>,
+  layout: Layout,
+  fades: Fades,
+  block: Pages,
+  batch: Pages,
+  in_memory: Bool,
+) with scenarios {
+  set_time_limit(120s)
+  options = "--block {4 * block}K --batch {4 * block * batch}K{memory_option(in_memory)}"
+  check_fades(model.without_conflicts(sketches.first_items(8)), layout, fades, options)
+}
+
+test "a fade may be longer than the buffer" with scenarios {
+  set_time_limit(120s)
+  fades = Fades { frames: 24, encoding: :signed, is_big_endian: false }
+  options = each("--block 1540K", "--block 64K --batch 4M", "--batch 4M --in-memory")
+  check_fades([each(Sketch.move(0, 12, 24), Sketch.repeat(0, 24, 2))], :huge, fades, options)
+}

@@ -115,3 +115,60 @@ fn in_gap(sketches: [Sketch], gap: Int) -> List<Int> {
 
   labels
 }
+
+// A frame of the finished file. One that's faded is frame k, from 1 to n, of its fade.
+pub type Frame = plain(Int) | faded(outgoing: Int, incoming: Int, k: Int, n: Int)
+
+// Returns the finished file's frames, with fades of up to this many.
+pub fn render_faded(sketches: [Sketch], fade_length: Int) -> List<Frame> {
+  labels = render(sketches)
+  var frames = labels.map(label => Frame.plain(label)), edges: List<Int> = [0]
+  for at in 1..labels.size {
+    if labels[at] != labels[at - 1] + 1 { edges.push(at) }
+  }
+
+  edges.push(labels.size)
+  for i in 1..edges.size - 1 {
+    join = edges[i]
+    n = min(fade_length, min(join - edges[i - 1], edges[i + 1] - join)) / 2 * 2
+    for k in 1..=n {
+      at = join - n / 2 + k - 1
+      frames[at] =
+        :faded(neighbor(labels[join - 1], at - (join - 1)), neighbor(labels[join], at - join), k, n)
+    }
+  }
+
+  frames
+}
+
+// Returns the frame that's so far from this one in its own file, or the one at that file's edge.
+fn neighbor(label: Int, distance: Int) -> Int {
+  files = [render([]), clip_labels("short"), clip_labels("long")]
+  file = files.first_where(labels => labels.has(label)) else panic("each frame is from a file")
+  (label + distance).clamp(file[0], file[file.size - 1])
+}
+
+pub type Encoding = signed | unsigned | float
+
+// Returns a sample of a fade's frame k of n. Each sample starts with its most significant byte.
+pub fn fade_sample(outgoing: [u8], incoming: [u8], k: Int, n: Int, encoding: Encoding) -> List<u8> {
+  if encoding is :float {
+    mean = (float_value(outgoing) * F64(n + 1 - k) + float_value(incoming) * F64(k)) / F64(n + 1)
+    return copy F32(mean).bits().be_bytes()[..]
+  }
+
+  sum = integer_value(outgoing, encoding) * (n + 1 - k) + integer_value(incoming, encoding) * k
+  mean = sum.div_round(n + 1, :half_even) else panic("n is positive")
+  copy u64.wrap(mean).be_bytes().last_items(outgoing.size)
+}
+
+fn float_value(sample: [u8]) -> F64 {
+  bits = sample.be32(0) else panic("a float has four bytes")
+  if ((bits >> 23) & 0xff) == 0xff { 0.0 } else { F64(F32.from_bits(bits)) }
+}
+
+fn integer_value(sample: [u8], encoding: Encoding) -> i128 {
+  var value: i128 = if encoding is :signed and sample[0] >= 128 { -1 } else { 0 }
+  for byte in sample { value = value * 256 + byte }
+  value
+}

@@ -25,7 +25,7 @@ pub fn cost(job: Job, hole_size: Size) -> Cost {
   // A write to a hole in a sparse file takes space too, and any write may be to one.
   holes_filled = min(hole_size, plan.blocks_written() * plan.block_size)
   var result = Cost {
-    read: plan.totals.bytes_parked + plan.totals.bytes_written,
+    read: plan.totals.bytes_parked + plan.totals.bytes_fetched,
     written: growth + plan.totals.bytes_written,
     disk_space: growth.round_up(page_size) + holes_filled,
     memory: 0,
