@@ -2,10 +2,12 @@
 // They catch accidents, and aren't meant to stand up to forgery.
 import crc
 import io
+import ./fades { Fade }
 import ./plan { Plan }
 import ./rounds { Round }
 import ./sizing { page_size }
 import ./spill { Clip, Progress, Step }
+import ./timeline { Source }
 
 const sample_count = 64
 const old_end_size = 128
@@ -14,12 +16,34 @@ const old_end_size = 128
 pub fn plan_checksum(plan: Plan) -> u32 {
   var sum = add(add(0, plan.old_size), plan.block_size)
   for piece in plan.finished.pieces {
-    source = if piece.source is :clip(clip) { clip } else { -1 }
-    sum = add(add(add(sum, source), piece.from), piece.size)
+    sum = add(add(add_source(sum, piece.source), piece.from), piece.size)
   }
+
+  for fade in plan.finished.fades { sum = add_fade(sum, fade) }
 
   for block, round in plan.parking.round_of {
     sum = add(add(sum, round), if plan.parking.slot(u32(block)) is some(slot) { slot } else { -1 })
+  }
+
+  sum
+}
+
+fn add_source(sum: u32, source: Source) -> u32 {
+  match source {
+    :clip(clip) => add(sum, clip)
+    :recording => add(sum, -1)
+    :fade(_) => add(sum, -2)
+  }
+}
+
+fn add_fade(before: u32, fade: Fade) -> u32 {
+  coding = fade.coding
+  var sum = add(add(crc.crc32(before, coding.encoding.name), coding.sample_size), fade.frame_size)
+
+  // A single byte has no order.
+  if coding.sample_size > 1 { sum = add(sum, Int(coding.is_big_endian)) }
+  for side in [fade.outgoing, fade.incoming] {
+    sum = add(add(add_source(sum, side.source), side.from), side.file_size)
   }
 
   sum
@@ -43,7 +67,7 @@ pub fn add_file(before: u32, file: io.File) -> u32 {
 pub fn clips_needed(plan: Plan, step: Step) -> Set<Size> {
   var needed = Set<Size>()
   for round in rounds_done(plan, step) + 1..=plan.round_count() {
-    for transfer in plan.writes(round) {
+    for transfer in plan.reads(plan.writes(round), round) {
       if transfer.source is :clip(clip) { needed.add(clip) }
     }
   }

@@ -1532,3 +1532,103 @@ test "a fade may be longer than the buffer" with scenarios {
   options = each("--block 1540K", "--block 64K --batch 4M", "--batch 4M --in-memory")
   check_fades([each(Sketch.move(0, 12, 24), Sketch.repeat(0, 24, 2))], :huge, fades, options)
 }
+
+test "however often a run with fades is killed or loses power, it ends with the same bytes" (
+  sketches: List<Sketch>,
+  layout: Layout,
+  fades: Fades,
+  stops: [(Operation, Bool); 4],
+) with scenarios {
+  set_time_limit(120s)
+  edits = model.without_conflicts([Sketch.cut(8, 10)] + sketches.first_items(3))
+  resume = "{fades.command(layout)} --resume"
+  with_noise(edits, layout, () => {
+    if run_with_failures(fades.command(layout), [12, 0]) != 3 { return }
+    for (nth, loses_power) in stops {
+      if has_spill() { _ = run_with_meddling(resume, 40 + nth / 2, sim.kill) }
+      if loses_power { scenarios.power_loss() }
+    }
+
+    if has_spill() { expect run_command(resume) == CommandResult {} }
+    expect recording() == fades.render(edits, layout)
+  })
+}
+
+test "--resume accepts just the options that give the same fades" with scenarios {
+  (first, second, is_same) = each(
+    ("--fade 4 --encoding signed", "--fade 5f --encoding signed", true),
+    ("--fade 12 --encoding signed", "--fade 1:00 --encoding signed", true),
+    ("", "--fade 1 --encoding unsigned --big-endian", true),
+    ("--fade 4 --encoding signed", "--fade 6 --encoding signed", false),
+    ("--fade 4 --encoding signed", "--fade 4 --encoding unsigned", false),
+    ("--fade 4 --encoding signed", "--fade 4 --encoding signed --big-endian", false),
+    ("--fade 4 --encoding signed", "--encoding signed", false),
+    ("", "--fade 4 --encoding signed", false),
+  )
+  with_edits("cut 10 11", () => {
+    expect run_with_failure("{command} {first}".trim(), 25) == 3
+    half_done = recording()
+    if each(false, true) { damage_pages(2, 1) }  // The saved options.
+    result = run_command("{command} --resume {second}".trim())
+    if is_same {
+      expect result == CommandResult {}
+      resumed = recording()
+      write_file("show", original())
+      expect run_command("{command} {first}".trim()).exit_code == 0 and recording() == resumed
+    } else {
+      expect result == refusal("these edits, clips or options aren't those of the unfinished run")
+      expect recording() == half_done
+    }
+  })
+}
+
+test "--resume minds the size of a faded sample, but not the order of a single byte"
+    with scenarios {
+  arguments = "show edits --rate 1 --fade 4 --encoding signed"
+  with_edits("cut 10 11", () => {
+    expect run_with_failure("{arguments} --channels 1000 --bits 8", 25) == 3
+    expect run_command("{arguments} --channels 500 --bits 16 --resume").exit_code == 1
+    expect run_command("{arguments} --channels 1000 --bits 8 --big-endian --resume").exit_code == 0
+  })
+}
+
+const long_fades = Fades { frames: 6, encoding: :signed, is_big_endian: true }
+
+// The last block that needs the clip has none of its frames, and only the fade out of it.
+test "wherever a run stopped, a clip holds it up until the fades are done with it" with scenarios {
+  set_time_limit(120s)
+  edits: List<Sketch> = [:cut(0, 8), :insert(true, 0)]
+  (arguments, expected) = (long_fades.command(:one_page), long_fades.render(edits, :one_page))
+  with_noise(edits, :one_page, () => {
+    expect run_with_failure(arguments, each(12..60)) == 3
+    half_done = recording()
+    main_host().run_function(() => io.remove("long"))
+    exit_code = run_command("{arguments} --resume").exit_code
+    if not half_done.starts_with(expected[..10 * 4096]) { expect exit_code == 1 }
+    if half_done.starts_with(expected[..11 * 4096]) { expect exit_code == 0 }
+    if exit_code == 1 {
+      expect recording() == half_done
+      write_file("long", Layout.one_page.noise(model.clip_labels("long")))
+      expect run_command("{arguments} --resume") == CommandResult {}
+    }
+
+    expect recording() == expected
+  })
+}
+
+test "a half-faded recording is known under another name" with scenarios {
+  edits: List<Sketch> = [:move(0, 11, 24), :insert(true, 5)]
+  arguments = long_fades.command(:odd)
+  journey = each(Journey.all)
+  with_noise(edits, :odd, () => {
+    expect run_with_failure(arguments, each(30, 45)) == 3
+    path = journey.make()
+    new_path: Path = "{journey.folder()}/take"
+    rename(path, new_path)
+    result = run_command(Layout.odd.command().replace("show", new_path.display()))
+    expect result.exit_code == 3 and result.stderr.contains("{path}.spill")
+    rename(new_path, path)
+    expect run_command("{arguments.replace("show", path.display())} --resume") == CommandResult {}
+    expect scenarios.read_file_bytes(path.display()) == long_fades.render(edits, :odd)
+  })
+}
