@@ -1,4 +1,5 @@
 // Reads and checks all that a run needs, and plans it. Nothing here changes a file.
+import bytes { Bytes }
 import io
 import ./arrange
 import ./audio { Format }
@@ -22,6 +23,8 @@ pub data Settings {
   in_memory: Bool,
   fading: Fading? = none,
 }
+
+Settings is Bytes { skip fading }  // See `Inputs.pages`.
 
 pub data Job {
   plan: Plan,
@@ -142,7 +145,7 @@ pub fn prepare_rest(
   clip_folder: Path,
   settings: Settings,
 ) -> Job {
-  saved = spill.decode<Inputs>(left.input_pages)
+  saved = Inputs.from_pages(left.input_pages)
   text = edits
     else saved?.edits
     else fail Refusal { message: "the spill file has no copy of the edits, so give EDITS" }
@@ -173,7 +176,7 @@ pub fn prepare_rest(
 
 // Returns none unless the spill file alone is enough to plan its run again.
 pub fn saved_plan(left: Spill) -> Plan? {
-  inputs = try spill.decode<Inputs>(left.input_pages)
+  inputs = try Inputs.from_pages(left.input_pages)
   settings = try inputs.settings
   (_, planned) = plan_again(left, inputs.edits, inputs.clips, settings) catch _ { return none }
   planned

@@ -1,5 +1,6 @@
 // The joins of the finished file. Until it's faded, each piece of a timeline is a whole stretch, so
 // a join comes before every piece but the first.
+import bytes { Bytes }
 import ./audio { Format }
 import ./fades { Fade, Side }
 import ./pcm { Coding }
@@ -7,6 +8,8 @@ import ./timeline { Piece, Timeline }
 
 // The fade that the user asked for. Its length is in frames.
 pub data Fading { length: Size, coding: Coding }
+
+pub Fading is Bytes { is_saved = true }
 
 // Returns how many frames are faded on each side of the start of this stretch. The index after the
 // last stretch's stands for the end of the file.

@@ -1632,3 +1632,13 @@ test "a half-faded recording is known under another name" with scenarios {
     expect scenarios.read_file_bytes(path.display()) == long_fades.render(edits, :odd)
   })
 }
+
+test "without a fade, an edit list fills its page at the same length as in the last release"
+    with scenarios {
+  (comment_size, disk_space) = each((4054, 24_576), (4055, 28_672))
+  with_small_files([("s.raw", twenty)], () => {
+    options = each("-n", "-n --encoding signed --big-endian")
+    result = run_small("s.raw - {options}", "cut 0 1\n{"#".repeat(comment_size)}")
+    expect figure(result.stdout, "extra disk space") == disk_space
+  })
+}

@@ -14,13 +14,14 @@
 // Likewise, a table is written only while the other is whole and on the disk, so a power cut can't
 // tear both. They're apart so that one accident seldom hits both.
 //
-// A record, like the inputs, is a CRC-32 of the rest of it, and then an encoded value and zeros.
+// A record, like the inputs, is a CRC-32 of the rest of it, and then what's encoded and zeros.
 import bytes { Bytes }
 import crc
 import io
 import unix { FileInfo }
 import ./damage { Damage }
 import ./job { Settings }
+import ./joins { Fading }
 import ./rounds { Round }
 import ./sizing { page_size }
 import ./spans { Span }
@@ -75,7 +76,24 @@ pub data Clip { size: Size, checksum: u32 }
 
 Inputs is Bytes { is_saved = true }
 
-pub fn Inputs.pages(self) -> List<u8> { encode(self) }
+// A fade is saved after the rest. As a field, it would add to the space for a run that has none.
+pub fn Inputs.pages(self) -> List<u8> {
+  var contents = bytes.encode(self)
+  if @settings?.fading is some(fading) { bytes.encode_to(fading, edit contents) }
+  to_pages(contents)
+}
+
+// Returns none if the pages are damaged, or there are none.
+pub fn Inputs.from_pages(pages: [u8]) -> Inputs? {
+  contents = try contents_of(pages)
+  var at = 0
+  var inputs = try bytes.try_decode_at<Inputs>(contents, edit at)
+  if edit inputs.settings is some(settings) {
+    settings.fading = bytes.try_decode_at<Fading>(contents, edit at)
+  }
+
+  inputs
+}
 
 pub type Spill {
   pub readonly file: io.File,
@@ -101,7 +119,7 @@ pub fn Spill.open(path: Path) -> Spill { Spill.of(io.open_to_write(path, create:
 
 pub fn Spill.of(take file: io.File) -> Spill {
   header = file.read_exact(0, records_size) else fail Unreadable {}
-  records = header.chunks(page_size).filter_map(page => decode<Progress>(page))
+  records = header.chunks(page_size).filter_map(page => decode_record(page))
   progress = records.max_by(record => record.serial) else fail Unreadable {}
   input_pages = file.read_exact(records_size, progress.inputs_size) else fail Unreadable {}
   Spill { file, progress, input_pages, has_both_records: records.size == 2 }
@@ -154,7 +172,7 @@ fn Spill.save_progress(self) {
 fn encode_record(progress: Progress) -> List<u8> {
   claim result.size == page_size
 
-  page = encode(progress)
+  page = to_pages(bytes.encode(progress))
   if page.size != page_size {
     panic("each part of a record has a limit, so it fits in a page")
   }
@@ -162,17 +180,21 @@ fn encode_record(progress: Progress) -> List<u8> {
   page
 }
 
-fn encode<T: Bytes<bytes.Anywhere>>(value: T) -> List<u8> {
+fn decode_record(page: [u8]) -> Progress? {
+  var at = 0
+  bytes.try_decode_at<Progress>(try contents_of(page), edit at)
+}
+
+fn to_pages(contents: [u8]) -> List<u8> {
   var pages = List.filled(4, u8(0))
-  bytes.encode_to(value, edit pages)
+  pages.extend(contents)
   pages.grow_to(pages.size.round_up(page_size), 0)
   pages.store_le32(0, crc.crc32(0, pages[4..]))
   pages
 }
 
 // Returns none if the pages are damaged, or there are none.
-pub fn decode<T: Bytes<bytes.Anywhere>>(pages: [u8]) -> T? {
+fn contents_of(pages: [u8]) -> [u8]? {
   if try pages.le32(0) != crc.crc32(0, pages[4..]) { return none }
-  var at = 4
-  bytes.try_decode_at<T>(pages, edit at)
+  pages[4..]
 }

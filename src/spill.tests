@@ -51,7 +51,7 @@ test "the largest record fits in its page, however much damage is found" {
   var round: Round = 1 << 30
   while progress.damage.all_from is none {
     progress.damage.add(round, [Span { start: 0, end: 1 }])
-    expect decode<Progress>(encode_record(progress)) == progress
+    expect decode_record(encode_record(progress)) == progress
     round += 1
   }
 }
