@@ -1,7 +1,7 @@
 // Which parked blocks were found to be damaged, and where their audio ends up. This is kept in the
 // records of progress, so that it outlasts a kill, and more damage to the rest of the spill file.
 import bytes { Bytes }
-import ./plan { Plan }
+import ./plan { Plan, Transfer }
 import ./rounds { Round }
 import ./spans { Span }
 
@@ -62,15 +62,46 @@ pub fn Damage.finished_parts(self, plan: Plan) -> List<Span> {
   for round in 1..=plan.round_count() {
     @enter_round(plan, round, edit is_damaged)
     for transfer in plan.writes(round) {
-      slots = plan.slots_of(transfer) else continue
-      for slot in slots.start..slots.end {
-        if not is_damaged[slot] { continue }
-        slot_start = transfer.to + slot * plan.block_size - transfer.from
-        end = min(slot_start + plan.block_size, transfer.to + transfer.size)
-        spans.add(edit parts, Span { start: max(slot_start, transfer.to), end })
+      if transfer.source is :fade(fade) {
+        add_faded(edit parts, plan, fade, transfer, round, is_damaged)
+      } else {
+        add_copied(edit parts, plan, transfer, is_damaged)
       }
     }
   }
 
   spans.joined(parts)
+}
+
+// Adds the bytes that a transfer fills from damaged slots.
+fn add_copied(edit parts: List<Span>, plan: Plan, transfer: Transfer, is_damaged: [Bool]) {
+  slots = plan.slots_of(transfer) else return
+  for slot in slots.start..slots.end {
+    if not is_damaged[slot] { continue }
+    slot_start = transfer.to + slot * plan.block_size - transfer.from
+    end = min(slot_start + plan.block_size, transfer.to + transfer.size)
+    spans.add(edit parts, Span { start: max(slot_start, transfer.to), end })
+  }
+}
+
+// Adds the bytes of a write from this fade that draw on damaged slots.
+fn add_faded(
+  edit parts: List<Span>,
+  plan: Plan,
+  fade: Size,
+  write: Transfer,
+  round: Round,
+  is_damaged: [Bool],
+) {
+  var damaged = List<Span>()
+  for input in plan.fade_reads(fade, write, round) {
+    add_copied(edit damaged, plan, input, is_damaged)
+  }
+
+  if damaged.is_empty() { return }
+
+  fade_start = write.to - write.from
+  for span in plan.finished.fades[fade].reached_by(write.from, write.from + write.size, damaged) {
+    spans.add(edit parts, Span { start: fade_start + span.start, end: fade_start + span.end })
+  }
 }

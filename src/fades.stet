@@ -2,6 +2,7 @@
 // start or end inside a sample, as a block may. Offsets are in bytes, from the fade's start.
 import ./audio { FrameSize }
 import ./pcm { Coding, Weights }
+import ./spans { Span }
 import ./timeline { Piece, Source }
 
 // What a stretch plays during a fade. It starts at offset `from` in a file of `file_size` bytes,
@@ -70,4 +71,22 @@ pub fn Fade.render(self, start: Size, gathered: [u8], edit into: [u8]) {
     )
     for byte in max(at, start)..min(at + size, end) { into[byte - start] = sample[byte - at] }
   }
+}
+
+// Returns the bytes from start up to end whose samples draw on these parts of their gathered
+// inputs.
+pub fn Fade.reached_by(self, start: Size, end: Size, parts: [Span]) -> List<Span> {
+  size = @coding.sample_size
+  inputs = @inputs(start, end)
+  var reached = List<Span>()
+  for at in @sample_start(start)..end by size {
+    (outgoing, incoming) = @find_samples(inputs, at)
+    if parts.any(
+      part => part.start - size < outgoing < part.end or part.start - size < incoming < part.end
+    ) {
+      spans.add(edit reached, Span { start: max(at, start), end: min(at + size, end) })
+    }
+  }
+
+  reached
 }

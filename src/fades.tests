@@ -37,3 +37,11 @@ test "any part of a fade can be rendered alone, even if it splits a sample" {
   end = each(start + 1..=24)
   expect fade.part(recording, start, end) == fade.part(recording, 0, 24)[start..end]
 }
+
+test "a byte of input reaches the whole of each sample that it's blended into" {
+  // The incoming side holds its first frame for two, and then plays two.
+  fade = fade_in(List.filled(60, u8(0)), 6, -12, 2, 3)
+  expect fade.reached_by(0, 24, [Span { start: 5, end: 6 }]) == [Span { start: 3, end: 6 }]
+  expect fade.reached_by(0, 24, [Span { start: 25, end: 26 }])
+    == [0, 6, 12].map(start => Span { start, end: start + 3 })
+}

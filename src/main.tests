@@ -1642,3 +1642,32 @@ test "without a fade, an edit list fills its page at the same length as in the l
     expect figure(result.stdout, "extra disk space") == disk_space
   })
 }
+
+test "whatever parked audio is damaged, the faded frames that drew on it are listed too" (
+  sketches: List<Sketch>,
+  batch: Pages,
+  nth: Change,
+  harm: Harm,
+) with scenarios {
+  set_time_limit(120s)
+  layout = each(Layout.one_page, Layout.odd)
+  edits = model.without_conflicts([Sketch.move(0, 11, 24)] + sketches.first_items(3))
+  arguments = "{long_fades.command(layout)} --batch {4 * batch}K"
+  with_noise(edits, layout, () => {
+    if run_with_failure(arguments, 12 + nth % 40) != 3 { return }
+    harm.make()
+    result = run_command("{arguments} --resume")
+    listed = listed_frames(result.stderr)
+    expect result.exit_code == if listed.is_empty() { 0 } else { 4 }
+
+    found = recording()
+    var wrong = Set<Int>()
+    for at, byte in long_fades.render(edits, layout) {
+      if found[at] != byte { wrong.add(at / (layout.channels * layout.bits / 8)) }
+    }
+
+    // Where just a low byte of a frame is in a damaged block, rounding may hide the damage.
+    expect Set.of(listed).has_all(wrong)
+    if layout is :one_page { expect Set.of(listed) == wrong }
+  })
+}
