@@ -110,7 +110,11 @@ pub fn Plan.new(
   if max(old_size, finished.size).ceil_div(block_size) > blocks.max_count { fail TooManyBlocks {} }
 
   graph = Graph(finished, old_size, block_size)
-  rescues = Parking(graph.feeds, rounds.choose(graph, pace))
+  var round_of = rounds.choose(graph, pace)
+
+  // With no fades, the plan has to stay the one that earlier releases' spill files were made for.
+  if not finished.fades.is_empty() { round_of = rounds.split(graph, round_of, pace) }
+  rescues = Parking(graph.feeds, round_of)
   (order, round_ends) = sort_into_rounds(rescues.round_of)
   var plan = Plan { finished, old_size, block_size, parking: rescues, order, round_ends }
 

@@ -40,7 +40,8 @@ test "moving any share of a recording to its end parks few blocks at once" {
 }
 
 test "a fade's block is parked, and both of its sides are read" {
-  plan = Plan(samples.faded(samples.of_ranges([(0, 10), (30, 40)]), 4), 41, 10, one_at_a_time)
+  finished = samples.faded(samples.of_ranges([(0, 10), (30, 40)]), 4)
+  plan = Plan(finished, 41, 10, Pace { narrowest: 1, batch: 2 })
   fade = Transfer { source: :fade(0), from: 0, to: 8, size: 4 }
   expect plan.writes(1) == [
     Transfer { source: :parking, from: 0, to: 0, size: 8 },
@@ -52,6 +53,12 @@ test "a fade's block is parked, and both of its sides are read" {
     Transfer { source: :recording, from: 28, to: 4, size: 4 },
   ]
   expect plan.totals.bytes_fetched == 24 and plan.totals.bytes_unparked == 12
+}
+
+test "a long fade of audio that stays in place parks only a batch at a time" {
+  finished = samples.faded(samples.of_ranges([(0, 3000), (6000, 10_000)]), 2000, 10_000)
+  plan = Plan(finished, 10_000, 10, Pace { narrowest: 1, batch: 8 })
+  expect plan.totals.blocks_parked == 200 and plan.parking.slot_count == 8
 }
 
 test "too many blocks are refused" {

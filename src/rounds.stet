@@ -87,3 +87,39 @@ pub fn choose(graph: Graph, pace: Pace) -> List<Round> {
     next_ready.clear()
   }
 }
+
+type RealRound = Round where 1 <= it < unwritten
+
+// Splits each round so that at most a batch of its blocks feed themselves. A long fade of audio
+// that stays in place has many such blocks, which are all ready at once, and all have to be parked.
+pub fn split(graph: Graph, round_of: [Round], pace: Pace) -> List<Round> {
+  claim result.size == round_of.size
+  claim every block, round in result {
+    round >= 1 and (round == unwritten) == (round_of[block] == unwritten)
+  }
+
+  var part_of = List.filled(round_of.size, u32(0)), self_fed = List<Size>()
+  for block, round in round_of {
+    if round == unwritten { continue }
+    self_fed.grow_to(Int(round), 0)
+    if graph.feeds_of(u32(block)).any(feed => feed.old_block == block) { self_fed[round - 1] += 1 }
+    part_of[block] = last_part(self_fed[round - 1], pace)
+  }
+
+  var first_parts: List<Round> = [1]
+  for index, count in self_fed {
+    first_parts.push(first_parts[index] + last_part(count, pace) + 1)
+  }
+
+  var result = List.filled(round_of.size, unwritten)
+  for block, round in round_of {
+    if round != unwritten {
+      result[block] = RealRound(first_parts[round - 1] + part_of[block])
+    }
+  }
+
+  result
+}
+
+// Parts are numbered from 0.
+fn last_part(self_fed: Size, pace: Pace) -> u32 { u32(max(self_fed - 1, 0) / pace.batch) }
