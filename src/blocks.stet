@@ -28,7 +28,8 @@ pub fn Graph.new(finished: Timeline, old_size: Size, block_size: BlockSize) -> G
     is_changed == changes(finished, block_size, block)
   }
 
-  // A block that changes is fed by every old block that it has a byte of, and by no other.
+  // A block that changes is fed by every old block that it has or blends a byte of, and by no
+  // other.
   claim every block, is_changed in result.is_changed {
     if is_changed { has_feeds(result.feeds, finished, block_size, block) }
   }
@@ -78,6 +79,9 @@ fn add_block(
   pieces = finished.pieces_in(start, end)
   for index, piece in pieces {
     invariant every done in pieces[..index] { is_fed(feeds, done, block_size, block) }
+    invariant every done in pieces[..index] {
+      is_fade_fed(feeds, finished, done, block_size, block)
+    }
 
     part = piece.part(start, end)
     match part.source {
@@ -97,6 +101,18 @@ fn add_fade(
   block_size: BlockSize,
   new_block: Block,
 ) {
+  claim (old feeds).is_prefix_of(feeds)
+  claim every old_block: Size {
+    if is_drawn_on(fade, part.from, part.from + part.size, block_size, old_block) {
+      has_feed(feeds, old_block, new_block)
+    }
+  }
+
+  claim every i in old feeds.size..feeds.size {
+    feeds[i].new_block == new_block
+      and is_drawn_on(fade, part.from, part.from + part.size, block_size, feeds[i].old_block)
+  }
+
   [outgoing, incoming] = fade.inputs(part.from, part.from + part.size)
   if outgoing.source is :recording { add_part(edit feeds, outgoing, block_size, new_block) }
   if incoming.source is :recording { add_part(edit feeds, incoming, block_size, new_block) }
@@ -141,25 +157,64 @@ pub spec fn is_fed(feeds: [Feed], piece: Piece, block_size: BlockSize, block: In
   }
 }
 
+spec fn is_drawn_on(fade: Fade, start: Int, end: Int, block_size: BlockSize, block: Int) -> Bool {
+  fade.draws_on(start, end, block * block_size, block * block_size + block_size)
+}
+
+// Whether the piece is a fade, whose part in the new block draws on the old block.
+pub spec fn fade_needs(
+  finished: Timeline,
+  piece: Piece,
+  block_size: BlockSize,
+  old_block: Int,
+  new_block: Int,
+) -> Bool {
+  start = new_block * block_size
+  from = piece.origin(max(piece.at, start))
+  to = piece.origin(min(piece.at + piece.size, start + block_size))
+  piece.source is :fade(index)
+    and from < to
+    and finished.fades.get(index) is some(fade)
+    and is_drawn_on(fade, from, to, block_size, old_block)
+}
+
+spec fn is_fade_fed(
+  feeds: [Feed],
+  finished: Timeline,
+  piece: Piece,
+  block_size: BlockSize,
+  block: Int,
+) -> Bool {
+  every old_block: Size {
+    if fade_needs(finished, piece, block_size, old_block, block) {
+      has_feed(feeds, old_block, block)
+    }
+  }
+}
+
 pub spec fn has_feeds(
   feeds: [Feed],
   finished: Timeline,
   block_size: BlockSize,
   block: Int,
 ) -> Bool {
-  every piece in finished.pieces { is_fed(feeds, piece, block_size, block) }
+  every piece in finished.pieces {
+    is_fed(feeds, piece, block_size, block)
+      and is_fade_fed(feeds, finished, piece, block_size, block)
+  }
 }
 
-// Whether some piece takes bytes from the old block to the new one.
+// Whether some piece takes bytes from the old block to the new one, as they are or in a fade.
 pub spec fn is_real(feed: Feed, finished: Timeline, block_size: BlockSize) -> Bool {
   start = feed.new_block * block_size
   any piece in finished.pieces {
     from = piece.origin(max(piece.at, start))
     to = piece.origin(min(piece.at + piece.size, start + block_size))
-    piece.source is :recording
-      and from < to
-      and from < feed.old_block * block_size + block_size
-      and feed.old_block * block_size < to
+    fade_needs(finished, piece, block_size, feed.old_block, feed.new_block)
+      or (piece.source is :recording
+        and from < to
+        and from < feed.old_block * block_size + block_size
+        and feed.old_block * block_size < to)
   }
 }
 

@@ -17,6 +17,15 @@ pub data Fade {
   coding: Coding,
 } where frame_size <= outgoing.file_size and frame_size <= incoming.file_size
 
+// Whether each side is from a clip, or from a recording of this size.
+pub fn Fade.fits(self, old_size: Size) -> Bool {
+  @outgoing.fits(old_size) and @incoming.fits(old_size)
+}
+
+fn Side.fits(self, old_size: Size) -> Bool {
+  @source is :clip(_) or (@source is :recording and @file_size <= old_size)
+}
+
 // Returns the offset in its file of the byte that a side plays at `at`. Beyond the file's edge, its
 // first or last frame is held.
 pub fn Fade.origin(self, side: Side, at: Int) -> Int {
@@ -37,10 +46,37 @@ pub fn Fade.inputs(self, start: Size, end: Size) -> [Piece; 2] {
 }
 
 fn Fade.input(self, side: Side, start: Size, end: Size, at: Size) -> Piece {
+  claim result.source == side.source and result.at == at
+  claim result.from == @input_start(side, start)
+    and result.from + result.size == @input_end(side, end)
+
+  // It has what the side plays in the whole of each sample that's touched.
+  claim every byte in start - start % @coding.sample_size..end.round_up(@coding.sample_size) {
+    result.from <= @origin(side, byte) < result.from + result.size
+  }
+
   // This takes whole samples, and all of a frame that's held.
   from = (side.from + @sample_start(start)).clamp(0, side.file_size - @frame_size)
   to = (side.from + end.round_up(@coding.sample_size)).clamp(@frame_size, side.file_size)
   Piece { source: side.source, from, at, size: to - from }
+}
+
+spec fn Fade.input_start(self, side: Side, start: Int) -> Int {
+  max(0, min(side.from + start - start % @coding.sample_size, side.file_size - @frame_size))
+}
+
+spec fn Fade.input_end(self, side: Side, end: Int) -> Int {
+  size = @coding.sample_size
+  max(@frame_size, min(side.from + (end + size - 1) / size * size, side.file_size))
+}
+
+// Whether the bytes from start up to end draw on any of the recording's, from `from` up to `to`.
+pub spec fn Fade.draws_on(self, start: Int, end: Int, from: Int, to: Int) -> Bool {
+  @side_draws_on(@outgoing, start, end, from, to) or @side_draws_on(@incoming, start, end, from, to)
+}
+
+spec fn Fade.side_draws_on(self, side: Side, start: Int, end: Int, from: Int, to: Int) -> Bool {
+  side.source is :recording and @input_start(side, start) < to and from < @input_end(side, end)
 }
 
 fn Fade.sample_start(self, at: Size) -> Size { at - at % @coding.sample_size }

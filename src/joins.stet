@@ -14,6 +14,17 @@ pub Fading is Bytes { is_saved = true }
 // Returns how many frames are faded on each side of the start of this stretch. The index after the
 // last stretch's stands for the end of the file.
 fn half_fade(stretches: Timeline, index: Size, length: Size) -> Size {
+  claim result * stretches.frame_size == half_size(stretches, index, length)
+
+  // Fades never overlap.
+  claim if index < stretches.pieces.size {
+    2 * result * stretches.frame_size <= stretches.pieces[index].size
+  }
+
+  claim if index > 0 {
+    2 * result * stretches.frame_size <= stretches.pieces[index - 1].size
+  }
+
   if index == 0 or index == stretches.pieces.size { return 0 }
   shorter = min(stretches.pieces[index - 1].size, stretches.pieces[index].size)
   min(length, shorter / stretches.frame_size) / 2
@@ -27,9 +38,29 @@ pub fn faded(
   old_length: Size,
   clip_lengths: [Size],
 ) -> Timeline {
+  // Fading never changes the length, or any frame outside a fade.
+  claim succeeds
+  claim if succeeds {
+    result.size == stretches.size and result.frame_size == stretches.frame_size
+  }
+
+  claim if succeeds {
+    every piece in result.pieces { is_kept_or_faded(piece, stretches, fading.length) }
+  }
+
   frame_size = stretches.frame_size
   var result = Timeline(frame_size)
   for index, stretch in stretches.pieces {
+    invariant result.frame_size == frame_size
+    invariant result.size
+      == if index == stretches.pieces.size {
+        stretches.size
+      } else {
+        stretches.pieces[index].at + half_size(stretches, index, fading.length)
+      }
+
+    invariant every piece in result.pieces { is_kept_or_faded(piece, stretches, fading.length) }
+
     head = half_fade(stretches, index, fading.length)
     tail = half_fade(stretches, index + 1, fading.length)
     result.add(
@@ -54,6 +85,31 @@ pub fn faded(
   }
 
   result
+}
+
+// Whether each of the piece's bytes is the one that a stretch has there, unless it's in a join's
+// fade.
+spec fn is_kept_or_faded(piece: Piece, stretches: Timeline, length: Int) -> Bool {
+  every at in piece.at..piece.at + piece.size {
+    is_in_fade(stretches, length, at) or any stretch in stretches.pieces {
+      stretch.has(at) and stretch.source == piece.source and stretch.origin(at) == piece.origin(at)
+    }
+  }
+}
+
+spec fn is_in_fade(stretches: Timeline, length: Int, at: Int) -> Bool {
+  any index in 1..stretches.pieces.size {
+    half = half_size(stretches, index, length)
+    stretches.pieces[index].at - half <= at < stretches.pieces[index].at + half
+  }
+}
+
+// The bytes in half of the fade into this stretch.
+spec fn half_size(stretches: Timeline, index: Int, length: Int) -> Int {
+  if not (0 < index < stretches.pieces.size) { return 0 }
+  outgoing = stretches.pieces[index - 1].size / stretches.frame_size
+  incoming = stretches.pieces[index].size / stretches.frame_size
+  min(length, min(outgoing, incoming)) / 2 * stretches.frame_size
 }
 
 // Returns what a stretch plays in a fade that starts at this offset in the finished file.

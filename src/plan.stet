@@ -40,6 +40,7 @@ pub type Plan {
   claim every piece in @finished.pieces {
     piece.source is not :recording or piece.from + piece.size <= @old_size
   }
+  claim every fade in @finished.fades { fade.fits(@old_size) }
   claim are_rounds(@order, @round_ends, @parking.round_of)
 
   // A block is written exactly if one of its bytes isn't in place already.
@@ -52,6 +53,17 @@ pub type Plan {
     every at in piece.at..piece.at + piece.size {
       if piece.source is :recording {
         can_feed(@parking, piece.origin(at) / @block_size, at / @block_size)
+      }
+    }
+  }
+
+  // Nor is one lost while a fade still needs it.
+  claim every piece in @finished.pieces {
+    every new_block in 0..@parking.round_of.size {
+      every old_block: Size {
+        if blocks.fade_needs(@finished, piece, @block_size, old_block, new_block) {
+          can_feed(@parking, old_block, new_block)
+        }
       }
     }
   }
@@ -100,6 +112,7 @@ pub fn Plan.new(
   require finished.pieces.all(
     piece => piece.source is not :recording or piece.from + piece.size <= old_size
   )
+  require finished.fades.all(fade => fade.fits(old_size))
   claim fails == (max(old_size, old finished.size).ceil_div(block_size) > blocks.max_count)
   claim if succeeds {
     result.finished == old finished
@@ -278,9 +291,41 @@ pub fn Plan.reads(self, take writes: List<Transfer>, round: Round) -> List<Trans
 
 // Returns the transfers that gather the inputs for a write from this fade.
 pub fn Plan.fade_reads(self, fade: Size, write: Transfer, round: Round) -> List<Transfer> {
-  var transfers = List<Transfer>()
-  for input in @finished.fades[fade].inputs(write.from, write.from + write.size) {
-    @add_piece(edit transfers, input, round)
+  // They bring all of both inputs, as they were before any edit.
+  claim @gathers(
+    result,
+    @finished.fades[fade].inputs(write.from, write.from + write.size)[0],
+    round,
+  )
+  claim @gathers(
+    result,
+    @finished.fades[fade].inputs(write.from, write.from + write.size)[1],
+    round,
+  )
+
+  [outgoing, incoming] = @finished.fades[fade].inputs(write.from, write.from + write.size)
+  @input_reads(outgoing, round) + @input_reads(incoming, round)
+}
+
+fn Plan.input_reads(self, input: Piece, round: Round) -> List<Transfer> {
+  claim @gathers(result, input, round)
+  claim every transfer in result {
+    input.at <= transfer.to and transfer.to + transfer.size <= input.at + input.size
+  }
+
+  var transfers = List<Transfer>(), done = 0
+  while done < input.size {
+    invariant 0 <= done <= input.size
+    invariant every at in input.at..input.at + done { covers(transfers, at) }
+    invariant every transfer in transfers {
+      input.at <= transfer.to and transfer.to + transfer.size <= input.at + done
+    }
+
+    invariant every transfer in transfers { @brings(transfer, input, round) }
+
+    next = @fetch(input.part(input.at + done, input.end()), round)
+    add(edit transfers, next)
+    done += next.size
   }
 
   transfers
@@ -431,6 +476,26 @@ spec fn Plan.supplies(self, place: Place, from: Int, to: Int, round: Round) -> B
   any piece in @finished.pieces {
     piece.at <= to < piece.at + piece.size
       and @holds(place, from, piece.source, piece.from + to - piece.at, round)
+  }
+}
+
+pub spec fn Plan.gathers(self, transfers: [Transfer], input: Piece, round: Round) -> Bool {
+  (every at in input.at..input.at + input.size { covers(transfers, at) })
+    and every transfer in transfers { @brings(transfer, input, round) }
+}
+
+// Whether each byte that the transfer puts in the input's place is the one that belongs there.
+spec fn Plan.brings(self, transfer: Transfer, input: Piece, round: Round) -> Bool {
+  every to in transfer.to..transfer.to + transfer.size {
+    if input.has(to) {
+      @holds(
+        transfer.source,
+        transfer.from + to - transfer.to,
+        input.source,
+        input.origin(to),
+        round,
+      )
+    }
   }
 }
 

@@ -112,9 +112,14 @@ fn blend(
   area: [Byte],
   round: Round,
 ) -> Byte {
+  proved require has_unwritten(plan, recording, round) and is_parked(plan, area, round)
+  claim is_of(result, :fade(fade), transfer.from + offset)
+
   reads = plan.fade_reads(fade, transfer, round)
   [outgoing, incoming] =
     plan.finished.fades[fade].inputs(transfer.from, transfer.from + transfer.size)
+  proof finds_input(plan, reads, outgoing, recording, area, round)
+  proof finds_input(plan, reads, incoming, recording, area, round)
   if gathers(reads, outgoing, recording, area) and gathers(reads, incoming, recording, area) {
     :of(:fade(fade), transfer.from + offset)
   } else {
@@ -124,6 +129,8 @@ fn blend(
 
 // Whether each of the input's bytes is read to its place, and nothing else is.
 fn gathers(reads: [Transfer], input: Piece, recording: [Byte], area: [Byte]) -> Bool {
+  claim if is_gathered(reads, input, recording, area) { result }
+
   for at in input.at..input.end() {
     if not reads.any(part => part.to <= at < part.to + part.size) { return false }
     expected = Byte.of(input.source, input.from + at - input.at)
@@ -143,6 +150,63 @@ fn fetch(place: Place, at: Int, recording: [Byte], area: [Byte]) -> Byte {
     :parking => area.get(at) else :junk
     :clip(clip) => :of(:clip(clip), at)
     :fade(_) => :junk
+  }
+}
+
+proof fn finds_input(
+  plan: Plan,
+  reads: [Transfer],
+  input: Piece,
+  recording: [Byte],
+  area: [Byte],
+  round: Round,
+) {
+  require has_unwritten(plan, recording, round) and is_parked(plan, area, round)
+  require plan.gathers(reads, input, round)
+  require input.source is :clip(_)
+    or (input.source is :recording and input.from + input.size <= plan.old_size)
+  claim is_gathered(reads, input, recording, area)
+}
+
+spec fn is_gathered(reads: [Transfer], input: Piece, recording: [Byte], area: [Byte]) -> Bool {
+  (every at in input.at..input.at + input.size { covers(reads, at) }) and every part in reads {
+    every at in part.to..part.to + part.size {
+      if input.has(at) {
+        is_found(
+          part.source,
+          part.from + at - part.to,
+          input.source,
+          input.origin(at),
+          recording,
+          area,
+        )
+      }
+    }
+  }
+}
+
+// Whether the byte at `at` is the one that the source first had at `offset`.
+spec fn is_found(
+  place: Place,
+  at: Int,
+  source: Source,
+  offset: Int,
+  recording: [Byte],
+  area: [Byte],
+) -> Bool {
+  match place {
+    :recording => 0 <= at < recording.size and is_of(recording[at], source, offset)
+    :parking => 0 <= at < area.size and is_of(area[at], source, offset)
+    :clip(clip) => source == :clip(clip) and at == offset
+    :fade(_) => false
+  }
+}
+
+// Whether the blocks of the rounds after this one are untouched.
+spec fn has_unwritten(plan: Plan, recording: [Byte], round: Round) -> Bool {
+  plan.old_size <= recording.size and every at in 0..plan.old_size {
+    (plan.parking.round_of.get(at / plan.block_size) else 0) <= round
+      or is_of(recording[at], :recording, at)
   }
 }
 
