@@ -51,7 +51,6 @@ pub fn faded(
   frame_size = stretches.frame_size
   var result = Timeline(frame_size)
   for index, stretch in stretches.pieces {
-    invariant result.frame_size == frame_size
     invariant result.size
       == if index == stretches.pieces.size {
         stretches.size

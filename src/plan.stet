@@ -128,6 +128,16 @@ pub fn Plan.new(
   // With no fades, the plan has to stay the one that earlier releases' spill files were made for.
   if not finished.fades.is_empty() { round_of = rounds.split(graph, round_of, pace) }
   rescues = Parking(graph.feeds, round_of)
+
+  // Every byte that's copied has a feed. Without this step, the proof needs a long search.
+  prove every piece in finished.pieces {
+    every at in piece.at..piece.at + piece.size {
+      if piece.source is :recording and graph.is_changed[at / block_size] {
+        blocks.has_feed(graph.feeds, piece.origin(at) / block_size, at / block_size)
+      }
+    }
+  }
+
   (order, round_ends) = sort_into_rounds(rescues.round_of)
   var plan = Plan { finished, old_size, block_size, parking: rescues, order, round_ends }
 
@@ -243,7 +253,6 @@ pub fn Plan.parks(self, round: Round) -> List<Transfer> {
   var transfers = List<Transfer>()
   written = @blocks_in(round)
   for index, block in written {
-    invariant all_end_by(transfers, @parking.slot_count * @block_size)
     invariant every done in written[..index] { @is_copied(done, transfers) }
     invariant every transfer in transfers { @is_parking(transfer, round) }
 
@@ -315,14 +324,6 @@ fn Plan.input_reads(self, input: Piece, round: Round) -> List<Transfer> {
 
   var transfers = List<Transfer>(), done = 0
   while done < input.size {
-    invariant 0 <= done <= input.size
-    invariant every at in input.at..input.at + done { covers(transfers, at) }
-    invariant every transfer in transfers {
-      input.at <= transfer.to and transfer.to + transfer.size <= input.at + done
-    }
-
-    invariant every transfer in transfers { @brings(transfer, input, round) }
-
     next = @fetch(input.part(input.at + done, input.end()), round)
     add(edit transfers, next)
     done += next.size

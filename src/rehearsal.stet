@@ -118,6 +118,8 @@ fn blend(
   reads = plan.fade_reads(fade, transfer, round)
   [outgoing, incoming] =
     plan.finished.fades[fade].inputs(transfer.from, transfer.from + transfer.size)
+
+  // Each input is in blocks that are parked or still untouched, or in a clip.
   proof finds_input(plan, reads, outgoing, recording, area, round)
   proof finds_input(plan, reads, incoming, recording, area, round)
   if gathers(reads, outgoing, recording, area) and gathers(reads, incoming, recording, area) {

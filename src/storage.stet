@@ -271,8 +271,6 @@ fn Storage.carry(edit self, transfers: [Transfer], target: Target, round: Round)
 
   var start = 0, filled = 0
   for transfer in transfers {
-    invariant @is_for_same_run(old self) and start + filled <= @room(target)
-
     var done = 0
     while done < transfer.size {
       invariant @is_for_same_run(old self) and start + filled <= @room(target)
