@@ -95,7 +95,7 @@ None.
 - An earlier release's spill file resumes with the checks that it had. So damage to its parked audio
   isn't noticed, and nor is a rename until this release has resumed it.
 - Each repetition of a part takes about 80 bytes of memory, so repeating one frame for ten minutes
-  takes over 2 GB. A run that runs out of memory exits with 102.
+  takes over 2 GB. Each fade takes about 200 more. A run that runs out of memory exits with 102.
 - `--resume` with no spill file exits with 1. The run then either never began or had finished. After
   a kill that leaves no spill file, only the recording itself can show which.
 - `--encoding` and `--big-endian` are allowed without `--fade`, and then do nothing, though `float`
