@@ -1,7 +1,11 @@
 # Notes
 
 ## Open questions
-None.
+- **Should `--keep-tail` allow edits that end the file with anything but the last whole frame,** such
+  as `insert ad.raw at end` or `move 9:00 end to 0`? The tail has to come straight after that frame,
+  and in the middle of the file it would put every later frame out of step, against rule 2. So for now
+  they're refused, unless that frame is cut. The tail could go at the very end instead, but the rest of
+  the stream would then carry on from other audio.
 
 ## Rules that must always hold
 1. The finished file is, byte for byte, what I'd get by rendering my edits into a fresh file.
@@ -17,6 +21,7 @@ None.
 9. Fading never changes the finished file's length, or any frame outside a fade.
 10. A faded sample never lies outside the two that it blends, so fading can't clip.
 11. No frame is faded twice: however often a run is killed and resumed, it ends with the same bytes.
+12. No run loses or changes the tail, unless I cut the last whole frame.
 
 ## Other rules
 - Blocks are parked in a spill file by default. Parking in memory has to be asked for.
@@ -29,8 +34,15 @@ None.
 - Extra space is the recording's growth, the spill file, and the holes of a sparse recording that may
   get filled, rounded up to 4 KB. Memory for parking is reported on its own line. Memory for planning
   and the file system's own records aren't counted.
-- A recording or a clip is refused if it ends in the middle of a frame, or has a WAV header (RIFF,
-  RIFX, RF64, BW64 or Wave64). Other headers, such as AIFF's, are taken for audio.
+- A recording or a clip is refused if it has a WAV header (RIFF, RIFX, RF64, BW64 or Wave64). Other
+  headers, such as AIFF's, are taken for audio.
+- The *tail* is the bytes after a file's last whole frame. A clip that has one is refused. So is a
+  recording, unless it has a whole frame too and `--keep-tail` is given, even to `--resume`.
+- The tail is kept once, straight after the last whole frame at the end of the finished file, or is cut
+  with that frame. If the frame is copied or repeated, the tail follows only the one that ends the
+  file. If it isn't cut and doesn't end the file, the run is refused, even with `--dry-run` or `--joins`.
+- Positions, times and the lengths of stretches count only whole frames, and sizes count the tail too.
+  It makes no join, and no fade changes it or draws on it.
 - A position past the end is refused. A part with no frames is allowed, and does nothing.
 - A time that's exactly halfway between two gaps goes to the later one.
 - A clip has to be inside the folder of clips, even through a link, and can't be the recording.
@@ -86,7 +98,8 @@ None.
   prints the times of all that came from each damaged block, rounded outward, then removes the spill
   file, and exits with 4. Damage to a block that's no longer needed is ignored. A block also counts
   as damaged if both copies of its checksum are.
-- The times that are listed as damaged cover the faded frames that drew on damaged audio.
+- The times that are listed as damaged cover the faded frames that drew on damaged audio. They stop at
+  the last whole frame, and a tail that came from a damaged block is listed on a line of its own.
 - A run keeps track of about 1,500 separate damaged places, or about 350 separate accidents. Past
   that, it lists all audio that's unparked from then on, which covers every wrong byte, but not to
   within a block.
