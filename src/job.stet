@@ -11,6 +11,7 @@ import ./joins { Fading }
 import ./plan { Plan }
 import ./sizing
 import ./spill { Inputs, Spill }
+import ./tail
 import ./timeline { Timeline }
 
 // Why a run won't start.
@@ -259,11 +260,17 @@ fn plan_edits(list: EditList, old_size: Size, lengths: [Size], settings: Setting
 
 fn arrange_edits(list: EditList, old_size: Size, lengths: [Size], format: Format) -> Timeline {
   frame_size = format.frame_size
-  arrange.arrange(list.edits, old_size / frame_size, lengths, frame_size) catch e {
+  {
+    var stretches = arrange.arrange(list.edits, old_size / frame_size, lengths, frame_size)
+    tail.keep(edit stretches, old_size)
+    stretches
+  } catch e {
     message = match e {
       arrange.Conflict(:overlap(line, other)) => "line {line}: overlaps the move on line {other}"
       arrange.Conflict(:lands_inside(line, other)) =>
         "line {line}: lands inside what line {other} moves"
+      tail.NotLast(_) =>
+        "the last whole frame has to end the file or be cut, or its tail would split later frames"
       timeline.TooLong(_) => "the finished file would be too large"
     }
 

@@ -1,5 +1,5 @@
 // The joins of the finished file. Until it's faded, each piece of a timeline is a whole stretch, so
-// a join comes before every piece but the first.
+// a join comes before every piece but the first. The last may have the recording's tail too.
 import bytes { Bytes }
 import ./audio { Format }
 import ./fades { Fade, Side }
@@ -60,14 +60,15 @@ pub fn faded(
 
     invariant every piece in result.pieces { is_kept_or_faded(piece, stretches, fading.length) }
 
-    head = half_fade(stretches, index, fading.length)
-    tail = half_fade(stretches, index + 1, fading.length)
+    faded_in = half_fade(stretches, index, fading.length)
+    faded_out = half_fade(stretches, index + 1, fading.length)
     result.add(
       stretch.source,
-      stretch.from / frame_size + head,
-      stretch.size / frame_size - head - tail,
+      stretch.from / frame_size + faded_in,
+      stretch.size / frame_size - faded_in - faded_out,
     )
-    if tail == 0 { continue }
+    if stretch.size % frame_size != 0 { result.add_tail(stretch.from + stretch.size) }
+    if faded_out == 0 { continue }
 
     next = stretches.pieces[index + 1]
     result.add_fade(Fade {
@@ -77,7 +78,7 @@ pub fn faded(
         file_length(stretch, old_length, clip_lengths) * frame_size,
       ),
       incoming: side(next, result.size, file_length(next, old_length, clip_lengths) * frame_size),
-      frames: 2 * tail,
+      frames: 2 * faded_out,
       frame_size,
       coding: fading.coding,
     })

@@ -38,10 +38,14 @@ pub type Timeline {
   pub readonly size: Size = 0,
   pub readonly fades: List<Fade> = [],
 }
-  // Every piece is taken from between two frames, lands between two frames, and is whole frames.
-  claim @size % @frame_size == 0
+  // Every piece is taken from between two frames, and lands between two frames.
   claim every piece in @pieces {
-    piece.from % @frame_size == 0 and piece.at % @frame_size == 0 and piece.size % @frame_size == 0
+    piece.from % @frame_size == 0 and piece.at % @frame_size == 0
+  }
+
+  // It's whole frames too, unless it's from the recording and ends the file.
+  claim every piece in @pieces {
+    piece.size % @frame_size == 0 or (piece.source is :recording and piece.at + piece.size == @size)
   }
 
   // The pieces fill the file from end to end, with no gap and no overlap.
@@ -77,11 +81,25 @@ pub data TooLong {}
 
 pub fn Timeline.new(frame_size: FrameSize) -> Timeline { Timeline { frame_size } }
 
-// Adds frames to the end. If they carry on from the last piece, they become part of it.
+// Returns how many bytes come after the last whole frame.
+pub fn Timeline.tail_size(self) -> Size { @size % @frame_size }
+
 pub fn Timeline.add(edit self, source: Source, first_frame: Size, frames: Size) {
-  if frames == 0 { return }
-  from = first_frame * @frame_size
-  size = frames * @frame_size
+  @add_bytes(source, first_frame * @frame_size, frames * @frame_size)
+}
+
+// Ends the file with the tail of a recording of this size, if it has one.
+pub fn Timeline.add_tail(edit self, old_size: Size) {
+  size = old_size % @frame_size
+  @add_bytes(:recording, old_size - size, size)
+}
+
+// Adds bytes to the end. If they carry on from the last piece, they become part of it.
+fn Timeline.add_bytes(edit self, source: Source, from: Size, size: Size) {
+  require @tail_size() == 0
+  proved require from % @frame_size == 0 and (size % @frame_size == 0 or source is :recording)
+
+  if size == 0 { return }
   if size > max_size - @size { fail TooLong {} }
 
   if @pieces.last() is some(last) and last.source == source and last.from + last.size == from {
