@@ -23,9 +23,11 @@ pub data Settings {
   batch_size: Size?,
   in_memory: Bool,
   fading: Fading? = none,
+  keep_tail: Bool = false,  // This only lets a recording in. Its size says what tail it has.
 }
 
-Settings is Bytes { skip fading }  // See `Inputs.pages`.
+// A fade is saved by `Inputs.pages`, and planning again doesn't need `keep_tail`.
+Settings is Bytes { skip fading, keep_tail }
 
 pub data Job {
   plan: Plan,
@@ -71,7 +73,7 @@ pub fn prepare(
     result.plan.finished.frame_size == settings.format.frame_size
   }
 
-  (list, clips, lengths) = open_sources(recording, old_size, edits, clip_folder, settings.format)
+  (list, clips, lengths) = open_sources(recording, old_size, edits, clip_folder, settings)
   planned = plan_edits(list, old_size, lengths, settings)
 
   // A plan that writes nothing can't be left half done.
@@ -97,7 +99,7 @@ pub fn prepare(
 // Returns what --joins prints.
 pub fn list_joins(recording: io.File, edits: Str, clip_folder: Path, settings: Settings) -> Text {
   (old_size, format) = (recording.size(), settings.format)
-  (list, _, lengths) = open_sources(recording, old_size, edits, clip_folder, format)
+  (list, _, lengths) = open_sources(recording, old_size, edits, clip_folder, settings)
   stretches = arrange_edits(list, old_size, lengths, format)
   joins.listing(stretches, settings.fading?.length else 0, list.clip_names, format)
 }
@@ -108,9 +110,10 @@ fn open_sources(
   old_size: Size,
   edits: Str,
   clip_folder: Path,
-  format: Format,
+  settings: Settings,
 ) -> (EditList, List<OpenClip>, List<Size>) {
-  list = read_list(edits, count_frames(recording, old_size, format), format)
+  format = settings.format
+  list = read_list(edits, recording_length(recording, old_size, settings), format)
   clips = list.clip_names.map(name => open_clip(clip_folder, name, recording))
   lengths: List<Size> = clips.map(clip => count_frames(clip.file, clip.file.size(), format))
   (list, clips, lengths)
@@ -152,7 +155,7 @@ pub fn prepare_rest(
     else fail Refusal { message: "the spill file has no copy of the edits, so give EDITS" }
   inputs = saved else return prepare_without_inputs(recording, left, text, clip_folder, settings)
 
-  _ = count_frames(recording, left.progress.old_size, settings.format)
+  _ = recording_length(recording, left.progress.old_size, settings)
   (list, planned) = plan_again(left, text, inputs.clips, settings)
   var clips = List.filled_by<OpenClip?>(inputs.clips.size, _ => none)
   for index in identity.clips_needed(planned, left.progress.next_step) {
@@ -305,6 +308,17 @@ const wave64_start: List<u8> = concat(["riff", [0x2e, 0x91, 0xcf, 0x11, 0xa5, 0x
 
 fn is_wav(start: [u8]) -> Bool {
   start == wave64_start or (wav_tags.any(tag => start.starts_with(tag)) and start.ends_with("WAVE"))
+}
+
+// Returns how many whole frames the recording has.
+fn recording_length(recording: io.File, size: Size, settings: Settings) -> Size {
+  if not settings.keep_tail { return count_frames(recording, size, settings.format) }
+  frame_size = settings.format.frame_size
+  if 0 < size < frame_size {
+    fail Refusal { message: "{recording.name} is shorter than one whole {frame_size}-byte frame" }
+  }
+
+  size / frame_size
 }
 
 fn count_frames(file: io.File, size: Size, format: Format) -> Size {

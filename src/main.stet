@@ -24,6 +24,7 @@ data Options {
   rate: audio.Rate,  // frames per second
   channels: audio.Channels,  // samples in a frame
   bits: audio.Bits,  // bits in a sample
+  keep_tail: Bool,  // allow a recording that stops partway through a frame, and keep those bytes
   fade: FadeLength?,  // crossfade each join for this long, such as 0.01 or 480f
   encoding: pcm.Encoding?,  // what a sample is, which --fade needs to know
   big_endian: Bool,  // a sample starts with its most significant byte
@@ -252,6 +253,7 @@ fn Options.settings(self) -> job.Settings {
     batch_size: @batch?.size,
     in_memory: @in_memory,
     fading: @fading(),
+    keep_tail: @keep_tail,
   }
 }
 

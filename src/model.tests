@@ -81,6 +81,15 @@ pub fn render(sketches: [Sketch]) -> List<Int> {
   labels
 }
 
+// What becomes of the bytes after the recording's last whole frame.
+pub type TailFate = kept | cut | refused
+
+// They're kept straight after that frame, where no other frame may follow them.
+pub fn tail_fate(sketches: [Sketch]) -> TailFate {
+  if uncut(sketches, length - 1, length).is_empty() { return :cut }
+  if render(sketches).last() == length - 1 { :kept } else { :refused }
+}
+
 fn uncut(sketches: [Sketch], a: Int, b: Int) -> List<Int> {
   frames = List.filled_by((a - b).abs(), i => min(a, b) + i)
   frames.filter(
