@@ -1863,3 +1863,90 @@ test "any edits and fades keep the tail, cut it or are refused, as the model say
     expect recording() == (if fate is :kept { frames + tail } else { frames }) and not has_spill()
   })
 }
+
+test "however often a run is killed or loses power, it ends with the tail or cuts it" (
+  sketches: List<Sketch>,
+  layout: LongLayout,
+  tail_size: u16,
+  fades: Fades,
+  stops: [(Operation, Bool); 3],
+) with scenarios {
+  set_time_limit(120s)
+  first = each(Sketch.cut(8, 10), Sketch.insert(true, 3))
+  edits = model.without_conflicts([first] + sketches.first_items(3))
+  fate = model.tail_fate(edits)
+  if fate is :refused { return }
+  arguments = "{fades.command(layout)} --keep-tail"
+  with_noise(edits, layout, () => {
+    tail = layout.tail(tail_size)
+    append(tail)
+    if run_with_failures(arguments, [12, 0]) != 3 { return }
+    for (nth, loses_power) in stops {
+      if has_spill() {
+        _ = run_with_meddling("{arguments} --resume", 40 + nth / 2, sim.kill)
+      }
+
+      if loses_power { scenarios.power_loss() }
+    }
+
+    if has_spill() {
+      expect run_command("{arguments} --resume") == CommandResult {}
+    }
+
+    frames = fades.render(edits, layout)
+    expect recording() == if fate is :kept { frames + tail } else { frames }
+  })
+}
+
+// This reaches from the recording's sixth block into its seventh.
+fn long_tail() -> List<u8> { copy audio_of([50])[..999] }
+
+test "--resume needs --keep-tail just if the recording had a tail" with scenarios {
+  has_tail = each(false, true)
+  tail = if has_tail { long_tail() } else { [] }
+  with_edits("cut 0 1", () => {
+    append(tail)
+    expect run_with_failure("{command} --keep-tail", 25) == 3
+    half_done = recording()
+    if each(false, true) { damage_pages(2, 1) }  // The saved options.
+    var result = run_command("{command} --resume")
+    if has_tail {
+      expect result == refusal("show isn't a whole number of 1000-byte frames")
+      expect recording() == half_done
+      result = run_command("{command} --resume --keep-tail")
+    }
+
+    expect result == CommandResult {} and recording() == original()[frame_size..] + tail
+  })
+}
+
+test "a half-edited recording with a tail is known under another name" with scenarios {
+  edits: List<Sketch> = [:move(0, 11, 23)]
+  journey = each(Journey.all)
+  with_edits(model.edit_list_text(edits), () => {
+    append(long_tail())
+    expect run_with_failure("{command} --keep-tail", 30) == 3
+    path = journey.make()
+    new_path: Path = "{journey.folder()}/take"
+    rename(path, new_path)
+    result = run_command(command_for(new_path.display(), each("", "--keep-tail")))
+    expect result.exit_code == 3 and result.stderr.contains("{path}.spill")
+    rename(new_path, path)
+    expect run_command(command_for(path.display(), "--keep-tail --resume")) == CommandResult {}
+    expect scenarios.read_file_bytes(path.display()) == audio_of(model.render(edits)) + long_tail()
+  })
+}
+
+test "a stream that carries on during a run can be put back after its tail" with scenarios {
+  stream = audio_of([50, 51])
+  with_edits("cut 10 20", () => {
+    append(stream[..300])
+    result = run_with_meddling("{command} --keep-tail", 60, _ => append(stream[300..]))
+      else panic("the run is longer than that")
+    expect result.exit_code == 3 and number_after(result.stderr, "cut it back to ") == 24_300
+    saved = copy recording()[24_300..]
+    resize("show", 24_300)
+    expect run_command("{resume_without_edits} --keep-tail") == CommandResult {}
+    expect recording() + saved == audio_of(model.render([:cut(10, 20)])) + stream
+  })
+}
