@@ -205,8 +205,15 @@ fn follow(recording: io.File, size: Size, job: Job, take parked: Spill, spill_pa
 
 fn print_damage(parts: [Span], job: Job) {
   io.print_error("recut: parked audio was damaged, so listen to these parts of the finished file:")
+  tail_start = job.plan.finished.size - job.plan.finished.tail_size()
   for part in parts {
-    io.print_error("recut: {job.format.span_text(part.start, part.end)}")
+    if part.start < tail_start {
+      io.print_error("recut: {job.format.span_text(part.start, min(part.end, tail_start))}")
+    }
+  }
+
+  if parts.any(part => part.end > tail_start) {
+    io.print_error("recut: the tail, after the last whole frame")
   }
 }
 

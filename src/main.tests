@@ -1950,3 +1950,37 @@ test "a stream that carries on during a run can be put back after its tail" with
     expect recording() + saved == audio_of(model.render([:cut(10, 20)])) + stream
   })
 }
+
+// With frames of a page each, the tail has a block to itself, and can be all that's damaged.
+test "damage to a parked tail is listed apart from the times, which are of whole frames"
+    with scenarios {
+  set_time_limit(120s)
+  layout = each(Layout.one_page, Layout.odd)
+  edits: List<Sketch> = [:insert(false, each(1, 23))]
+  arguments = "{layout.command()} --keep-tail --batch 4M"
+  (frames, tail) = (layout.noise(model.render(edits)), layout.tail(900))
+  var damaged_tails = 0
+  for nth in 12..24 {
+    with_noise(edits, layout, () => {
+      append(tail)
+      expect run_with_failures(arguments, [nth, 0]) == 3
+      damage_pages(first_other_page, 100)
+      result = run_command("{arguments} --resume")
+      found = recording()
+      expect result.exit_code == if found == frames + tail { 0 } else { 4 }
+
+      var wrong = Set<Int>()
+      for at, byte in frames {
+        if found[at] != byte { wrong.add(at / (layout.channels * layout.bits / 8)) }
+      }
+
+      is_tail_wrong = found[frames.size..] != tail
+      expect Set.of(listed_frames(result.stderr)) == wrong
+      expect result.stderr.count("recut: the tail, after the last whole frame\n")
+        == Int(is_tail_wrong)
+      damaged_tails += Int(is_tail_wrong)
+    })
+  }
+
+  expect damaged_tails > 0
+}
