@@ -30,7 +30,9 @@ pub fn arrange(
   clip_lengths: [Size],
   frame_size: FrameSize,
 ) -> Timeline {
-  claim if succeeds { result.frame_size == frame_size }
+  claim if succeeds {
+    result.frame_size == frame_size and result.size % frame_size == 0
+  }
 
   var cuts = List<Span>(), moves = List<Move>(), additions = List<Addition>()
   for Edit { line, action } in edits {
@@ -98,6 +100,7 @@ fn merged(take spans: List<Span>) -> List<Span> {
 // just once.
 fn Arrangement.play(self, span: Span, has_edges: Bool, edit into: Timeline) {
   claim into.frame_size == old into.frame_size
+  claim into.tail_size() == old into.tail_size()
 
   first = if has_edges {
     place(span.start, clings: false)

@@ -71,6 +71,8 @@ pub fn prepare(
   claim if succeeds { result.plan.old_size == old_size }
   claim if succeeds {
     result.plan.finished.frame_size == settings.format.frame_size
+      and result.plan.finished.splits_no_frame(old_size)
+      and (settings.keep_tail or old_size % settings.format.frame_size == 0)
   }
 
   (list, clips, lengths) = open_sources(recording, old_size, edits, clip_folder, settings)
@@ -245,6 +247,14 @@ fn read_list(edits: Str, length: Size, format: Format) -> EditList {
 fn plan_edits(list: EditList, old_size: Size, lengths: [Size], settings: Settings) -> Plan {
   claim if succeeds { result.old_size == old_size }
   claim if succeeds { result.finished.frame_size == settings.format.frame_size }
+  claim if succeeds { result.finished.splits_no_frame(old_size) }
+
+  // If the edits leave the last whole frame anywhere, the plan keeps the tail, whatever is faded.
+  claim if succeeds {
+    any arrange.arrange returned stretches {
+      if tail.is_needed(stretches, old_size) { result.finished.ends_like(old_size) }
+    }
+  }
 
   var finished = arrange_edits(list, old_size, lengths, settings.format)
   if settings.fading is some(fading) {

@@ -48,6 +48,13 @@ pub fn faded(
     every piece in result.pieces { is_kept_or_faded(piece, stretches, fading.length) }
   }
 
+  // Nor does it touch a tail, or the frame before it.
+  claim if succeeds {
+    every old_size: Size {
+      if stretches.ends_like(old_size) { result.ends_like(old_size) }
+    }
+  }
+
   frame_size = stretches.frame_size
   var result = Timeline(frame_size)
   for index, stretch in stretches.pieces {
@@ -59,6 +66,9 @@ pub fn faded(
       }
 
     invariant every piece in result.pieces { is_kept_or_faded(piece, stretches, fading.length) }
+    invariant if index == stretches.pieces.size and stretches.pieces.last() is some(last) {
+      if stretches.ends_like(last.from + last.size) { result.ends_like(last.from + last.size) }
+    }
 
     faded_in = half_fade(stretches, index, fading.length)
     faded_out = half_fade(stretches, index + 1, fading.length)
@@ -67,7 +77,13 @@ pub fn faded(
       stretch.from / frame_size + faded_in,
       stretch.size / frame_size - faded_in - faded_out,
     )
-    if stretch.size % frame_size != 0 { result.add_tail(stretch.from + stretch.size) }
+    if stretch.size % frame_size != 0 {
+      prove (stretch.from + stretch.size) % frame_size == stretch.size % frame_size
+      prove index == stretches.pieces.size - 1 and faded_out == 0
+      prove result.size + stretch.size % frame_size == stretches.size
+      result.add_tail(stretch.from + stretch.size)
+    }
+
     if faded_out == 0 { continue }
 
     next = stretches.pieces[index + 1]

@@ -181,7 +181,10 @@ spec fn was_reported(work: job.Job, recording: io.File) -> Bool {
 }
 
 spec fn has_frames_of(work: job.Job, options: Options) -> Bool {
-  work.plan.finished.frame_size * 8 == options.channels * options.bits
+  finished = work.plan.finished
+  finished.frame_size * 8 == options.channels * options.bits
+    and finished.splits_no_frame(work.plan.old_size)
+    and (options.keep_tail or finished.size % finished.frame_size == 0)
 }
 
 fn start(recording: io.File, edits: Str, spill_path: Path, options: Options) {
@@ -189,7 +192,8 @@ fn start(recording: io.File, edits: Str, spill_path: Path, options: Options) {
   claim before apply.in_memory(file, work) { not work.uses_spill and was_reported(work, file) }
   claim before apply.with_spill(file, work, _) { work.uses_spill and was_reported(work, file) }
 
-  // Its pieces are whole frames of the format that the user gave.
+  // Its pieces are whole frames of the format that the user gave, but for a tail that was asked
+  // for.
   claim before apply.in_memory(_, work) { has_frames_of(work, options) }
   claim before apply.with_spill(_, work, _) { has_frames_of(work, options) }
 

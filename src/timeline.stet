@@ -76,6 +76,19 @@ pub spec fn Timeline.has_part(self, part: Piece) -> Bool {
   }
 }
 
+// Whether the file ends as a recording of this size does, with its last whole frame and any tail.
+pub spec fn Timeline.ends_like(self, old_size: Int) -> Bool {
+  @pieces.last() is some(piece)
+    and piece.source is :recording
+    and piece.from + piece.size == old_size
+    and piece.size >= @frame_size
+}
+
+// Whether the file is whole frames, but for the recording's own tail after its last whole frame.
+pub spec fn Timeline.splits_no_frame(self, old_size: Int) -> Bool {
+  @size % @frame_size == 0 or @ends_like(old_size)
+}
+
 // The finished file would be larger than max_size.
 pub data TooLong {}
 
