@@ -80,7 +80,6 @@ pub fn faded(
     if stretch.size % frame_size != 0 {
       prove (stretch.from + stretch.size) % frame_size == stretch.size % frame_size
       prove index == stretches.pieces.size - 1 and faded_out == 0
-      prove result.size + stretch.size % frame_size == stretches.size
       result.add_tail(stretch.from + stretch.size)
     }
 

@@ -121,7 +121,7 @@ fn blend(
 
   // Each input is in blocks that are parked or still untouched, or in a clip.
   proof finds_input(plan, reads, outgoing, recording, area, round)
-  proof finds_input(plan, reads, incoming, recording, area, round)
+  proof finds_input(plan, reads, incoming, recording, area, round)  // Likewise.
   if gathers(reads, outgoing, recording, area) and gathers(reads, incoming, recording, area) {
     :of(:fade(fade), transfer.from + offset)
   } else {
