@@ -61,8 +61,8 @@ def start(*options):
     return subprocess.Popen(COMMAND + list(options), stdout=subprocess.PIPE, text=True)
 
 
-def check(edits, expected, *options):
-    save("show.raw", original)
+def check(edits, expected, *options, tail=b""):
+    save("show.raw", original + tail)
     save("edits", edits.encode())
     report = subprocess.check_output(COMMAND + ["--dry-run", *options], text=True)
     figures = dict(line.split(": ") for line in report.splitlines())
@@ -72,7 +72,7 @@ def check(edits, expected, *options):
 
     process = start(*options)
     while process.poll() is None:
-        assert space_used() <= len(original) + promised
+        assert space_used() <= len(original) + len(tail) + promised
         time.sleep(0.002)
     assert process.returncode == 0 and process.stdout.read() == report
     assert load("show.raw") == expected and not os.path.exists("show.raw.spill")
@@ -90,6 +90,12 @@ shuffle = episode()
 check(*shuffle)
 check(*shuffle, "--in-memory", "--block", "8K", "--batch", "1")
 check("cut 1 1.001", frames(0, RATE) + frames(RATE + 48, SECONDS * RATE))
+
+# A recording that stops partway through a frame keeps those bytes, unless its last frame is cut.
+check("move 0 10:00 to 19:00", frames(600 * RATE, 1140 * RATE) + frames(0, 600 * RATE)
+      + frames(1140 * RATE, SECONDS * RATE) + b"xyz", "--keep-tail", tail=b"xyz")
+check("cut 0 1", frames(RATE, SECONDS * RATE) + b"x", "--keep-tail", "--in-memory", tail=b"x")
+check("cut 19:00 end", frames(0, 1140 * RATE), "--keep-tail", tail=b"xy")
 
 # Kill the run, and each of its next few resumptions, soon after it starts to write.
 save("show.raw", original)
