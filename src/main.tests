@@ -1984,3 +1984,18 @@ test "damage to a parked tail is listed apart from the times, which are of whole
 
   expect damaged_tails > 0
 }
+
+fn exists(path: Path) -> Bool { main_host().run_function(() => io.exists(path)) }
+
+test "a run whose files were renamed doesn't remove the next run's spill file" with scenarios {
+  with_edits("cut 0 1", () => {
+    result = run_with_meddling(command, 80, _ => {
+      rename("show", "first")
+      rename("show.spill", "first.spill")
+      write_file("show", retake(model.render([])))
+      expect run_with_failure(command, 30) == 3
+    })
+
+    expect result?.exit_code == 0 and exists("show.spill")
+  })
+}
