@@ -1999,3 +1999,98 @@ test "a run whose files were renamed doesn't remove the next run's spill file" w
     expect result?.exit_code == 0 and exists("show.spill")
   })
 }
+
+// How the name that a run was given passes to another recording.
+table Handover   | given: Str {
+  files_renamed  | "one/show"
+  folder_renamed | "one/show"
+  folder_link    | "current/show"
+  file_link      | "latest"
+}
+
+fn point(link: Path, target: Path) {
+  main_host().run_function(() => {
+    io.remove(link)
+    file_details.make_symlink(target, link)
+  })
+}
+
+// Gives the name of one/show to two/show, and returns where they both are then.
+fn Handover.make(self) -> (Path, Path) {
+  match self {
+    :files_renamed => {
+      rename("one/show", "one/first")
+      rename("one/show.spill", "one/first.spill")
+      rename("two/show", "one/show")
+      return ("one/first", "one/show")
+    }
+    :folder_renamed => {
+      rename("one", "first")
+      rename("two", "one")
+      return ("first/show", "one/show")
+    }
+    :folder_link => point("current", "two")
+    :file_link => point("latest", "two/show")
+  }
+
+  ("one/show", "two/show")
+}
+
+fn Handover.can_be_made(self) -> Bool {
+  if self is :files_renamed | :folder_renamed { return exists("one/show.spill") }
+  main_host().run_function(() => io.is_open_for_writing("one/show")) == true
+}
+
+test "whenever a run's name passes to another recording, each run keeps to its own files"
+    with scenarios {
+  set_time_limit(120s)
+  (handover, nth) = (each(Handover.all), each(1..=150))
+  edits: List<Sketch> = [:cut(19, 20)]
+  arguments = command_for(handover.given)
+  with_edits(model.edit_list_text(edits), () => {
+    write_file("one/show", original())
+    write_file("two/show", retake(model.render([])))
+    point("current", "one")
+    point("latest", "one/show")
+    (result, paths) = sim.pause_at_file_operation(
+      nth,
+      1m,
+      () => run_command(arguments),
+      _ => {
+        if not handover.can_be_made() { return List<Path>() }
+        (first, second) = handover.make()
+        expect run_with_failure(arguments, 25) == 3
+        [first, second]
+      },
+    )
+
+    if nth == 150 { expect paths is none }  // So no moment was left out.
+    [first, second] = (paths else []) else return
+    expect result.exit_code == 0 and exists("{second}.spill")
+
+    // A spill file that has moved is left for --resume to clear.
+    if handover is :files_renamed | :folder_renamed and exists("{first}.spill") {
+      expect run_command(command_for(first.display(), "--resume")) == CommandResult {}
+    }
+
+    expect run_command("{arguments} --resume") == CommandResult {}
+    expect scenarios.read_file_bytes(first.display()) == audio_of(model.render(edits))
+    expect scenarios.read_file_bytes(second.display()) == retake(model.render(edits))
+    expect not exists("{first}.spill") and not exists("{second}.spill")
+  })
+}
+
+test "a spill file that a run is using can't be resumed with a copy of its recording"
+    with scenarios {
+  with_edits("cut 19 20", () => {
+    result = run_with_meddling(command, each(1..=150), _ => {
+      if not has_spill() { return }
+      half_done = recording()
+      rename("show", "first")
+      write_file("show", half_done)
+      expect run_command(resume_without_edits) == refusal("show.spill is in use by another run")
+    }) else return
+
+    expect result.exit_code == 0 and not has_spill()
+  })
+}
