@@ -4,6 +4,7 @@ import io
 import sockets
 import ./identity
 import ./job { Job, Refusal, recording_limit, spill_limit }
+import ./own_file
 import ./plan { Plan }
 import ./rounds { Round }
 import ./spans { Span }
@@ -34,7 +35,7 @@ pub fn in_memory(recording: io.File, job: Job) {
     file.name == recording.name and size <= recording_limit(job.plan)
   }
 
-  claim io.save_new_private never called
+  claim Disk.draft never called
 
   plan = job.plan
   var store =
@@ -91,9 +92,11 @@ pub fn with_spill(recording: io.File, job: Job, spill_path: Path) {
   }
 
   claim before io.File.resize(file, size) { fits(file, size, job, recording, spill_path) }
-  claim before io.save_new_private(path, bytes, _) {
+  claim before own_file.create(path, bytes) {
     path == spill_path and bytes.size <= spill_limit(job)
   }
+
+  claim never uses Disk.draft except [own_file.create]
 
   sync_sources(recording, job)
   progress = Progress {
@@ -107,7 +110,7 @@ pub fn with_spill(recording: io.File, job: Job, spill_path: Path) {
 
   job.check_sources(recording)
   parked = Spill.create(spill_path, progress, job.input_pages) catch cause {
-    if may_exist(spill_path) { fail Unfinished { cause } }
+    if cause.reason is not :exists and may_exist(spill_path) { fail Unfinished { cause } }
     fail cause
   }
 
@@ -138,7 +141,7 @@ pub fn resume(recording: io.File, job: Job, take left: Spill, spill_path: Path) 
   }
 
   claim before io.File.resize(file, size) { fits(file, size, job, recording, spill_path) }
-  claim io.save_new_private never called
+  claim Disk.draft never called
 
   written = identity.written_checksum(recording, job.plan, left.progress.next_step)
   size = recording.size()
@@ -184,7 +187,7 @@ fn follow(recording: io.File, size: Size, job: Job, take parked: Spill, spill_pa
     // No audio has been overwritten yet, so the run can be called off.
     {
       store.release()
-      remove_spill(spill_path)
+      store.remove_spill(spill_path)
     } catch io.Error(_) {
       fail Unfinished { cause }
     }
@@ -197,7 +200,7 @@ fn follow(recording: io.File, size: Size, job: Job, take parked: Spill, spill_pa
   // The times are printed while the spill file is still there, so that a kill can't lose them.
   parts = store.damaged_parts()
   if not parts.is_empty() { print_damage(parts, job) }
-  remove_spill(spill_path) catch cause { fail Unfinished { cause } }
+  store.remove_spill(spill_path) catch cause { fail Unfinished { cause } }
   if not parts.is_empty() {
     fail Flawed { problems: ["the edit is finished, with that damage"] }
   }
@@ -217,14 +220,7 @@ fn print_damage(parts: [Span], job: Job) {
   }
 }
 
-// It's enough that the file is gone. If a power cut brings it back, its run can still be resumed.
-fn remove_spill(path: Path) {
-  io.remove(path) catch cause {
-    if may_exist(path) { fail cause }
-  }
-}
-
-// A call that fails to create or remove a file may still have done so.
+// A call that fails to create a file may still have done so.
 fn may_exist(path: Path) -> Bool {
   io.exists(path) catch _ { true }
 }

@@ -24,7 +24,7 @@ fn prepared(recording: io.File, in_memory: Bool) -> Job {
 }
 
 fn resume_prepared(recording: io.File) {
-  left = Spill.open("spill")
+  left = Spill.of(io.open_to_write("spill", create: false))
   work = job.prepare_rest(recording, left, edit_list, ".", byte_settings(false))
   resume(recording, work, left, "spill")
 }

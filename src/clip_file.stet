@@ -3,6 +3,7 @@ import file_details
 import io
 import unix { Metadata }
 import ./identity
+import ./own_file
 
 pub data OpenClip {
   path: Path,
@@ -38,8 +39,7 @@ pub fn OpenClip.was_written(self, edit last_look: Look) -> Bool {
 
 fn OpenClip.has_its_name(self) -> Bool {
   // The run doesn't need the name any more, so a failure to look it up mustn't stop it.
-  found = io.stat(@path) catch _ { return false }
-  found is some(named) and named.is_same_file(@file.stat())
+  own_file.leads_to(@path, @file) catch _ { false }
 }
 
 fn Look.labels(self) -> (Bool, [Int; 4]) {

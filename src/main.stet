@@ -4,11 +4,14 @@ import cli
 import file_details
 import io
 import settings
-import system
+import system { Disk }
+import unix { FileControl, FileInfo }
 import ./apply
 import ./audio
 import ./job { Refusal }
 import ./joins { Fading }
+import ./locks
+import ./own_file
 import ./pcm
 import ./report
 import ./sizing
@@ -101,8 +104,10 @@ spec fn changes_nothing() -> Bool {
   io.File.write_at never called
     and io.File.resize never called
     and space.allocate never called
-    and io.save_new_private never called
-    and io.remove never called
+    and Disk.draft never called
+    and Disk.publish never called
+    and Disk.unlink never called
+    and FileControl.remove_in never called
 }
 
 fn run(options: Options) {
@@ -122,20 +127,28 @@ fn run(options: Options) {
       and resume never called
   }
 
-  // No run creates or changes a file in any way but the five that `changes_nothing` names.
+  // No run creates or changes a file in any way but those that `changes_nothing` names.
   claim never uses files except [
     files.read,
     io.open_to_write,
+    io.Folder.open_to_edit,
+    FileInfo.open_parent,
     io.File.lock,
+    Disk.lock,
     io.File.sync,
     io.sync_parent,
     io.File.write_at,
     io.File.resize,
     space.allocate,
-    io.save_new_private,
-    io.remove,
+    Disk.draft,
+    Disk.publish,
+    Disk.unlink,
+    FileControl.remove_in,
   ]
   claim before io.open_to_write(create: may_create) { not may_create }
+
+  // Nothing is removed unless a name has just been seen to lead to the run's own file.
+  claim before FileControl.remove_in(_, _) { last own_file.leads_to returned true }
 
   // A run that's refused changes no file.
   claim if fails Refusal(_) or fails MustResume(_) { changes_nothing() }
@@ -148,8 +161,9 @@ fn run(options: Options) {
   }
 
   edits: Text? = if options.edits is some(file) { read_edits(file) } else { none }
-  real_path = file_details.resolve_link(options.recording.path())
-  recording = open_recording(options.recording.path(), real_path, options.dry_run or options.joins)
+  target = file_details.resolve_link(options.recording.path())
+  recording = open_recording(options.recording.path(), target, options.dry_run or options.joins)
+  real_path = renames.own_path(recording, target)
   renames.check_name(recording, real_path)
 
   // The spill file is beside the real file, so that a run that's given a link still finds it.
@@ -228,7 +242,9 @@ fn resume(recording: io.File, edits: Str?, spill_path: Path, options: Options) {
     fail Refusal { message: "there's no unfinished run to resume" }
   }
 
-  left = Spill.open(spill_path) catch spill.Unreadable(_) {
+  file = io.open_to_write(spill_path, create: false)
+  locks.hold(file, shared: false)
+  left = Spill.of(file) catch spill.Unreadable(_) {
     fail Refusal { message: "{spill_path} is damaged, or isn't a spill file" }
   }
 
@@ -272,9 +288,9 @@ fn Options.fading(self) -> Fading? {
 }
 
 // The lock keeps other runs away until the file is closed.
-fn open_recording(path: Path, real_path: Path, is_dry_run: Bool) -> io.File {
+fn open_recording(path: Path, target: Path, is_dry_run: Bool) -> io.File {
   // This comes first, since our own handle would count.
-  if io.is_open_for_writing(real_path) == true {
+  if io.is_open_for_writing(target) == true {
     fail Refusal {
       message: "{path} is in use by another run, or by a program that has it open for writing",
     }
@@ -287,10 +303,7 @@ fn open_recording(path: Path, real_path: Path, is_dry_run: Bool) -> io.File {
   }
 
   if file.stat().kind is not :file { fail file.error(:not_file) }
-  file.lock(wait: 0s, shared: is_dry_run) catch io.Error { reason: :busy, .. } {
-    fail Refusal { message: "{file.name} is in use by another run" }
-  }
-
+  locks.hold(file, shared: is_dry_run)
   file
 }
 

@@ -976,7 +976,7 @@ test "wherever a run stopped, its recording is known under any name, and no othe
 
     // On another disk, only the audio can tell them apart, and the first round's has no checksum
     // yet.
-    step = main_host().run_function(() => Spill.open("{path}.spill").progress.next_step)
+    step = main_host().run_function(() => Spill.of(io.open("{path}.spill")).progress.next_step)
     is_alike = journey is :moved_to_other_disk and step == :write(1) and half_done.size == 24_000
     expect run_command(command_for(twin.display())).exit_code == if is_alike { 3 } else { 0 }
 
@@ -2092,5 +2092,24 @@ test "a spill file that a run is using can't be resumed with a copy of its recor
     }) else return
 
     expect result.exit_code == 0 and not has_spill()
+  })
+}
+
+test "a spill file is private, and its folder needn't be readable" with scenarios {
+  with_edits("cut 0 1", () => {
+    write_file("box/show", original())
+    main_host().run_function(() => file_details.chmod("box", 0o300))
+    expect run_with_failure(command_for("box/show"), 25) == 3
+    details = main_host().run_function(() => file_details.metadata("box/show.spill", follow: false))
+    expect details?.mode == 0o600
+    expect run_command(command_for("box/show", "--resume")) == CommandResult {}
+    expect not exists("box/show.spill")
+  })
+}
+
+test "a run that fails to create its spill file leaves no draft of it" with scenarios {
+  with_edits("cut 0 1", () => {
+    _ = run_with_failure(command, each(0..8))
+    expect main_host().run_function(() => io.list_names(".")).all(name => not name.starts_with("."))
   })
 }

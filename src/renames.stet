@@ -2,13 +2,37 @@
 // other spill files in its folder. Nothing here changes a file.
 import file_details
 import io
+import system
+import unix { FileInfo }
 import ./identity
 import ./job
 import ./spill { Spill }
 
 pub data Renamed { name: Text, old_name: Text }
 
-// The path is the recording's own, and not a link's.
+// Returns a path with no link in it, for the file that was opened by this one. A link has no spill
+// file beside it, and may be pointed elsewhere during a run.
+pub fn own_path(file: io.File, path: Path) -> Path {
+  if has_name(file, path) and not is_below_link(path) { return path }
+  match FileInfo.real_path_of(file.handle) {
+    :ok(real) => system.any_path(real)
+    :failed(:missing | :unsupported) => path
+    :failed(reason) => fail file.error(reason)
+  }
+}
+
+fn is_below_link(path: Path) -> Bool {
+  text = path.display()
+  for end, byte in text.bytes {
+    if byte != '/' or end == 0 { continue }
+    folder = system.any_path(text[..end])
+    if file_details.metadata(folder, follow: false)?.kind == :link { return true }
+  }
+
+  false
+}
+
+// The path is the recording's `own_path`.
 pub fn check_name(recording: io.File, path: Path) {
   folder: Path = path.parent() else "."
   names = io.list_names(folder) catch io.Error { reason: :denied, .. } { return }

@@ -22,6 +22,7 @@ import unix { FileInfo }
 import ./damage { Damage }
 import ./job { Settings }
 import ./joins { Fading }
+import ./own_file
 import ./rounds { Round }
 import ./sizing { page_size }
 import ./spans { Span }
@@ -109,13 +110,10 @@ pub data Unreadable {}
 pub fn Spill.create(path: Path, start: Progress, input_pages: [u8]) -> Spill {
   progress = Progress { ..start, inputs_size: input_pages.size }
   page = encode_record(progress)
-  io.save_new_private(path, page + page + input_pages)
-  file = io.open_to_write(path, create: false)
+  file = own_file.create(path, page + page + input_pages)
   spill_id = file_id(file)
   Spill { file, progress: Progress { ..progress, spill_id }, input_pages }
 }
-
-pub fn Spill.open(path: Path) -> Spill { Spill.of(io.open_to_write(path, create: false)) }
 
 pub fn Spill.of(take file: io.File) -> Spill {
   header = file.read_exact(0, records_size) else fail Unreadable {}

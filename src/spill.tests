@@ -6,10 +6,11 @@ const start = Progress { old_size: 1000, plan_checksum: 7 }
 
 test "the latest record is the one that's read" {
   var spill = Spill.create("spill", start, [])
-  expect Spill.open("spill").progress == start
+  expect Spill.of(io.open("spill")).progress == start
   for step in [Step.park(1), Step.write(1), Step.finish] {
     spill.advance(step)
-    expect Spill.open("spill").progress == spill.progress and spill.progress.next_step == step
+    expect Spill.of(io.open("spill")).progress == spill.progress
+      and spill.progress.next_step == step
   }
 
   expect Fs.files["spill"].size == records_size
@@ -20,12 +21,12 @@ test "a damaged record gives way to the other, which names the same step" (posit
   spill.advance(:park(1))
   spill.advance(:write(1))
   Fs.files["spill"][Int(position) % records_size] ^= 1
-  expect Spill.open("spill").progress.next_step == :write(1)
+  expect Spill.of(io.open("spill")).progress.next_step == :write(1)
 }
 
 test "another file is neither read nor replaced" {
   Fs.files["spill"] = List.filled(each(0, 100, records_size), u8(0))
-  expect Spill.open("spill") fails Unreadable {}
+  expect Spill.of(io.open("spill")) fails Unreadable {}
   expect Spill.create("spill", start, []) fails io.Error { reason: :exists, .. }
 }
 

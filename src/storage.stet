@@ -1,6 +1,7 @@
 // Carries out the steps of a plan on real files.
 import io
 import ./job { Job, recording_limit, spill_limit }
+import ./own_file
 import ./plan { Place, Transfer }
 import ./rounds { Round }
 import ./slots { Slots }
@@ -165,6 +166,11 @@ pub fn Storage.load_slots(edit self) {
 pub fn Storage.damaged_parts(self) -> List<Span> {
   :spill(parked) = @area else return []
   parked.progress.damage.finished_parts(@job.plan)
+}
+
+// If a power cut brings the file back, its run can still be resumed.
+pub fn Storage.remove_spill(self, path: Path) {
+  if @area is :spill(parked) { own_file.remove(parked.file, path) }
 }
 
 fn Storage.write_table(self, parked: Spill, at: Int) {

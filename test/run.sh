@@ -31,6 +31,7 @@ echo 'cut 0 1' > edits
 ln -s ../shows/show.raw link.raw
 touch ../shows/show.raw.spill
 expect_exit 3 recut link.raw edits
+expect_exit 3 recut /dev/stdin edits --in-memory < link.raw
 expect_exit 1 recut link.raw edits --resume
 rm ../shows/show.raw.spill
 expect_exit 0 recut link.raw edits
