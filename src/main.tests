@@ -2113,3 +2113,15 @@ test "a run that fails to create its spill file leaves no draft of it" with scen
     expect main_host().run_function(() => io.list_names(".")).all(name => not name.starts_with("."))
   })
 }
+
+test "a clip that a run is using can't be edited" with scenarios {
+  with_edits("insert long at 1", () => {
+    write_file("trim", "cut 0 1")
+    result = run_with_meddling(command, 80, _ => {
+      expect run_command(command.replace("show edits", "long trim"))
+        == refusal("long is in use by another run")
+    })
+
+    expect result?.exit_code == 0 and recording() == audio_of(model.render([:insert(true, 1)]))
+  })
+}
