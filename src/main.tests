@@ -2125,3 +2125,62 @@ test "a clip that a run is using can't be edited" with scenarios {
     expect result?.exit_code == 0 and recording() == audio_of(model.render([:insert(true, 1)]))
   })
 }
+
+// What a second run does with the long clip.
+table ClipUse      | operands: Str | option: Str    | is_edit: Bool {
+  edited           | "long trim"   | ""             | true
+  edited_in_memory | "long trim"   | " --in-memory" | true
+  costed           | "long trim"   | " -n"          | false
+  joins_listed     | "long trim"   | " --joins"     | false
+  inserted         | "twin edits"  | ""             | false
+}
+
+fn ClipUse.command(self) -> Text { "{command.replace("show edits", @operands)}{@option}" }
+
+// Each run has to act as if it came wholly before the other or after it, or else be refused.
+test "whenever a second run wants a clip, it may share it, but not edit it while it's in use"
+    with scenarios {
+  set_time_limit(120s)
+  (use, course) = (each(ClipUse.all), each(Course.all))
+  clip = audio_of(model.clip_labels("long"))
+  with_edits("cut 0 20\ninsert long at 0", () => {
+    write_file("trim", "cut 0 1")
+    var exit_codes = List<Int>()
+    for nth in 1..1000 {
+      main_host().run_function(() => io.remove("show.spill"))
+      for name in ["show", "twin"] { write_file(name, original()) }
+      write_file("long", clip)
+      var arguments = "{command}{memory_option(course is :in_memory)}"
+      if course is :resumed {
+        expect run_with_failures(command, [10, 0]) == 3
+        arguments = resume_without_edits
+      }
+
+      (first, meddled) = sim.pause_at_file_operation(
+        nth,
+        1m,
+        () => run_command(arguments),
+        process => {
+          if course is :killed { sim.kill(process) }
+          run_command(use.command())
+        },
+      )
+
+      second = meddled else break
+      exit_codes.push(second.exit_code)
+      if second.exit_code != 0 { expect second == refusal("long is in use by another run") }
+      is_edited = use.is_edit and second.exit_code == 0
+      expect scenarios.read_file_bytes("long") == copy clip[Int(is_edited) * frame_size..]
+
+      came_first = is_edited and not exit_codes.has(1)
+      if course is :resumed and came_first {
+        expect first == refusal("a clip has changed since the unfinished run: ./long")
+      } else if course is not :killed {
+        expect first.exit_code == 0
+        expect recording() == clip[Int(came_first) * frame_size..] + original()[20 * frame_size..]
+      }
+    }
+
+    expect exit_codes.has(1) == (use.is_edit and course is not :killed)
+  })
+}
