@@ -234,3 +234,9 @@ test "a clip may be on a disk that can't sync" {
   run(recording, work)
   expect Fs.files["show"].size == 60_000
 }
+
+test "a clip may be on a disk that has no locks" {
+  Fs.files["show"] = original()
+  Fs.has_flock = false
+  expect prepared(io.open_to_write("show"), false).plan.finished.size == 60_000
+}

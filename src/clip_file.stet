@@ -3,6 +3,7 @@ import file_details
 import io
 import unix { Metadata }
 import ./identity
+import ./locks
 import ./own_file
 
 pub data OpenClip {
@@ -15,8 +16,10 @@ pub data OpenClip {
 // What the system said of a clip at one moment.
 pub data Look { details: Metadata, has_its_name: Bool }
 
-pub fn OpenClip.open(path: Path) -> OpenClip {
-  file = file_details.open_regular_file(path)
+// No other run can edit the clip until this is dropped.
+pub fn OpenClip.hold(path: Path, take file: io.File) -> OpenClip {
+  // No run edits a file on a disk that has no locks.
+  locks.hold(file, shared: true) catch io.Error { reason: :unsupported, .. } {}
   first_look = Look { details: file_details.metadata_of(file), has_its_name: true }
   OpenClip { path, file, first_look }
 }

@@ -1,5 +1,6 @@
 // Reads and checks all that a run needs, and plans it. Nothing here changes a file.
 import bytes { Bytes }
+import file_details
 import io
 import ./arrange
 import ./audio { Format }
@@ -294,13 +295,14 @@ fn arrange_edits(list: EditList, old_size: Size, lengths: [Size], format: Format
 fn open_clip(folder: Path, name: Str, recording: io.File) -> OpenClip {
   path = folder.inside(name)
     else fail Refusal { message: "{name} isn't in the folder of clips, which --clips sets" }
-  clip = OpenClip.open(path)
+  file = file_details.open_regular_file(path)
 
   // Its blocks would be read with no regard for whether they had been overwritten.
-  if clip.file.stat().is_same_file(recording.stat()) {
+  if file.stat().is_same_file(recording.stat()) {
     fail Refusal { message: "{name} is the recording itself, so use `copy`" }
   }
 
+  clip = OpenClip.hold(path, file)
   check_is_raw(clip.file)
   clip
 }
