@@ -2184,3 +2184,57 @@ test "whenever a second run wants a clip, it may share it, but not edit it while
     expect exit_codes.has(1) == (use.is_edit and course is not :killed)
   })
 }
+
+test "a half-edited clip isn't inserted" with scenarios {
+  with_edits("insert long at 1", () => {
+    write_file("turn", "move 5 end to 0")
+    expect run_with_failure(command.replace("show edits", "long turn"), 25) == 3
+    result = run_command(command)
+    expect result.exit_code == 1 and result.stderr.contains("long.spill")
+    expect recording() == original()
+  })
+}
+
+test "only a spill file beside a clip that's inserted holds up a run" with scenarios {
+  junk = "not a spill file\n"
+  files = [("s.raw", twenty), ("ad.raw", "VWXYZ"), ("ads/ad.raw", "VWXYZ"), ("ads/intro.raw", "PQ")]
+  with_small_files(files, () => {
+    write_file("ad.raw.spill", junk)
+    result = run_small("s.raw -{each("", " --dry-run", " --joins")}", "insert ad.raw at 1\n")
+    expect result.exit_code == 1 and result.stdout == "" and result.stderr.contains("ad.raw.spill")
+    expect run_small("s.raw -", "# insert ad.raw at 1\ncut 1.5 end\n") == small_result(20, 15)
+
+    write_file("s.raw", twenty)
+    report = """
+      old size: 20 bytes (0:00:02.000)
+      new size: 25 bytes (0:00:02.500)
+      block size: 4096 bytes
+      blocks written: 1 of 1
+      rounds: 1
+      blocks parked: 1 (at most 1 at once)
+      read: 4146 bytes
+      written: 24626 bytes
+      extra disk space: 28672 bytes
+      memory for parking: 0 bytes
+
+      """
+    expect run_small("s.raw - --clips ads", "insert ad.raw at 1\n")
+      == CommandResult { stdout: report }
+
+    write_file("s.raw", twenty)
+    write_file("ads/ad.raw.spill", junk)
+    both =
+      run_small("s.raw - --clips ads --in-memory", "insert intro.raw at 0\ninsert ad.raw at 1\n")
+    expect both.exit_code == 1 and both.stdout == "" and both.stderr.contains("ads/ad.raw.spill")
+
+    listing = """
+      0:00:00.500 (5f): fade 0f, into clip intro.raw
+      0:00:00.700 (7f): fade 0f, into 0:00:00.500
+      0:00:01.700 (17f): fade 0f, into clip intro.raw
+      0:00:01.900 (19f): fade 0f, into 0:00:01.500
+
+      """
+    twice = "insert intro.raw at 0.5\ninsert intro.raw at 1.5\n"
+    expect run_small("s.raw - --clips ads --joins", twice) == CommandResult { stdout: listing }
+  })
+}
