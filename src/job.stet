@@ -10,6 +10,7 @@ import ./edit_list { EditList }
 import ./identity
 import ./joins { Fading }
 import ./plan { Plan }
+import ./renames
 import ./sizing
 import ./spill { Inputs, Spill }
 import ./tail
@@ -68,6 +69,7 @@ pub fn prepare(
   edits: Str,
   clip_folder: Path,
   settings: Settings,
+  is_resumed: Bool = false,
 ) -> Job {
   claim if succeeds { result.plan.old_size == old_size }
   claim if succeeds {
@@ -76,7 +78,8 @@ pub fn prepare(
       and (settings.keep_tail or old_size % settings.format.frame_size == 0)
   }
 
-  (list, clips, lengths) = open_sources(recording, old_size, edits, clip_folder, settings)
+  (list, clips, lengths) =
+    open_sources(recording, old_size, edits, clip_folder, settings, is_resumed)
   planned = plan_edits(list, old_size, lengths, settings)
 
   // A plan that writes nothing can't be left half done.
@@ -114,12 +117,35 @@ fn open_sources(
   edits: Str,
   clip_folder: Path,
   settings: Settings,
+  is_resumed: Bool = false,
 ) -> (EditList, List<OpenClip>, List<Size>) {
   format = settings.format
   list = read_list(edits, recording_length(recording, old_size, settings), format)
   clips = list.clip_names.map(name => open_clip(clip_folder, name, recording))
+  var search = renames.Search {}
+  for clip in clips {
+    if not is_resumed { check_is_finished(clip, edit search) }
+    check_is_raw(clip.file)
+  }
+
   lengths: List<Size> = clips.map(clip => count_frames(clip.file, clip.file.size(), format))
   (list, clips, lengths)
+}
+
+// Refuses a clip that a run of its own would have to resume.
+fn check_is_finished(clip: OpenClip, edit search: renames.Search) {
+  path = renames.own_path(clip.file, clip.path.any_links())
+  problem = "{clip.file.name} is half edited, by a run that left"
+  search.check_name(clip.file, path) catch renames.Renamed { old_name, .. } {
+    advice = "Rename it back to {old_name}, and finish that run first"
+    fail Refusal { message: "{problem} {old_name}.spill. {advice}" }
+  }
+
+  // The name may be too long to have a spill file.
+  has_spill = io.exists("{path}.spill") catch io.Error { reason: :invalid, .. } { false }
+  if has_spill {
+    fail Refusal { message: "{problem} {path}.spill. Finish that run first" }
+  }
 }
 
 // Refuses a new run if another program has changed its files since it was planned.
@@ -163,6 +189,7 @@ pub fn prepare_rest(
   var clips = List.filled_by<OpenClip?>(inputs.clips.size, _ => none)
   for index in identity.clips_needed(planned, left.progress.next_step) {
     clip = open_clip(clip_folder, list.clip_names[index], recording)
+    check_is_raw(clip.file)
     if identity.describe_clip(clip.file) != inputs.clips[index] {
       fail Refusal { message: "{other_clip}: {clip.file.name}" }
     }
@@ -214,7 +241,7 @@ fn prepare_without_inputs(
   clip_folder: Path,
   settings: Settings,
 ) -> Job {
-  job = prepare(recording, left.progress.old_size, edits, clip_folder, settings)
+  job = prepare(recording, left.progress.old_size, edits, clip_folder, settings, is_resumed: true)
   check_same_plan(job.plan, left)
   if left.progress.clip_checksum is some(expected)
       and not identity.clips_needed(job.plan, left.progress.next_step).is_empty()
@@ -302,9 +329,7 @@ fn open_clip(folder: Path, name: Str, recording: io.File) -> OpenClip {
     fail Refusal { message: "{name} is the recording itself, so use `copy`" }
   }
 
-  clip = OpenClip.hold(path, file)
-  check_is_raw(clip.file)
-  clip
+  OpenClip.hold(path, file)
 }
 
 // A WAV header is often a whole number of frames, so nothing else would catch this mistake.

@@ -164,7 +164,8 @@ fn run(options: Options) {
   target = file_details.resolve_link(options.recording.path())
   recording = open_recording(options.recording.path(), target, options.dry_run or options.joins)
   real_path = renames.own_path(recording, target)
-  renames.check_name(recording, real_path)
+  var search = renames.Search {}
+  search.check_name(recording, real_path)
 
   // The spill file is beside the real file, so that a run that's given a link still finds it.
   spill_path: Path = "{real_path}.spill"

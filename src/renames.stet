@@ -10,6 +10,9 @@ import ./spill { Spill }
 
 pub data Renamed { name: Text, old_name: Text }
 
+// A folder may have thousands of clips, so each is listed only once.
+pub data Search { old_paths: Map<Text, List<Path>> = Map() }
+
 // Returns a path with no link in it, for the file that was opened by this one. A link has no spill
 // file beside it, and may be pointed elsewhere during a run.
 pub fn own_path(file: io.File, path: Path) -> Path {
@@ -33,18 +36,21 @@ fn is_below_link(path: Path) -> Bool {
 }
 
 // The path is the recording's `own_path`.
-pub fn check_name(recording: io.File, path: Path) {
+pub fn Search.check_name(edit self, recording: io.File, path: Path) {
   folder: Path = path.parent() else "."
-  names = io.list_names(folder) catch io.Error { reason: :denied, .. } { return }
-  for name in names {
-    stem = name.strip_suffix(".spill") else continue
-    old_path = folder.inside(stem) else continue
+  for old_path in @old_paths.get_or_insert_by(folder.display(), () => list_old_paths(folder)) {
     if has_name(recording, old_path) or not is_spill_for(recording, old_path) { continue }
 
     // The one that was found may be just a copy of the recording's own.
     if is_spill_for(recording, path) { return }
     fail Renamed { name: path.display(), old_name: old_path.display() }
   }
+}
+
+// Returns each PATH for which the folder has a PATH.spill.
+fn list_old_paths(folder: Path) -> List<Path> {
+  names = io.list_names(folder) catch io.Error { reason: :denied, .. } { return [] }
+  names.filter_map(name => folder.inside(try name.strip_suffix(".spill")))
 }
 
 fn has_name(file: io.File, path: Path) -> Bool {
@@ -69,6 +75,10 @@ fn is_spill_for(recording: io.File, path: Path) -> Bool {
   }
 
   if are_ids_valid and not has_same_id { return false }
+
+  // Planning is slow, and most clips are too short to be the recording.
+  may_be_cut = progress.next_step is :finish
+  if not (has_same_id or may_be_cut) and recording.size() < progress.old_size { return false }
 
   // Even a file with the same id may have other audio by now.
   plan = job.saved_plan(left) else return has_same_id
