@@ -2324,3 +2324,52 @@ test "a clip's name may be too long to have a spill file" with scenarios {
     expect run_small("s.raw - --in-memory", "insert {name} at 1\n") == small_result(20, 25)
   })
 }
+
+const tailed = "show edits --rate 10 --channels 1 --bits 16 --keep-tail"
+
+// Edits this audio afresh, and kills the run before its nth file operation, if it has that many.
+fn kill_new_run(arguments: Str, audio: [u8], nth: Int) -> Bool {
+  main_host().run_function(() => io.remove("show.spill"))
+  write_file("show", audio)
+  run_with_meddling(arguments, nth, sim.kill) is not none
+}
+
+// Kills a run at the last moment when it has a spill file and the recording has this size.
+fn kill_last_at_size(audio: [u8], size: Int) {
+  var last = 0
+  for nth in 1..1000 {
+    if not kill_new_run(tailed, audio, nth) { break }
+    if has_spill() and recording().size == size { last = nth }
+  }
+
+  expect kill_new_run(tailed, audio, last)
+}
+
+fn zeros(size: Int) -> List<u8> { List.filled(size, u8(0)) }
+
+// Appends to a stopped run's recording, and follows the advice of the refusal.
+fn check_kept(added: [u8], expected: [u8]) {
+  before = recording()
+  append(added)
+  result = run_command("{tailed} --resume")
+  expect result.exit_code == 1 and result.stderr.contains("grown") and recording() == before + added
+  expect number_after(result.stderr, "cut it back to ") == before.size
+  resize("show", before.size)
+  expect run_command("{tailed} --resume") == CommandResult {} and recording() == expected
+}
+
+test "audio that's appended where silence was cut off isn't taken for that silence" with scenarios {
+  sound = "a".repeat(9000)
+  with_small_files([("edits", "cut 0 500f")], () => {
+    kill_last_at_size(concat([sound, zeros(1000)]), 9000)
+    added = concat(["N".repeat(each(800, 0)), zeros(1004)])
+    check_kept(added[..each(1000, 1004)], concat([sound[1000..], zeros(1000)]))
+  })
+}
+
+test "silence that's appended isn't taken for a run's padding" with scenarios {
+  with_small_files([("edits", "insert ad.raw at 1f"), ("ad.raw", "XXYY")], () => {
+    kill_last_at_size("aabbccdde", 9)
+    check_kept(zeros(3), "aaXXYYbbccdde")
+  })
+}
