@@ -2373,3 +2373,79 @@ test "silence that's appended isn't taken for a run's padding" with scenarios {
     check_kept(zeros(3), "aaXXYYbbccdde")
   })
 }
+
+fn next_step() -> spill.Step {
+  main_host().run_function(() => Spill.of(io.open("show.spill")).progress.next_step)
+}
+
+// Audio that's much like what a run cuts off or pads with.
+data LookAlike { is_silent: Bool, extra_size: ExtraSize, changed_at: u16? }
+
+type ExtraSize = Int where -2 <= it <= 2
+
+fn LookAlike.of(self, model_audio: [u8]) -> List<u8> {
+  var audio = if @is_silent { zeros(model_audio.size) } else { copy model_audio }
+  audio.grow_by(2, 0)
+  audio.truncate(model_audio.size + @extra_size)
+  if @changed_at is some(at) { audio[Int(at) * 7919 % audio.size] ^= 1 }
+  audio
+}
+
+// The edits shorten the recording within a page and by several, and lengthen it.
+test "after any kill, --resume goes ahead only with files that the run could have left" (
+  look_alike: LookAlike,
+  silent_frames: model.Point,
+) with scenarios {
+  set_time_limit(120s)
+  edits = each("cut 23 23.5", "cut 10 20", "insert short at 22")
+  kept = 24_000 - silent_frames * frame_size
+  audio = original()[..kept] + zeros(24_000 - kept)
+  with_edits(edits, () => {
+    var states = List<(spill.Step, List<u8>)>(), moments = List<Int>()
+    for nth in 1..1000 {
+      if not kill_new_run(command, audio, nth) { break }
+      if not has_spill() or states.has((next_step(), recording())) { continue }
+      states.push((next_step(), recording()))
+      moments.push(nth)
+    }
+
+    // A cut that's lost with the power may still have cleared the rest of its page.
+    expected = recording()
+    if expected.size < audio.size {
+      page_end = min(expected.size.round_up(4096), audio.size)
+      states.push((:finish, expected + zeros(page_end - expected.size) + audio[page_end..]))
+    }
+
+    added = look_alike.of(
+      if expected.size < audio.size { copy audio[expected.size..] } else { zeros(1000) }
+    )
+    for nth in moments {
+      _ = kill_new_run(command, audio, nth)
+      append(added)
+      (step, grown) = (next_step(), recording())
+      var result = run_command(resume_without_edits)
+      if not states.has((step, grown)) {
+        expect result.exit_code == 1 and result.stderr.contains("grown") and recording() == grown
+        resize("show", number_after(result.stderr, "cut it back to "))
+        expect states.has((step, recording()))
+        result = run_command(resume_without_edits)
+      }
+
+      expect result == CommandResult {} and recording() == expected
+    }
+  })
+}
+
+test "a power cut as the recording is lengthened or cut isn't taken for growth" with scenarios {
+  set_time_limit(120s)
+  edits: List<Sketch> = [each(Sketch.insert(true, 23), Sketch.cut(22, 23), Sketch.cut(13, 23))]
+  (changes, seed) = (each(4..50), each(0..8))
+  with_edits(model.edit_list_text(edits), () => {
+    main_host().edit_disk(disk => { disk.power_loss_after = changes })
+    _ = run_command(command)
+    main_host().edit_disk(disk => disk.restart(seed))
+    if not has_spill() { return }
+    expect run_command(resume_without_edits) == CommandResult {}
+    expect recording() == audio_of(model.render(edits))
+  })
+}
