@@ -4,6 +4,7 @@ import io
 import sockets
 import ./identity
 import ./job { Job, Refusal, recording_limit, spill_limit }
+import ./old_end
 import ./own_file
 import ./plan { Plan }
 import ./rounds { Round }
@@ -67,7 +68,7 @@ fn reserve_in_memory(edit store: Storage) {
 fn finish_in_memory(edit store: Storage, recording: io.File, job: Job) -> List<Text> {
   var problems = List<Text>()
   carry_on(edit store, job.plan, after: :reserve) catch Grown(grown) {
-    recording.sync()  // Only the last step looks for growth, so all the audio has been written.
+    recording.sync()  // Only the last steps look for growth, so all the audio has been written.
     problems.push(growth_text(grown, "The edited", job.plan.finished.size))
   }
 
@@ -106,6 +107,8 @@ pub fn with_spill(recording: io.File, job: Job, spill_path: Path) {
     old_samples: identity.old_samples(recording, job.plan),
     recording_id: spill.file_id(recording),
     table_size: job.table_size,
+    cut_sample: old_end.sample(recording, job.plan),
+    grows_at_once: true,
   }
 
   job.check_sources(recording)
@@ -241,7 +244,8 @@ pub fn step_after(step: Step, plan: Plan) -> Step? {
     :reserve => 1
     :park(parked) => return :write(parked)
     :write(written) => written + 1
-    :finish => return none
+    :finish => return :close
+    :close => return none
   }
 
   if round > plan.round_count() {

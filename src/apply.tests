@@ -240,3 +240,13 @@ test "a clip may be on a disk that has no locks" {
   Fs.has_flock = false
   expect prepared(io.open_to_write("show"), false).plan.finished.size == 60_000
 }
+
+test "a run that an earlier release left with some of its padding can be finished" {
+  Fs.files["show"] = original()
+  recording = io.open_to_write("show")
+  plan_checksum = identity.plan_checksum(prepared(recording, false).plan)
+  _ = Spill.create("spill", Progress { old_size: 50_000, plan_checksum }, [])
+  recording.resize(54_000)
+  resume_prepared(recording)
+  expect Fs.files["show"].size == 60_000 and not Fs.files.has("spill")
+}

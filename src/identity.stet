@@ -3,6 +3,7 @@
 import crc
 import io
 import ./fades { Fade }
+import ./old_end
 import ./plan { Plan }
 import ./rounds { Round }
 import ./sizing { page_size }
@@ -10,7 +11,6 @@ import ./spill { Clip, Progress, Step }
 import ./timeline { Source }
 
 const sample_count = 64
-const old_end_size = 128
 
 // Covers all that decides the transfers, so it also catches a release that plans differently.
 pub fn plan_checksum(plan: Plan) -> u32 {
@@ -80,7 +80,7 @@ fn rounds_done(plan: Plan, step: Step) -> Round {
   match step {
     :reserve => 0
     :park(current) | :write(current) => current - 1
-    :finish => plan.round_count()
+    :finish | :close => plan.round_count()
   }
 }
 
@@ -114,37 +114,22 @@ fn page_checksum(recording: io.File, start: Int, limit: Int) -> u32 {
   crc.crc32(0, page)
 }
 
-// Returns the last few of the bytes that finishing will cut off.
-pub fn old_end(recording: io.File, plan: Plan) -> List<u8> {
-  size = (plan.old_size - plan.finished.size).clamp(0, old_end_size)
-  recording.read_exact(plan.old_size - size, size) else fail recording.error(:changed)
-}
-
 // Returns the size that the run left the recording with. `size` is the one that it has now.
 pub fn size_as_left(recording: io.File, size: Size, plan: Plan, progress: Progress) -> Size {
   full_size = max(plan.old_size, plan.finished.size)
   match progress.next_step {
-    :reserve => if plan.old_size <= size <= full_size { size } else { plan.old_size }
+    :reserve => {
+      may_be_padded = size == full_size or not progress.grows_at_once
+      if may_be_padded and plan.old_size <= size <= full_size { size } else { plan.old_size }
+    }
     :park(_) | :write(_) => full_size
-    :finish => if has_old_end(recording, plan, progress.old_end) and size >= full_size {
+    :finish => if size >= full_size and old_end.is_there(recording, plan, progress) {
       full_size
     } else {
       plan.finished.size
     }
+    :close => plan.finished.size
   }
-}
-
-// The size alone can't tell an end that's still to be cut off from audio that came after the cut.
-fn has_old_end(recording: io.File, plan: Plan, expected: [u8]) -> Bool {
-  start = plan.old_size - expected.size
-  found = recording.read_exact(start, expected.size) else return false
-  for i, byte in found {
-    // A cut that was lost with the power may still have cleared the rest of its page.
-    is_cleared = byte == 0 and start + i < plan.finished.size.round_up(page_size)
-    if byte != expected[i] and not is_cleared { return false }
-  }
-
-  true
 }
 
 // Whether the recording's audio is as the run left it, and not a backup or another take that has
@@ -171,7 +156,7 @@ fn has_old_samples(recording: io.File, plan: Plan, progress: Progress) -> Bool {
   for index, expected in progress.old_samples {
     start = starts[index]
     is_touched = plan.parking.round_of[start / plan.block_size] <= last_begun
-      or (step is :finish and start + page_size > plan.finished.size)
+      or (step is :finish | :close and start + page_size > plan.finished.size)
     if not is_touched and page_checksum(recording, start, plan.old_size) != expected {
       return false
     }

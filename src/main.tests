@@ -511,7 +511,7 @@ test "a run isn't finished with a clip that has changed, even by one bit" with s
   edits: List<Sketch> = [:move(2, 7, 17), :insert(true, 1), :insert(false, 3)]
   (name, is_at_end) = (each("short", "long"), each(false, true))
   with_edits(model.edit_list_text(edits), () => {
-    expect run_with_failure(command, 16) == 3
+    expect run_with_failure(command, 17) == 3
     half_done = recording()
     clip = audio_of(model.clip_labels(name))
     var other = copy clip
@@ -1960,7 +1960,7 @@ test "damage to a parked tail is listed apart from the times, which are of whole
   arguments = "{layout.command()} --keep-tail --batch 4M"
   (frames, tail) = (layout.noise(model.render(edits)), layout.tail(900))
   var damaged_tails = 0
-  for nth in 12..24 {
+  for nth in 12..25 {
     with_noise(edits, layout, () => {
       append(tail)
       expect run_with_failures(arguments, [nth, 0]) == 3
@@ -2447,5 +2447,21 @@ test "a power cut as the recording is lengthened or cut isn't taken for growth" 
     if not has_spill() { return }
     expect run_command(resume_without_edits) == CommandResult {}
     expect recording() == audio_of(model.render(edits))
+  })
+}
+
+test "a sound in 2 MB of appended silence is noticed, just after as much was cut off"
+    with scenarios {
+  set_time_limit(120s)
+  silence = List.filled(2_200_000, each(u8(0), u8(128)))
+  with_small_files([("edits", "cut 0 1f\ncut 4f end")], () => {
+    for nth in 1..1000 {
+      expect kill_new_run(tailed, concat(["aabbccdd", silence]), nth)
+      if recording().size == 6 { break }
+    }
+
+    var added = concat(["dd", silence])
+    added[2_150_000] = 1
+    check_kept(added, "bbccdd")
   })
 }

@@ -34,13 +34,13 @@ pub fn rehearse(plan: Plan) -> List<Byte> {
       :write(round) => round <= plan.round_count()
         and is_written(plan, recording, round)
         and is_parked(plan, area, round)
-      :finish => is_written(plan, recording, plan.round_count())
+      :finish | :close => is_written(plan, recording, plan.round_count())
     }
 
     match step {
       :park(round) => park(plan, recording, edit area, round)
       :write(round) => write(plan, edit recording, area, round)
-      :reserve | :finish => {}
+      :reserve | :finish | :close => {}
     }
 
     done = step

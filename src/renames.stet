@@ -77,7 +77,7 @@ fn is_spill_for(recording: io.File, path: Path) -> Bool {
   if are_ids_valid and not has_same_id { return false }
 
   // Planning is slow, and most clips are too short to be the recording.
-  may_be_cut = progress.next_step is :finish
+  may_be_cut = progress.next_step is :finish | :close
   if not (has_same_id or may_be_cut) and recording.size() < progress.old_size { return false }
 
   // Even a file with the same id may have other audio by now.

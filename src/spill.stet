@@ -30,8 +30,9 @@ import ./spans { Span }
 pub const records_size = 2 * page_size
 
 // A run takes these steps in order, parking and writing once for each round. No step overwrites
-// what it reads, so one that was interrupted can be taken again.
-pub type Step = reserve | park(Round) | write(Round) | finish
+// what it reads, so one that was interrupted can be taken again. The last has a record of its own
+// to show that :finish has cut the recording to size.
+pub type Step = reserve | park(Round) | write(Round) | finish | close
 
 pub data Progress {
   serial: Size = 0,
@@ -52,7 +53,12 @@ pub data Progress {
   spill_id: FileId? = none,  // None in the first records, which are made before the file is.
   table_size: Size = 0,      // With no tables, parked audio isn't checked.
   damage: Damage = Damage {},
+  cut_sample: Sample? = none,   // Of the first whole pages that the step :finish cuts off.
+  cut_sectors: List<u32> = [],  // Checksums of what it cuts off before those pages.
+  grows_at_once: Bool = false,  // The recording never has a size between its old and new ones.
 }
+
+pub data Sample { size: Size, checksum: u32 }
 
 Progress is Bytes { is_saved = true }
 
@@ -129,7 +135,10 @@ pub fn Spill.add_written(edit self, audio: [u8]) {
   @progress.written_checksum = crc.crc32(sum, audio)
 }
 
-pub fn Spill.set_old_end(edit self, take old_end: List<u8>) { @progress.old_end = old_end }
+pub fn Spill.set_old_end(edit self, take old_end: List<u8>, take cut_sectors: List<u32>) {
+  @progress.old_end = old_end
+  @progress.cut_sectors = cut_sectors
+}
 
 pub fn Spill.add_damage(edit self, round: Round, slots: [Span]) {
   @progress.damage.add(round, slots)

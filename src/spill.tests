@@ -47,6 +47,9 @@ test "the largest record fits in its page, however much damage is found" {
     recording_id: id,
     spill_id: id,
     table_size: 1 << 56,
+    cut_sample: Sample { size: 1 << 56, checksum: sum },
+    cut_sectors: List.filled(8, sum),
+    grows_at_once: true,
   }
 
   var round: Round = 1 << 30

@@ -1,6 +1,7 @@
 // Carries out the steps of a plan on real files.
 import io
 import ./job { Job, recording_limit, spill_limit }
+import ./old_end
 import ./own_file
 import ./plan { Place, Transfer }
 import ./rounds { Round }
@@ -9,7 +10,6 @@ import ./space
 import ./spans { Span }
 import ./spill { Spill, Step }
 import ./clip_file { Look }
-import ./identity
 
 const buffer_size = 1 << 20
 
@@ -111,8 +111,8 @@ pub fn Storage.perform(edit self, step: Step) {
     :finish => {
       if @job.plan.finished.size < @job.plan.old_size { @resize(@job.plan.finished.size) }
       @recording.sync()
-      @check_size()
     }
+    :close => @check_size()
   }
 }
 
@@ -149,7 +149,7 @@ pub fn Storage.load_slots(edit self) {
   last_round = match progress.next_step {
     :park(round) => round - 1
     :write(round) => round
-    :reserve | :finish => return
+    :reserve | :finish | :close => return
   }
 
   (loaded, is_second_torn) = Slots.load(parked.file, @job, progress.damage, last_round)
@@ -195,7 +195,14 @@ fn Storage.check_size(self) {
 // Records that all the steps before this one are done.
 pub fn Storage.advance(edit self, next_step: Step) {
   if edit @area is :spill(parked) {
-    if next_step is :finish { parked.set_old_end(identity.old_end(@recording, @job.plan)) }
+    if next_step is :finish {
+      plan = @job.plan
+      parked.set_old_end(
+        old_end.last_bytes(@recording, plan),
+        old_end.sector_checksums(@recording, plan),
+      )
+    }
+
     parked.advance(next_step)
   }
 }
@@ -235,6 +242,9 @@ fn Storage.lengthen(edit self, size: Size) {
   added = @recording.read_exact(start, min(size - start, buffer_size))
     else fail @recording.error(:changed)
   if added.any(byte => byte != 0) { fail Grown { name: @recording.name, start } }
+
+  // Otherwise a power cut could keep just some of the padding, which would look like new audio.
+  if @area is :spill(_) { @recording.sync() }
 }
 
 // Gives space on the disk to each run of old blocks that will be written.
