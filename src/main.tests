@@ -2465,3 +2465,20 @@ test "a sound in 2 MB of appended silence is noticed, just after as much was cut
     check_kept(added, "bbccdd")
   })
 }
+
+fn spill_contents() -> List<u8> {
+  scenarios.read_file_bytes("show.spill") else panic("there's no spill file")
+}
+
+test "a backup of the spill file isn't resumed once the run has gone further" with scenarios {
+  // The samples of old audio are four pages apart.
+  var rng = random.new(1)
+  with_edits("cut 0 1", () => {
+    write_file("show", rng.bytes(1_048_000))
+    expect run_with_failure(command, 21) == 3
+    backup = spill_contents()
+    expect run_with_failure(resume_without_edits, 30) == 3
+    write_file("show.spill", backup)
+    expect run_command(resume_without_edits) == refusal("show has changed since the unfinished run")
+  })
+}
