@@ -109,6 +109,7 @@ pub fn with_spill(recording: io.File, job: Job, spill_path: Path) {
     table_size: job.table_size,
     cut_sample: old_end.sample(recording, job.plan),
     grows_at_once: true,
+    tripwires: storage.first_tripwires(recording, job),
   }
 
   job.check_sources(recording)
@@ -150,7 +151,9 @@ pub fn resume(recording: io.File, job: Job, take left: Spill, spill_path: Path) 
   size = recording.size()
   size_as_left = identity.size_as_left(recording, size, job.plan, left.progress)
   changed = "{recording.name} has changed since the unfinished run"
-  if size < size_as_left or not identity.is_as_left(recording, job.plan, left.progress, written) {
+  if size < size_as_left
+      or not identity.is_as_left(recording, job.plan, left.progress, written)
+      or identity.has_gone_further(recording, job.plan, left.progress) {
     fail Refusal { message: changed }
   }
 
@@ -160,7 +163,7 @@ pub fn resume(recording: io.File, job: Job, take left: Spill, spill_path: Path) 
 
   if left.progress.next_step is :reserve and not identity.has_only_padding(recording, job.plan) {
     advice = "If that isn't audio, cut it back to {job.plan.old_size} bytes"
-    fail Refusal { message: "{recording.name} has grown since the unfinished run. {advice}" }
+    fail Refusal { message: "{changed}: it has grown. {advice}" }
   }
 
   // The run may have been stopped before its last record, or the file's name, reached the disk.

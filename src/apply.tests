@@ -125,13 +125,43 @@ test "the report has the traffic that fades take" {
   check_traffic(recording, job.prepare(recording, 3_000_000, edits, ".", settings))
 }
 
-fn check_traffic(recording: io.File, work: Job) {
-  run(recording, work)
+fn bytes_read() -> Int {
+  Disk.read_at_yielding.calls.sum(call => if call.result is :ok(size) { size } else { 0 })
+}
 
-  var read_size = 0
-  for call in Disk.read_at_yielding.calls {
-    if call.result is :ok(size) { read_size += size }
+// Makes the edit on another copy of the audio, and returns what it reads to find its tripwires.
+fn tripwire_traffic(audio: [u8], work: Job) -> Int {
+  if not work.uses_spill { return 0 }
+  Fs.files["twin"] = copy audio
+  twin = io.open_to_write("twin")
+  var traffic = -bytes_read()
+  tripwires = storage.first_tripwires(twin, work)
+  traffic += bytes_read()
+
+  progress = Progress { old_size: 0, plan_checksum: 0, written_checksum: 0, tripwires }
+  var store =
+    Storage(twin, audio.size, work, :spill(Spill.create("twin.spill", progress, work.input_pages)))
+  var step = Step.reserve
+  while step_after(step, work.plan) is some(next) {
+    store.perform(step)
+    traffic -= bytes_read()
+    store.advance(next)
+    traffic += bytes_read()
+    step = next
   }
+
+  traffic
+}
+
+test "outside a silence, a tripwire takes only a few bytes to find" {
+  Fs.files["show"] = original()
+  work = prepared(io.open_to_write("show"), false)
+  expect tripwire_traffic(original(), work) <= 128 * work.plan.round_count()
+}
+
+fn check_traffic(recording: io.File, work: Job) {
+  old_audio = copy Fs.files["show"]
+  run(recording, work)
 
   // The report leaves out the spill file's first two records, and the two of each step.
   var overhead = 0, step = Step.reserve
@@ -145,7 +175,10 @@ fn check_traffic(recording: io.File, work: Job) {
 
   cost = report.cost(work, 0)
   expect Disk.write_at.calls.sum(call => call.args.data.size) == cost.written + overhead
-  expect read_size == cost.read
+
+  // It also leaves out the search for tripwires.
+  read_size = bytes_read()
+  expect read_size == cost.read + tripwire_traffic(old_audio, work)
 }
 
 test "a run that the first release left, with no checksum of its clips, can be finished" {

@@ -76,12 +76,17 @@ pub fn clips_needed(plan: Plan, step: Step) -> Set<Size> {
 }
 
 // Returns how many rounds were written before this step.
-fn rounds_done(plan: Plan, step: Step) -> Round {
+pub fn rounds_done(plan: Plan, step: Step) -> Round {
   match step {
     :reserve => 0
     :park(current) | :write(current) => current - 1
     :finish | :close => plan.round_count()
   }
+}
+
+// Returns how many rounds may have written something by the end of this step.
+pub fn rounds_begun(plan: Plan, step: Step) -> Round {
+  if step is :write(round) { round } else { rounds_done(plan, step) }
 }
 
 // Covers all that was written to the recording before this step, in the order that it was written.
@@ -140,6 +145,15 @@ pub fn is_as_left(recording: io.File, plan: Plan, progress: Progress, written: u
   written == expected and has_old_samples(recording, plan, progress)
 }
 
+// Whether the run has taken a later step than this record knows of.
+pub fn has_gone_further(recording: io.File, plan: Plan, progress: Progress) -> Bool {
+  step = progress.next_step
+  if step is :finish | :close { return false }
+  begun = rounds_begun(plan, step)
+  progress.tripwires.any(wire => wire.round(plan) > begun and not wire.is_intact(recording))
+    or not old_end.has_sample(recording, plan, progress)
+}
+
 // Whether the file has the audio that the run left, though more may have been appended.
 pub fn could_be_left(file: io.File, plan: Plan, progress: Progress) -> Bool {
   size = file.size()
@@ -151,7 +165,7 @@ pub fn could_be_left(file: io.File, plan: Plan, progress: Progress) -> Bool {
 // Compares the samples that no step has begun to overwrite or cut off.
 fn has_old_samples(recording: io.File, plan: Plan, progress: Progress) -> Bool {
   step = progress.next_step
-  last_begun = if step is :write(round) { round } else { rounds_done(plan, step) }
+  last_begun = rounds_begun(plan, step)
   starts = sample_starts(plan)
   for index, expected in progress.old_samples {
     start = starts[index]

@@ -41,7 +41,7 @@ pub fn sample(recording: io.File, plan: Plan) -> Sample {
   result
 }
 
-fn has_sample(recording: io.File, plan: Plan, progress: Progress) -> Bool {
+pub fn has_sample(recording: io.File, plan: Plan, progress: Progress) -> Bool {
   expected = progress.cut_sample else return true
   var sum: u32 = 0
   recording.read_with(first_page(plan), expected.size, chunk => { sum = crc.crc32(sum, chunk) })

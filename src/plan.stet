@@ -286,6 +286,15 @@ pub fn Plan.writes(self, round: Round) -> List<Transfer> {
   transfers
 }
 
+// Returns what a later round will copy into the recording, from where it is while this one writes.
+pub fn Plan.preview(self, later: Round, round: Round) -> List<Transfer> {
+  claim @are_right(result, round)
+
+  var transfers = List<Transfer>()
+  for block in @blocks_in(later) { @add_block(edit transfers, block, round) }
+  transfers
+}
+
 // Returns what a round reads to make these writes: the same, with each fade's inputs in its place.
 pub fn Plan.reads(self, take writes: List<Transfer>, round: Round) -> List<Transfer> {
   var inputs = List<Transfer>()

@@ -26,6 +26,7 @@ import ./own_file
 import ./rounds { Round }
 import ./sizing { page_size }
 import ./spans { Span }
+import ./tripwire { Tripwire }
 
 pub const records_size = 2 * page_size
 
@@ -56,6 +57,8 @@ pub data Progress {
   cut_sample: Sample? = none,   // Of the first whole pages that the step :finish cuts off.
   cut_sectors: List<u32> = [],  // Checksums of what it cuts off before those pages.
   grows_at_once: Bool = false,  // The recording never has a size between its old and new ones.
+  // At most one for the round that's writing, and one for a later one.
+  tripwires: List<Tripwire> = [],
 }
 
 pub data Sample { size: Size, checksum: u32 }
@@ -106,6 +109,7 @@ pub type Spill {
   pub readonly file: io.File,
   pub readonly progress: Progress,
   pub readonly input_pages: List<u8>,
+  pub readonly inherited_tripwires: List<Tripwire> = [],  // Those that an earlier run left.
   has_both_records: Bool = true,
 }
 
@@ -126,7 +130,13 @@ pub fn Spill.of(take file: io.File) -> Spill {
   records = header.chunks(page_size).filter_map(page => decode_record(page))
   progress = records.max_by(record => record.serial) else fail Unreadable {}
   input_pages = file.read_exact(records_size, progress.inputs_size) else fail Unreadable {}
-  Spill { file, progress, input_pages, has_both_records: records.size == 2 }
+  Spill {
+    file,
+    progress,
+    input_pages,
+    inherited_tripwires: progress.tripwires,
+    has_both_records: records.size == 2,
+  }
 }
 
 // Counts audio that has been written to the recording toward the next record.
@@ -138,6 +148,10 @@ pub fn Spill.add_written(edit self, audio: [u8]) {
 pub fn Spill.set_old_end(edit self, take old_end: List<u8>, take cut_sectors: List<u32>) {
   @progress.old_end = old_end
   @progress.cut_sectors = cut_sectors
+}
+
+pub fn Spill.set_tripwires(edit self, take tripwires: List<Tripwire>) {
+  @progress.tripwires = tripwires
 }
 
 pub fn Spill.add_damage(edit self, round: Round, slots: [Span]) {

@@ -50,6 +50,7 @@ test "the largest record fits in its page, however much damage is found" {
     cut_sample: Sample { size: 1 << 56, checksum: sum },
     cut_sectors: List.filled(8, sum),
     grows_at_once: true,
+    tripwires: List.filled(2, Tripwire { at: 1 << 56, old_byte: 255, new_byte: 255 }),
   }
 
   var round: Round = 1 << 30

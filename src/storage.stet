@@ -9,7 +9,9 @@ import ./slots { Slots }
 import ./space
 import ./spans { Span }
 import ./spill { Spill, Step }
+import ./tripwire { Tripwire }
 import ./clip_file { Look }
+import ./identity
 
 const buffer_size = 1 << 20
 
@@ -32,6 +34,7 @@ pub type Storage {
   area: Area,
   buffer: List<u8>,
   slots: Slots,
+  has_more_changes: Bool = true,                  // Until a search for a tripwire finds none.
   last_looks: Map<Size, Look> = Map(),            // At each clip that has been read.
   pub readonly changed_clips: Set<Size> = Set(),  // Those that were used even so.
 }
@@ -128,6 +131,7 @@ fn Storage.park(edit self, round: Round) {
 
 fn Storage.write(edit self, round: Round) {
   transfers = @job.plan.writes(round)
+  @trip_first(transfers)
   @carry(transfers, :recording, round)
   if edit @area is :spill(parked) {
     // Slots are checked after they're used, so that damage can't slip in between. If the run stops
@@ -139,6 +143,18 @@ fn Storage.write(edit self, round: Round) {
     }
 
     @recording.sync()
+  }
+}
+
+// A power cut can keep any of a round's writes and lose the rest. So a tripwire that may be in a
+// backup of the spill file reaches the disk first. Doing that for all would slow every round.
+fn Storage.trip_first(self, transfers: [Transfer]) {
+  :spill(parked) = @area else return
+  for wire in parked.inherited_tripwires {
+    if transfers.any(transfer => transfer.to <= wire.at < transfer.to + transfer.size) {
+      @recording.write_at(wire.at, [wire.new_byte])
+      @recording.sync()
+    }
   }
 }
 
@@ -194,7 +210,9 @@ fn Storage.check_size(self) {
 
 // Records that all the steps before this one are done.
 pub fn Storage.advance(edit self, next_step: Step) {
+  tripwires = @tripwires_for(next_step)
   if edit @area is :spill(parked) {
+    parked.set_tripwires(tripwires)
     if next_step is :finish {
       plan = @job.plan
       parked.set_old_end(
@@ -205,6 +223,64 @@ pub fn Storage.advance(edit self, next_step: Step) {
 
     parked.advance(next_step)
   }
+}
+
+fn Storage.tripwires_for(edit self, step: Step) -> List<Tripwire> {
+  :spill(parked) = @area else return []
+  plan = @job.plan
+  (done, begun) = (identity.rounds_done(plan, step), identity.rounds_begun(plan, step))
+  var tripwires = parked.progress.tripwires.filter(wire => wire.round(plan) > done)
+  if @has_more_changes and tripwires.all(wire => wire.round(plan) <= begun) {
+    if @find_tripwire(after: begun) is some(wire) {
+      tripwires.push(wire)
+    } else {
+      @has_more_changes = false
+    }
+  }
+
+  tripwires
+}
+
+// Returns those for the record that a spill file starts with.
+pub fn first_tripwires(recording: io.File, job: Job) -> List<Tripwire> {
+  var store = Storage(recording, job.plan.old_size, job, :memory([]))  // Nothing is parked yet.
+  if store.find_tripwire(after: 0) is some(wire) { [wire] } else { [] }
+}
+
+// The round has to have parked its blocks, and the next one mustn't have.
+fn Storage.find_tripwire(edit self, after: Round) -> Tripwire? {
+  for later in after + 1..=@job.plan.round_count() {
+    for transfer in @job.plan.preview(later, after) {
+      if @first_change(transfer, after) is some(wire) { return wire }
+    }
+  }
+
+  none
+}
+
+// Unless it's in a silence, that's one of the first few bytes, so the parts that are read start
+// small.
+fn Storage.first_change(edit self, transfer: Transfer, round: Round) -> Tripwire? {
+  overlap = min(transfer.size, @job.plan.old_size - transfer.to)
+  var done = 0
+  while done < overlap {
+    size = min(overlap - done, done.clamp(64, buffer_size / 2))
+    @fetch(Transfer { ..transfer, from: transfer.from + done, to: 0, size }, round)
+    @gather(:recording, transfer.to + done, size, size)
+    (new_bytes, old_bytes) = (@buffer[..size], @buffer[size..2 * size])
+    if new_bytes != old_bytes {
+      for index, new_byte in new_bytes {
+        old_byte = old_bytes[index]
+        if new_byte != old_byte {
+          return Tripwire { at: transfer.to + done + index, old_byte, new_byte }
+        }
+      }
+    }
+
+    done += size
+  }
+
+  none
 }
 
 // Takes all the disk space that the run needs, so that a full disk stops it before any audio is
@@ -299,18 +375,22 @@ fn Storage.carry(edit self, transfers: [Transfer], target: Target, round: Round)
       }
 
       size = min(transfer.size - done, buffer_size - filled)
-      if transfer.source is :fade(fade) {
-        @blend(fade, Transfer { ..transfer, from: transfer.from + done, to: filled, size }, round)
-      } else {
-        @gather(transfer.source, transfer.from + done, filled, size)
-      }
-
+      @fetch(Transfer { ..transfer, from: transfer.from + done, to: filled, size }, round)
       filled += size
       done += size
     }
   }
 
   @flush(filled, target, start)
+}
+
+// Makes a transfer into the buffer.
+fn Storage.fetch(edit self, transfer: Transfer, round: Round) {
+  if transfer.source is :fade(fade) {
+    @blend(fade, transfer, round)
+  } else {
+    @gather(transfer.source, transfer.from, transfer.to, transfer.size)
+  }
 }
 
 // Makes a transfer from a fade into the buffer. Its inputs go past the part that's flushed.
