@@ -130,3 +130,37 @@ for times in re.findall(r"0:(\S+) to 0:(\S+)", message):
         assert mended[at : at + 4096] != moved[at : at + 4096], message
     mended[first:end] = moved[first:end]
 assert mended == moved and not os.path.exists("s.raw.spill")
+
+# A clip that's in use can be read by another run, but not edited.
+process = stopped_cut()
+save("edits", b"cut 0 0.5")
+finish(start("ad.raw"), 1, "in use")
+finish(start("ad.raw", "--dry-run"), 0)
+
+# A recording that's being edited, or is half edited, isn't inserted.
+save("edits", b"insert s.raw at 0")
+save("t.raw", other)
+finish(start("t.raw"), 1, "in use")
+process.kill()
+process.wait()
+finish(start("t.raw"), 1, "s.raw.spill")
+assert load("ad.raw") == ad and load("t.raw") == other
+os.remove("s.raw.spill")
+
+# Both files are renamed during a run, and the next run takes their names.
+first = stopped_cut()
+for old, new in [("s.raw", "a.raw"), ("s.raw.spill", "a.raw.spill"), ("ad.raw", "used.raw")]:
+    os.rename(old, new)
+second = stopped_cut()
+finish(first, 0)
+finish(second, 0)
+finish(start("a.raw", "--resume"), 0)
+assert load("a.raw") == load("s.raw") == cut and not os.path.exists("a.raw.spill")
+
+# A spill file is put back after its run has gone further.
+killed_move()
+backup = load("s.raw.spill")
+finish(start("s.raw", "--resume"), 0)
+save("s.raw.spill", backup)
+finish(start("s.raw", "--resume"), 1, "changed")
+assert load("s.raw") == moved
