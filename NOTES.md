@@ -1,11 +1,9 @@
 # Notes
 
 ## Open questions
-- **Should `--keep-tail` allow edits that end the file with anything but the last whole frame,** such
-  as `insert ad.raw at end` or `move 9:00 end to 0`? The tail has to come straight after that frame,
-  and in the middle of the file it would put every later frame out of step, against rule 2. So for now
-  they're refused, unless that frame is cut. The tail could go at the very end instead, but the rest of
-  the stream would then carry on from other audio.
+- **Should the report count what's read through digital silence?** To notice an out-of-date spill file,
+  a run reads three times over any audio that its writes leave as it was. It also reads a silent end
+  that it cuts off. Reports were to stay as they are, so `read` is too low for such a recording.
 
 ## Rules that must always hold
 1. The finished file is, byte for byte, what I'd get by rendering my edits into a fresh file.
@@ -16,12 +14,15 @@
 6. If a run with a spill file is killed, or the power or the disk fails, I can still finish it. But a
    clip that's needed and lost blocks the run, until the same audio is put back.
 7. Within README.md's limits, I never get wrong or lost audio with exit code 0 because the recording
-   grew or was renamed, a clip was rewritten, or parked audio was damaged.
+   grew or was renamed, a clip was rewritten or half edited, the spill file was out of date, or parked
+   audio was damaged.
 8. A run that's only killed, or loses power, still finishes exactly, with no false alarm.
 9. Fading never changes the finished file's length, or any frame outside a fade.
 10. A faded sample never lies outside the two that it blends, so fading can't clip.
 11. No frame is faded twice: however often a run is killed and resumed, it ends with the same bytes.
-12. No run loses or changes the tail, unless I cut the last whole frame.
+12. No run loses or changes the tail, unless I cut the last whole frame, or it's damaged while it's
+    parked. That gives exit code 4.
+13. No run removes another's spill file, or edits a file that another run is using.
 
 ## Other rules
 - Blocks are parked in a spill file by default. Parking in memory has to be asked for.
@@ -46,7 +47,11 @@
 - A position past the end is refused. A part with no frames is allowed, and does nothing.
 - A time that's exactly halfway between two gaps goes to the later one.
 - A clip has to be inside the folder of clips, even through a link, and can't be the recording.
-- A run is refused at once if another has the recording. Dry runs may share it.
+- A run has its recording and its spill file to itself, and shares its clips, until it ends. That
+  includes a clip that it has used up. `--dry-run` and `--joins` share the recording too. A run that
+  can't have a file that way is refused at once, even with `--resume`.
+- A run whose spill file has been renamed or moved still finishes, and leaves it for `--resume` to clear.
+- A new run waits if another was suspended just as it was removing a spill file of the same name.
 - Any run, even a dry or resumed one, is refused while another program has the recording open for
   writing. Where the system can't tell, it goes ahead.
 - If the recording grows during a run, nothing is cut off. That's a plain refusal if it's seen before
@@ -65,15 +70,16 @@
 - The report is printed before the edit starts, and the edit doesn't start if printing fails.
   `--resume` prints none.
 - The report's traffic leaves out a few pages at each step, for the records of progress, and the
-  samples of old audio.
+  samples of old audio. Those are 64 pages, about 128 bytes in each round, and up to 1 MB of an end that's
+  cut off. The last two go on through any silence.
 - Space that's preallocated past the recording's end is given back when the edit starts.
 - A sparse recording's holes keep the space that was reserved for them, even if the run is called
   off. On a file system that can't reserve it, they get it only as they're written.
 - A run with a spill file first syncs the recording, the clips and the folders that name the clips.
 - An edit that only cuts off the end needs no spill file.
 - With no spill file, Ctrl-C and other requests to stop are ignored once writing has begun.
-- Only the user who started a run can read its spill file. If the recording is named by a symbolic
-  link, the spill file goes beside the real file.
+- Only the user who started a run can read its spill file. If the recording is named through a symbolic
+  link, the spill file goes beside the real file, and messages give its real path.
 - Any run on a half-edited recording that was renamed within its folder changes nothing, exits with
   3, and gives the spill file and the name to put back. The recording is known by its inode, its time
   of creation and its audio, or by its audio alone if both files have since moved to another disk.
@@ -82,10 +88,10 @@
   the recording is no longer under its name. That's a file, such as a backup, that matches the
   recording outside that round's blocks.
 - `--resume` is refused if the plan differs, or if the recording has changed: its size, any byte
-  that an earlier step wrote, or one of 64 sampled pages of old audio. So it reads all that was
+  that an earlier step wrote, or one of the samples of old audio. So it reads all that was
   written. It can't check the blocks of the step that was interrupted.
-- If a run stopped while reserving space, `--resume` is refused while anything but zeros is past the
-  recording's old end, since that may be new audio. The message says what size to cut it back to.
+- If a run stopped while reserving space, `--resume` is refused while anything is past the recording's
+  old end, unless that's just as many zeros as the run adds. The message says to cut it back to its old size.
 - `--resume` is also refused if a clip that it still needs has changed. To notice that, a run with a
   spill file reads each clip once more, and so does its dry run. A clip that's used up may be gone.
   It isn't used up while a fade still needs it.
@@ -106,7 +112,7 @@
 - The checksums take 8 KB of extra space for each 1,024 blocks that are parked at once, rounded up.
   The report counts that, and the traffic of writing them and reading parked blocks back.
 - An earlier release's spill file resumes with the checks that it had. So damage to its parked audio
-  isn't noticed, and nor is a rename until this release has resumed it.
+  may not be noticed, and nor may a rename until this release has resumed it.
 - Each repetition of a part takes about 80 bytes of memory, so repeating one frame for ten minutes
   takes over 2 GB. Each fade takes about 200 more. A run that runs out of memory exits with 102.
 - `--resume` with no spill file exits with 1. The run then either never began or had finished. After

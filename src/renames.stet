@@ -1,5 +1,5 @@
-// Notices a half-edited recording that has been renamed without its spill file, by looking at the
-// other spill files in its folder. Nothing here changes a file.
+// Finds the name that a recording's spill file goes by. If the recording has been renamed without
+// it, that takes a look at the other spill files in its folder. Nothing here changes a file.
 import file_details
 import io
 import system
