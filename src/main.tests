@@ -32,11 +32,23 @@ fn leave_free(size: Int) {
   main_host().edit_disk(disk => { disk.free_bytes = size })
 }
 
-fn with_edits(edits: Str, scene: fn()) {
+// Plays a scene on a machine that has the program and these files.
+fn with_files(files: [(Str, Str)], scene: fn()) {
   scenarios.run(main, autostart: false, () => {
-    write_file("show", original())
-    write_file("edits", edits)
-    for name in ["short", "long"] { write_file(name, audio_of(model.clip_labels(name))) }
+    for (name, contents) in files { write_file(name, contents) }
+    scene()
+  })
+}
+
+// Plays a scene with this list in "edits", the model's recording in "show", and its two clips.
+// Their audio is from `audio_of`, unless a layout is given for noise.
+fn with_edits(edits: Str, noise: Layout? = none, scene: fn()) {
+  with_files([("edits", edits)], () => {
+    for name in ["show", "short", "long"] {
+      labels = if name == "show" { model.render([]) } else { model.clip_labels(name) }
+      write_file(name, if noise is some(layout) { layout.noise(labels) } else { audio_of(labels) })
+    }
+
     scene()
   })
 }
@@ -152,11 +164,7 @@ test "any edits give what the model renders, in the space that the dry run said"
   var arguments = if has_large_batch { "{command} --batch 12K" } else { "{command}" }
   if in_memory { arguments += " --in-memory" }
   with_edits(model.edit_list_text(edits), () => {
-    dry_run = run_command("{arguments} -n")
-    expect recording() == original()
-    leave_free(figure(dry_run.stdout, "extra disk space"))
-    expect run_command(arguments) == CommandResult { stdout: dry_run.stdout }
-    expect recording() == audio_of(model.render(edits)) and not has_spill()
+    check_result(arguments, audio_of(model.render(edits)))
   })
 }
 
@@ -172,12 +180,14 @@ table Layout  | channels: Int | bits: Int {
 
 type Pages = Int where 1 <= it <= 5
 
+fn Layout.frame_size(self) -> Int { @channels * @bits / 8 }
+
 // Unlike `audio_of`, this has no period, so a byte that's misplaced by any distance shows.
 fn Layout.noise(self, labels: [Int]) -> List<u8> {
   var noise = List<u8>()
   for label in labels {
     var rng = random.new(label)
-    noise.extend(rng.bytes(@channels * @bits / 8))
+    noise.extend(rng.bytes(@frame_size()))
   }
 
   noise
@@ -185,25 +195,29 @@ fn Layout.noise(self, labels: [Int]) -> List<u8> {
 
 fn Layout.command(self) -> Text { "show edits --rate 1 --channels {@channels} --bits {@bits}" }
 
-fn with_noise(edits: [Sketch], layout: Layout, scene: fn()) {
-  scenarios.run(main, autostart: false, () => {
-    write_file("show", layout.noise(model.render([])))
-    write_file("edits", model.edit_list_text(edits))
-    for name in ["short", "long"] { write_file(name, layout.noise(model.clip_labels(name))) }
-    scene()
-  })
+// Expects this result, on a disk that has just the space that the dry run said.
+fn check_result(arguments: Str, expected: [u8]) {
+  before = recording()
+  dry_run = run_command("{arguments} -n")
+  expect recording() == before
+  leave_free(figure(dry_run.stdout, "extra disk space"))
+  expect run_command(arguments) == CommandResult { stdout: dry_run.stdout }
+  expect recording() == expected and not has_spill()
 }
 
-// Expects the model's result, on a disk that has just the space that the dry run said.
-fn check_edits(edits: [Sketch], layout: Layout, options: Str) {
-  arguments = "{layout.command()} {options}"
-  with_noise(edits, layout, () => {
-    dry_run = run_command("{arguments} -n")
-    expect recording() == layout.noise(model.render([]))
-    leave_free(figure(dry_run.stdout, "extra disk space"))
-    expect run_command(arguments) == CommandResult { stdout: dry_run.stdout }
-    expect recording() == layout.noise(model.render(edits)) and not has_spill()
-  })
+// Returns the command for these edits, and the model's result.
+fn command_and_result(edits: [Sketch], layout: Layout, fades: Fades?) -> (Text, List<u8>) {
+  chosen = fades else return (layout.command(), layout.noise(model.render(edits)))
+  (chosen.command(layout), chosen.render(edits, layout))
+}
+
+fn check_edits(edits: [Sketch], layout: Layout, options: Str, fades: Fades? = none) {
+  (arguments, expected) = command_and_result(edits, layout, fades)
+  with_edits(
+    model.edit_list_text(edits),
+    noise: layout,
+    () => check_result("{arguments} {options}", expected),
+  )
 }
 
 fn memory_option(in_memory: Bool) -> Str {
@@ -344,7 +358,7 @@ test "any edits can be finished after failures and power cuts, in the space that
   set_time_limit(120s)
   edits = model.without_conflicts([Sketch.move(0, 11, 24)] + sketches.first_items(4))
   arguments = "{layout.command()} --block {4 * block}K"
-  with_noise(edits, layout, () => {
+  with_edits(model.edit_list_text(edits), noise: layout, () => {
     leave_free(figure(run_command("{arguments} -n").stdout, "extra disk space"))
     expected = layout.noise(model.render(edits))
     for nth in failures {
@@ -633,7 +647,7 @@ test "wherever any run stopped, it can be finished without its edit list" (
   with_edits("#{"é".repeat(comment_size % 5000)}\n{model.edit_list_text(edits)}", () => {
     leave_free(figure(run_command("{command} -n").stdout, "extra disk space"))
     if run_with_failure(command, failures[0]) != 3 { return }
-    main_host().run_function(() => io.remove("edits"))
+    remove("edits")
     exit_code = run_with_failure(resume_without_edits, failures[1])
     scenarios.power_loss()
     is_called_off = exit_code != 0 and not has_spill()
@@ -659,7 +673,7 @@ test "a clip that's already in the recording needn't exist to finish the run" wi
   with_edits(model.edit_list_text(edits), () => {
     expect run_with_failure(command, 50) == 3
     expect recording().starts_with(audio_of(model.clip_labels("long")))
-    main_host().run_function(() => io.remove("long"))
+    remove("long")
     expect run_command("{command} --resume") == CommandResult {}
     expect recording() == audio_of(model.render(edits))
   })
@@ -696,7 +710,7 @@ test "whatever happens to a clip, it holds up a run only while it's needed" (
     if is_used_up and run_with_failure(resume_without_edits, 16) != 3 { return }
     clip = audio_of(model.clip_labels(name))
     match fate {
-      :removed => main_host().run_function(() => io.remove("./{name}"))
+      :removed => remove("./{name}")
       :shortened => write_file(name, clip[frame_size..])
       :replaced => write_file(name, clip.reversed())
     }
@@ -905,6 +919,8 @@ test "whenever audio is appended, it's kept, and the message says where" with sc
   })
 }
 
+fn remove(path: Path) { main_host().run_function(() => io.remove(path)) }
+
 fn rename(from: Path, to: Path) { main_host().run_function(() => file_details.move(from, to)) }
 
 fn command_for(name: Str, option: Str = "") -> Text {
@@ -976,7 +992,7 @@ test "wherever a run stopped, its recording is known under any name, and no othe
 
     // On another disk, only the audio can tell them apart, and the first round's has no checksum
     // yet.
-    step = main_host().run_function(() => Spill.of(io.open("{path}.spill")).progress.next_step)
+    step = next_step(path)
     is_alike = journey is :moved_to_other_disk and step == :write(1) and half_done.size == 24_000
     expect run_command(command_for(twin.display())).exit_code == if is_alike { 3 } else { 0 }
 
@@ -1203,7 +1219,7 @@ test "a write to a clip is refused, then reported, and after its last use ignore
   with_edits("cut 0 20\ninsert long at 0", () => {
     var exit_codes: List<Int> = [0]
     for nth in 1..1000 {
-      for name in ["show.spill", "long"] { main_host().run_function(() => io.remove("./{name}")) }
+      for name in ["show.spill", "long"] { remove("./{name}") }
       write_file("show", original())
       write_file("long", audio_of(model.clip_labels("long")))
       arguments = "{command}{memory_option(in_memory)}"
@@ -1263,11 +1279,12 @@ fn listed_frames(message: Str) -> List<Int> {
   frames
 }
 
-fn wrong_frames(edits: [Sketch]) -> List<Int> {
-  (found, labels) = (recording(), model.render(edits))
-  expect found.size == labels.size * frame_size
-  List.filled_by(labels.size, i => i).filter(i => {
-    found[i * frame_size..(i + 1) * frame_size] != audio_of([labels[i]])
+// Returns the recording's whole frames that aren't as expected. Each has `size` bytes.
+fn wrong_frames(expected: [u8], size: Int = frame_size) -> List<Int> {
+  found = recording()
+  expect found.size == expected.size
+  List.filled_by(found.size / size, i => i).filter(i => {
+    found[i * size..(i + 1) * size] != expected[i * size..(i + 1) * size]
   })
 }
 
@@ -1293,6 +1310,7 @@ test "whatever parked audio is damaged, --resume lists just the frames that are 
 ) with scenarios {
   set_time_limit(120s)
   edits = model.without_conflicts([Sketch.move(0, 11, 24)] + sketches.first_items(3))
+  expected = audio_of(model.render(edits))
   arguments = "{command} --batch {4 * batch}K"
   with_edits(model.edit_list_text(edits), () => {
     if run_with_failure(arguments, 12 + nth % 40) != 3 { return }
@@ -1303,10 +1321,10 @@ test "whatever parked audio is damaged, --resume lists just the frames that are 
     if has_spill() {
       if is_all_damaged_next { damage_pages(first_other_page, 100) }
       result = run_command("{arguments} --resume")
-      expect result.exit_code == if wrong_frames(edits).is_empty() { 0 } else { 4 }
+      expect result.exit_code == if wrong_frames(expected).is_empty() { 0 } else { 4 }
     }
 
-    expect listed_frames(result.stderr) == wrong_frames(edits) and not has_spill()
+    expect listed_frames(result.stderr) == wrong_frames(expected) and not has_spill()
   })
 }
 
@@ -1328,7 +1346,7 @@ test "a byte of parked audio that's damaged while a run is going doesn't go unre
     }) else return
 
     listed = listed_frames(result.stderr)
-    expect wrong_frames(edits).all(frame => listed.has(frame))
+    expect wrong_frames(audio_of(model.render(edits))).all(frame => listed.has(frame))
     expect result.exit_code == if listed.is_empty() { 0 } else { 4 }
   })
 }
@@ -1361,19 +1379,12 @@ test "wherever a run stopped, one damaged table of checksums raises no false ala
   })
 }
 
-fn with_small_files(files: [(Str, Str)], scene: fn()) {
-  scenarios.run(main, autostart: false, () => {
-    for (name, contents) in files { write_file(name, contents) }
-    scene()
-  })
-}
-
 const twenty = "0123456789abcdefghij"
 
 test "the file's edges aren't joins, and nor are edits that leave frames in order" with scenarios {
   edits =
     "cut 0 0.2\ncut 0.5 0.8\ncut 0.7 1\nmove 1.2 1.4 to 1.4\ninsert empty.raw at 1.6\ncut 1.9 end\n"
-  with_small_files([("s.raw", twenty), ("empty.raw", "")], () => {
+  with_files([("s.raw", twenty), ("empty.raw", "")], () => {
     expect run_small("s.raw - --joins", edits)
       == CommandResult { stdout: "0:00:00.300 (3f): fade 0f, into 0:00:01.000\n" }
     expect run_small("s.raw - --joins", each("", "cut 0 1", "cut 0 end")) == CommandResult {}
@@ -1393,7 +1404,7 @@ test "the joins of an unfinished run aren't listed" with scenarios {
 const small_fade = "s.raw - --fade 0.4 --encoding unsigned"
 
 test "a cut is faded, worked by hand" with scenarios {
-  with_small_files([("s.raw", twenty)], () => {
+  with_files([("s.raw", twenty)], () => {
     expect run_small("{small_fade}{memory_option(each(false, true))}", "cut 0.8 1.2\n").exit_code
       == 0
     expect scenarios.read_file("s.raw") == "012345?HR[efghij"
@@ -1401,13 +1412,13 @@ test "a cut is faded, worked by hand" with scenarios {
 }
 
 test "with no join, a fade costs nothing" with scenarios {
-  with_small_files([("s.raw", twenty)], () => {
+  with_files([("s.raw", twenty)], () => {
     expect run_small(small_fade, "cut 1.5 end\n") == small_result(20, 15)
   })
 }
 
 test "each join is listed with its fade, which a short stretch limits" with scenarios {
-  with_small_files([("s.raw", twenty), ("ad.raw", "XYZ")], () => {
+  with_files([("s.raw", twenty), ("ad.raw", "XYZ")], () => {
     stdout = """
       0:00:00.800 (8f): fade 4f, into 0:00:01.200
       0:00:01.400 (14f): fade 2f, into clip ad.raw
@@ -1420,7 +1431,7 @@ test "each join is listed with its fade, which a short stretch limits" with scen
 }
 
 test "a fade has an even length, and a single frame gets none" with scenarios {
-  with_small_files([("s.raw", "0123456789abcdefghijklmnopqrstuvwxyzABCD")], () => {
+  with_files([("s.raw", "0123456789abcdefghijklmnopqrstuvwxyzABCD")], () => {
     edits = "move 3 end to 0\nrepeat 0.2 0.8 2 times\ncut 1.5 2\ncut 2.1 2.4\n"
     stdout = """
       0:00:01.000 (10f): fade 4f, into 0:00:00.000
@@ -1435,7 +1446,7 @@ test "a fade has an even length, and a single frame gets none" with scenarios {
 }
 
 test "a clip that follows itself makes a join" with scenarios {
-  with_small_files([("s.raw", "abcdef".repeat(12)), ("ad two.raw", "UVWXYZ".repeat(7))], () => {
+  with_files([("s.raw", "abcdef".repeat(12)), ("ad two.raw", "UVWXYZ".repeat(7))], () => {
     options = "--rate 3 --channels 2 --bits 24 --fade 1:00 --encoding signed --big-endian --joins"
     input = "insert ad two.raw at 0\ninsert ad two.raw at 0\ncut 0 2f\ncopy 5f 8f to end\n"
     stdout = """
@@ -1460,7 +1471,7 @@ test "a mistake in the options for fading exits with 2" with scenarios {
     ("--fade 1.5f --encoding signed", "fade"),
     ("--fade 72057594037927936 --encoding signed", "fade"),
   )
-  with_small_files([("s.raw", twenty)], () => {
+  with_files([("s.raw", twenty)], () => {
     result =
       run_command("s.raw - --rate 10 --channels 1 --bits 16 {options}", input: "cut 0.2 0.4\n")
     expect result.exit_code == 2 and result.stdout == "" and result.stderr.lines()[0].contains(word)
@@ -1503,16 +1514,6 @@ fn Fades.turned(self, frame: [u8]) -> List<u8> {
   if @is_big_endian { copy frame } else { frame.reversed() }
 }
 
-fn check_fades(edits: [Sketch], layout: Layout, fades: Fades, options: Str) {
-  arguments = "{fades.command(layout)} {options}"
-  with_noise(edits, layout, () => {
-    dry_run = run_command("{arguments} -n")
-    leave_free(figure(dry_run.stdout, "extra disk space"))
-    expect run_command(arguments) == CommandResult { stdout: dry_run.stdout }
-    expect recording() == fades.render(edits, layout) and not has_spill()
-  })
-}
-
 test "any fades give what the model renders, in the space that the dry run said" (
   sketches: List<Sketch>,
   layout: Layout,
@@ -1523,35 +1524,64 @@ test "any fades give what the model renders, in the space that the dry run said"
 ) with scenarios {
   set_time_limit(120s)
   options = "--block {4 * block}K --batch {4 * block * batch}K{memory_option(in_memory)}"
-  check_fades(model.without_conflicts(sketches.first_items(8)), layout, fades, options)
+  check_edits(model.without_conflicts(sketches.first_items(8)), layout, options, fades)
 }
 
 test "a fade may be longer than the buffer" with scenarios {
   set_time_limit(120s)
   fades = Fades { frames: 24, encoding: :signed, is_big_endian: false }
   options = each("--block 1540K", "--block 64K --batch 4M", "--batch 4M --in-memory")
-  check_fades([each(Sketch.move(0, 12, 24), Sketch.repeat(0, 24, 2))], :huge, fades, options)
+  check_edits([each(Sketch.move(0, 12, 24), Sketch.repeat(0, 24, 2))], :huge, options, fades)
+}
+
+// Kills each resumption of a run at one of these operations, and cuts the power after those that
+// say so. The tail may be empty.
+fn check_kills(
+  edits: [Sketch],
+  layout: Layout,
+  fades: Fades,
+  tail: [u8],
+  kills: [(Operation, Bool)],
+) {
+  arguments = "{fades.command(layout)}{if tail.is_empty() { "" } else { " --keep-tail" }}"
+  resume = "{arguments} --resume"
+  with_edits(model.edit_list_text(edits), noise: layout, () => {
+    if not tail.is_empty() { append(tail) }
+    if run_with_failures(arguments, [12, 0]) != 3 { return }
+    for (nth, loses_power) in kills {
+      if has_spill() { _ = run_with_meddling(resume, 40 + nth / 2, sim.kill) }
+      if loses_power { scenarios.power_loss() }
+    }
+
+    if has_spill() { expect run_command(resume) == CommandResult {} }
+    frames = fades.render(edits, layout)
+    expect recording() == if model.tail_fate(edits) is :kept { frames + tail } else { frames }
+  })
 }
 
 test "however often a run with fades is killed or loses power, it ends with the same bytes" (
   sketches: List<Sketch>,
   layout: Layout,
   fades: Fades,
-  stops: [(Operation, Bool); 4],
+  kills: [(Operation, Bool); 4],
 ) with scenarios {
   set_time_limit(120s)
   edits = model.without_conflicts([Sketch.cut(8, 10)] + sketches.first_items(3))
-  resume = "{fades.command(layout)} --resume"
-  with_noise(edits, layout, () => {
-    if run_with_failures(fades.command(layout), [12, 0]) != 3 { return }
-    for (nth, loses_power) in stops {
-      if has_spill() { _ = run_with_meddling(resume, 40 + nth / 2, sim.kill) }
-      if loses_power { scenarios.power_loss() }
-    }
+  check_kills(edits, layout, fades, [], kills)
+}
 
-    if has_spill() { expect run_command(resume) == CommandResult {} }
-    expect recording() == fades.render(edits, layout)
-  })
+test "however often a run is killed or loses power, it ends with the tail or cuts it" (
+  sketches: List<Sketch>,
+  layout: LongLayout,
+  tail_size: u16,
+  fades: Fades,
+  kills: [(Operation, Bool); 3],
+) with scenarios {
+  set_time_limit(120s)
+  first = each(Sketch.cut(8, 10), Sketch.insert(true, 3))
+  edits = model.without_conflicts([first] + sketches.first_items(3))
+  if model.tail_fate(edits) is :refused { return }
+  check_kills(edits, layout, fades, layout.tail(tail_size), kills)
 }
 
 test "--resume accepts just the options that give the same fades" with scenarios {
@@ -1599,10 +1629,10 @@ test "wherever a run stopped, a clip holds it up until the fades are done with i
   set_time_limit(120s)
   edits: List<Sketch> = [:cut(0, 8), :insert(true, 0)]
   (arguments, expected) = (long_fades.command(:one_page), long_fades.render(edits, :one_page))
-  with_noise(edits, :one_page, () => {
+  with_edits(model.edit_list_text(edits), noise: :one_page, () => {
     expect run_with_failure(arguments, each(12..60)) == 3
     half_done = recording()
-    main_host().run_function(() => io.remove("long"))
+    remove("long")
     exit_code = run_command("{arguments} --resume").exit_code
     if not half_done.starts_with(expected[..10 * 4096]) { expect exit_code == 1 }
     if half_done.starts_with(expected[..11 * 4096]) { expect exit_code == 0 }
@@ -1620,7 +1650,7 @@ test "a half-faded recording is known under another name" with scenarios {
   edits: List<Sketch> = [:move(0, 11, 24), :insert(true, 5)]
   arguments = long_fades.command(:odd)
   journey = each(Journey.all)
-  with_noise(edits, :odd, () => {
+  with_edits(model.edit_list_text(edits), noise: :odd, () => {
     expect run_with_failure(arguments, each(30, 45)) == 3
     path = journey.make()
     new_path: Path = "{journey.folder()}/take"
@@ -1636,7 +1666,7 @@ test "a half-faded recording is known under another name" with scenarios {
 test "without a fade, an edit list fills its page at the same length as in the last release"
     with scenarios {
   (comment_size, disk_space) = each((4054, 24_576), (4055, 28_672))
-  with_small_files([("s.raw", twenty)], () => {
+  with_files([("s.raw", twenty)], () => {
     options = each("-n", "-n --encoding signed --big-endian")
     result = run_small("s.raw - {options}", "cut 0 1\n{"#".repeat(comment_size)}")
     expect figure(result.stdout, "extra disk space") == disk_space
@@ -1653,18 +1683,14 @@ test "whatever parked audio is damaged, the faded frames that drew on it are lis
   layout = each(Layout.one_page, Layout.odd)
   edits = model.without_conflicts([Sketch.move(0, 11, 24)] + sketches.first_items(3))
   arguments = "{long_fades.command(layout)} --batch {4 * batch}K"
-  with_noise(edits, layout, () => {
+  with_edits(model.edit_list_text(edits), noise: layout, () => {
     if run_with_failure(arguments, 12 + nth % 40) != 3 { return }
     harm.make()
     result = run_command("{arguments} --resume")
     listed = listed_frames(result.stderr)
     expect result.exit_code == if listed.is_empty() { 0 } else { 4 }
 
-    found = recording()
-    var wrong = Set<Int>()
-    for at, byte in long_fades.render(edits, layout) {
-      if found[at] != byte { wrong.add(at / (layout.channels * layout.bits / 8)) }
-    }
+    wrong = Set.of(wrong_frames(long_fades.render(edits, layout), layout.frame_size()))
 
     // Where just a low byte of a frame is in a damaged block, rounding may hide the damage.
     expect Set.of(listed).has_all(wrong)
@@ -1676,7 +1702,7 @@ const mono = "s.raw - --rate 10 --channels 1 --bits 16"
 const stereo = "s.raw - --rate 3 --channels 2 --bits 24"
 
 test "a tail is kept, and the report counts its bytes but not its time" with scenarios {
-  with_small_files([("s.raw", "aabbccdde")], () => {
+  with_files([("s.raw", "aabbccdde")], () => {
     stdout = """
       old size: 9 bytes (0:00:00.400)
       new size: 7 bytes (0:00:00.300)
@@ -1699,7 +1725,7 @@ test "a tail is kept, and the report counts its bytes but not its time" with sce
 }
 
 test "a tail is cut with the last whole frame" with scenarios {
-  with_small_files([("s.raw", "aabbccdde")], () => {
+  with_files([("s.raw", "aabbccdde")], () => {
     stdout = """
       old size: 9 bytes (0:00:00.400)
       new size: 6 bytes (0:00:00.300)
@@ -1720,7 +1746,7 @@ test "a tail is cut with the last whole frame" with scenarios {
 
 test "a tail is kept with no spill file" with scenarios {
   contents = "aaaaaabbbbbbccccccddddddeeeeeeffffffgggggghhhhh"
-  with_small_files([("s.raw", contents), ("ad.raw", "XXXXXX")], () => {
+  with_files([("s.raw", contents), ("ad.raw", "XXXXXX")], () => {
     input = "move 3f 5f to 0\ninsert ad.raw at 2f\ncut 5f 6f\n"
     stdout = """
       old size: 47 bytes (0:00:02.333)
@@ -1741,7 +1767,7 @@ test "a tail is kept with no spill file" with scenarios {
 }
 
 test "a tail makes no join, and adds nothing to its stretch" with scenarios {
-  with_small_files([("s.raw", "aabbccddeeffgghhiijjkkllmmnnoop")], () => {
+  with_files([("s.raw", "aabbccddeeffgghhiijjkkllmmnnoop")], () => {
     arguments = "{mono} --keep-tail --fade 4f --encoding signed --joins"
     stdout = """
       0:00:00.400 (4f): fade 4f, into 0:00:00.600
@@ -1762,7 +1788,7 @@ test "--keep-tail allows no position in the tail, no clip with one, and no tail 
     (mono, "aabbccdd", "insert ad.raw at 1f\n", "./ad.raw isn't a whole number of 2-byte frames"),
     (stereo, "aaaaa", "# Nothing yet.\n", too_short[..]),
   )
-  with_small_files([("s.raw", contents), ("ad.raw", "XXY")], () => {
+  with_files([("s.raw", contents), ("ad.raw", "XXY")], () => {
     expect run_command("{format} --keep-tail{option}", input: input) == refusal(message)
     expect scenarios.read_file("s.raw") == contents
   })
@@ -1780,7 +1806,7 @@ test "edits that would put audio after the tail are refused" with scenarios {
     "move 2f end to 0\ncopy 0 3f to end",
   )
   option = each("", " -n", " --joins", " --in-memory", " --fade 2f --encoding signed")
-  with_small_files([("s.raw", "aabbccdde"), ("ad.raw", "XX")], () => {
+  with_files([("s.raw", "aabbccdde"), ("ad.raw", "XX")], () => {
     expect run_command("{mono} --keep-tail{option}", input: input) == refusal(tail_not_last)
     expect scenarios.read_file("s.raw") == "aabbccdde"
   })
@@ -1799,7 +1825,7 @@ test "edits at the end are made if the last whole frame still ends the file, or 
     ("repeat 2f end 2 times", "aabbccddccdde"),
     ("cut 3f end\ninsert ad.raw at end", "aabbccXX"),
   )
-  with_small_files([("s.raw", "aabbccdde"), ("ad.raw", "XX"), ("empty.raw", "")], () => {
+  with_files([("s.raw", "aabbccdde"), ("ad.raw", "XX"), ("empty.raw", "")], () => {
     expect run_command("{mono} --keep-tail", input: input).exit_code == 0
     expect scenarios.read_file("s.raw") == expected
   })
@@ -1810,7 +1836,7 @@ test "--keep-tail changes nothing for a recording that has none" with scenarios 
 
   // One of these lists just fills its page of the spill file.
   input = "insert ad.raw at end\n{"#".repeat(each(4020..4050))}"
-  with_small_files([("s.raw", contents), ("ad.raw", "XX")], () => {
+  with_files([("s.raw", contents), ("ad.raw", "XX")], () => {
     dry_run = run_command("{mono} -n", input: input)
     expect run_command("{mono} --keep-tail", input: input)
       == CommandResult { stdout: dry_run.stdout }
@@ -1837,14 +1863,9 @@ test "any edits and fades keep the tail, cut it or are refused, as the model say
 ) with scenarios {
   set_time_limit(120s)
   edits = model.without_conflicts(sketches.first_items(6))
-  (format, frames) = if has_fades {
-    (fades.command(layout), fades.render(edits, layout))
-  } else {
-    (layout.command(), layout.noise(model.render(edits)))
-  }
-
+  (format, frames) = command_and_result(edits, layout, if has_fades { fades } else { none })
   arguments = "{format} --block {4 * block}K{memory_option(in_memory)}"
-  with_noise(edits, layout, () => {
+  with_edits(model.edit_list_text(edits), noise: layout, () => {
     joins_without_tail = run_command("{arguments} --joins")
     tail = layout.tail(tail_size)
     append(tail)
@@ -1857,44 +1878,7 @@ test "any edits and fades keep the tail, cut it or are refused, as the model say
     }
 
     expect run_command("{arguments} --keep-tail --joins") == joins_without_tail
-    dry_run = run_command("{arguments} --keep-tail -n")
-    leave_free(figure(dry_run.stdout, "extra disk space"))
-    expect run_command("{arguments} --keep-tail") == CommandResult { stdout: dry_run.stdout }
-    expect recording() == (if fate is :kept { frames + tail } else { frames }) and not has_spill()
-  })
-}
-
-test "however often a run is killed or loses power, it ends with the tail or cuts it" (
-  sketches: List<Sketch>,
-  layout: LongLayout,
-  tail_size: u16,
-  fades: Fades,
-  stops: [(Operation, Bool); 3],
-) with scenarios {
-  set_time_limit(120s)
-  first = each(Sketch.cut(8, 10), Sketch.insert(true, 3))
-  edits = model.without_conflicts([first] + sketches.first_items(3))
-  fate = model.tail_fate(edits)
-  if fate is :refused { return }
-  arguments = "{fades.command(layout)} --keep-tail"
-  with_noise(edits, layout, () => {
-    tail = layout.tail(tail_size)
-    append(tail)
-    if run_with_failures(arguments, [12, 0]) != 3 { return }
-    for (nth, loses_power) in stops {
-      if has_spill() {
-        _ = run_with_meddling("{arguments} --resume", 40 + nth / 2, sim.kill)
-      }
-
-      if loses_power { scenarios.power_loss() }
-    }
-
-    if has_spill() {
-      expect run_command("{arguments} --resume") == CommandResult {}
-    }
-
-    frames = fades.render(edits, layout)
-    expect recording() == if fate is :kept { frames + tail } else { frames }
+    check_result("{arguments} --keep-tail", if fate is :kept { frames + tail } else { frames })
   })
 }
 
@@ -1961,7 +1945,7 @@ test "damage to a parked tail is listed apart from the times, which are of whole
   (frames, tail) = (layout.noise(model.render(edits)), layout.tail(900))
   var damaged_tails = 0
   for nth in 12..25 {
-    with_noise(edits, layout, () => {
+    with_edits(model.edit_list_text(edits), noise: layout, () => {
       append(tail)
       expect run_with_failures(arguments, [nth, 0]) == 3
       damage_pages(first_other_page, 100)
@@ -1969,11 +1953,7 @@ test "damage to a parked tail is listed apart from the times, which are of whole
       found = recording()
       expect result.exit_code == if found == frames + tail { 0 } else { 4 }
 
-      var wrong = Set<Int>()
-      for at, byte in frames {
-        if found[at] != byte { wrong.add(at / (layout.channels * layout.bits / 8)) }
-      }
-
+      wrong = Set.of(wrong_frames(frames + tail, layout.frame_size()))
       is_tail_wrong = found[frames.size..] != tail
       expect Set.of(listed_frames(result.stderr)) == wrong
       expect result.stderr.count("recut: the tail, after the last whole frame\n")
@@ -2147,7 +2127,7 @@ test "whenever a second run wants a clip, it may share it, but not edit it while
     write_file("trim", "cut 0 1")
     var exit_codes = List<Int>()
     for nth in 1..1000 {
-      main_host().run_function(() => io.remove("show.spill"))
+      remove("show.spill")
       for name in ["show", "twin"] { write_file(name, original()) }
       write_file("long", clip)
       var arguments = "{command}{memory_option(course is :in_memory)}"
@@ -2198,7 +2178,7 @@ test "a half-edited clip isn't inserted" with scenarios {
 test "only a spill file beside a clip that's inserted holds up a run" with scenarios {
   junk = "not a spill file\n"
   files = [("s.raw", twenty), ("ad.raw", "VWXYZ"), ("ads/ad.raw", "VWXYZ"), ("ads/intro.raw", "PQ")]
-  with_small_files(files, () => {
+  with_files(files, () => {
     write_file("ad.raw.spill", junk)
     result = run_small("s.raw -{each("", " --dry-run", " --joins")}", "insert ad.raw at 1\n")
     expect result.exit_code == 1 and result.stdout == "" and result.stderr.contains("ad.raw.spill")
@@ -2320,7 +2300,7 @@ test "--resume goes by a clip's audio, even if there's a spill file beside it" w
 
 test "a clip's name may be too long to have a spill file" with scenarios {
   name = "a".repeat(255)
-  with_small_files([("s.raw", twenty), (name, "VWXYZ")], () => {
+  with_files([("s.raw", twenty), (name, "VWXYZ")], () => {
     expect run_small("s.raw - --in-memory", "insert {name} at 1\n") == small_result(20, 25)
   })
 }
@@ -2329,7 +2309,7 @@ const tailed = "show edits --rate 10 --channels 1 --bits 16 --keep-tail"
 
 // Edits this audio afresh, and kills the run before its nth file operation, if it has that many.
 fn kill_new_run(arguments: Str, audio: [u8], nth: Int) -> Bool {
-  main_host().run_function(() => io.remove("show.spill"))
+  remove("show.spill")
   write_file("show", audio)
   run_with_meddling(arguments, nth, sim.kill) is not none
 }
@@ -2360,7 +2340,7 @@ fn check_kept(added: [u8], expected: [u8]) {
 
 test "audio that's appended where silence was cut off isn't taken for that silence" with scenarios {
   sound = "a".repeat(9000)
-  with_small_files([("edits", "cut 0 500f")], () => {
+  with_files([("edits", "cut 0 500f")], () => {
     kill_last_at_size(concat([sound, zeros(1000)]), 9000)
     added = concat(["N".repeat(each(800, 0)), zeros(1004)])
     check_kept(added[..each(1000, 1004)], concat([sound[1000..], zeros(1000)]))
@@ -2368,14 +2348,15 @@ test "audio that's appended where silence was cut off isn't taken for that silen
 }
 
 test "silence that's appended isn't taken for a run's padding" with scenarios {
-  with_small_files([("edits", "insert ad.raw at 1f"), ("ad.raw", "XXYY")], () => {
+  with_files([("edits", "insert ad.raw at 1f"), ("ad.raw", "XXYY")], () => {
     kill_last_at_size("aabbccdde", 9)
     check_kept(zeros(3), "aaXXYYbbccdde")
   })
 }
 
-fn next_step() -> spill.Step {
-  main_host().run_function(() => Spill.of(io.open("show.spill")).progress.next_step)
+// Returns the step that this recording's spill file names.
+fn next_step(path: Path = "show") -> spill.Step {
+  main_host().run_function(() => Spill.of(io.open("{path}.spill")).progress.next_step)
 }
 
 // Audio that's much like what a run cuts off or pads with.
@@ -2454,7 +2435,7 @@ test "a sound in 2 MB of appended silence is noticed, just after as much was cut
     with scenarios {
   set_time_limit(120s)
   silence = List.filled(2_200_000, each(u8(0), u8(128)))
-  with_small_files([("edits", "cut 0 1f\ncut 4f end")], () => {
+  with_files([("edits", "cut 0 1f\ncut 4f end")], () => {
     for nth in 1..1000 {
       expect kill_new_run(tailed, concat(["aabbccdd", silence]), nth)
       if recording().size == 6 { break }
@@ -2544,7 +2525,7 @@ test "with any edits and fades, a spill file that's behind finishes exactly or i
   set_time_limit(120s)
   edits = model.without_conflicts([Sketch.cut(1, 2)] + sketches.first_items(4))
   arguments = "{fades.command(:over_a_page)} --block {4 * block}K"
-  with_noise(edits, :over_a_page, () => {
+  with_edits(model.edit_list_text(edits), noise: :over_a_page, () => {
     if run_with_failures(arguments, [nth, 0]) != 3 { return }
     soon = stops.map(((changes, seed)) => (8 + changes % 30, seed))
     check_backup(arguments, soon, fades.render(edits, :over_a_page))
