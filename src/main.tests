@@ -278,7 +278,7 @@ const recuts: List<List<Sketch>> = [
   [:cut(1, 2), :move(18, 24, 5), :cut(7, 13)],
 ]
 
-// Runs the command on a disk that fails at its nth change, and returns the exit code.
+// Runs the command on a disk that fails once, after so many changes, and returns the exit code.
 fn run_with_failure(arguments: Str, nth: Int) -> Int { run_with_failures(arguments, [nth]) }
 
 // Each number is how many changes succeed before the next failure.
@@ -446,7 +446,7 @@ test "a resumed run doesn't rely on a spill file that a power cut could remove" 
 
 test "a recording whose size has changed, or a damaged spill file, isn't resumed" with scenarios {
   with_edits(model.edit_list_text(recuts[1]), () => {
-    expect run_with_failure(command, 25) == 3
+    stop_run(command, after_first_round)
     (changed, advice) = if each(true, false) {
       (
         recording() + original(),
@@ -471,7 +471,7 @@ test "only the run that was cut short can be resumed" with scenarios {
   resume = "{command} --resume"
   with_edits(edits, () => {
     expect run_command(resume) == refusal("there's no unfinished run to resume")
-    expect run_with_failure(command, 25) == 3
+    stop_run(command, after_first_round)
     half_done = recording()
     expect run_command("{command} {each("-n", "--in-memory")}").exit_code == 3
 
@@ -508,7 +508,7 @@ test "a recording with another hard link is refused" with scenarios {
 test "a run under another hard link can't spoil an unfinished one" with scenarios {
   option = each("", "--in-memory", "--resume")
   with_edits(model.edit_list_text(recuts[1]), () => {
-    expect run_with_failure(command, 25) == 3
+    stop_run(command, after_first_round)
     half_done = recording()
     link_as("other")
     expect run_command("{command.replace("show", "other")} {option}".trim())
@@ -525,7 +525,7 @@ test "a run isn't finished with a clip that has changed, even by one bit" with s
   edits: List<Sketch> = [:move(2, 7, 17), :insert(true, 1), :insert(false, 3)]
   (name, is_at_end) = (each("short", "long"), each(false, true))
   with_edits(model.edit_list_text(edits), () => {
-    expect run_with_failure(command, 17) == 3
+    stop_run(command, Stop { gaps: [17], step: :reserve })
     half_done = recording()
     clip = audio_of(model.clip_labels(name))
     var other = copy clip
@@ -563,7 +563,7 @@ test "a backup that's put back isn't taken for the half-edited recording" with s
   // The edit starts in the second page of its first block.
   arguments = "{command} --block 8K"
   with_edits("cut 5 6", () => {
-    expect run_with_failure(arguments, 26) == 3
+    stop_run(arguments, Stop { gaps: [26], step: :park(2) })
     write_file("show", original())
     expect run_command("{arguments} --resume")
       == refusal("show has changed since the unfinished run")
@@ -573,7 +573,7 @@ test "a backup that's put back isn't taken for the half-edited recording" with s
 
 test "audio that was added after a run stopped isn't cut off as its padding" with scenarios {
   with_edits("insert long at 1", () => {
-    expect run_with_failures(command, [8, 0]) == 3
+    stop_run(command, starting_to_reserve)
     longer = original() + audio_of([50, 51])
     write_file("show", longer)
     expect run_command("{command} --resume").exit_code == 1
@@ -629,7 +629,7 @@ const resume_without_edits = "{command.replace("edits ", "")} --resume"
 
 test "a run whose edits were piped in can be finished" with scenarios {
   with_edits("", () => {
-    main_host().edit_disk(disk => { disk.failing_changes = [25] })
+    main_host().edit_disk(disk => { disk.failing_changes = after_first_round.gaps })
     expect run_command(command.replace("edits", "-"), input: "cut 0 1").exit_code == 3
     expect run_command(resume_without_edits) == CommandResult {}
     expect recording() == original()[frame_size..]
@@ -659,7 +659,7 @@ test "wherever any run stopped, it can be finished without its edit list" (
 test "if the saved edit list is damaged, the run can be finished by giving it again"
     with scenarios {
   with_edits("cut 0 1", () => {
-    expect run_with_failure(command, 25) == 3
+    stop_run(command, after_first_round)
     main_host().edit_disk(disk => { disk.files["show.spill"][8192 + 12] ^= 1 })
     expect run_command(resume_without_edits)
       == refusal("the spill file has no copy of the edits, so give EDITS")
@@ -671,7 +671,7 @@ test "if the saved edit list is damaged, the run can be finished by giving it ag
 test "a clip that's already in the recording needn't exist to finish the run" with scenarios {
   edits: List<Sketch> = [:cut(0, 9), :insert(true, 0)]
   with_edits(model.edit_list_text(edits), () => {
-    expect run_with_failure(command, 50) == 3
+    stop_run(command, Stop { gaps: [50], step: :park(4) })
     expect recording().starts_with(audio_of(model.clip_labels("long")))
     remove("long")
     expect run_command("{command} --resume") == CommandResult {}
@@ -738,7 +738,7 @@ test "a power cut doesn't take a clip that was made just before the run" with sc
   edits: List<Sketch> = [:move(2, 7, 17), :insert(true, 1)]
   with_edits(model.edit_list_text(edits), () => {
     write_unsynced("long", audio_of(model.clip_labels("long")))
-    expect run_with_failure(command, 25) == 3
+    stop_run(command, Stop { gaps: [25], step: :write(2) })
     scenarios.power_loss()
     expect run_command("{command} --resume") == CommandResult {}
     expect recording() == audio_of(model.render(edits))
@@ -776,7 +776,7 @@ test "no run starts while another program has the recording open for writing" wi
   arguments = "{command.replace("show", name)} {option}"
   with_edits("cut 0 1", () => {
     main_host().run_function(() => file_details.make_symlink("show", "link"))
-    if option == "--resume" { expect run_with_failure(command, 25) == 3 }
+    if option == "--resume" { stop_run(command, after_first_round) }
     before = recording()
     writer = main_host().run_function(() => io.open_to_write("show"))
     expect run_command(arguments.trim()) == refusal("{name} {in_use}")
@@ -814,8 +814,8 @@ fn append(audio: [u8]) { overwrite("show", recording().size, audio) }
 test "audio that's appended during a run isn't cut off" with scenarios {
   added = audio_of([50])
   with_edits("cut 10 20", () => {
-    result = run_with_meddling(command, 60, _ => append(added))
-    expect result?.exit_code == 3
+    result = meddle_at(Pause { operation: 60, step: :reserve }, command, () => append(added))
+    expect result.exit_code == 3
     expect recording()[24_000..] == added
     resize("show", 24_000)
     expect run_command(resume_without_edits) == CommandResult {}
@@ -890,7 +890,7 @@ test "whenever audio is appended, it's kept, and the message says where" with sc
       var arguments = "{command}{memory_option(course is :in_memory)}"
       if course is :resumed {
         if edits == [:cut(20, 24)] { return }  // It has no spill file.
-        expect run_with_failures(command, [8, 0]) == 3
+        stop_run(command, starting_to_reserve)
         arguments = resume_without_edits
       }
 
@@ -929,7 +929,7 @@ fn command_for(name: Str, option: Str = "") -> Text {
 
 test "a half-edited recording that's renamed isn't edited afresh" with scenarios {
   with_edits("move 0 11 to end", () => {
-    expect run_with_failure(command, 30) == 3
+    stop_run(command, parking_second_round)
     half_done = recording()
     rename("show", "take")
     expect run_command(command_for("take")).exit_code == 3
@@ -1006,7 +1006,8 @@ test "wherever a run stopped, its recording is known under any name, and no othe
 test "two half-edited recordings that swap names aren't resumed as each other" with scenarios {
   with_edits("move 0 11 to end", () => {
     write_file("twin", original())
-    expect run_with_failure(command, 20) == 3 and run_with_failure(command_for("twin"), 35) == 3
+    stop_run(command, Stop { gaps: [20], step: :write(1) })
+    stop_run(command_for("twin"), Stop { gaps: [35], step: :write(2) })
     for (from, to) in [("show", "spare"), ("twin", "show"), ("spare", "twin")] {
       rename("./{from}", "./{to}")
     }
@@ -1018,7 +1019,7 @@ test "two half-edited recordings that swap names aren't resumed as each other" w
 
 test "a spill file doesn't hold up new audio in its recording's old inode" with scenarios {
   with_edits("move 0 11 to end", () => {
-    expect run_with_failure(command, 30) == 3
+    stop_run(command, parking_second_round)
     rename("show", "take")
     overwrite("take", 0, each(original(), retake(model.render([]))))
     expect run_command(command_for("take")).exit_code == 0
@@ -1027,7 +1028,7 @@ test "a spill file doesn't hold up new audio in its recording's old inode" with 
 
 test "copies of both files, or of the spill file, don't hold up the first pair" with scenarios {
   with_edits("move 0 11 to end", () => {
-    expect run_with_failure(command, 30) == 3
+    stop_run(command, parking_second_round)
     main_host().run_function(() => {
       io.copy_file("show", "pair")
       io.copy_file("show.spill", "pair.spill")
@@ -1105,8 +1106,8 @@ test "a name that merely ends in .spill holds nothing up, unless it's the record
 
 test "a clip that's rewritten during a run doesn't go in" with scenarios {
   with_edits("cut 2 4\ninsert long at 20", () => {
-    result = run_with_meddling(command, 80, _ => overwrite("long", 0, original()[..7000]))
-    expect result?.exit_code == 3
+    result = meddle_at(before_clip_is_used, command, () => overwrite("long", 0, original()[..7000]))
+    expect result.exit_code == 3
     overwrite("long", 0, audio_of(model.clip_labels("long")))
     expect run_command(resume_without_edits) == CommandResult {}
     expect recording() == audio_of(model.render([:cut(2, 4), :insert(true, 20)]))
@@ -1173,12 +1174,11 @@ test "whenever a clip changes, the result has its first audio, or the run says t
   with_edits(model.edit_list_text(edits), () => {
     var arguments = "{command}{memory_option(course is :in_memory)}"
     if course is :resumed {
-      expect run_with_failures(command, [10, 0]) == 3
+      stop_run(command, reserving)
       arguments = resume_without_edits
     }
 
-    // The count starts once the run has opened its clips.
-    result = run_with_meddling(arguments, 50 + nth, process => {
+    result = run_with_meddling(arguments, operations_to_open + nth, process => {
       change.make()
       if course is :killed { sim.kill(process) }
     }) else return
@@ -1237,12 +1237,12 @@ test "a write to a clip is refused, then reported, and after its last use ignore
 
 test "a clip's checksum shows a write that its times don't" with scenarios {
   with_edits("cut 2 4\ninsert long at 20", () => {
-    result = run_with_meddling(command, 80, _ => {
+    result = meddle_at(before_clip_is_used, command, () => {
       ClipChange.rewritten_with_time.make()
       ClipChange.deleted.make()
     })
 
-    expect result?.exit_code == 3
+    expect result.exit_code == 3
   })
 }
 
@@ -1258,7 +1258,7 @@ fn damage_pages(first: Int, count: Int) {
 
 test "damage to parked audio is reported" with scenarios {
   with_edits("move 0 11 to end", () => {
-    expect run_with_failure(command, 30) == 3
+    stop_run(command, parking_second_round)
     damage_pages(first_other_page, 100)
     result = run_command(resume_without_edits)
     expect recording() != audio_of(model.render([:move(0, 11, 24)]))
@@ -1313,7 +1313,7 @@ test "whatever parked audio is damaged, --resume lists just the frames that are 
   expected = audio_of(model.render(edits))
   arguments = "{command} --batch {4 * batch}K"
   with_edits(model.edit_list_text(edits), () => {
-    if run_with_failure(arguments, 12 + nth % 40) != 3 { return }
+    if run_with_failure(arguments, changes_to_start + nth % 40) != 3 { return }
     harm.make()
     (first, _) =
       sim.pause_at_file_operation(kill_at, 1m, () => run_command("{arguments} --resume"), sim.kill)
@@ -1337,13 +1337,17 @@ test "a byte of parked audio that's damaged while a run is going doesn't go unre
   set_time_limit(120s)
   edits = model.without_conflicts([Sketch.move(0, 11, 24)] + sketches.first_items(3))
   with_edits(model.edit_list_text(edits), () => {
-    result = run_with_meddling("{command} --block {4 * block}K", 50 + nth / 2, _ => {
-      contents = scenarios.read_file_bytes("show.spill") else return
-      start = first_other_page * 4096
-      if contents.size == start { return }
-      at = start + Int(position) * 7919 % (contents.size - start)
-      overwrite("show.spill", at, [contents[at] ^ 1])
-    }) else return
+    result = run_with_meddling(
+      "{command} --block {4 * block}K",
+      operations_to_open + nth / 2,
+      _ => {
+        contents = scenarios.read_file_bytes("show.spill") else return
+        start = first_other_page * 4096
+        if contents.size == start { return }
+        at = start + Int(position) * 7919 % (contents.size - start)
+        overwrite("show.spill", at, [contents[at] ^ 1])
+      },
+    ) else return
 
     listed = listed_frames(result.stderr)
     expect wrong_frames(audio_of(model.render(edits))).all(frame => listed.has(frame))
@@ -1394,7 +1398,7 @@ test "the file's edges aren't joins, and nor are edits that leave frames in orde
 
 test "the joins of an unfinished run aren't listed" with scenarios {
   with_edits("cut 1 2", () => {
-    expect run_with_failure(command, 25) == 3
+    stop_run(command, after_first_round)
     expect run_command("{command} --joins").exit_code == 3
     result = run_command("{resume_without_edits} --joins")
     expect result.exit_code == 2 and result.stdout == "" and result.stderr.contains("joins")
@@ -1547,9 +1551,12 @@ fn check_kills(
   resume = "{arguments} --resume"
   with_edits(model.edit_list_text(edits), noise: layout, () => {
     if not tail.is_empty() { append(tail) }
-    if run_with_failures(arguments, [12, 0]) != 3 { return }
+    if run_with_failures(arguments, [changes_to_start, 0]) != 3 { return }
     for (nth, loses_power) in kills {
-      if has_spill() { _ = run_with_meddling(resume, 40 + nth / 2, sim.kill) }
+      if has_spill() {
+        _ = run_with_meddling(resume, operations_to_resume + nth / 2, sim.kill)
+      }
+
       if loses_power { scenarios.power_loss() }
     }
 
@@ -1596,7 +1603,7 @@ test "--resume accepts just the options that give the same fades" with scenarios
     ("", "--fade 4 --encoding signed", false),
   )
   with_edits("cut 10 11", () => {
-    expect run_with_failure("{command} {first}".trim(), 25) == 3
+    stop_run("{command} {first}".trim(), after_first_round)
     half_done = recording()
     if each(false, true) { damage_pages(2, 1) }  // The saved options.
     result = run_command("{command} --resume {second}".trim())
@@ -1616,7 +1623,7 @@ test "--resume minds the size of a faded sample, but not the order of a single b
     with scenarios {
   arguments = "show edits --rate 1 --fade 4 --encoding signed"
   with_edits("cut 10 11", () => {
-    expect run_with_failure("{arguments} --channels 1000 --bits 8", 25) == 3
+    stop_run("{arguments} --channels 1000 --bits 8", after_first_round)
     expect run_command("{arguments} --channels 500 --bits 16 --resume").exit_code == 1
     expect run_command("{arguments} --channels 1000 --bits 8 --big-endian --resume").exit_code == 0
   })
@@ -1630,7 +1637,7 @@ test "wherever a run stopped, a clip holds it up until the fades are done with i
   edits: List<Sketch> = [:cut(0, 8), :insert(true, 0)]
   (arguments, expected) = (long_fades.command(:one_page), long_fades.render(edits, :one_page))
   with_edits(model.edit_list_text(edits), noise: :one_page, () => {
-    expect run_with_failure(arguments, each(12..60)) == 3
+    expect run_with_failure(arguments, each(changes_to_start..60)) == 3
     half_done = recording()
     remove("long")
     exit_code = run_command("{arguments} --resume").exit_code
@@ -1651,7 +1658,10 @@ test "a half-faded recording is known under another name" with scenarios {
   arguments = long_fades.command(:odd)
   journey = each(Journey.all)
   with_edits(model.edit_list_text(edits), noise: :odd, () => {
-    expect run_with_failure(arguments, each(30, 45)) == 3
+    stop_run(
+      arguments,
+      each(Stop { gaps: [30], step: :write(2) }, Stop { gaps: [45], step: :park(4) }),
+    )
     path = journey.make()
     new_path: Path = "{journey.folder()}/take"
     rename(path, new_path)
@@ -1684,7 +1694,7 @@ test "whatever parked audio is damaged, the faded frames that drew on it are lis
   edits = model.without_conflicts([Sketch.move(0, 11, 24)] + sketches.first_items(3))
   arguments = "{long_fades.command(layout)} --batch {4 * batch}K"
   with_edits(model.edit_list_text(edits), noise: layout, () => {
-    if run_with_failure(arguments, 12 + nth % 40) != 3 { return }
+    if run_with_failure(arguments, changes_to_start + nth % 40) != 3 { return }
     harm.make()
     result = run_command("{arguments} --resume")
     listed = listed_frames(result.stderr)
@@ -1890,7 +1900,7 @@ test "--resume needs --keep-tail just if the recording had a tail" with scenario
   tail = if has_tail { long_tail() } else { [] }
   with_edits("cut 0 1", () => {
     append(tail)
-    expect run_with_failure("{command} --keep-tail", 25) == 3
+    stop_run("{command} --keep-tail", after_first_round)
     half_done = recording()
     if each(false, true) { damage_pages(2, 1) }  // The saved options.
     var result = run_command("{command} --resume")
@@ -1909,7 +1919,7 @@ test "a half-edited recording with a tail is known under another name" with scen
   journey = each(Journey.all)
   with_edits(model.edit_list_text(edits), () => {
     append(long_tail())
-    expect run_with_failure("{command} --keep-tail", 30) == 3
+    stop_run("{command} --keep-tail", parking_second_round)
     path = journey.make()
     new_path: Path = "{journey.folder()}/take"
     rename(path, new_path)
@@ -1925,8 +1935,8 @@ test "a stream that carries on during a run can be put back after its tail" with
   stream = audio_of([50, 51])
   with_edits("cut 10 20", () => {
     append(stream[..300])
-    result = run_with_meddling("{command} --keep-tail", 60, _ => append(stream[300..]))
-      else panic("the run is longer than that")
+    pause = Pause { operation: 60, step: :reserve }
+    result = meddle_at(pause, "{command} --keep-tail", () => append(stream[300..]))
     expect result.exit_code == 3 and number_after(result.stderr, "cut it back to ") == 24_300
     saved = copy recording()[24_300..]
     resize("show", 24_300)
@@ -1944,7 +1954,7 @@ test "damage to a parked tail is listed apart from the times, which are of whole
   arguments = "{layout.command()} --keep-tail --batch 4M"
   (frames, tail) = (layout.noise(model.render(edits)), layout.tail(900))
   var damaged_tails = 0
-  for nth in 12..25 {
+  for nth in changes_to_start..25 {
     with_edits(model.edit_list_text(edits), noise: layout, () => {
       append(tail)
       expect run_with_failures(arguments, [nth, 0]) == 3
@@ -1969,14 +1979,14 @@ fn exists(path: Path) -> Bool { main_host().run_function(() => io.exists(path)) 
 
 test "a run whose files were renamed doesn't remove the next run's spill file" with scenarios {
   with_edits("cut 0 1", () => {
-    result = run_with_meddling(command, 80, _ => {
+    result = meddle_at(Pause { operation: 80, step: :park(2) }, command, () => {
       rename("show", "first")
       rename("show.spill", "first.spill")
       write_file("show", retake(model.render([])))
-      expect run_with_failure(command, 30) == 3
+      stop_run(command, parking_second_round)
     })
 
-    expect result?.exit_code == 0 and exists("show.spill")
+    expect result.exit_code == 0 and exists("show.spill")
   })
 }
 
@@ -2039,7 +2049,7 @@ test "whenever a run's name passes to another recording, each run keeps to its o
       _ => {
         if not handover.can_be_made() { return List<Path>() }
         (first, second) = handover.make()
-        expect run_with_failure(arguments, 25) == 3
+        stop_run(arguments, after_first_round)
         [first, second]
       },
     )
@@ -2079,7 +2089,7 @@ test "a spill file is private, and its folder needn't be readable" with scenario
   with_edits("cut 0 1", () => {
     write_file("box/show", original())
     main_host().run_function(() => file_details.chmod("box", 0o300))
-    expect run_with_failure(command_for("box/show"), 25) == 3
+    stop_run(command_for("box/show"), after_first_round)
     details = main_host().run_function(() => file_details.metadata("box/show.spill", follow: false))
     expect details?.mode == 0o600
     expect run_command(command_for("box/show", "--resume")) == CommandResult {}
@@ -2097,12 +2107,12 @@ test "a run that fails to create its spill file leaves no draft of it" with scen
 test "a clip that a run is using can't be edited" with scenarios {
   with_edits("insert long at 1", () => {
     write_file("trim", "cut 0 1")
-    result = run_with_meddling(command, 80, _ => {
+    result = meddle_at(before_clip_is_used, command, () => {
       expect run_command(command.replace("show edits", "long trim"))
         == refusal("long is in use by another run")
     })
 
-    expect result?.exit_code == 0 and recording() == audio_of(model.render([:insert(true, 1)]))
+    expect result.exit_code == 0 and recording() == audio_of(model.render([:insert(true, 1)]))
   })
 }
 
@@ -2132,7 +2142,7 @@ test "whenever a second run wants a clip, it may share it, but not edit it while
       write_file("long", clip)
       var arguments = "{command}{memory_option(course is :in_memory)}"
       if course is :resumed {
-        expect run_with_failures(command, [10, 0]) == 3
+        stop_run(command, reserving)
         arguments = resume_without_edits
       }
 
@@ -2168,7 +2178,7 @@ test "whenever a second run wants a clip, it may share it, but not edit it while
 test "a half-edited clip isn't inserted" with scenarios {
   with_edits("insert long at 1", () => {
     write_file("turn", "move 5 end to 0")
-    expect run_with_failure(command.replace("show edits", "long turn"), 25) == 3
+    stop_run(command.replace("show edits", "long turn"), after_first_round)
     result = run_command(command)
     expect result.exit_code == 1 and result.stderr.contains("long.spill")
     expect recording() == original()
@@ -2290,7 +2300,7 @@ test "wherever a clip's own run has got to, the clip goes in whole or is refused
 
 test "--resume goes by a clip's audio, even if there's a spill file beside it" with scenarios {
   with_edits("insert long at 1", () => {
-    expect run_with_failure(command, 16) == 3
+    stop_run(command, Stop { gaps: [16], step: :write(1) })
     write_file("long.spill", "not a spill file")
     if each(false, true) { damage_pages(2, 1) }  // The saved checksums of the clips.
     expect run_command("{command} --resume") == CommandResult {}
@@ -2456,9 +2466,9 @@ test "a backup of the spill file isn't resumed once the run has gone further" wi
   var rng = random.new(1)
   with_edits("cut 0 1", () => {
     write_file("show", rng.bytes(1_048_000))
-    expect run_with_failure(command, 21) == 3
+    stop_run(command, Stop { gaps: [21], step: :write(1) })
     backup = spill_contents()
-    expect run_with_failure(resume_without_edits, 30) == 3
+    stop_run(resume_without_edits, Stop { gaps: [30], step: :park(3) })
     write_file("show.spill", backup)
     expect run_command(resume_without_edits) == refusal("show has changed since the unfinished run")
   })
@@ -2511,7 +2521,11 @@ test "however far a spill file is behind, it finishes exactly or is refused, eve
   with_edits(model.edit_list_text(edits), () => {
     write_file("show", with_silence(model.render([]), silence))
     expect run_with_failures(arguments, [first, 0]) == 3
-    check_backup(arguments, [(8 + 3 * second, seed)], with_silence(model.render(edits), silence))
+    check_backup(
+      arguments,
+      [(changes_to_resume + 3 * second, seed)],
+      with_silence(model.render(edits), silence),
+    )
   })
 }
 
@@ -2527,19 +2541,84 @@ test "with any edits and fades, a spill file that's behind finishes exactly or i
   arguments = "{fades.command(:over_a_page)} --block {4 * block}K"
   with_edits(model.edit_list_text(edits), noise: :over_a_page, () => {
     if run_with_failures(arguments, [nth, 0]) != 3 { return }
-    soon = stops.map(((changes, seed)) => (8 + changes % 30, seed))
+    soon = stops.map(((changes, seed)) => (changes_to_resume + changes % 30, seed))
     check_backup(arguments, soon, fades.render(edits, :over_a_page))
   })
 }
 
 test "a spill file from before the cut doesn't take appended audio for the old end" with scenarios {
   with_edits("cut 4 20", () => {
-    if run_with_failure(command, each(12..30)) != 3 { return }
+    if run_with_failure(command, each(changes_to_start..30)) != 3 { return }
     backup = backup_without_samples()
     expect run_command(resume_without_edits) == CommandResult {}
     append(zeros(16_000))
     write_file("show.spill", backup)
     result = run_command(resume_without_edits)
     expect result.exit_code == 1 and result.stderr.contains("changed")
+  })
+}
+
+// After this many changes, even a run with two clips has its spill file, and none has parked a
+// block.
+const changes_to_start = 12
+
+// A resumed run makes fewer changes than this before it takes its first step.
+const changes_to_resume = 8
+
+// By this operation, a run has opened its clips.
+const operations_to_open = 50
+
+// Until about this operation, a resumed run is only checking its files.
+const operations_to_resume = 40
+
+// The disk fails after each of these `gaps`, which leaves a spill file that names this step.
+data Stop { gaps: List<Int>, step: spill.Step }
+
+// These two are for a run with a clip. Without the second failure, it would be called off.
+const starting_to_reserve = Stop { gaps: [8, 0], step: :reserve }
+const reserving = Stop { gaps: [10, 0], step: :reserve }
+
+// These two are for a run with no clip, whose first two rounds both park.
+const after_first_round = Stop { gaps: [25], step: :park(2) }
+const parking_second_round = Stop { gaps: [30], step: :park(2) }
+
+// Leaves a run unfinished. The recording has to be its first argument.
+fn stop_run(arguments: Str, stop: Stop) {
+  expect run_with_failures(arguments, stop.gaps) == 3
+  path = system.any_path(arguments.cut(' ').0)
+  expect next_step(main_host().run_function(() => file_details.resolve_link(path))) == stop.step
+}
+
+// Just before this file operation, the spill file names this step.
+data Pause { operation: Int, step: spill.Step }
+
+// This is for a run with one clip.
+const before_clip_is_used = Pause { operation: 80, step: :reserve }
+
+fn meddle_at(pause: Pause, arguments: Str, meddle: concurrent fn()) -> CommandResult {
+  result = run_with_meddling(arguments, pause.operation, _ => {
+    expect next_step() == pause.step
+    meddle()
+  })
+
+  result else panic("the run ended before the pause")
+}
+
+// Each clip puts every step off by two changes and 22 operations, and growth by a few more. A round
+// that parks nothing goes straight to :write.
+test "the changes and the operations that each step of a plain cut takes" with scenarios {
+  (step, changes, operations) = each(
+    (spill.Step.reserve, [5, 9], [42, 53]),
+    (spill.Step.park(1), [10, 17], [54, 64]),
+    (spill.Step.write(1), [18, 23], [65, 74]),
+    (spill.Step.park(2), [24, 31], [75, 85]),
+    (spill.Step.write(2), [32, 37], [86, 95]),
+    (spill.Step.park(3), [38, 45], [96, 106]),
+  )
+  first_or_last = each(0, 1)
+  with_edits("cut 0 1", () => {
+    _ = meddle_at(Pause { operation: operations[first_or_last], step }, command, () => {})
+    write_file("show", original())
+    stop_run(command, Stop { gaps: [changes[first_or_last], 0], step })
   })
 }
