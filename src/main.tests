@@ -3,58 +3,30 @@ import random
 import sim
 import server/scenarios { CommandResult, check_concurrent, main_host, run_command, write_file }
 import ./model { Sketch }
-
-// A frame has 1,000 bytes and lasts a second, so the model's recording fills nearly six blocks.
-const frame_size = 1000
-const command = "show edits --rate 1 --channels 500 --bits 16"
-
-// No two frames, and no two nearby bytes of one, are alike.
-fn audio_of(labels: [Int]) -> List<u8> {
-  labels.flat_map(label => List.filled_by(frame_size, i => u8.wrap(label + i * 7 + i / 256)))
+import ./scenes/support/files {
+  append, damage_pages, exists, first_other_page, has_spill, leave_free, next_step, overwrite,
+  point, recording, remove, rename, resize, with_edits, zeros,
 }
-
-fn original() -> List<u8> { audio_of(List.filled_by(model.length, frame => frame)) }
-
-fn recording() -> List<u8> {
-  scenarios.read_file_bytes("show") else panic("the recording is gone")
+import ./scenes/support/formats {
+  Fades, Layout, LongLayout, Pages, audio_of, command, command_and_result, command_for, frame_size,
+  long_fades, long_tail, memory_option, original, recuts, resume_without_edits, retake,
+  with_silence,
 }
-
-fn has_spill() -> Bool { scenarios.read_file_bytes("show.spill") is not none }
-
-// Returns the number on a line of the report.
-fn figure(report: Str, label: Str) -> Int {
-  line =
-    report.lines().first_where(line => line.starts_with("{label}: ")) else panic("no such line")
-  line[label.size + 2..].cut(' ').0.to_int() else panic("no number")
+import ./scenes/support/moments {
+  Change, Course, Operation, Pause, Stop, after_first_round, before_clip_is_used, changes_to_resume,
+  changes_to_start, meddle_at, operations_to_open, operations_to_resume, parking_second_round,
+  reserving, run_with_failure, run_with_failures, run_with_meddling, starting_to_reserve, stop_run,
 }
-
-fn leave_free(size: Int) {
-  main_host().edit_disk(disk => { disk.free_bytes = size })
+import ./scenes/support/results {
+  check_edits, check_result, figure, number_after, refusal, run_small, small_result, twenty,
 }
 
 // Plays a scene on a machine that has the program and these files.
-fn with_files(files: [(Str, Str)], scene: fn()) {
+pub fn with_files(files: [(Str, Str)], scene: fn()) {
   scenarios.run(main, autostart: false, () => {
     for (name, contents) in files { write_file(name, contents) }
     scene()
   })
-}
-
-// Plays a scene with this list in "edits", the model's recording in "show", and its two clips.
-// Their audio is from `audio_of`, unless a layout is given for noise.
-fn with_edits(edits: Str, noise: Layout? = none, scene: fn()) {
-  with_files([("edits", edits)], () => {
-    for name in ["show", "short", "long"] {
-      labels = if name == "show" { model.render([]) } else { model.clip_labels(name) }
-      write_file(name, if noise is some(layout) { layout.noise(labels) } else { audio_of(labels) })
-    }
-
-    scene()
-  })
-}
-
-fn refusal(message: Str) -> CommandResult {
-  CommandResult { exit_code: 1, stderr: "recut: {message}\n" }
 }
 
 test "the report, worked by hand" with scenarios {
@@ -168,62 +140,6 @@ test "any edits give what the model renders, in the space that the dry run said"
   })
 }
 
-// Frames that are smaller than a block, the same size and larger, and that mostly don't divide it.
-table Layout  | channels: Int | bits: Int {
-  one_byte    | 1             | 8
-  odd         | 333           | 24
-  one_page    | 1024          | 32
-  over_a_page | 4097          | 8
-  three_pages | 1537          | 64
-  huge        | 33_333        | 24
-}
-
-type Pages = Int where 1 <= it <= 5
-
-fn Layout.frame_size(self) -> Int { @channels * @bits / 8 }
-
-// Unlike `audio_of`, this has no period, so a byte that's misplaced by any distance shows.
-fn Layout.noise(self, labels: [Int]) -> List<u8> {
-  var noise = List<u8>()
-  for label in labels {
-    var rng = random.new(label)
-    noise.extend(rng.bytes(@frame_size()))
-  }
-
-  noise
-}
-
-fn Layout.command(self) -> Text { "show edits --rate 1 --channels {@channels} --bits {@bits}" }
-
-// Expects this result, on a disk that has just the space that the dry run said.
-fn check_result(arguments: Str, expected: [u8]) {
-  before = recording()
-  dry_run = run_command("{arguments} -n")
-  expect recording() == before
-  leave_free(figure(dry_run.stdout, "extra disk space"))
-  expect run_command(arguments) == CommandResult { stdout: dry_run.stdout }
-  expect recording() == expected and not has_spill()
-}
-
-// Returns the command for these edits, and the model's result.
-fn command_and_result(edits: [Sketch], layout: Layout, fades: Fades?) -> (Text, List<u8>) {
-  chosen = fades else return (layout.command(), layout.noise(model.render(edits)))
-  (chosen.command(layout), chosen.render(edits, layout))
-}
-
-fn check_edits(edits: [Sketch], layout: Layout, options: Str, fades: Fades? = none) {
-  (arguments, expected) = command_and_result(edits, layout, fades)
-  with_edits(
-    model.edit_list_text(edits),
-    noise: layout,
-    () => check_result("{arguments} {options}", expected),
-  )
-}
-
-fn memory_option(in_memory: Bool) -> Str {
-  if in_memory { " --in-memory" } else { "" }
-}
-
 test "any edits give what the model renders, for any size of frame, block and batch" (
   sketches: List<Sketch>,
   layout: Layout,
@@ -270,23 +186,6 @@ test "two runs at once act as if one ran after the other" with scenarios {
   with_edits("move 0 5 to 20\ninsert short at 9", () => {
     check_concurrent(command, each(command, "{command} -n"), busy: ["in use"])
   })
-}
-
-// Between them, these swap, slide, grow and shrink the recording.
-const recuts: List<List<Sketch>> = [
-  [:move(0, 9, 20), :insert(true, 13), :cut(21, 22)],
-  [:cut(1, 2), :move(18, 24, 5), :cut(7, 13)],
-]
-
-// Runs the command on a disk that fails once, after so many changes, and returns the exit code.
-fn run_with_failure(arguments: Str, nth: Int) -> Int { run_with_failures(arguments, [nth]) }
-
-// Each number is how many changes succeed before the next failure.
-fn run_with_failures(arguments: Str, gaps: [Int]) -> Int {
-  main_host().edit_disk(disk => { disk.failing_changes = copy gaps })
-  exit_code = run_command(arguments).exit_code
-  main_host().edit_disk(disk => { disk.failing_changes = [] })
-  exit_code
 }
 
 test "whatever fails, even while resuming, the edit is undone or can be finished" with scenarios {
@@ -346,8 +245,6 @@ test "a run that has made its edits and removed its spill file isn't unfinished"
     expect recording() == original()[frame_size..] and not has_spill()
   })
 }
-
-type Change = Int where 0 <= it < 130
 
 test "any edits can be finished after failures and power cuts, in the space that was reported" (
   sketches: List<Sketch>,
@@ -583,16 +480,6 @@ test "audio that was added after a run stopped isn't cut off as its padding" wit
 
 type StandIn = backup | earlier_copy | another_take | longer_take
 
-// The frames from one point to the other are all alike, as in a silence.
-fn with_silence(labels: [Int], silence: [model.Point; 2]) -> List<u8> {
-  audio_of(labels.map(label => if silence[0] <= label < silence[1] { 77 } else { label }))
-}
-
-// The recording's frames all differ from the original's, and the clips' don't.
-fn retake(labels: [Int]) -> List<u8> {
-  audio_of(labels.map(label => if label < model.length { label + 30 } else { label }))
-}
-
 test "whatever has taken the recording's place, resuming edits it rightly or leaves it alone" (
   sketches: List<Sketch>,
   silence: [model.Point; 2],
@@ -624,8 +511,6 @@ test "whatever has taken the recording's place, resuming edits it rightly or lea
     expect (exit_code, recording()) == if exit_code == 0 { (0, expected) } else { (1, stand_in) }
   })
 }
-
-const resume_without_edits = "{command.replace("edits ", "")} --resume"
 
 test "a run whose edits were piped in can be finished" with scenarios {
   with_edits("", () => {
@@ -789,28 +674,6 @@ test "no run starts while another program has the recording open for writing" wi
   })
 }
 
-// Runs the command, and calls `meddle` just before its nth file operation, with the number that
-// `sim.kill` takes. Returns none if the run had fewer.
-fn run_with_meddling(arguments: Str, nth: Int, meddle: concurrent fn(Int)) -> CommandResult? {
-  (result, meddled) = sim.pause_at_file_operation(nth, 1m, () => run_command(arguments), meddle)
-  if meddled is none { none } else { result }
-}
-
-// Unlike `write_file`, these two change the file that a run has open.
-fn overwrite(path: Path, at: Int, contents: [u8]) {
-  main_host().run_function(() => {
-    file = io.open_to_write(path, create: false)
-    file.write_at(at, contents)
-    file.sync()
-  })
-}
-
-fn resize(path: Path, size: Int) {
-  main_host().run_function(() => io.open_to_write(path, create: false).resize(size))
-}
-
-fn append(audio: [u8]) { overwrite("show", recording().size, audio) }
-
 test "audio that's appended during a run isn't cut off" with scenarios {
   added = audio_of([50])
   with_edits("cut 10 20", () => {
@@ -821,11 +684,6 @@ test "audio that's appended during a run isn't cut off" with scenarios {
     expect run_command(resume_without_edits) == CommandResult {}
     expect recording() == audio_of(model.render([:cut(10, 20)]))
   })
-}
-
-fn number_after(text: Str, words: Str) -> Int {
-  rest = text.cut_text(words).1 else panic("the message doesn't say")
-  rest[..rest.skip(0, ascii_set("0123456789"))].to_int() else panic("no number")
 }
 
 // Whether the recording has just the added audio from `start` on, and then any of the edit's
@@ -861,8 +719,6 @@ fn check_advice_on_growth(result: CommandResult, added: [u8], expected: [u8]) {
     expect audio == if message.contains("wasn't edited") { original() } else { copy expected }
   }
 }
-
-type Course = straight | in_memory | killed | resumed
 
 // Each has the bytes to append, which for a cut restore the old size, and how often the file is
 // truncated.
@@ -917,14 +773,6 @@ test "whenever audio is appended, it's kept, and the message says where" with sc
 
     expect losses == if course is :killed { 0 } else { truncations }
   })
-}
-
-fn remove(path: Path) { main_host().run_function(() => io.remove(path)) }
-
-fn rename(from: Path, to: Path) { main_host().run_function(() => file_details.move(from, to)) }
-
-fn command_for(name: Str, option: Str = "") -> Text {
-  "{command.replace("show", name)} {option}".trim()
 }
 
 test "a half-edited recording that's renamed isn't edited afresh" with scenarios {
@@ -1043,30 +891,6 @@ test "copies of both files, or of the spill file, don't hold up the first pair" 
   })
 }
 
-// Runs a list from standard input, at ten bytes a second.
-fn run_small(arguments: Str, edits: Str) -> CommandResult {
-  run_command("{arguments} --rate 10 --channels 1 --bits 8", input: edits)
-}
-
-// The result of an edit in one block, which is written only if there's a clip.
-fn small_result(old_size: Int, new_size: Int) -> CommandResult {
-  blocks = if new_size > old_size { 1 } else { 0 }
-  stdout = """
-    old size: {old_size} bytes (0:00:0{old_size / 10}.{old_size % 10}00)
-    new size: {new_size} bytes (0:00:0{new_size / 10}.{new_size % 10}00)
-    block size: 4096 bytes
-    blocks written: {blocks} of 1
-    rounds: {blocks}
-    blocks parked: {blocks} (at most {blocks} at once)
-    read: {blocks * 25} bytes
-    written: {blocks * 30} bytes
-    extra disk space: {blocks * 4096} bytes
-    memory for parking: {blocks * 4096} bytes
-
-    """
-  CommandResult { stdout }
-}
-
 test "a name that merely ends in .spill holds nothing up, unless it's the recording's own"
     with scenarios {
   scenarios.run(main, autostart: false, () => {
@@ -1158,8 +982,6 @@ fn without_clip(take audio: List<u8>, edits: [Sketch]) -> List<u8> {
   audio
 }
 
-type Operation = Int where 1 <= it <= 200
-
 test "whenever a clip changes, the result has its first audio, or the run says that it hasn't" (
   sketches: List<Sketch>,
   place: model.Point,
@@ -1244,16 +1066,6 @@ test "a clip's checksum shows a write that its times don't" with scenarios {
 
     expect result.exit_code == 3
   })
-}
-
-// The records of progress and a short edit list come before this.
-const first_other_page = 3
-
-// Changes every byte in these pages of the spill file, as far as it goes.
-fn damage_pages(first: Int, count: Int) {
-  contents = scenarios.read_file_bytes("show.spill") else return
-  start = min(first * 4096, contents.size)
-  overwrite("show.spill", start, contents[start..].first_items(count * 4096).map(byte => byte +% 1))
 }
 
 test "damage to parked audio is reported" with scenarios {
@@ -1383,8 +1195,6 @@ test "wherever a run stopped, one damaged table of checksums raises no false ala
   })
 }
 
-const twenty = "0123456789abcdefghij"
-
 test "the file's edges aren't joins, and nor are edits that leave frames in order" with scenarios {
   edits =
     "cut 0 0.2\ncut 0.5 0.8\ncut 0.7 1\nmove 1.2 1.4 to 1.4\ninsert empty.raw at 1.6\ncut 1.9 end\n"
@@ -1481,41 +1291,6 @@ test "a mistake in the options for fading exits with 2" with scenarios {
     expect result.exit_code == 2 and result.stdout == "" and result.stderr.lines()[0].contains(word)
     expect scenarios.read_file("s.raw") == twenty
   })
-}
-
-type FadeFrames = Int where 0 <= it <= model.length
-
-// The options for fading. Only some layouts can be floats, and the others are then signed.
-data Fades { frames: FadeFrames, encoding: model.Encoding, is_big_endian: Bool }
-
-fn Fades.encoding_for(self, layout: Layout) -> model.Encoding {
-  if @encoding is :float and layout.bits != 32 { :signed } else { @encoding }
-}
-
-fn Fades.command(self, layout: Layout) -> Text {
-  order = if @is_big_endian { " --big-endian" } else { "" }
-  "{layout.command()} --fade {@frames}f --encoding {@encoding_for(layout).name}{order}"
-}
-
-fn Fades.render(self, edits: [Sketch], layout: Layout) -> List<u8> {
-  model.render_faded(edits, @frames).flat_map(frame => match frame {
-    :plain(label) => layout.noise([label])
-    :faded(outgoing, incoming, k, n) => {
-      (first, second) = (@turned(layout.noise([outgoing])), @turned(layout.noise([incoming])))
-      var blended = List<u8>()
-      for at in 0..first.size by layout.bits / 8 {
-        end = at + layout.bits / 8
-        blended += model.fade_sample(first[at..end], second[at..end], k, n, @encoding_for(layout))
-      }
-
-      @turned(blended)
-    }
-  })
-}
-
-// Takes a frame's samples to the model's byte order, or back.
-fn Fades.turned(self, frame: [u8]) -> List<u8> {
-  if @is_big_endian { copy frame } else { frame.reversed() }
 }
 
 test "any fades give what the model renders, in the space that the dry run said" (
@@ -1628,8 +1403,6 @@ test "--resume minds the size of a faded sample, but not the order of a single b
     expect run_command("{arguments} --channels 1000 --bits 8 --big-endian --resume").exit_code == 0
   })
 }
-
-const long_fades = Fades { frames: 6, encoding: :signed, is_big_endian: true }
 
 // The last block that needs the clip has none of its frames, and only the fade out of it.
 test "wherever a run stopped, a clip holds it up until the fades are done with it" with scenarios {
@@ -1854,14 +1627,6 @@ test "--keep-tail changes nothing for a recording that has none" with scenarios 
   })
 }
 
-// Returns a tail for this layout, whose frames have to be longer than a byte.
-fn Layout.tail(self, size: u16) -> List<u8> {
-  frame = @noise([300])
-  copy frame[..1 + Int(size) % (frame.size - 1)]
-}
-
-type LongLayout = Layout where it is not :one_byte
-
 test "any edits and fades keep the tail, cut it or are refused, as the model says" (
   sketches: List<Sketch>,
   layout: LongLayout,
@@ -1891,9 +1656,6 @@ test "any edits and fades keep the tail, cut it or are refused, as the model say
     check_result("{arguments} --keep-tail", if fate is :kept { frames + tail } else { frames })
   })
 }
-
-// This reaches from the recording's sixth block into its seventh.
-fn long_tail() -> List<u8> { copy audio_of([50])[..999] }
 
 test "--resume needs --keep-tail just if the recording had a tail" with scenarios {
   has_tail = each(false, true)
@@ -1975,8 +1737,6 @@ test "damage to a parked tail is listed apart from the times, which are of whole
   expect damaged_tails > 0
 }
 
-fn exists(path: Path) -> Bool { main_host().run_function(() => io.exists(path)) }
-
 test "a run whose files were renamed doesn't remove the next run's spill file" with scenarios {
   with_edits("cut 0 1", () => {
     result = meddle_at(Pause { operation: 80, step: :park(2) }, command, () => {
@@ -1996,13 +1756,6 @@ table Handover   | given: Str {
   folder_renamed | "one/show"
   folder_link    | "current/show"
   file_link      | "latest"
-}
-
-fn point(link: Path, target: Path) {
-  main_host().run_function(() => {
-    io.remove(link)
-    file_details.make_symlink(target, link)
-  })
 }
 
 // Gives the name of one/show to two/show, and returns where they both are then.
@@ -2335,8 +2088,6 @@ fn kill_last_at_size(audio: [u8], size: Int) {
   expect kill_new_run(tailed, audio, last)
 }
 
-fn zeros(size: Int) -> List<u8> { List.filled(size, u8(0)) }
-
 // Appends to a stopped run's recording, and follows the advice of the refusal.
 fn check_kept(added: [u8], expected: [u8]) {
   before = recording()
@@ -2362,11 +2113,6 @@ test "silence that's appended isn't taken for a run's padding" with scenarios {
     kill_last_at_size("aabbccdde", 9)
     check_kept(zeros(3), "aaXXYYbbccdde")
   })
-}
-
-// Returns the step that this recording's spill file names.
-fn next_step(path: Path = "show") -> spill.Step {
-  main_host().run_function(() => Spill.of(io.open("{path}.spill")).progress.next_step)
 }
 
 // Audio that's much like what a run cuts off or pads with.
@@ -2555,70 +2301,5 @@ test "a spill file from before the cut doesn't take appended audio for the old e
     write_file("show.spill", backup)
     result = run_command(resume_without_edits)
     expect result.exit_code == 1 and result.stderr.contains("changed")
-  })
-}
-
-// After this many changes, even a run with two clips has its spill file, and none has parked a
-// block.
-const changes_to_start = 12
-
-// A resumed run makes fewer changes than this before it takes its first step.
-const changes_to_resume = 8
-
-// By this operation, a run has opened its clips.
-const operations_to_open = 50
-
-// Until about this operation, a resumed run is only checking its files.
-const operations_to_resume = 40
-
-// The disk fails after each of these `gaps`, which leaves a spill file that names this step.
-data Stop { gaps: List<Int>, step: spill.Step }
-
-// These two are for a run with a clip. Without the second failure, it would be called off.
-const starting_to_reserve = Stop { gaps: [8, 0], step: :reserve }
-const reserving = Stop { gaps: [10, 0], step: :reserve }
-
-// These two are for a run with no clip, whose first two rounds both park.
-const after_first_round = Stop { gaps: [25], step: :park(2) }
-const parking_second_round = Stop { gaps: [30], step: :park(2) }
-
-// Leaves a run unfinished. The recording has to be its first argument.
-fn stop_run(arguments: Str, stop: Stop) {
-  expect run_with_failures(arguments, stop.gaps) == 3
-  path = system.any_path(arguments.cut(' ').0)
-  expect next_step(main_host().run_function(() => file_details.resolve_link(path))) == stop.step
-}
-
-// Just before this file operation, the spill file names this step.
-data Pause { operation: Int, step: spill.Step }
-
-// This is for a run with one clip.
-const before_clip_is_used = Pause { operation: 80, step: :reserve }
-
-fn meddle_at(pause: Pause, arguments: Str, meddle: concurrent fn()) -> CommandResult {
-  result = run_with_meddling(arguments, pause.operation, _ => {
-    expect next_step() == pause.step
-    meddle()
-  })
-
-  result else panic("the run ended before the pause")
-}
-
-// Each clip puts every step off by two changes and 22 operations, and growth by a few more. A round
-// that parks nothing goes straight to :write.
-test "the changes and the operations that each step of a plain cut takes" with scenarios {
-  (step, changes, operations) = each(
-    (spill.Step.reserve, [5, 9], [42, 53]),
-    (spill.Step.park(1), [10, 17], [54, 64]),
-    (spill.Step.write(1), [18, 23], [65, 74]),
-    (spill.Step.park(2), [24, 31], [75, 85]),
-    (spill.Step.write(2), [32, 37], [86, 95]),
-    (spill.Step.park(3), [38, 45], [96, 106]),
-  )
-  first_or_last = each(0, 1)
-  with_edits("cut 0 1", () => {
-    _ = meddle_at(Pause { operation: operations[first_or_last], step }, command, () => {})
-    write_file("show", original())
-    stop_run(command, Stop { gaps: [changes[first_or_last], 0], step })
   })
 }
