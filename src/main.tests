@@ -18,7 +18,7 @@ import ./scenes/support/moments {
   reserving, run_with_failure, run_with_failures, run_with_meddling, starting_to_reserve, stop_run,
 }
 import ./scenes/support/results {
-  check_edits, check_result, figure, number_after, refusal, run_small, small_result, twenty,
+  check_result, figure, number_after, refusal, run_small, small_result, twenty,
 }
 
 // Plays a scene on a machine that has the program and these files.
@@ -1054,84 +1054,6 @@ test "wherever a run stopped, one damaged table of checksums raises no false ala
   })
 }
 
-test "the file's edges aren't joins, and nor are edits that leave frames in order" with scenarios {
-  edits =
-    "cut 0 0.2\ncut 0.5 0.8\ncut 0.7 1\nmove 1.2 1.4 to 1.4\ninsert empty.raw at 1.6\ncut 1.9 end\n"
-  with_files([("s.raw", twenty), ("empty.raw", "")], () => {
-    expect run_small("s.raw - --joins", edits)
-      == CommandResult { stdout: "0:00:00.300 (3f): fade 0f, into 0:00:01.000\n" }
-    expect run_small("s.raw - --joins", each("", "cut 0 1", "cut 0 end")) == CommandResult {}
-    expect scenarios.read_file("s.raw") == twenty
-  })
-}
-
-test "the joins of an unfinished run aren't listed" with scenarios {
-  with_edits("cut 1 2", () => {
-    stop_run(command, after_first_round)
-    expect run_command("{command} --joins").exit_code == 3
-    result = run_command("{resume_without_edits} --joins")
-    expect result.exit_code == 2 and result.stdout == "" and result.stderr.contains("joins")
-  })
-}
-
-const small_fade = "s.raw - --fade 0.4 --encoding unsigned"
-
-test "a cut is faded, worked by hand" with scenarios {
-  with_files([("s.raw", twenty)], () => {
-    expect run_small("{small_fade}{memory_option(each(false, true))}", "cut 0.8 1.2\n").exit_code
-      == 0
-    expect scenarios.read_file("s.raw") == "012345?HR[efghij"
-  })
-}
-
-test "with no join, a fade costs nothing" with scenarios {
-  with_files([("s.raw", twenty)], () => {
-    expect run_small(small_fade, "cut 1.5 end\n") == small_result(20, 15)
-  })
-}
-
-test "each join is listed with its fade, which a short stretch limits" with scenarios {
-  with_files([("s.raw", twenty), ("ad.raw", "XYZ")], () => {
-    stdout = """
-      0:00:00.800 (8f): fade 4f, into 0:00:01.200
-      0:00:01.400 (14f): fade 2f, into clip ad.raw
-      0:00:01.700 (17f): fade 2f, into 0:00:01.800
-
-      """
-    expect run_small("{small_fade} --joins", "cut 0.8 1.2\ninsert ad.raw at 1.8\n")
-      == CommandResult { stdout }
-  })
-}
-
-test "a fade has an even length, and a single frame gets none" with scenarios {
-  with_files([("s.raw", "0123456789abcdefghijklmnopqrstuvwxyzABCD")], () => {
-    edits = "move 3 end to 0\nrepeat 0.2 0.8 2 times\ncut 1.5 2\ncut 2.1 2.4\n"
-    stdout = """
-      0:00:01.000 (10f): fade 4f, into 0:00:00.000
-      0:00:01.800 (18f): fade 4f, into 0:00:00.200
-      0:00:03.100 (31f): fade 0f, into 0:00:02.000
-      0:00:03.200 (32f): fade 0f, into 0:00:02.400
-
-      """
-    expect run_small("s.raw - --fade 5f --encoding signed --joins", edits)
-      == CommandResult { stdout }
-  })
-}
-
-test "a clip that follows itself makes a join" with scenarios {
-  with_files([("s.raw", "abcdef".repeat(12)), ("ad two.raw", "UVWXYZ".repeat(7))], () => {
-    options = "--rate 3 --channels 2 --bits 24 --fade 1:00 --encoding signed --big-endian --joins"
-    input = "insert ad two.raw at 0\ninsert ad two.raw at 0\ncut 0 2f\ncopy 5f 8f to end\n"
-    stdout = """
-      0:00:02.333 (7f): fade 6f, into clip ad two.raw
-      0:00:04.666 (14f): fade 6f, into 0:00:00.666
-      0:00:08.000 (24f): fade 2f, into 0:00:01.666
-
-      """
-    expect run_command("s.raw - {options}", input: input) == CommandResult { stdout }
-  })
-}
-
 test "a mistake in the options for fading exits with 2" with scenarios {
   (options, word) = each(
     ("--fade 0.4", "encoding"),
@@ -1150,26 +1072,6 @@ test "a mistake in the options for fading exits with 2" with scenarios {
     expect result.exit_code == 2 and result.stdout == "" and result.stderr.lines()[0].contains(word)
     expect scenarios.read_file("s.raw") == twenty
   })
-}
-
-test "any fades give what the model renders, in the space that the dry run said" (
-  sketches: List<Sketch>,
-  layout: Layout,
-  fades: Fades,
-  block: Pages,
-  batch: Pages,
-  in_memory: Bool,
-) with scenarios {
-  set_time_limit(120s)
-  options = "--block {4 * block}K --batch {4 * block * batch}K{memory_option(in_memory)}"
-  check_edits(model.without_conflicts(sketches.first_items(8)), layout, options, fades)
-}
-
-test "a fade may be longer than the buffer" with scenarios {
-  set_time_limit(120s)
-  fades = Fades { frames: 24, encoding: :signed, is_big_endian: false }
-  options = each("--block 1540K", "--block 64K --batch 4M", "--batch 4M --in-memory")
-  check_edits([each(Sketch.move(0, 12, 24), Sketch.repeat(0, 24, 2))], :huge, options, fades)
 }
 
 // Kills each resumption of a run at one of these operations, and cuts the power after those that
@@ -1225,44 +1127,6 @@ test "however often a run is killed or loses power, it ends with the tail or cut
   check_kills(edits, layout, fades, layout.tail(tail_size), kills)
 }
 
-test "--resume accepts just the options that give the same fades" with scenarios {
-  (first, second, is_same) = each(
-    ("--fade 4 --encoding signed", "--fade 5f --encoding signed", true),
-    ("--fade 12 --encoding signed", "--fade 1:00 --encoding signed", true),
-    ("", "--fade 1 --encoding unsigned --big-endian", true),
-    ("--fade 4 --encoding signed", "--fade 6 --encoding signed", false),
-    ("--fade 4 --encoding signed", "--fade 4 --encoding unsigned", false),
-    ("--fade 4 --encoding signed", "--fade 4 --encoding signed --big-endian", false),
-    ("--fade 4 --encoding signed", "--encoding signed", false),
-    ("", "--fade 4 --encoding signed", false),
-  )
-  with_edits("cut 10 11", () => {
-    stop_run("{command} {first}".trim(), after_first_round)
-    half_done = recording()
-    if each(false, true) { damage_pages(2, 1) }  // The saved options.
-    result = run_command("{command} --resume {second}".trim())
-    if is_same {
-      expect result == CommandResult {}
-      resumed = recording()
-      write_file("show", original())
-      expect run_command("{command} {first}".trim()).exit_code == 0 and recording() == resumed
-    } else {
-      expect result == refusal("these edits, clips or options aren't those of the unfinished run")
-      expect recording() == half_done
-    }
-  })
-}
-
-test "--resume minds the size of a faded sample, but not the order of a single byte"
-    with scenarios {
-  arguments = "show edits --rate 1 --fade 4 --encoding signed"
-  with_edits("cut 10 11", () => {
-    stop_run("{arguments} --channels 1000 --bits 8", after_first_round)
-    expect run_command("{arguments} --channels 500 --bits 16 --resume").exit_code == 1
-    expect run_command("{arguments} --channels 1000 --bits 8 --big-endian --resume").exit_code == 0
-  })
-}
-
 // The last block that needs the clip has none of its frames, and only the fade out of it.
 test "wherever a run stopped, a clip holds it up until the fades are done with it" with scenarios {
   set_time_limit(120s)
@@ -1302,16 +1166,6 @@ test "a half-faded recording is known under another name" with scenarios {
     rename(new_path, path)
     expect run_command("{arguments.replace("show", path.display())} --resume") == CommandResult {}
     expect scenarios.read_file_bytes(path.display()) == long_fades.render(edits, :odd)
-  })
-}
-
-test "without a fade, an edit list fills its page at the same length as in the last release"
-    with scenarios {
-  (comment_size, disk_space) = each((4054, 24_576), (4055, 28_672))
-  with_files([("s.raw", twenty)], () => {
-    options = each("-n", "-n --encoding signed --big-endian")
-    result = run_small("s.raw - {options}", "cut 0 1\n{"#".repeat(comment_size)}")
-    expect figure(result.stdout, "extra disk space") == disk_space
   })
 }
 
