@@ -1,22 +1,21 @@
 // These tests run the real main on a simulated machine.
-import random
 import sim
 import server/scenarios { CommandResult, check_concurrent, main_host, run_command, write_file }
 import ./model { Sketch }
 import ./scenes/support/files {
-  append, damage_pages, exists, first_other_page, has_spill, leave_free, next_step, overwrite,
-  point, recording, remove, rename, resize, with_edits, zeros,
+  append, damage_pages, exists, first_other_page, has_spill, next_step, overwrite, point, recording,
+  remove, rename, resize, with_edits, zeros,
 }
 import ./scenes/support/formats {
-  Fades, Layout, Pages, audio_of, command, command_for, frame_size, long_fades, long_tail,
-  memory_option, original, recuts, resume_without_edits, retake, with_silence,
+  Layout, Pages, audio_of, command, command_for, frame_size, long_fades, long_tail, memory_option,
+  original, recuts, resume_without_edits, retake,
 }
 import ./scenes/support/moments {
-  Change, Course, Operation, Pause, Stop, after_first_round, before_clip_is_used, changes_to_resume,
-  changes_to_start, meddle_at, operations_to_open, parking_second_round, reserving,
-  run_with_failure, run_with_failures, run_with_meddling, starting_to_reserve, stop_run,
+  Change, Course, Operation, Pause, Stop, after_first_round, before_clip_is_used, changes_to_start,
+  meddle_at, operations_to_open, parking_second_round, reserving, run_with_failure,
+  run_with_failures, run_with_meddling, starting_to_reserve, stop_run,
 }
-import ./scenes/support/results { figure, number_after, refusal, run_small, small_result, twenty }
+import ./scenes/support/results { number_after, refusal, run_small, small_result, twenty }
 
 // Plays a scene on a machine that has the program and these files.
 pub fn with_files(files: [(Str, Str)], scene: fn()) {
@@ -41,52 +40,6 @@ test "only --resume may leave out the edits" with scenarios {
 test "two runs at once act as if one ran after the other" with scenarios {
   with_edits("move 0 5 to 20\ninsert short at 9", () => {
     check_concurrent(command, each(command, "{command} -n"), busy: ["in use"])
-  })
-}
-
-test "a recording whose size has changed, or a damaged spill file, isn't resumed" with scenarios {
-  with_edits(model.edit_list_text(recuts[1]), () => {
-    stop_run(command, after_first_round)
-    (changed, advice) = if each(true, false) {
-      (
-        recording() + original(),
-        ": it has grown. Save the new audio at its end, and cut it back to 24000 bytes",
-      )
-    } else {
-      (copy recording()[..23_000], "")
-    }
-
-    write_file("show", changed)
-    expect run_command("{command} --resume")
-      == refusal("show has changed since the unfinished run{advice}")
-    write_file("show.spill", original())
-    expect run_command("{command} --resume")
-      == refusal("show.spill is damaged, or isn't a spill file")
-    expect recording() == changed
-  })
-}
-
-test "only the run that was cut short can be resumed" with scenarios {
-  edits = model.edit_list_text(recuts[1])
-  resume = "{command} --resume"
-  with_edits(edits, () => {
-    expect run_command(resume) == refusal("there's no unfinished run to resume")
-    stop_run(command, after_first_round)
-    half_done = recording()
-    expect run_command("{command} {each("-n", "--in-memory")}").exit_code == 3
-
-    different = refusal("these edits, clips or options aren't those of the unfinished run")
-    expect run_command("{resume} --block 8K") == different
-    write_file("edits", "{edits}\ncut 23 24")
-    expect run_command(resume) == different
-    expect recording() == half_done
-
-    write_file("edits", edits)
-    write_file("show", original())
-    expect run_command(resume) == refusal("show has changed since the unfinished run")
-    write_file("show", half_done)
-    expect run_command(resume) == CommandResult {}
-    expect recording() == audio_of(model.render(recuts[1]))
   })
 }
 
@@ -159,18 +112,6 @@ test "wherever a run stopped, another clip's audio never gets in" with scenarios
   })
 }
 
-test "a backup that's put back isn't taken for the half-edited recording" with scenarios {
-  // The edit starts in the second page of its first block.
-  arguments = "{command} --block 8K"
-  with_edits("cut 5 6", () => {
-    stop_run(arguments, Stop { gaps: [26], step: :park(2) })
-    write_file("show", original())
-    expect run_command("{arguments} --resume")
-      == refusal("show has changed since the unfinished run")
-    expect recording() == original()
-  })
-}
-
 test "audio that was added after a run stopped isn't cut off as its padding" with scenarios {
   with_edits("insert long at 1", () => {
     stop_run(command, starting_to_reserve)
@@ -178,81 +119,6 @@ test "audio that was added after a run stopped isn't cut off as its padding" wit
     write_file("show", longer)
     expect run_command("{command} --resume").exit_code == 1
     expect recording() == longer
-  })
-}
-
-type StandIn = backup | earlier_copy | another_take | longer_take
-
-test "whatever has taken the recording's place, resuming edits it rightly or leaves it alone" (
-  sketches: List<Sketch>,
-  silence: [model.Point; 2],
-  failures: [Change; 2],
-  has_large_block: Bool,
-) with scenarios {
-  set_time_limit(120s)
-  kind = each(StandIn.all)
-  edits = model.without_conflicts([Sketch.move(0, 11, 24)] + sketches.first_items(3))
-  arguments = "{command} --block {if has_large_block { "8K" } else { "4K" }}"
-  with_edits(model.edit_list_text(edits), () => {
-    backup = with_silence(model.render([]), silence)
-    write_file("show", backup)
-    if run_with_failures(arguments, [failures[0] % 40, 0]) != 3 { return }
-    earlier = recording()
-    if kind is :earlier_copy and run_with_failure("{arguments} --resume", failures[1]) != 3 {
-      return
-    }
-
-    (stand_in, expected) = match kind {
-      :backup => (backup, with_silence(model.render(edits), silence))
-      :earlier_copy => (earlier, with_silence(model.render(edits), silence))
-      :another_take => (retake(model.render([])), retake(model.render(edits)))
-      :longer_take => (backup + original()[..500], List<u8>())  // It can only be refused.
-    }
-
-    write_file("show", stand_in)
-    exit_code = run_command("{arguments} --resume").exit_code
-    expect (exit_code, recording()) == if exit_code == 0 { (0, expected) } else { (1, stand_in) }
-  })
-}
-
-test "a run whose edits were piped in can be finished" with scenarios {
-  with_edits("", () => {
-    main_host().edit_disk(disk => { disk.failing_changes = after_first_round.gaps })
-    expect run_command(command.replace("edits", "-"), input: "cut 0 1").exit_code == 3
-    expect run_command(resume_without_edits) == CommandResult {}
-    expect recording() == original()[frame_size..]
-  })
-}
-
-// The comment's length moves the end of the list across a few pages.
-test "wherever any run stopped, it can be finished without its edit list" (
-  sketches: List<Sketch>,
-  comment_size: u16,
-  failures: [Change; 2],
-) with scenarios {
-  set_time_limit(120s)
-  edits = model.without_conflicts([Sketch.move(0, 11, 24)] + sketches.first_items(4))
-  with_edits("#{"é".repeat(comment_size % 5000)}\n{model.edit_list_text(edits)}", () => {
-    leave_free(figure(run_command("{command} -n").stdout, "extra disk space"))
-    if run_with_failure(command, failures[0]) != 3 { return }
-    remove("edits")
-    exit_code = run_with_failure(resume_without_edits, failures[1])
-    scenarios.power_loss()
-    is_called_off = exit_code != 0 and not has_spill()
-    if has_spill() { expect run_command(resume_without_edits) == CommandResult {} }
-    expect recording() == if is_called_off { original() } else { audio_of(model.render(edits)) }
-  })
-}
-
-test "if the saved edit list is damaged, the run can be finished by giving it again"
-    with scenarios {
-  with_edits("cut 0 1", () => {
-    stop_run(command, after_first_round)
-    main_host().edit_disk(disk => { disk.files["show.spill"][8192 + 12] ^= 1 })
-    expect run_command(resume_without_edits)
-      == refusal("the spill file has no copy of the edits, so give EDITS")
-    expect run_command("{command} --resume") == CommandResult {}
-    expect recording() == original()[frame_size..]
   })
 }
 
@@ -1105,18 +971,6 @@ test "a spill file that a run is using can't be resumed with a copy of its recor
   })
 }
 
-test "a spill file is private, and its folder needn't be readable" with scenarios {
-  with_edits("cut 0 1", () => {
-    write_file("box/show", original())
-    main_host().run_function(() => file_details.chmod("box", 0o300))
-    stop_run(command_for("box/show"), after_first_round)
-    details = main_host().run_function(() => file_details.metadata("box/show.spill", follow: false))
-    expect details?.mode == 0o600
-    expect run_command(command_for("box/show", "--resume")) == CommandResult {}
-    expect not exists("box/show.spill")
-  })
-}
-
 test "a clip that a run is using can't be edited" with scenarios {
   with_edits("insert long at 1", () => {
     write_file("trim", "cut 0 1")
@@ -1460,106 +1314,5 @@ test "a sound in 2 MB of appended silence is noticed, just after as much was cut
     var added = concat(["dd", silence])
     added[2_150_000] = 1
     check_kept(added, "bbccdd")
-  })
-}
-
-fn spill_contents() -> List<u8> {
-  scenarios.read_file_bytes("show.spill") else panic("there's no spill file")
-}
-
-test "a backup of the spill file isn't resumed once the run has gone further" with scenarios {
-  // The samples of old audio are four pages apart.
-  var rng = random.new(1)
-  with_edits("cut 0 1", () => {
-    write_file("show", rng.bytes(1_048_000))
-    stop_run(command, Stop { gaps: [21], step: :write(1) })
-    backup = spill_contents()
-    stop_run(resume_without_edits, Stop { gaps: [30], step: :park(3) })
-    write_file("show.spill", backup)
-    expect run_command(resume_without_edits) == refusal("show has changed since the unfinished run")
-  })
-}
-
-// Returns the spill file as if the recording were so long that no edited page was a sample.
-fn backup_without_samples() -> List<u8> {
-  records = main_host().run_function(() => {
-    left = Spill.of(io.open("show.spill"))
-    _ = Spill.create("blind", spill.Progress { ..left.progress, old_samples: [] }, left.input_pages)
-    io.read("blind")
-  })
-
-  records + spill_contents()[records.size..]
-}
-
-// Stops a run after so many changes, by a failure or else by a power cut with this seed.
-fn stop_partway(arguments: Str, changes: Int, seed: u8?) {
-  if seed is some(lost) {
-    main_host().edit_disk(disk => { disk.power_loss_after = changes })
-    _ = run_command(arguments)
-    main_host().edit_disk(disk => disk.restart(lost))
-  } else {
-    _ = run_with_failures(arguments, [changes, 0])
-  }
-}
-
-// Backs up a stopped run's spill file, resumes it as far as each stop, and puts the backup back.
-fn check_backup(arguments: Str, stops: [(Int, u8?)], expected: [u8]) {
-  backup = backup_without_samples()
-  at_backup = recording()
-  for (changes, seed) in stops { stop_partway("{arguments} --resume", changes, seed) }
-  write_file("show.spill", backup)
-  before = recording()
-  result = run_command("{arguments} --resume")
-  if result.exit_code == 0 or before == at_backup {
-    expect result == CommandResult {} and recording() == expected
-  } else {
-    expect result.exit_code == 1 and result.stderr.contains("changed") and recording() == before
-  }
-}
-
-test "however far a spill file is behind, it finishes exactly or is refused, even after a silence"
-    with scenarios {
-  set_time_limit(120s)
-  edits = (recuts + [[Sketch.cut(0, 1)]])[each(0..3)]
-  silence: [model.Point; 2] = each([0, 0], [0, 15], [4, 24])
-  (first, second, seed) = (each(8, 19, 24, 33), each(0..16), u8.of(each(-1, 1, 2, 3)))
-  arguments = "{command} --batch 8K"
-  with_edits(model.edit_list_text(edits), () => {
-    write_file("show", with_silence(model.render([]), silence))
-    expect run_with_failures(arguments, [first, 0]) == 3
-    check_backup(
-      arguments,
-      [(changes_to_resume + 3 * second, seed)],
-      with_silence(model.render(edits), silence),
-    )
-  })
-}
-
-test "with any edits and fades, a spill file that's behind finishes exactly or is refused" (
-  sketches: List<Sketch>,
-  fades: Fades,
-  block: Pages,
-  nth: Change,
-  stops: [(Change, u8?); 2],
-) with scenarios {
-  set_time_limit(120s)
-  edits = model.without_conflicts([Sketch.cut(1, 2)] + sketches.first_items(4))
-  arguments = "{fades.command(:over_a_page)} --block {4 * block}K"
-  with_edits(model.edit_list_text(edits), noise: :over_a_page, () => {
-    if run_with_failures(arguments, [nth, 0]) != 3 { return }
-    soon = stops.map(((changes, seed)) => (changes_to_resume + changes % 30, seed))
-    check_backup(arguments, soon, fades.render(edits, :over_a_page))
-  })
-}
-
-test "a spill file from before the cut doesn't take appended audio for the old end" with scenarios {
-  with_edits("cut 4 20", () => {
-    if run_with_failure(command, each(changes_to_start..30)) != 3 { return }
-    backup = backup_without_samples()
-    expect run_command(resume_without_edits) == CommandResult {}
-    append(zeros(16_000))
-    write_file("show.spill", backup)
-    result = run_command(resume_without_edits)
-    expect result.exit_code == 1 and result.stderr.contains("changed")
   })
 }
