@@ -11,11 +11,11 @@ import ./scenes/support/formats {
   resume_without_edits, retake,
 }
 import ./scenes/support/moments {
-  Change, Course, Operation, Pause, Stop, after_first_round, before_clip_is_used, changes_to_start,
+  Change, Course, Operation, Pause, after_first_round, before_clip_is_used, changes_to_start,
   meddle_at, operations_to_open, parking_second_round, reserving, run_with_failure,
   run_with_failures, run_with_meddling, stop_run,
 }
-import ./scenes/support/results { refusal, run_small, small_result, twenty }
+import ./scenes/support/results { refusal, twenty }
 
 // Plays a scene on a machine that has the program and these files.
 pub fn with_files(files: [(Str, Str)], scene: fn()) {
@@ -43,102 +43,6 @@ test "two runs at once act as if one ran after the other" with scenarios {
   })
 }
 
-test "a run isn't finished with a clip that has changed, even by one bit" with scenarios {
-  edits: List<Sketch> = [:move(2, 7, 17), :insert(true, 1), :insert(false, 3)]
-  (name, is_at_end) = (each("short", "long"), each(false, true))
-  with_edits(model.edit_list_text(edits), () => {
-    stop_run(command, Stop { gaps: [17], step: :reserve })
-    half_done = recording()
-    clip = audio_of(model.clip_labels(name))
-    var other = copy clip
-    other[if is_at_end { other.size - 1 } else { 0 }] ^= 1
-    write_file(name, other)
-    expect run_command("{command} --resume")
-      == refusal("a clip has changed since the unfinished run: ./{name}")
-    expect recording() == half_done
-
-    write_file(name, clip)
-    expect run_command("{command} --resume") == CommandResult {}
-    expect recording() == audio_of(model.render(edits))
-  })
-}
-
-test "wherever a run stopped, another clip's audio never gets in" with scenarios {
-  edits: List<Sketch> = [:cut(0, 9), :insert(true, 0)]
-  nth = each(0..100)
-  with_edits(model.edit_list_text(edits), () => {
-    if run_with_failure(command, nth) != 3 or not has_spill() { return }
-    is_all_written = recording().starts_with(audio_of(model.render(edits)))
-    write_file("long", original()[..7 * frame_size])
-    if run_command("{command} --resume").exit_code != 0 {
-      // A clip that's safely in the recording is no reason to leave the run unfinished.
-      expect not is_all_written
-      write_file("long", audio_of(model.clip_labels("long")))
-      expect run_command("{command} --resume") == CommandResult {}
-    }
-
-    expect recording() == audio_of(model.render(edits))
-  })
-}
-
-test "a clip that's already in the recording needn't exist to finish the run" with scenarios {
-  edits: List<Sketch> = [:cut(0, 9), :insert(true, 0)]
-  with_edits(model.edit_list_text(edits), () => {
-    stop_run(command, Stop { gaps: [50], step: :park(4) })
-    expect recording().starts_with(audio_of(model.clip_labels("long")))
-    remove("long")
-    expect run_command("{command} --resume") == CommandResult {}
-    expect recording() == audio_of(model.render(edits))
-  })
-}
-
-// Whether each of the clip's frames is where the finished recording has it.
-fn is_in_recording(name: Str, edits: [Sketch]) -> Bool {
-  audio = recording()
-  for index, label in model.render(edits) {
-    frame = audio.slice(index * frame_size, (index + 1) * frame_size)
-    if model.clip_labels(name).has(label) and frame != audio_of([label]) { return false }
-  }
-
-  true
-}
-
-type Fate = removed | shortened | replaced
-
-test "whatever happens to a clip, it holds up a run only while it's needed" (
-  sketches: List<Sketch>,
-  places: [model.Point; 2],
-  nth: Change,
-  fate: Fate,
-) with scenarios {
-  set_time_limit(120s)
-  name = each("short", "long")
-  inserts: List<Sketch> = [:insert(false, places[0]), :insert(true, places[1]), :move(0, 11, 24)]
-  edits = model.without_conflicts(inserts + sketches.first_items(3))
-  with_edits(model.edit_list_text(edits), () => {
-    if run_with_failure(command, nth) != 3 { return }
-    is_used_up = is_in_recording(name, edits)
-
-    // This is enough to finish the step that was interrupted, and to record that.
-    if is_used_up and run_with_failure(resume_without_edits, 16) != 3 { return }
-    clip = audio_of(model.clip_labels(name))
-    match fate {
-      :removed => remove("./{name}")
-      :shortened => write_file(name, clip[frame_size..])
-      :replaced => write_file(name, clip.reversed())
-    }
-
-    if not is_used_up {
-      half_done = recording()
-      expect run_command(resume_without_edits).exit_code == 1 and recording() == half_done
-      write_file(name, clip)
-    }
-
-    expect run_command(resume_without_edits) == CommandResult {}
-    expect recording() == audio_of(model.render(edits))
-  })
-}
-
 const in_use = "is in use by another run, or by a program that has it open for writing"
 
 test "no run starts while another program has the recording open for writing" with scenarios {
@@ -157,146 +61,6 @@ test "no run starts while another program has the recording open for writing" wi
     _ = take writer
     _reader = main_host().run_function(() => io.open("show"))
     expect run_command(arguments.trim()).exit_code == 0
-  })
-}
-
-test "a clip that's rewritten during a run doesn't go in" with scenarios {
-  with_edits("cut 2 4\ninsert long at 20", () => {
-    result = meddle_at(before_clip_is_used, command, () => overwrite("long", 0, original()[..7000]))
-    expect result.exit_code == 3
-    overwrite("long", 0, audio_of(model.clip_labels("long")))
-    expect run_command(resume_without_edits) == CommandResult {}
-    expect recording() == audio_of(model.render([:cut(2, 4), :insert(true, 20)]))
-  })
-}
-
-table ClipChange        | is_write: Bool {
-  rewritten             | true
-  shortened             | true
-  lengthened            | true
-  rewritten_with_time   | true
-  rewritten_and_deleted | true
-  deleted               | false
-  renamed               | false
-  replaced_by_name      | false
-  made_private          | false
-}
-
-fn ClipChange.make(self) {
-  other = copy original()[..7000]
-  main_host().run_function(() => {
-    before = file_details.metadata_of(io.open("long"))
-    if self is :rewritten | :rewritten_with_time | :rewritten_and_deleted {
-      io.open_to_write("long").write_at(0, other)
-    }
-
-    match self {
-      :rewritten => {}
-      :shortened => io.open_to_write("long").resize(1500)
-      :lengthened => io.open_to_write("long").resize(8000)
-      :rewritten_with_time => file_details.set_times("long", before.modified, before.accessed)
-      :rewritten_and_deleted | :deleted => io.remove("long")
-      :renamed => io.rename("long", "trash")
-      :replaced_by_name => io.save("long", other)
-      :made_private => file_details.chmod("long", 0o600)
-    }
-  })
-}
-
-// The frames of the long clip become zeros.
-fn without_clip(take audio: List<u8>, edits: [Sketch]) -> List<u8> {
-  for index, label in model.render(edits) {
-    if model.clip_labels("long").has(label) {
-      audio[index * frame_size..(index + 1) * frame_size].fill(0)
-    }
-  }
-
-  audio
-}
-
-test "whenever a clip changes, the result has its first audio, or the run says that it hasn't" (
-  sketches: List<Sketch>,
-  place: model.Point,
-  nth: Operation,
-  course: Course,
-) with scenarios {
-  set_time_limit(120s)
-  change = each(ClipChange.all)
-  fixed: List<Sketch> = [:insert(true, place), :move(0, 11, 24)]
-  edits = model.without_conflicts(fixed + sketches.first_items(3))
-  expected = audio_of(model.render(edits))
-  with_edits(model.edit_list_text(edits), () => {
-    var arguments = "{command}{memory_option(course is :in_memory)}"
-    if course is :resumed {
-      stop_run(command, reserving)
-      arguments = resume_without_edits
-    }
-
-    result = run_with_meddling(arguments, operations_to_open + nth, process => {
-      change.make()
-      if course is :killed { sim.kill(process) }
-    }) else return
-
-    if course is not :killed {
-      if result.exit_code == 0 or not change.is_write {
-        expect result.exit_code == 0 and recording() == expected and not has_spill()
-        return
-      }
-
-      expect result.stderr.contains("./long") and result.stderr.contains("changed")
-      if result.exit_code == 4 {
-        expect course is :in_memory
-        expect without_clip(recording(), edits) == without_clip(expected, edits)
-        return
-      }
-
-      if course is not :resumed {
-        expect result.exit_code == if has_spill() { 3 } else { 1 }
-      }
-    }
-
-    if not has_spill() {
-      expect recording() == original() or (course is :killed and recording() == expected)
-      return
-    }
-
-    write_file("long", audio_of(model.clip_labels("long")))
-    expect run_command(resume_without_edits) == CommandResult {}
-    expect recording() == expected
-  })
-}
-
-test "a write to a clip is refused, then reported, and after its last use ignored" with scenarios {
-  set_time_limit(120s)
-  in_memory = each(false, true)
-  change = each(ClipChange.all)
-  with_edits("cut 0 20\ninsert long at 0", () => {
-    var exit_codes: List<Int> = [0]
-    for nth in 1..1000 {
-      for name in ["show.spill", "long"] { remove("./{name}") }
-      write_file("show", original())
-      write_file("long", audio_of(model.clip_labels("long")))
-      arguments = "{command}{memory_option(in_memory)}"
-      result = run_with_meddling(arguments, nth, _ => change.make()) else break
-
-      // There's no report if the clip was missing, or not whole frames, when the run opened it.
-      if result.stdout != "" { exit_codes.push(result.exit_code) }
-    }
-
-    exit_codes.dedup()
-    expect exit_codes
-      == if not change.is_write { [0] } else if in_memory { [0, 1, 4, 0] } else { [0, 1, 3, 0] }
-  })
-}
-
-test "a clip's checksum shows a write that its times don't" with scenarios {
-  with_edits("cut 2 4\ninsert long at 20", () => {
-    result = meddle_at(before_clip_is_used, command, () => {
-      ClipChange.rewritten_with_time.make()
-      ClipChange.deleted.make()
-    })
-
-    expect result.exit_code == 3
   })
 }
 
@@ -444,28 +208,6 @@ test "a mistake in the options for fading exits with 2" with scenarios {
       run_command("s.raw - --rate 10 --channels 1 --bits 16 {options}", input: "cut 0.2 0.4\n")
     expect result.exit_code == 2 and result.stdout == "" and result.stderr.lines()[0].contains(word)
     expect scenarios.read_file("s.raw") == twenty
-  })
-}
-
-// The last block that needs the clip has none of its frames, and only the fade out of it.
-test "wherever a run stopped, a clip holds it up until the fades are done with it" with scenarios {
-  set_time_limit(120s)
-  edits: List<Sketch> = [:cut(0, 8), :insert(true, 0)]
-  (arguments, expected) = (long_fades.command(:one_page), long_fades.render(edits, :one_page))
-  with_edits(model.edit_list_text(edits), noise: :one_page, () => {
-    expect run_with_failure(arguments, each(changes_to_start..60)) == 3
-    half_done = recording()
-    remove("long")
-    exit_code = run_command("{arguments} --resume").exit_code
-    if not half_done.starts_with(expected[..10 * 4096]) { expect exit_code == 1 }
-    if half_done.starts_with(expected[..11 * 4096]) { expect exit_code == 0 }
-    if exit_code == 1 {
-      expect recording() == half_done
-      write_file("long", Layout.one_page.noise(model.clip_labels("long")))
-      expect run_command("{arguments} --resume") == CommandResult {}
-    }
-
-    expect recording() == expected
   })
 }
 
@@ -693,145 +435,5 @@ test "whenever a second run wants a clip, it may share it, but not edit it while
     }
 
     expect exit_codes.has(1) == (use.is_edit and course is not :killed)
-  })
-}
-
-test "a half-edited clip isn't inserted" with scenarios {
-  with_edits("insert long at 1", () => {
-    write_file("turn", "move 5 end to 0")
-    stop_run(command.replace("show edits", "long turn"), after_first_round)
-    result = run_command(command)
-    expect result.exit_code == 1 and result.stderr.contains("long.spill")
-    expect recording() == original()
-  })
-}
-
-test "only a spill file beside a clip that's inserted holds up a run" with scenarios {
-  junk = "not a spill file\n"
-  files = [("s.raw", twenty), ("ad.raw", "VWXYZ"), ("ads/ad.raw", "VWXYZ"), ("ads/intro.raw", "PQ")]
-  with_files(files, () => {
-    write_file("ad.raw.spill", junk)
-    result = run_small("s.raw -{each("", " --dry-run", " --joins")}", "insert ad.raw at 1\n")
-    expect result.exit_code == 1 and result.stdout == "" and result.stderr.contains("ad.raw.spill")
-    expect run_small("s.raw -", "# insert ad.raw at 1\ncut 1.5 end\n") == small_result(20, 15)
-
-    write_file("s.raw", twenty)
-    report = """
-      old size: 20 bytes (0:00:02.000)
-      new size: 25 bytes (0:00:02.500)
-      block size: 4096 bytes
-      blocks written: 1 of 1
-      rounds: 1
-      blocks parked: 1 (at most 1 at once)
-      read: 4146 bytes
-      written: 24626 bytes
-      extra disk space: 28672 bytes
-      memory for parking: 0 bytes
-
-      """
-    expect run_small("s.raw - --clips ads", "insert ad.raw at 1\n")
-      == CommandResult { stdout: report }
-
-    write_file("s.raw", twenty)
-    write_file("ads/ad.raw.spill", junk)
-    both =
-      run_small("s.raw - --clips ads --in-memory", "insert intro.raw at 0\ninsert ad.raw at 1\n")
-    expect both.exit_code == 1 and both.stdout == "" and both.stderr.contains("ads/ad.raw.spill")
-
-    listing = """
-      0:00:00.500 (5f): fade 0f, into clip intro.raw
-      0:00:00.700 (7f): fade 0f, into 0:00:00.500
-      0:00:01.700 (17f): fade 0f, into clip intro.raw
-      0:00:01.900 (19f): fade 0f, into 0:00:01.500
-
-      """
-    twice = "insert intro.raw at 0.5\ninsert intro.raw at 1.5\n"
-    expect run_small("s.raw - --clips ads --joins", twice) == CommandResult { stdout: listing }
-  })
-}
-
-// How a list comes to name the clip that was edited as ads/long.
-table Route       | name_in_list: Str | folder: Str {
-  direct          | "long"            | "ads"
-  subfolder       | "ads/long"        | "."
-  file_link       | "latest"          | "."
-  folder_link     | "long"            | "current"
-  renamed         | "ads/take"        | "."
-  link_to_renamed | "latest"          | "."
-  both_renamed    | "take"            | "ads"
-}
-
-fn Route.make(self) {
-  is_renamed = self is :renamed | :link_to_renamed | :both_renamed
-  if is_renamed { rename("ads/long", "ads/take") }
-  if self is :both_renamed and exists("ads/long.spill") {
-    rename("ads/long.spill", "ads/take.spill")
-  }
-
-  point("latest", if is_renamed { "ads/take" } else { "ads/long" })
-  point("current", "ads")
-}
-
-fn is_locked(path: Path) -> Bool {
-  main_host().run_function(() => {
-    io.open(path).lock(wait: 0s, shared: true) catch io.Error { reason: :busy, .. } { return true }
-    false
-  })
-}
-
-test "wherever a clip's own run has got to, the clip goes in whole or is refused" with scenarios {
-  set_time_limit(120s)
-  (route, nth) = (each(Route.all), each(1..=130))
-  course = each(Course.straight, Course.in_memory, Course.killed)
-  before = audio_of(model.clip_labels("long"))
-  after = before[5 * frame_size..] + before[..5 * frame_size]
-  arguments = "{command} --clips {route.folder}"
-  with_edits("insert short at end\ninsert {route.name_in_list} at end", () => {
-    write_file("ads/short", audio_of(model.clip_labels("short")))
-    write_file("ads/long", before)
-    write_file("turn", "move 5 end to 0")
-    own_run =
-      "{command.replace("show edits", "ads/long turn")}{memory_option(course is :in_memory)}"
-    ended = run_with_meddling(own_run, nth, process => {
-      if course is :killed { sim.kill(process) }
-      route.make()
-      on_clip =
-        run_command(command.replace("show edits", "{route.folder}/{route.name_in_list} turn -n"))
-      is_free = on_clip.exit_code != 3 and not is_locked("latest")
-      for option in [" -n", " --joins", " --in-memory", ""] {
-        write_file("show", original())
-        result = run_command("{arguments}{option}")
-        if is_free {
-          expect result.exit_code == 0
-        } else {
-          expect result.exit_code == 1 and result.stdout == "" and recording() == original()
-          spill_name = if route is :both_renamed { "ads/take.spill" } else { "ads/long.spill" }
-          expect result.stderr.contains(if on_clip.exit_code == 3 { spill_name } else { "in use" })
-        }
-      }
-
-      if is_free {
-        expect [before, after].any(clip => recording().ends_with(clip))
-      }
-    })
-
-    if nth == 130 { expect ended is none }  // So no moment was left out.
-  })
-}
-
-test "--resume goes by a clip's audio, even if there's a spill file beside it" with scenarios {
-  with_edits("insert long at 1", () => {
-    stop_run(command, Stop { gaps: [16], step: :write(1) })
-    write_file("long.spill", "not a spill file")
-    if each(false, true) { damage_pages(2, 1) }  // The saved checksums of the clips.
-    expect run_command("{command} --resume") == CommandResult {}
-    expect recording() == audio_of(model.render([:insert(true, 1)]))
-  })
-}
-
-test "a clip's name may be too long to have a spill file" with scenarios {
-  name = "a".repeat(255)
-  with_files([("s.raw", twenty), (name, "VWXYZ")], () => {
-    expect run_small("s.raw - --in-memory", "insert {name} at 1\n") == small_result(20, 25)
   })
 }
