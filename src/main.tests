@@ -1,4 +1,5 @@
-// These tests run the real main on a simulated machine.
+// A *scene* runs the real main on a simulated machine. Those here are about the options. scenes/
+// has a file for each other subject, and scenes/support/ has the helpers that they share.
 import server/scenarios { run_command, write_file }
 import ./scenes/support/files { with_edits }
 import ./scenes/support/formats { command }

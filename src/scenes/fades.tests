@@ -2,7 +2,7 @@
 import server/scenarios { CommandResult, run_command, write_file }
 import /src/main { with_files }
 import /src/model { Sketch }
-import ./support/files { damage_pages, recording, with_edits }
+import ./support/files { damage_pages, inputs_page, recording, with_edits }
 import ./support/formats {
   Fades, Layout, Pages, command, memory_option, original, resume_without_edits,
 }
@@ -131,7 +131,7 @@ test "--resume accepts just the options that give the same fades" with scenarios
   with_edits("cut 10 11", () => {
     stop_run("{command} {first}".trim(), after_first_round)
     half_done = recording()
-    if each(false, true) { damage_pages(2, 1) }  // The saved options.
+    if each(false, true) { damage_pages(inputs_page, 1) }
     result = run_command("{command} --resume {second}".trim())
     if is_same {
       expect result == CommandResult {}

@@ -4,7 +4,7 @@ import sim
 import server/scenarios { CommandResult, main_host, run_command, write_file }
 import /src/main { with_files }
 import /src/model
-import ./support/files { damage_pages, exists, point, recording, rename, with_edits }
+import ./support/files { damage_pages, exists, inputs_page, point, recording, rename, with_edits }
 import ./support/formats { audio_of, command, frame_size, memory_option, original }
 import ./support/moments { Course, Stop, after_first_round, run_with_meddling, stop_run }
 import ./support/results { run_small, small_result, twenty }
@@ -136,7 +136,7 @@ test "--resume goes by a clip's audio, even if there's a spill file beside it" w
   with_edits("insert long at 1", () => {
     stop_run(command, Stop { gaps: [16], step: :write(1) })
     write_file("long.spill", "not a spill file")
-    if each(false, true) { damage_pages(2, 1) }  // The saved checksums of the clips.
+    if each(false, true) { damage_pages(inputs_page, 1) }
     expect run_command("{command} --resume") == CommandResult {}
     expect recording() == audio_of(model.render([:insert(true, 1)]))
   })

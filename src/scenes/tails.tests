@@ -2,7 +2,7 @@
 import server/scenarios { CommandResult, run_command }
 import /src/main { with_files }
 import /src/model { Sketch }
-import ./support/files { append, damage_pages, has_spill, recording, with_edits }
+import ./support/files { append, damage_pages, has_spill, inputs_page, recording, with_edits }
 import ./support/formats {
   Fades, LongLayout, Pages, command, command_and_result, frame_size, long_tail, memory_option,
   original,
@@ -194,7 +194,7 @@ test "--resume needs --keep-tail just if the recording had a tail" with scenario
     append(tail)
     stop_run("{command} --keep-tail", after_first_round)
     half_done = recording()
-    if each(false, true) { damage_pages(2, 1) }  // The saved options.
+    if each(false, true) { damage_pages(inputs_page, 1) }
     var result = run_command("{command} --resume")
     if has_tail {
       expect result == refusal("show isn't a whole number of 1000-byte frames")

@@ -65,7 +65,9 @@ pub fn append(audio: [u8]) { overwrite("show", recording().size, audio) }
 
 pub fn zeros(size: Int) -> List<u8> { List.filled(size, u8(0)) }
 
-// The records of progress and a short edit list come before this.
+// After its two records, a spill file has the edit list, the options and the clips' checksums. With
+// a short list, those take one page.
+pub const inputs_page = 2
 pub const first_other_page = 3
 
 // Changes every byte in these pages of the spill file, as far as it goes.

@@ -11,8 +11,8 @@ import /src/spill
 import ./files { next_step, with_edits }
 import ./formats { command, original }
 
+// Generated moments.
 pub type Change = Int where 0 <= it < 130
-
 pub type Operation = Int where 1 <= it <= 200
 
 // After this many changes, even a run with two clips has its spill file, and none has parked a
@@ -28,6 +28,8 @@ pub const operations_to_open = 50
 // Until about this operation, a resumed run is only checking its files.
 pub const operations_to_resume = 40
 
+// The run that's meddled with. One that's :killed dies at that moment, and one that's :resumed had
+// stopped while reserving.
 pub type Course = straight | in_memory | killed | resumed
 
 // Runs the command on a disk that fails once, after so many changes, and returns the exit code.
