@@ -1,5 +1,6 @@
 // Edits that are made, and the report and the space that go with them.
 import server/scenarios { CommandResult, run_command }
+import /src/main { with_files }
 import /src/model { Sketch }
 import ./support/files { has_spill, leave_free, recording, with_edits }
 import ./support/formats { Layout, Pages, audio_of, command, frame_size, memory_option, original }
@@ -89,5 +90,27 @@ test "cutting off the end needs no space at all" with scenarios {
     leave_free(0)
     expect run_command(command).exit_code == 0
     expect recording() == original()[..5 * frame_size]
+  })
+}
+
+test "two blocks change places by parking one" with scenarios {
+  (first, second) = ("a".repeat(4096), "b".repeat(4096))
+  stdout = """
+    old size: 8192 bytes (0:00:02.000)
+    new size: 8192 bytes (0:00:02.000)
+    block size: 4096 bytes
+    blocks written: 2 of 2
+    rounds: 2
+    blocks parked: 1 (at most 1 at once)
+    read: 8192 bytes
+    written: 8192 bytes
+    extra disk space: 0 bytes
+    memory for parking: 4096 bytes
+
+    """
+  with_files([("s.raw", first + second)], () => {
+    arguments = "s.raw - --rate 4096 --channels 1 --bits 8 --in-memory"
+    expect run_command(arguments, input: "move 1 end to 0\n") == CommandResult { stdout }
+    expect scenarios.read_file("s.raw") == second + first
   })
 }

@@ -22,6 +22,46 @@ test "the file's edges aren't joins, and nor are edits that leave frames in orde
 
 const small_fade = "s.raw - --fade 0.4 --encoding unsigned"
 
+test "joins are where times round to, and where edits meet" with scenarios {
+  (edits, lines) = each(
+    (
+      "# Pauses\r\n\r\ncut 0.25 0:00:00.85\r\ncut 1.24 14f\r\n",
+      """
+        0:00:00.300 (3f): fade 0f, into 0:00:00.900
+        0:00:00.600 (6f): fade 0f, into 0:00:01.400
+        """,
+    ),
+    (
+      "insert ad.raw at 0.4\ninsert ad.raw at 0.6\nmove 0.2 0.6 to 1.5\nrepeat 0.5 0.6 2 times\n",
+      """
+        0:00:00.200 (2f): fade 0f, into clip ad.raw
+        0:00:00.500 (5f): fade 0f, into 0:00:00.600
+        0:00:01.400 (14f): fade 0f, into 0:00:00.200
+        0:00:01.600 (16f): fade 0f, into clip ad.raw
+        0:00:01.900 (19f): fade 0f, into 0:00:00.400
+        0:00:02.100 (21f): fade 0f, into 0:00:00.500
+        0:00:02.200 (22f): fade 0f, into 0:00:01.500
+        """,
+    ),
+    (
+      "copy 0 0.5 to 1\ncut 0.2 0.3\nrepeat 0.8 1 2 times\n",
+      """
+        0:00:00.200 (2f): fade 0f, into 0:00:00.300
+        0:00:00.900 (9f): fade 0f, into 0:00:00.800
+        0:00:01.100 (11f): fade 0f, into 0:00:00.000
+        0:00:01.300 (13f): fade 0f, into 0:00:00.300
+        0:00:01.500 (15f): fade 0f, into 0:00:01.000
+        """,
+    ),
+  )
+  with_files([("s.raw", twenty), ("ad.raw", "XYZ")], () => {
+    expect run_small("s.raw - --joins", edits) == CommandResult { stdout: "{lines}\n" }
+    write_file("edits.txt", edits)
+    expect run_small("s.raw edits.txt --joins", "") == CommandResult { stdout: "{lines}\n" }
+    expect scenarios.read_file("s.raw") == twenty
+  })
+}
+
 test "each join is listed with its fade, which a short stretch limits" with scenarios {
   with_files([("s.raw", twenty), ("ad.raw", "XYZ")], () => {
     stdout = """

@@ -1,8 +1,9 @@
 // Edits and files that are refused.
 import server/scenarios { run_command, write_file }
+import /src/main { with_files }
 import ./support/files { recording, with_edits }
 import ./support/formats { command, original }
-import ./support/results { refusal }
+import ./support/results { refusal, run_small, twenty }
 
 test "edits that can't be made are refused" with scenarios {
   (edits, message) = each(
@@ -55,5 +56,19 @@ test "no form of WAV file is taken for raw audio, but a near miss is" with scena
     contents[each(0, 11)] ^= 1
     write_file(name, contents)
     expect run_command(command).exit_code == 0
+  })
+}
+
+test "a refusal prints no report, and gives its reason" with scenarios {
+  (contents, option, edits, exit_code, word) = each(
+    (twenty, "", "move 0 0.5 to end\nmove 0.4 0.8 to 1\n", 1, "overlaps"),
+    ("RIFF1234WAVEabcdefgh", "", "cut 0 1\n", 1, "WAV"),
+    (twenty, "", "insert s.raw at 1\n", 1, "itself"),
+    (twenty, " --block 6K", "cut 0 1\n", 2, "4K"),
+  )
+  with_files([("s.raw", contents)], () => {
+    result = run_small("s.raw -{option}", edits)
+    expect result.exit_code == exit_code and result.stdout == "" and result.stderr.contains(word)
+    expect scenarios.read_file("s.raw") == contents
   })
 }
