@@ -7,22 +7,13 @@ import shutil
 import signal
 import subprocess
 
+from helpers import load, save
+
 SECOND = 192_000
 FORMAT = "--rate 48000 --channels 2 --bits 16".split()
 
 rng = random.Random(1)
 original, ad, other = (rng.randbytes(seconds * SECOND) for seconds in [60, 1, 1])
-
-
-def save(name, data, mode="wb"):
-    with open(name, mode) as file:
-        file.write(data)
-
-
-def load(name, at=0, size=-1):
-    with open(name, "rb") as file:
-        file.seek(at)
-        return file.read(size)
 
 
 def start(name, *options):

@@ -6,22 +6,14 @@ import signal
 import subprocess
 import time
 
+from helpers import figure, load, save, start_writing
+
 RATE, FRAME, SECONDS = 48_000, 4, 1200
 COMMAND = [os.environ["PROGRAM"], "show.raw", "edits"] + "--rate 48000 --channels 2 --bits 16".split()
 
 rng = random.Random(1)
 original = b"".join(rng.randbytes(RATE * FRAME) for _ in range(SECONDS))
 ad = rng.randbytes(30 * RATE * FRAME)
-
-
-def save(name, data):
-    with open(name, "wb") as file:
-        file.write(data)
-
-
-def load(name):
-    with open(name, "rb") as file:
-        return file.read()
 
 
 def frames(start, end):
@@ -65,9 +57,8 @@ def check(edits, expected, *options, tail=b""):
     save("show.raw", original + tail)
     save("edits", edits.encode())
     report = subprocess.check_output(COMMAND + ["--dry-run", *options], text=True)
-    figures = dict(line.split(": ") for line in report.splitlines())
-    promised = int(figures["extra disk space"].split()[0])
-    parking = promised + int(figures["memory for parking"].split()[0])
+    promised = figure(report, "extra disk space")
+    parking = promised + figure(report, "memory for parking")
     assert parking - max(len(expected) - len(original), 0) < len(original) / 50, report
 
     process = start(*options)
@@ -76,13 +67,6 @@ def check(edits, expected, *options, tail=b""):
         time.sleep(0.002)
     assert process.returncode == 0 and process.stdout.read() == report
     assert load("show.raw") == expected and not os.path.exists("show.raw.spill")
-
-
-def wait_for_write(process):
-    """Returns once the process has changed the recording, or has ended."""
-    before = os.stat("show.raw").st_mtime_ns
-    while process.poll() is None and os.stat("show.raw").st_mtime_ns == before:
-        time.sleep(0.001)
 
 
 save("ad.raw", ad)
@@ -102,8 +86,7 @@ save("show.raw", original)
 save("edits", shuffle[0].encode())
 options = []
 for _ in range(8):
-    process = start(*options)
-    wait_for_write(process)
+    process = start_writing(COMMAND + options)
     time.sleep(rng.random() / 50)
     process.kill()
     process.wait()
@@ -116,7 +99,6 @@ assert load("show.raw") == shuffle[1]
 
 # With no spill file, a request to stop is ignored.
 save("show.raw", original)
-process = start("--in-memory")
-wait_for_write(process)
+process = start_writing(COMMAND + ["--in-memory"])
 process.send_signal(signal.SIGTERM)
 assert process.wait() == 0 and load("show.raw") == shuffle[1]

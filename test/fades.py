@@ -7,17 +7,14 @@ import struct
 import subprocess
 import time
 
+from helpers import figure, load, save, start_writing
+
 RATE = 48_000
 rng = random.Random(1)
 
 
 def command(*options):
     return [os.environ["PROGRAM"], "show.raw", "edits", "--rate", "48000", "--channels", "2", *options]
-
-
-def save(name, data):
-    with open(name, "wb") as file:
-        file.write(data)
 
 
 def cut_pauses(count, length, longest):
@@ -62,10 +59,7 @@ def render(original, stretches, size, encoding, order):
 def run_with_kills(options):
     """Kills the run, and each of its next few resumptions, soon after it starts to write."""
     for resume in [[]] + [["--resume"]] * 5:
-        before = os.stat("show.raw").st_mtime_ns
-        process = subprocess.Popen(command(*options, *resume), stdout=subprocess.DEVNULL)
-        while process.poll() is None and os.stat("show.raw").st_mtime_ns == before:
-            time.sleep(0.001)
+        process = start_writing(command(*options, *resume))
         time.sleep(rng.random() / 200)
         process.kill()
         assert process.wait() <= 0
@@ -89,13 +83,12 @@ for size, encoding, order in [
     stretches = cut_pauses(100, 30 * RATE, 3000)
     options = ["--bits", str(8 * size), "--fade", "0.01", "--encoding", encoding]
     run_with_kills(options + (["--big-endian"] if order == "big" else []))
-    with open("show.raw", "rb") as file:
-        assert file.read() == render(original, stretches, size, encoding, order), options
+    assert load("show.raw") == render(original, stretches, size, encoding, order), options
 
 
 def extra_space(*options):
     report = subprocess.check_output(command("--bits", "16", "--dry-run", *options), text=True)
-    return int(report.split("extra disk space: ")[1].split()[0])
+    return figure(report, "extra disk space")
 
 
 # Fading 1,000 pauses in two hours adds at most 8 MB. A dry run needs no audio, so the file is sparse.

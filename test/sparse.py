@@ -4,6 +4,8 @@ import os
 import subprocess
 import sys
 
+from helpers import figure, save
+
 SIZE = 256 << 20
 FILE_SYSTEM_RECORDS = 1 << 20  # The report leaves these out, and st_blocks doesn't.
 COMMAND = [os.environ["PROGRAM"], "show.raw", "edits", "--in-memory"]
@@ -14,17 +16,15 @@ def space_used():
     return os.stat("show.raw").st_blocks * 512
 
 
-with open("edits", "w") as file:
-    file.write("cut 0 1")
+save("edits", b"cut 0 1")
 with open("show.raw", "wb") as file:
     file.truncate(SIZE)
 if os.system(f"fallocate --keep-size --offset {SIZE} --length {SIZE} show.raw") != 0:
-    with open(os.environ["SKIP_FILE"], "w") as file:
-        file.write("this machine can't preallocate")
+    save(os.environ["SKIP_FILE"], b"this machine can't preallocate")
     sys.exit()
 
 report = subprocess.check_output(COMMAND + ["--dry-run"], text=True)
-promised = int(report.split("extra disk space: ")[1].split()[0])
+promised = figure(report, "extra disk space")
 before = most = space_used()
 process = subprocess.Popen(COMMAND, stdout=subprocess.DEVNULL)
 while process.poll() is None:
