@@ -3,10 +3,11 @@
 import io
 import sockets
 import ./identity
-import ./job { Job, Refusal, recording_limit, spill_limit }
+import ./job { Job, recording_limit, spill_limit }
 import ./old_end
 import ./own_file
 import ./plan { Plan }
+import ./refusal { Refusal }
 import ./rounds { Round }
 import ./spans { Span }
 import ./spill { Progress, Spill, Step }

@@ -246,6 +246,7 @@ test "a clip that gets shorter before a run writes stops it" {
   work = prepared(recording, each(true, false))
   io.open_to_write("clip").resize(2999)
   expect run(recording, work) fails Refusal { message: "./clip has changed since the run began" }
+
   expect Fs.files["show"] == original() and not Fs.files.has("spill")
 }
 

@@ -5,6 +5,7 @@ import unix { Metadata }
 import ./identity
 import ./locks
 import ./own_file
+import ./refusal { Refusal }
 
 pub data OpenClip {
   path: Path,
@@ -16,8 +17,17 @@ pub data OpenClip {
 // What the system said of a clip at one moment.
 pub data Look { details: Metadata, has_its_name: Bool }
 
-// No other run can edit the clip until this is dropped.
-pub fn OpenClip.hold(path: Path, take file: io.File) -> OpenClip {
+// No other run can edit the clip until the result is dropped.
+pub fn open(folder: Path, name: Str, recording: io.File) -> OpenClip {
+  path = folder.inside(name)
+    else fail Refusal { message: "{name} isn't in the folder of clips, which --clips sets" }
+  file = file_details.open_regular_file(path)
+
+  // Its blocks would be read with no regard for whether they had been overwritten.
+  if file.stat().is_same_file(recording.stat()) {
+    fail Refusal { message: "{name} is the recording itself, so use `copy`" }
+  }
+
   // No run edits a file on a disk that has no locks.
   locks.hold(file, shared: true) catch io.Error { reason: :unsupported, .. } {}
   first_look = Look { details: file_details.metadata_of(file), has_its_name: true }

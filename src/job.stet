@@ -1,6 +1,5 @@
 // Reads and checks all that a run needs, and plans it. Nothing here changes a file.
 import bytes { Bytes }
-import file_details
 import io
 import ./arrange
 import ./audio { Format }
@@ -10,14 +9,13 @@ import ./edit_list { EditList }
 import ./identity
 import ./joins { Fading }
 import ./plan { Plan }
+import ./refusal { Refusal }
 import ./renames
 import ./sizing
 import ./spill { Inputs, Spill }
 import ./tail
 import ./timeline { Timeline }
-
-// Why a run won't start.
-pub data Refusal { message: Text }
+import ./wav
 
 pub data Settings {
   format: Format,
@@ -121,11 +119,11 @@ fn open_sources(
 ) -> (EditList, List<OpenClip>, List<Size>) {
   format = settings.format
   list = read_list(edits, recording_length(recording, old_size, settings), format)
-  clips = list.clip_names.map(name => open_clip(clip_folder, name, recording))
+  clips = list.clip_names.map(name => clip_file.open(clip_folder, name, recording))
   var search = renames.Search {}
   for clip in clips {
     if not is_resumed { check_is_finished(clip, edit search) }
-    check_is_raw(clip.file)
+    wav.check_is_raw(clip.file)
   }
 
   lengths: List<Size> = clips.map(clip => count_frames(clip.file, clip.file.size(), format))
@@ -188,8 +186,8 @@ pub fn prepare_rest(
   (list, planned) = plan_again(left, text, inputs.clips, settings)
   var clips = List.filled_by<OpenClip?>(inputs.clips.size, _ => none)
   for index in identity.clips_needed(planned, left.progress.next_step) {
-    clip = open_clip(clip_folder, list.clip_names[index], recording)
-    check_is_raw(clip.file)
+    clip = clip_file.open(clip_folder, list.clip_names[index], recording)
+    wav.check_is_raw(clip.file)
     if identity.describe_clip(clip.file) != inputs.clips[index] {
       fail Refusal { message: "{other_clip}: {clip.file.name}" }
     }
@@ -317,34 +315,6 @@ fn arrange_edits(list: EditList, old_size: Size, lengths: [Size], format: Format
 
     fail Refusal { message }
   }
-}
-
-fn open_clip(folder: Path, name: Str, recording: io.File) -> OpenClip {
-  path = folder.inside(name)
-    else fail Refusal { message: "{name} isn't in the folder of clips, which --clips sets" }
-  file = file_details.open_regular_file(path)
-
-  // Its blocks would be read with no regard for whether they had been overwritten.
-  if file.stat().is_same_file(recording.stat()) {
-    fail Refusal { message: "{name} is the recording itself, so use `copy`" }
-  }
-
-  OpenClip.hold(path, file)
-}
-
-// A WAV header is often a whole number of frames, so nothing else would catch this mistake.
-pub fn check_is_raw(file: io.File) {
-  if file.read_exact(0, 12) is some(start) and is_wav(start) {
-    fail Refusal { message: "{file.name} is a WAV file, and not raw audio" }
-  }
-}
-
-// RIFX is big-endian. RF64, BW64 and Wave64 are for files of over 4 GB.
-const wav_tags: List<Text> = ["RIFF", "RIFX", "RF64", "BW64"]
-const wave64_start: List<u8> = concat(["riff", [0x2e, 0x91, 0xcf, 0x11, 0xa5, 0xd6, 0x28, 0xdb]])
-
-fn is_wav(start: [u8]) -> Bool {
-  start == wave64_start or (wav_tags.any(tag => start.starts_with(tag)) and start.ends_with("WAVE"))
 }
 
 // Returns how many whole frames the recording has.

@@ -1,6 +1,6 @@
 // Keeps runs apart. A run has a file that it edits to itself, and shares one that it only reads.
 import io
-import ./job { Refusal }
+import ./refusal { Refusal }
 
 // The lock lasts until the file is closed.
 pub fn hold(file: io.File, shared: Bool) {

@@ -8,17 +8,19 @@ import system { Disk }
 import unix { FileControl, FileInfo }
 import ./apply
 import ./audio
-import ./job { Refusal }
+import ./job
 import ./joins { Fading }
 import ./locks
 import ./own_file
 import ./pcm
+import ./refusal { Refusal }
+import ./renames
 import ./report
 import ./sizing
 import ./space
 import ./spill { Spill }
 import ./storage { Storage }
-import ./renames
+import ./wav
 
 // Cuts, moves and repeats parts of a raw recording, and inserts clips, inside the same file.
 data Options {
@@ -214,7 +216,7 @@ fn start(recording: io.File, edits: Str, spill_path: Path, options: Options) {
 
   if io.exists(spill_path) { fail MustResume { spill_name: spill_path.display() } }
   check_has_one_name(recording)
-  job.check_is_raw(recording)
+  wav.check_is_raw(recording)
   if options.joins {
     io.write_stdout(job.list_joins(recording, edits, options.clip_folder(), options.settings()))
     return
@@ -322,7 +324,7 @@ fn main() -> u8 {
   options = cli.read<Options>("recut") catch e { return cli.report(e) }
   run(options) catch e {
     return match e {
-      Refusal(refusal) => complain(1, refusal.message)
+      Refusal(refused) => complain(1, refused.message)
       io.Error(error) => complain(1, error.unquoted())
       MustResume(left) => complain(3, "an unfinished run left {left.spill_name}. {resume_advice}")
       renames.Renamed(renamed) => {

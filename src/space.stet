@@ -2,7 +2,7 @@
 import file_details
 import io
 import system { Disk }
-import ./job { Refusal }
+import ./refusal { Refusal }
 import ./sizing { page_size }
 
 // Some file systems want room for all that one call asks for, even the part that has it already.

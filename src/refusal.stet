@@ -1,0 +1,2 @@
+// Why a run won't start.
+pub data Refusal { message: Text }
