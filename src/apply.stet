@@ -138,7 +138,7 @@ fn sync_sources(recording: io.File, job: Job) {
   }
 }
 
-// The job comes from `job.prepare_rest`. Refuses a recording that isn't as the run left it.
+// The job comes from `replanning.prepare_rest`. Refuses a recording that isn't as the run left it.
 pub fn resume(recording: io.File, job: Job, take left: Spill, spill_path: Path) {
   proved require left.file.name == spill_path.display()
   claim before io.File.write_at(file, at, bytes) {

@@ -5,6 +5,7 @@ import ./audio
 import ./joins
 import ./pcm
 import ./model { Sketch }
+import ./replanning
 import ./report
 import ./space
 
@@ -25,7 +26,7 @@ fn prepared(recording: io.File, in_memory: Bool) -> Job {
 
 fn resume_prepared(recording: io.File) {
   left = Spill.of(io.open_to_write("spill", create: false))
-  work = job.prepare_rest(recording, left, edit_list, ".", byte_settings(false))
+  work = replanning.prepare_rest(recording, left, edit_list, ".", byte_settings(false))
   resume(recording, work, left, "spill")
 }
 

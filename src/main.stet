@@ -15,6 +15,7 @@ import ./own_file
 import ./pcm
 import ./refusal { Refusal }
 import ./renames
+import ./replanning
 import ./report
 import ./sizing
 import ./space
@@ -251,7 +252,7 @@ fn resume(recording: io.File, edits: Str?, spill_path: Path, options: Options) {
     fail Refusal { message: "{spill_path} is damaged, or isn't a spill file" }
   }
 
-  work = job.prepare_rest(recording, left, edits, options.clip_folder(), options.settings())
+  work = replanning.prepare_rest(recording, left, edits, options.clip_folder(), options.settings())
   apply.resume(recording, work, left, spill_path)
 }
 

@@ -5,7 +5,7 @@ import io
 import system
 import unix { FileInfo }
 import ./identity
-import ./job
+import ./replanning
 import ./spill { Spill }
 
 pub data Renamed { name: Text, old_name: Text }
@@ -81,7 +81,7 @@ fn is_spill_for(recording: io.File, path: Path) -> Bool {
   if not (has_same_id or may_be_cut) and recording.size() < progress.old_size { return false }
 
   // Even a file with the same id may have other audio by now.
-  plan = job.saved_plan(left) else return has_same_id
+  plan = replanning.saved_plan(left) else return has_same_id
   if not identity.could_be_left(recording, plan, progress) { return false }
   if are_ids_valid { return true }
 
