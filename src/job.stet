@@ -5,6 +5,7 @@ import ./audio { Format }
 import ./blocks { BlockSize }
 import ./clip_file { OpenClip }
 import ./edit_list { EditList }
+import ./half_edited
 import ./identity
 import ./joins { Fading }
 import ./plan { Plan }
@@ -140,24 +141,8 @@ pub fn clip_lengths(clips: [OpenClip], format: Format) -> List<Size> {
 fn check_new_clips(clips: [OpenClip]) {
   var search = renames.Search {}
   for clip in clips {
-    check_is_finished(clip, edit search)
+    half_edited.check_clip(clip, edit search)
     wav.check_is_raw(clip.file)
-  }
-}
-
-// Refuses a clip that a run of its own would have to resume.
-fn check_is_finished(clip: OpenClip, edit search: renames.Search) {
-  path = renames.own_path(clip.file, clip.path.any_links())
-  problem = "{clip.file.name} is half edited, by a run that left"
-  search.check_name(clip.file, path) catch renames.Renamed { old_name, .. } {
-    advice = "Rename it back to {old_name}, and finish that run first"
-    fail Refusal { message: "{problem} {old_name}.spill. {advice}" }
-  }
-
-  // The name may be too long to have a spill file.
-  has_spill = io.exists("{path}.spill") catch io.Error { reason: :invalid, .. } { false }
-  if has_spill {
-    fail Refusal { message: "{problem} {path}.spill. Finish that run first" }
   }
 }
 

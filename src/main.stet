@@ -8,6 +8,7 @@ import system { Disk }
 import unix { FileControl, FileInfo }
 import ./apply
 import ./audio
+import ./half_edited
 import ./job
 import ./joins { Fading }
 import ./locks
@@ -103,6 +104,9 @@ fn is_countable(fade: FadeLength?, rate: audio.Rate) -> Bool {
 // An earlier run left the recording half edited.
 data MustResume { spill_name: Text }
 
+// Likewise, and the recording has since been renamed without its spill file.
+data Renamed { path: Path, old_path: Path }
+
 spec fn changes_nothing() -> Bool {
   io.File.write_at never called
     and io.File.resize never called
@@ -166,16 +170,26 @@ fn run(options: Options) {
   edits: Text? = if options.edits is some(file) { read_edits(file) } else { none }
   target = file_details.resolve_link(options.recording.path())
   recording = open_recording(options.recording.path(), target, options.dry_run or options.joins)
-  real_path = renames.own_path(recording, target)
-  var search = renames.Search {}
-  search.check_name(recording, real_path)
 
   // The spill file is beside the real file, so that a run that's given a link still finds it.
-  spill_path: Path = "{real_path}.spill"
-  if options.resume {
-    resume(recording, edits, spill_path, options)
-  } else {
-    start(recording, edits else panic("only --resume may have no edits"), spill_path, options)
+  real_path = renames.own_path(recording, target)
+  spill_path = spill.path_for(real_path)
+  var search = renames.Search {}
+  match half_edited.status(recording, real_path, edit search) {
+    :renamed(old_path) => fail Renamed { path: real_path, old_path }
+    :name_too_long(error) => fail error
+    :has_spill => {
+      if not options.resume { fail MustResume { spill_name: spill_path.display() } }
+      resume(recording, edits, spill_path, options)
+    }
+    :no_spill => {
+      check_has_one_name(recording)
+      if options.resume {
+        fail Refusal { message: "there's no unfinished run to resume" }
+      }
+
+      start(recording, edits else panic("only --resume may have no edits"), spill_path, options)
+    }
   }
 }
 
@@ -215,8 +229,6 @@ fn start(recording: io.File, edits: Str, spill_path: Path, options: Options) {
   claim before apply.in_memory(_, work) { has_frames_of(work, options) }
   claim before apply.with_spill(_, work, _) { has_frames_of(work, options) }
 
-  if io.exists(spill_path) { fail MustResume { spill_name: spill_path.display() } }
-  check_has_one_name(recording)
   wav.check_is_raw(recording)
   if options.joins {
     io.write_stdout(job.list_joins(recording, edits, options.clip_folder(), options.settings()))
@@ -241,11 +253,6 @@ fn start(recording: io.File, edits: Str, spill_path: Path, options: Options) {
 // This has to be asked for. If running the same command again resumed, then retrying a run that was
 // killed just after it had finished would make the edits twice.
 fn resume(recording: io.File, edits: Str?, spill_path: Path, options: Options) {
-  if not io.exists(spill_path) {
-    check_has_one_name(recording)
-    fail Refusal { message: "there's no unfinished run to resume" }
-  }
-
   file = io.open_to_write(spill_path, create: false)
   locks.hold(file, shared: false)
   left = Spill.of(file) catch spill.Unreadable(_) {
@@ -328,9 +335,9 @@ fn main() -> u8 {
       Refusal(refused) => complain(1, refused.message)
       io.Error(error) => complain(1, error.unquoted())
       MustResume(left) => complain(3, "an unfinished run left {left.spill_name}. {resume_advice}")
-      renames.Renamed(renamed) => {
-        problem = "{renamed.name} is half edited, by a run that left {renamed.old_name}.spill"
-        complain(3, "{problem}. Rename it back to {renamed.old_name}. {resume_advice}")
+      Renamed { path, old_path } => {
+        problem = "{path} is half edited, by a run that left {spill.path_for(old_path)}"
+        complain(3, "{problem}. Rename it back to {old_path}. {resume_advice}")
       }
       apply.Unfinished(stop) => complain_unfinished(stop.cause.unquoted())
       storage.Grown(grown) =>

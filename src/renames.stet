@@ -8,8 +8,6 @@ import ./identity
 import ./replanning
 import ./spill { Spill }
 
-pub data Renamed { name: Text, old_name: Text }
-
 // A folder may have thousands of clips, so each is listed only once.
 pub data Search { old_paths: Map<Text, List<Path>> = Map() }
 
@@ -35,22 +33,24 @@ fn is_below_link(path: Path) -> Bool {
   false
 }
 
-// The path is the recording's `own_path`.
-pub fn Search.check_name(edit self, recording: io.File, path: Path) {
+// Returns the path that a half-edited recording had, if it was renamed without its spill file.
+// `path` is its `own_path`.
+pub fn Search.find_old_path(edit self, recording: io.File, path: Path) -> Path? {
   folder: Path = path.parent() else "."
   for old_path in @old_paths.get_or_insert_by(folder.display(), () => list_old_paths(folder)) {
     if has_name(recording, old_path) or not is_spill_for(recording, old_path) { continue }
 
     // The one that was found may be just a copy of the recording's own.
-    if is_spill_for(recording, path) { return }
-    fail Renamed { name: path.display(), old_name: old_path.display() }
+    return if is_spill_for(recording, path) { none } else { old_path }
   }
+
+  none
 }
 
 // Returns each PATH for which the folder has a PATH.spill.
 fn list_old_paths(folder: Path) -> List<Path> {
   names = io.list_names(folder) catch io.Error { reason: :denied, .. } { return [] }
-  names.filter_map(name => folder.inside(try name.strip_suffix(".spill")))
+  names.filter_map(name => folder.inside(try spill.recording_name(name)))
 }
 
 fn has_name(file: io.File, path: Path) -> Bool {
@@ -61,7 +61,7 @@ fn has_name(file: io.File, path: Path) -> Bool {
 
 // Whether PATH.spill was left by a run on this recording.
 fn is_spill_for(recording: io.File, path: Path) -> Bool {
-  file = open_if_readable("{path}.spill") else return false
+  file = open_if_readable(spill.path_for(path)) else return false
   left = Spill.of(file) catch spill.Unreadable(_) { return false }
   progress = left.progress
   has_same_id = progress.recording_id == spill.file_id(recording)
@@ -92,8 +92,11 @@ fn is_spill_for(recording: io.File, path: Path) -> Bool {
     return false
   }
 
+  // Until the run has begun to write, any copy of the original has the right audio too, and mustn't
+  // be held up. Only the id, or the run's padding, then singles out the recording.
+  has_begun = progress.next_step is not :reserve | :park(1)
   is_padded = min(recording.size(), plan.finished.size) > plan.old_size
-  has_same_id or is_padded or progress.next_step is not :reserve | :park(1)
+  has_begun or has_same_id or is_padded
 }
 
 // Anything at all may have such a name, so only a fault of the disk or the system is a failure.

@@ -30,6 +30,11 @@ import ./tripwire { Tripwire }
 
 pub const records_size = 2 * page_size
 
+pub fn path_for(recording: Path) -> Path { "{recording}.spill" }
+
+// Undoes `path_for`. Returns none if a spill file can't have this name.
+pub fn recording_name(spill_name: Str) -> Str? { spill_name.strip_suffix(".spill") }
+
 // A run takes these steps in order, parking and writing once for each round. No step overwrites
 // what it reads, so one that was interrupted can be taken again. The last has a record of its own
 // to show that :finish has cut the recording to size.
