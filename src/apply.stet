@@ -8,9 +8,9 @@ import ./old_end
 import ./own_file
 import ./plan { Plan }
 import ./refusal { Refusal }
-import ./rounds { Round }
 import ./spans { Span }
-import ./spill { Progress, Spill, Step }
+import ./spill { Progress, Spill }
+import ./steps { Step }
 import ./storage { Grown, Storage }
 
 // The run stopped partway, and its spill file has what's needed to finish it.
@@ -234,29 +234,11 @@ fn may_exist(path: Path) -> Bool {
 
 fn carry_on(edit store: Storage, plan: Plan, after: Step) {
   var done = after
-  while step_after(done, plan) is some(step) {
+  while steps.step_after(done, plan) is some(step) {
     invariant store.is_for_same_run(old store)
 
     store.advance(step)
     store.perform(step)
     done = step
-  }
-}
-
-pub fn step_after(step: Step, plan: Plan) -> Step? {
-  round: Round = match step {
-    :reserve => 1
-    :park(parked) => return :write(parked)
-    :write(written) => written + 1
-    :finish => return :close
-    :close => return none
-  }
-
-  if round > plan.round_count() {
-    :finish
-  } else if plan.parks(round).is_empty() {
-    :write(round)
-  } else {
-    :park(round)
   }
 }

@@ -8,6 +8,7 @@ import ./model { Sketch }
 import ./replanning
 import ./report
 import ./space
+import ./steps
 
 with Fs, Disk, FileInfo, FileControl = FakeDisk.new(), Signals = sockets.FakeSignals.new()
 
@@ -142,8 +143,8 @@ fn tripwire_traffic(audio: [u8], work: Job) -> Int {
   progress = Progress { old_size: 0, plan_checksum: 0, written_checksum: 0, tripwires }
   var store =
     Storage(twin, audio.size, work, :spill(Spill.create("twin.spill", progress, work.input_pages)))
-  var step = Step.reserve
-  while step_after(step, work.plan) is some(next) {
+  var step = steps.Step.reserve
+  while steps.step_after(step, work.plan) is some(next) {
     store.perform(step)
     traffic -= bytes_read()
     store.advance(next)
@@ -165,10 +166,10 @@ fn check_traffic(recording: io.File, work: Job) {
   run(recording, work)
 
   // The report leaves out the spill file's first two records, and the two of each step.
-  var overhead = 0, step = Step.reserve
+  var overhead = 0, step = steps.Step.reserve
   if work.uses_spill {
     overhead = spill.records_size
-    while step_after(step, work.plan) is some(next) {
+    while steps.step_after(step, work.plan) is some(next) {
       overhead += 2 * 4096
       step = next
     }

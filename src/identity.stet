@@ -5,9 +5,9 @@ import io
 import ./fades { Fade }
 import ./old_end
 import ./plan { Plan }
-import ./rounds { Round }
 import ./sizing { page_size }
-import ./spill { Clip, Progress, Step }
+import ./spill { Clip, Progress }
+import ./steps { Step }
 import ./timeline { Source }
 
 const sample_count = 64
@@ -63,36 +63,10 @@ pub fn add_file(before: u32, file: io.File) -> u32 {
   sum
 }
 
-// Returns the clips that this step, or a later one, reads.
-pub fn clips_needed(plan: Plan, step: Step) -> Set<Size> {
-  var needed = Set<Size>()
-  for round in rounds_done(plan, step) + 1..=plan.round_count() {
-    for transfer in plan.reads(plan.writes(round), round) {
-      if transfer.source is :clip(clip) { needed.add(clip) }
-    }
-  }
-
-  needed
-}
-
-// Returns how many rounds were written before this step.
-pub fn rounds_done(plan: Plan, step: Step) -> Round {
-  match step {
-    :reserve => 0
-    :park(current) | :write(current) => current - 1
-    :finish | :close => plan.round_count()
-  }
-}
-
-// Returns how many rounds may have written something by the end of this step.
-pub fn rounds_begun(plan: Plan, step: Step) -> Round {
-  if step is :write(round) { round } else { rounds_done(plan, step) }
-}
-
 // Covers all that was written to the recording before this step, in the order that it was written.
 pub fn written_checksum(recording: io.File, plan: Plan, step: Step) -> u32 {
   var sum: u32 = 0
-  for round in 1..=rounds_done(plan, step) {
+  for round in 1..=steps.rounds_done(plan, step) {
     for transfer in plan.writes(round) {
       recording.read_with(transfer.to, transfer.size, chunk => { sum = crc.crc32(sum, chunk) })
     }
@@ -149,7 +123,7 @@ pub fn is_as_left(recording: io.File, plan: Plan, progress: Progress, written: u
 pub fn has_gone_further(recording: io.File, plan: Plan, progress: Progress) -> Bool {
   step = progress.next_step
   if step is :finish | :close { return false }
-  begun = rounds_begun(plan, step)
+  begun = steps.rounds_begun(plan, step)
   progress.tripwires.any(wire => wire.round(plan) > begun and not wire.is_intact(recording))
     or not old_end.has_sample(recording, plan, progress)
 }
@@ -165,7 +139,7 @@ pub fn could_be_left(file: io.File, plan: Plan, progress: Progress) -> Bool {
 // Compares the samples that no step has begun to overwrite or cut off.
 fn has_old_samples(recording: io.File, plan: Plan, progress: Progress) -> Bool {
   step = progress.next_step
-  last_begun = rounds_begun(plan, step)
+  last_begun = steps.rounds_begun(plan, step)
   starts = sample_starts(plan)
   for index, expected in progress.old_samples {
     start = starts[index]
@@ -181,7 +155,7 @@ fn has_old_samples(recording: io.File, plan: Plan, progress: Progress) -> Bool {
 
 // Earlier releases recorded only a page from the last round that they had written.
 fn has_old_style_sample(recording: io.File, plan: Plan, progress: Progress) -> Bool {
-  round = rounds_done(plan, progress.next_step)
+  round = steps.rounds_done(plan, progress.next_step)
   if round == 0 { return true }
   start = Int(plan.blocks_in(round)[0]) * plan.block_size
   page_checksum(recording, start, plan.finished.size) == progress.sample_checksum

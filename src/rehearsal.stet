@@ -2,10 +2,9 @@
 //
 // It takes a plan through the same steps as a real run, on lists that stand for the files. Each
 // item says where its byte first came from, so the result holds for any audio.
-import ./apply
 import ./plan { Place, Plan, Transfer, covers }
 import ./rounds { Round }
-import ./spill { Step }
+import ./steps { Step }
 import ./timeline { Piece, Source }
 
 pub type Byte = of(Source, offset: Int) | junk
@@ -24,7 +23,7 @@ pub fn rehearse(plan: Plan) -> List<Byte> {
   recording.grow_to(plan.finished.size, :junk)
   var area = List.filled(plan.parking_size(), Byte.junk)
   var done = Step.reserve
-  while apply.step_after(done, plan) is some(step) {
+  while steps.step_after(done, plan) is some(step) {
     invariant recording.size == max(plan.old_size, plan.finished.size)
     invariant match done {
       :reserve => is_written(plan, recording, 0) and is_parked(plan, area, 0)

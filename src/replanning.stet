@@ -9,6 +9,7 @@ import ./plan { Plan }
 import ./planning
 import ./refusal { Refusal }
 import ./spill { Inputs, Spill }
+import ./steps
 import ./wav
 
 const other_run = "these edits, clips or options aren't those of the unfinished run"
@@ -32,7 +33,7 @@ pub fn prepare_rest(
   _ = planning.recording_length(recording, left.progress.old_size, settings)
   (list, planned) = plan_again(left, text, inputs.clips, settings)
   var clips = List.filled_by<OpenClip?>(inputs.clips.size, _ => none)
-  for index in identity.clips_needed(planned, left.progress.next_step) {
+  for index in steps.clips_needed(planned, left.progress.next_step) {
     clip = clip_file.open(clip_folder, list.clip_names[index], recording)
     wav.check_is_raw(clip.file)
     if identity.describe_clip(clip.file) != inputs.clips[index] {
@@ -93,7 +94,7 @@ fn prepare_without_inputs(
   work = Job(planned, edits, clips, settings)
   check_same_plan(work.plan, left)
   if left.progress.clip_checksum is some(expected)
-      and not identity.clips_needed(work.plan, left.progress.next_step).is_empty()
+      and not steps.clips_needed(work.plan, left.progress.next_step).is_empty()
       and old_style_clip_checksum(work) != expected {
     fail Refusal { message: other_clip }
   }

@@ -26,6 +26,7 @@ import ./own_file
 import ./rounds { Round }
 import ./sizing { page_size }
 import ./spans { Span }
+import ./steps { Step }
 import ./tripwire { Tripwire }
 
 pub const records_size = 2 * page_size
@@ -34,11 +35,6 @@ pub fn path_for(recording: Path) -> Path { "{recording}.spill" }
 
 // Undoes `path_for`. Returns none if a spill file can't have this name.
 pub fn recording_name(spill_name: Str) -> Str? { spill_name.strip_suffix(".spill") }
-
-// A run takes these steps in order, parking and writing once for each round. No step overwrites
-// what it reads, so one that was interrupted can be taken again. The last has a record of its own
-// to show that :finish has cut the recording to size.
-pub type Step = reserve | park(Round) | write(Round) | finish | close
 
 pub data Progress {
   serial: Size = 0,

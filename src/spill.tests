@@ -1,4 +1,5 @@
 import system { FakeDisk }
+import ./steps
 
 with Fs, Disk, FileInfo, FileControl = FakeDisk.new()
 
@@ -7,7 +8,7 @@ const start = Progress { old_size: 1000, plan_checksum: 7 }
 test "the latest record is the one that's read" {
   var spill = Spill.create("spill", start, [])
   expect Spill.of(io.open("spill")).progress == start
-  for step in [Step.park(1), Step.write(1), Step.finish] {
+  for step in [steps.Step.park(1), steps.Step.write(1), steps.Step.finish] {
     spill.advance(step)
     expect Spill.of(io.open("spill")).progress == spill.progress
       and spill.progress.next_step == step

@@ -1,5 +1,6 @@
 // Carries out the steps of a plan on real files.
 import io
+import ./clip_file { Look }
 import ./job { Job, recording_limit, spill_limit }
 import ./old_end
 import ./own_file
@@ -8,10 +9,9 @@ import ./rounds { Round }
 import ./slots { Slots }
 import ./space
 import ./spans { Span }
-import ./spill { Spill, Step }
+import ./spill { Spill }
+import ./steps { Step }
 import ./tripwire { Tripwire }
-import ./clip_file { Look }
-import ./identity
 
 const buffer_size = 1 << 20
 
@@ -228,7 +228,7 @@ pub fn Storage.advance(edit self, next_step: Step) {
 fn Storage.tripwires_for(edit self, step: Step) -> List<Tripwire> {
   :spill(parked) = @area else return []
   plan = @job.plan
-  (done, begun) = (identity.rounds_done(plan, step), identity.rounds_begun(plan, step))
+  (done, begun) = (steps.rounds_done(plan, step), steps.rounds_begun(plan, step))
   var tripwires = parked.progress.tripwires.filter(wire => wire.round(plan) > done)
   if @has_more_changes and tripwires.all(wire => wire.round(plan) <= begun) {
     if @find_tripwire(after: begun) is some(wire) {
