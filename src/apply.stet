@@ -2,12 +2,12 @@
 // recording is as it was.
 import io
 import sockets
-import ./identity
+import ./as_left
+import ./checksums
 import ./job { Job, recording_limit, spill_limit }
 import ./old_end
 import ./own_file
 import ./plan { Plan }
-import ./refusal { Refusal }
 import ./spans { Span }
 import ./spill { Progress, Spill }
 import ./steps { Step }
@@ -103,9 +103,9 @@ pub fn with_spill(recording: io.File, job: Job, spill_path: Path) {
   sync_sources(recording, job)
   progress = Progress {
     old_size: job.plan.old_size,
-    plan_checksum: identity.plan_checksum(job.plan),
+    plan_checksum: checksums.plan_checksum(job.plan),
     written_checksum: 0,
-    old_samples: identity.old_samples(recording, job.plan),
+    old_samples: checksums.old_samples(recording, job.plan),
     recording_id: spill.file_id(recording),
     table_size: job.table_size,
     cut_sample: old_end.sample(recording, job.plan),
@@ -148,38 +148,17 @@ pub fn resume(recording: io.File, job: Job, take left: Spill, spill_path: Path) 
   claim before io.File.resize(file, size) { fits(file, size, job, recording, spill_path) }
   claim Disk.draft never called
 
-  written = identity.written_checksum(recording, job.plan, left.progress.next_step)
-  size = recording.size()
-  size_as_left = identity.size_as_left(recording, size, job.plan, left.progress)
-  changed = "{recording.name} has changed since the unfinished run"
-  if size < size_as_left
-      or not identity.is_as_left(recording, job.plan, left.progress, written)
-      or identity.has_gone_further(recording, job.plan, left.progress) {
-    fail Refusal { message: changed }
-  }
-
-  if size > size_as_left {
-    fail Refusal { message: "{changed}: it has grown. {growth_advice(size_as_left)}" }
-  }
-
-  if left.progress.next_step is :reserve and not identity.has_only_padding(recording, job.plan) {
-    advice = "If that isn't audio, cut it back to {job.plan.old_size} bytes"
-    fail Refusal { message: "{changed}: it has grown. {advice}" }
-  }
+  found = as_left.check(recording, job.plan, left.progress)
 
   // The run may have been stopped before its last record, or the file's name, reached the disk.
   {
-    left.confirm(recording, written)
+    left.confirm(recording, found.written_checksum)
     io.sync_parent(spill_path)
   } catch cause {
     fail Unfinished { cause }
   }
 
-  follow(recording, size, job, left, spill_path)
-}
-
-pub fn growth_advice(size: Size) -> Text {
-  "Save the new audio at its end, and cut it back to {size} bytes"
+  follow(recording, found.size, job, left, spill_path)
 }
 
 // Takes the step that the spill file says is next, and all those after it. Any failure but a plain

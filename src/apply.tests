@@ -9,6 +9,7 @@ import ./replanning
 import ./report
 import ./space
 import ./steps
+import ./refusal
 
 with Fs, Disk, FileInfo, FileControl = FakeDisk.new(), Signals = sockets.FakeSignals.new()
 
@@ -187,7 +188,7 @@ test "a run that the first release left, with no checksum of its clips, can be f
   Fs.files["show"] = original()
   recording = io.open_to_write("show")
   work = prepared(recording, false)
-  progress = Progress { old_size: 50_000, plan_checksum: identity.plan_checksum(work.plan) }
+  progress = Progress { old_size: 50_000, plan_checksum: checksums.plan_checksum(work.plan) }
   _ = Spill.create("spill", progress, [])
   resume_prepared(recording)
   expect Fs.files["show"].size == 60_000 and not Fs.files.has("spill")
@@ -196,11 +197,11 @@ test "a run that the first release left, with no checksum of its clips, can be f
 test "a run that an earlier release left is checked by its one checksum of the clips" {
   Fs.files["show"] = original()
   recording = io.open_to_write("show")
-  plan_checksum = identity.plan_checksum(prepared(recording, false).plan)
+  plan_checksum = checksums.plan_checksum(prepared(recording, false).plan)
   clip_checksum = crc.crc32(0, Fs.files["clip"])
   _ = Spill.create("spill", Progress { old_size: 50_000, plan_checksum, clip_checksum }, [])
   Fs.files["clip"][2999] ^= 1
-  expect resume_prepared(recording) fails Refusal(_)
+  expect resume_prepared(recording) fails refusal.Refusal(_)
   Fs.files["clip"][2999] ^= 1
   resume_prepared(recording)
   expect Fs.files["show"].size == 60_000 and not Fs.files.has("spill")
@@ -211,7 +212,7 @@ test "a run that an earlier release left is checked by its one sample, and can b
   recording = io.open_to_write("show")
   work = prepared(recording, false)
   plan = work.plan
-  start = Progress { old_size: 50_000, plan_checksum: identity.plan_checksum(plan) }
+  start = Progress { old_size: 50_000, plan_checksum: checksums.plan_checksum(plan) }
   run(recording, work)
   finished = copy Fs.files["show"]
 
@@ -219,7 +220,7 @@ test "a run that an earlier release left is checked by its one sample, and can b
   sample_checksum = crc.crc32(0, finished[at..at + 4096])
   _ = Spill.create("spill", Progress { ..start, next_step: :finish, sample_checksum }, [])
   recording.write_at(at, [finished[at] ^ 1])
-  expect resume_prepared(recording) fails Refusal(_)
+  expect resume_prepared(recording) fails refusal.Refusal(_)
   recording.write_at(at, [finished[at]])
   resume_prepared(recording)
   expect Fs.files["show"] == finished and not Fs.files.has("spill")
@@ -247,7 +248,9 @@ test "a clip that gets shorter before a run writes stops it" {
   recording = io.open_to_write("show")
   work = prepared(recording, each(true, false))
   io.open_to_write("clip").resize(2999)
-  expect run(recording, work) fails Refusal { message: "./clip has changed since the run began" }
+  expect run(recording, work) fails refusal.Refusal {
+    message: "./clip has changed since the run began",
+  }
 
   expect Fs.files["show"] == original() and not Fs.files.has("spill")
 }
@@ -280,7 +283,7 @@ test "a clip may be on a disk that has no locks" {
 test "a run that an earlier release left with some of its padding can be finished" {
   Fs.files["show"] = original()
   recording = io.open_to_write("show")
-  plan_checksum = identity.plan_checksum(prepared(recording, false).plan)
+  plan_checksum = checksums.plan_checksum(prepared(recording, false).plan)
   _ = Spill.create("spill", Progress { old_size: 50_000, plan_checksum }, [])
   recording.resize(54_000)
   resume_prepared(recording)

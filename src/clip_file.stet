@@ -2,7 +2,7 @@
 import file_details
 import io
 import unix { Metadata }
-import ./identity
+import ./checksums
 import ./locks
 import ./own_file
 import ./refusal { Refusal }
@@ -45,7 +45,7 @@ pub fn OpenClip.was_written(self, edit last_look: Look) -> Bool {
   // deleting the clip, renaming it or setting its permissions.
   look = Look { details, has_its_name: @has_its_name() }
   if look.labels() == last_look.labels() { return true }
-  if @checksum is some(expected) and identity.add_file(0, @file) != expected { return true }
+  if @checksum is some(expected) and checksums.add_file(0, @file) != expected { return true }
   last_look = look
   false
 }

@@ -3,10 +3,10 @@ import bytes { Bytes }
 import io
 import ./audio { Format }
 import ./blocks { BlockSize }
+import ./checksums
 import ./clip_file { OpenClip }
 import ./edit_list { EditList }
 import ./half_edited
-import ./identity
 import ./joins { Fading }
 import ./plan { Plan }
 import ./planning
@@ -91,7 +91,7 @@ pub fn Job.new(
 ) -> Job {
   // A plan that writes nothing can't be left half done.
   uses_spill = not settings.in_memory and planned.round_count() > 0
-  saved = if uses_spill { clips.map(clip => identity.describe_clip(clip.file)) } else { [] }
+  saved = if uses_spill { clips.map(clip => checksums.describe_clip(clip.file)) } else { [] }
   var all_open = List<OpenClip?>()
   for index, clip in take clips {
     all_open.push(OpenClip { ..clip, checksum: saved.get(index)?.checksum })

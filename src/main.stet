@@ -7,6 +7,7 @@ import settings
 import system { Disk }
 import unix { FileControl, FileInfo }
 import ./apply
+import ./as_left
 import ./audio
 import ./half_edited
 import ./job
@@ -341,7 +342,7 @@ fn main() -> u8 {
       }
       apply.Unfinished(stop) => complain_unfinished(stop.cause.unquoted())
       storage.Grown(grown) =>
-        complain_unfinished("{grown.name} has grown. {apply.growth_advice(grown.start)}")
+        complain_unfinished("{grown.name} has grown. {as_left.growth_advice(grown.start)}")
       storage.ClipChanged(clip) =>
         complain_unfinished("{clip.name} has changed. Put its first audio back")
       apply.Flawed(flawed) => {

@@ -4,7 +4,7 @@ import file_details
 import io
 import system
 import unix { FileInfo }
-import ./identity
+import ./as_left
 import ./replanning
 import ./spill { Spill }
 
@@ -82,13 +82,13 @@ fn is_spill_for(recording: io.File, path: Path) -> Bool {
 
   // Even a file with the same id may have other audio by now.
   plan = replanning.saved_plan(left) else return has_same_id
-  if not identity.could_be_left(recording, plan, progress) { return false }
+  if not as_left.could_be(recording, plan, progress) { return false }
   if are_ids_valid { return true }
 
   // Only the audio is left to go by, so a file that has the right name as well comes first.
   if not has_name(recording, path)
       and open_if_readable(path) is some(named)
-      and identity.could_be_left(named, plan, progress) {
+      and as_left.could_be(named, plan, progress) {
     return false
   }
 

@@ -1,9 +1,9 @@
 // Plans an unfinished run again, from its spill file. Its clips are judged by their audio alone,
 // even if they have spill files of their own. Nothing here changes a file.
 import io
+import ./checksums
 import ./clip_file { OpenClip }
 import ./edit_list { EditList }
-import ./identity
 import ./job { Job, Settings }
 import ./plan { Plan }
 import ./planning
@@ -36,7 +36,7 @@ pub fn prepare_rest(
   for index in steps.clips_needed(planned, left.progress.next_step) {
     clip = clip_file.open(clip_folder, list.clip_names[index], recording)
     wav.check_is_raw(clip.file)
-    if identity.describe_clip(clip.file) != inputs.clips[index] {
+    if checksums.describe_clip(clip.file) != inputs.clips[index] {
       fail Refusal { message: "{other_clip}: {clip.file.name}" }
     }
 
@@ -105,12 +105,12 @@ fn prepare_without_inputs(
 // Earlier releases recorded one checksum for all the clips.
 fn old_style_clip_checksum(work: Job) -> u32 {
   var sum: u32 = 0
-  for index in 0..work.clips.size { sum = identity.add_file(sum, work.clip(index).file) }
+  for index in 0..work.clips.size { sum = checksums.add_file(sum, work.clip(index).file) }
   sum
 }
 
 fn check_same_plan(plan: Plan, left: Spill) {
-  if identity.plan_checksum(plan) != left.progress.plan_checksum {
+  if checksums.plan_checksum(plan) != left.progress.plan_checksum {
     fail Refusal { message: other_run }
   }
 }
