@@ -5,7 +5,7 @@ import sockets
 import ./as_left
 import ./checksums
 import ./job { Job, recording_limit, spill_limit }
-import ./old_end
+import ./old_end { OldEnd }
 import ./own_file
 import ./plan { Plan }
 import ./spans { Span }
@@ -101,18 +101,7 @@ pub fn with_spill(recording: io.File, job: Job, spill_path: Path) {
   claim never uses Disk.draft except [own_file.create]
 
   sync_sources(recording, job)
-  progress = Progress {
-    old_size: job.plan.old_size,
-    plan_checksum: checksums.plan_checksum(job.plan),
-    written_checksum: 0,
-    old_samples: checksums.old_samples(recording, job.plan),
-    recording_id: spill.file_id(recording),
-    table_size: job.table_size,
-    cut_sample: old_end.sample(recording, job.plan),
-    grows_at_once: true,
-    tripwires: storage.first_tripwires(recording, job),
-  }
-
+  progress = first_progress(recording, job)
   job.check_sources(recording)
   parked = Spill.create(spill_path, progress, job.input_pages) catch cause {
     if cause.reason is not :exists and may_exist(spill_path) { fail Unfinished { cause } }
@@ -120,6 +109,22 @@ pub fn with_spill(recording: io.File, job: Job, spill_path: Path) {
   }
 
   follow(recording, job.plan.old_size, job, parked, spill_path)
+}
+
+fn first_progress(recording: io.File, job: Job) -> Progress {
+  var progress = Progress {
+    old_size: job.plan.old_size,
+    plan_checksum: checksums.plan_checksum(job.plan),
+    written_checksum: 0,
+    old_samples: checksums.old_samples(recording, job.plan),
+    recording_id: spill.file_id(recording),
+    table_size: job.table_size,
+    grows_at_once: true,
+  }
+
+  progress.set_old_end(OldEnd(recording, job.plan))
+  progress.tripwires = storage.first_tripwires(recording, job)
+  progress
 }
 
 // The recording or a clip may have been made a moment ago. A power cut mustn't take what the rest

@@ -4,7 +4,6 @@
 // if it has since grown, or if its spill file is out of date. Nothing here changes a file.
 import io
 import ./checksums
-import ./old_end
 import ./plan { Plan }
 import ./refusal { Refusal }
 import ./sizing { page_size }
@@ -66,7 +65,7 @@ fn size_as_left(recording: io.File, size: Size, plan: Plan, progress: Progress) 
       if may_be_padded and plan.old_size <= size <= full_size { size } else { plan.old_size }
     }
     :park(_) | :write(_) => full_size
-    :finish => if size >= full_size and old_end.is_there(recording, plan, progress) {
+    :finish => if size >= full_size and progress.old_end().is_there(recording, plan) {
       full_size
     } else {
       plan.finished.size
@@ -108,7 +107,7 @@ fn has_gone_further(recording: io.File, plan: Plan, progress: Progress) -> Bool 
   if step is :finish | :close { return false }
   begun = steps.rounds_begun(plan, step)
   progress.tripwires.any(wire => wire.round(plan) > begun and not wire.is_intact(recording))
-    or not old_end.has_sample(recording, plan, progress)
+    or not progress.old_end().has_sample(recording, plan)
 }
 
 // Reserving adds only zeros, and when it's taken again it cuts off whatever is past the old end.

@@ -22,6 +22,7 @@ import unix { FileInfo }
 import ./damage { Damage }
 import ./job { Settings }
 import ./joins { Fading }
+import ./old_end { OldEnd, Sample }
 import ./own_file
 import ./rounds { Round }
 import ./sizing { page_size }
@@ -50,21 +51,32 @@ pub data Progress {
   written_checksum: u32? = none,  // Of all the audio that the earlier steps wrote.
   old_samples: List<u32> = [],    // Of pages of the recording, before any edit.
   inputs_size: Size = 0,
-  old_end: List<u8> = [],  // The last few of the bytes that the step :finish cuts off.
   recording_id: FileId? = none,
   spill_id: FileId? = none,  // None in the first records, which are made before the file is.
   table_size: Size = 0,      // With no tables, parked audio isn't checked.
   damage: Damage = Damage {},
-  cut_sample: Sample? = none,   // Of the first whole pages that the step :finish cuts off.
-  cut_sectors: List<u32> = [],  // Checksums of what it cuts off before those pages.
   grows_at_once: Bool = false,  // The recording never has a size between its old and new ones.
   // At most one for the round that's writing, and one for a later one.
   tripwires: List<Tripwire> = [],
+
+  // Go through `old_end` and `set_old_end`. These are apart only because spill files have them so.
+  cut_sample: Sample? = none,
+  cut_sectors: List<u32> = [],
+  cut_last_bytes: List<u8> = [],
 }
 
-pub data Sample { size: Size, checksum: u32 }
+Progress is Bytes {
+  is_saved = true
+  cut_last_bytes as "old_end"
+}
 
-Progress is Bytes { is_saved = true }
+pub fn Progress.old_end(self) -> OldEnd {
+  OldEnd { sample: @cut_sample, sector_checksums: @cut_sectors, last_bytes: @cut_last_bytes }
+}
+
+pub fn Progress.set_old_end(edit self, end: OldEnd) {
+  (@cut_sample, @cut_sectors, @cut_last_bytes) = (end.sample, end.sector_checksums, end.last_bytes)
+}
 
 // Tells a file from the others on its disk, whatever its name. An inode alone is soon used again,
 // and a device's number can change at a restart.
@@ -146,10 +158,7 @@ pub fn Spill.add_written(edit self, audio: [u8]) {
   @progress.written_checksum = crc.crc32(sum, audio)
 }
 
-pub fn Spill.set_old_end(edit self, take old_end: List<u8>, take cut_sectors: List<u32>) {
-  @progress.old_end = old_end
-  @progress.cut_sectors = cut_sectors
-}
+pub fn Spill.set_old_end(edit self, end: OldEnd) { @progress.set_old_end(end) }
 
 pub fn Spill.set_tripwires(edit self, take tripwires: List<Tripwire>) {
   @progress.tripwires = tripwires

@@ -8,7 +8,7 @@ const start = Progress { old_size: 1000, plan_checksum: 7 }
 test "the latest record is the one that's read" {
   var spill = Spill.create("spill", start, [])
   expect Spill.of(io.open("spill")).progress == start
-  for step in [steps.Step.park(1), steps.Step.write(1), steps.Step.finish] {
+  for step in [Step.park(1), Step.write(1), Step.finish] {
     spill.advance(step)
     expect Spill.of(io.open("spill")).progress == spill.progress
       and spill.progress.next_step == step
@@ -44,7 +44,7 @@ test "the largest record fits in its page, however much damage is found" {
     written_checksum: sum,
     old_samples: List.filled(64, sum),
     inputs_size: 1 << 56,
-    old_end: List.filled(128, u8(255)),
+    cut_last_bytes: List.filled(128, u8(255)),
     recording_id: id,
     spill_id: id,
     table_size: 1 << 56,

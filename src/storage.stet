@@ -2,7 +2,6 @@
 import io
 import ./clip_file { Look }
 import ./job { Job, recording_limit, spill_limit }
-import ./old_end
 import ./own_file
 import ./plan { Place, Transfer }
 import ./rounds { Round }
@@ -214,11 +213,7 @@ pub fn Storage.advance(edit self, next_step: Step) {
   if edit @area is :spill(parked) {
     parked.set_tripwires(tripwires)
     if next_step is :finish {
-      plan = @job.plan
-      parked.set_old_end(
-        old_end.last_bytes(@recording, plan),
-        old_end.sector_checksums(@recording, plan),
-      )
+      parked.set_old_end(parked.progress.old_end().completed(@recording, @job.plan))
     }
 
     parked.advance(next_step)
