@@ -184,7 +184,7 @@ fn check_traffic(recording: io.File, work: Job) {
   expect read_size == cost.read + tripwire_traffic(old_audio, work)
 }
 
-test "a run that the first release left, with no checksum of its clips, can be finished" {
+test "a run of layout 1, with no checksum of its clips, can be finished" {
   Fs.files["show"] = original()
   recording = io.open_to_write("show")
   work = prepared(recording, false)
@@ -194,7 +194,7 @@ test "a run that the first release left, with no checksum of its clips, can be f
   expect Fs.files["show"].size == 60_000 and not Fs.files.has("spill")
 }
 
-test "a run that an earlier release left is checked by its one checksum of the clips" {
+test "a run of layout 2 is checked by its one checksum of the clips" {
   Fs.files["show"] = original()
   recording = io.open_to_write("show")
   plan_checksum = checksums.plan_checksum(prepared(recording, false).plan)
@@ -207,7 +207,7 @@ test "a run that an earlier release left is checked by its one checksum of the c
   expect Fs.files["show"].size == 60_000 and not Fs.files.has("spill")
 }
 
-test "a run that an earlier release left is checked by its one sample, and can be finished" {
+test "a run of layout 1 or 2 is checked by its one sample, and can be finished" {
   Fs.files["show"] = original()
   recording = io.open_to_write("show")
   work = prepared(recording, false)
@@ -226,7 +226,7 @@ test "a run that an earlier release left is checked by its one sample, and can b
   expect Fs.files["show"] == finished and not Fs.files.has("spill")
 }
 
-test "a run whose spill file has no tables, as the last release's had, can be finished from any step" {
+test "a run whose spill file has no tables, as before layout 4, can be finished from any step" {
   Fs.files["show"] = original()
   recording = io.open_to_write("show")
   run(recording, prepared(recording, true))
@@ -241,6 +241,16 @@ test "a run whose spill file has no tables, as the last release's had, can be fi
   Fs.free_bytes = 0
   resume_prepared(io.open_to_write("show"))
   expect Fs.files["show"] == finished
+}
+
+test "a run that has only some of its padding, as before layout 6, can be finished" {
+  Fs.files["show"] = original()
+  recording = io.open_to_write("show")
+  plan_checksum = checksums.plan_checksum(prepared(recording, false).plan)
+  _ = Spill.create("spill", Progress { old_size: 50_000, plan_checksum }, [])
+  recording.resize(54_000)
+  resume_prepared(recording)
+  expect Fs.files["show"].size == 60_000 and not Fs.files.has("spill")
 }
 
 test "a clip that gets shorter before a run writes stops it" {
@@ -278,14 +288,4 @@ test "a clip may be on a disk that has no locks" {
   Fs.files["show"] = original()
   Fs.has_flock = false
   expect prepared(io.open_to_write("show"), false).plan.finished.size == 60_000
-}
-
-test "a run that an earlier release left with some of its padding can be finished" {
-  Fs.files["show"] = original()
-  recording = io.open_to_write("show")
-  plan_checksum = checksums.plan_checksum(prepared(recording, false).plan)
-  _ = Spill.create("spill", Progress { old_size: 50_000, plan_checksum }, [])
-  recording.resize(54_000)
-  resume_prepared(recording)
-  expect Fs.files["show"].size == 60_000 and not Fs.files.has("spill")
 }

@@ -4,6 +4,7 @@
 // if it has since grown, or if its spill file is out of date. Nothing here changes a file.
 import io
 import ./checksums
+import ./layouts
 import ./plan { Plan }
 import ./refusal { Refusal }
 import ./sizing { page_size }
@@ -20,7 +21,7 @@ pub fn check(recording: io.File, plan: Plan, progress: Progress) -> Found {
   expected_size = size_as_left(recording, size, plan, progress)
   changed = "{recording.name} has changed since the unfinished run"
   if size < expected_size
-      or not has_written_audio(recording, plan, progress, written_checksum)
+      or not layouts.has_written_audio(recording, plan, progress, written_checksum)
       or not has_old_samples(recording, plan, progress)
       or has_gone_further(recording, plan, progress) {
     fail Refusal { message: changed }
@@ -48,7 +49,7 @@ pub fn could_be(file: io.File, plan: Plan, progress: Progress) -> Bool {
   size = file.size()
   size >= size_as_left(file, size, plan, progress)
     and has_old_samples(file, plan, progress)
-    and has_written_audio(
+    and layouts.has_written_audio(
       file,
       plan,
       progress,
@@ -61,7 +62,7 @@ fn size_as_left(recording: io.File, size: Size, plan: Plan, progress: Progress) 
   full_size = max(plan.old_size, plan.finished.size)
   match progress.next_step {
     :reserve => {
-      may_be_padded = size == full_size or not progress.grows_at_once
+      may_be_padded = size == full_size or layouts.grows_gradually(progress)
       if may_be_padded and plan.old_size <= size <= full_size { size } else { plan.old_size }
     }
     :park(_) | :write(_) => full_size
@@ -72,16 +73,6 @@ fn size_as_left(recording: io.File, size: Size, plan: Plan, progress: Progress) 
     }
     :close => plan.finished.size
   }
-}
-
-fn has_written_audio(recording: io.File, plan: Plan, progress: Progress, checksum: u32) -> Bool {
-  if progress.written_checksum is some(expected) { return checksum == expected }
-
-  // Earlier releases recorded only a page from the last round that they had written.
-  round = steps.rounds_done(plan, progress.next_step)
-  if round == 0 { return true }
-  start = Int(plan.blocks_in(round)[0]) * plan.block_size
-  checksums.page_checksum(recording, start, plan.finished.size) == progress.sample_checksum
 }
 
 // Compares the samples that no step has begun to overwrite or cut off.

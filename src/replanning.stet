@@ -5,6 +5,7 @@ import ./checksums
 import ./clip_file { OpenClip }
 import ./edit_list { EditList }
 import ./job { Job, Settings }
+import ./layouts
 import ./plan { Plan }
 import ./planning
 import ./refusal { Refusal }
@@ -78,7 +79,7 @@ fn plan_again(
   (list, planned)
 }
 
-// For a spill file from an earlier release, or one whose inputs are damaged. Only the clips
+// For a spill file of layout 1 or 2, or one whose inputs are damaged. Only the clips
 // themselves can then say how long they are.
 fn prepare_without_inputs(
   recording: io.File,
@@ -93,20 +94,9 @@ fn prepare_without_inputs(
   planned = planning.plan_edits(list, old_size, job.clip_lengths(clips, settings.format), settings)
   work = Job(planned, edits, clips, settings)
   check_same_plan(work.plan, left)
-  if left.progress.clip_checksum is some(expected)
-      and not steps.clips_needed(work.plan, left.progress.next_step).is_empty()
-      and old_style_clip_checksum(work) != expected {
-    fail Refusal { message: other_clip }
-  }
+  if layouts.has_other_clips(left.progress, work) { fail Refusal { message: other_clip } }
 
   Job { ..work, input_pages: left.input_pages, table_size: left.progress.table_size }
-}
-
-// Earlier releases recorded one checksum for all the clips.
-fn old_style_clip_checksum(work: Job) -> u32 {
-  var sum: u32 = 0
-  for index in 0..work.clips.size { sum = checksums.add_file(sum, work.clip(index).file) }
-  sum
 }
 
 fn check_same_plan(plan: Plan, left: Spill) {

@@ -30,12 +30,11 @@ pub fn Slots.new(plan: Plan) -> Slots {
 pub fn Slots.load(file: io.File, job: Job, known: Damage, last_round: Round) -> (Slots, Bool) {
   var slots = Slots(job.plan)
   for round in 1..=last_round { slots.enter_round(job.plan, known, round) }
-  if job.table_size == 0 { return (slots, false) }
 
   first = read_table(file, job.first_table_start(), job.table_size)
   second = read_table(file, job.second_table_start(), job.table_size)
   var is_second_torn = false
-  for slot in 0..slots.occupants.size {
+  for slot in 0..slots.entry_count(job.table_size) {
     slots.occupants[slot].checksum = second[slot]
     if first[slot] == second[slot] { continue }
 
@@ -60,9 +59,13 @@ pub fn Slots.table_pages(self, size: Size) -> List<u8> {
   claim result.size == size
 
   var pages = List.filled(size, u8(0))
-  for slot, occupant in @occupants { pages.store_le32(4 * slot, occupant.checksum) }
+  for slot in 0..@entry_count(size) { pages.store_le32(4 * slot, @occupants[slot].checksum) }
   pages
 }
+
+// A table has an entry for each slot that's in use, unless it's from an early layout, and has no
+// room.
+fn Slots.entry_count(self, table_size: Size) -> Size { min(@occupants.size, table_size / 4) }
 
 // Gives each block that the round parks its slot, with none of its audio yet.
 pub fn Slots.enter_round(edit self, plan: Plan, known: Damage, round: Round) {

@@ -37,32 +37,30 @@ pub fn path_for(recording: Path) -> Path { "{recording}.spill" }
 // Undoes `path_for`. Returns none if a spill file can't have this name.
 pub fn recording_name(spill_name: Str) -> Str? { spill_name.strip_suffix(".spill") }
 
+// layouts.stet says which of these fields each earlier release recorded.
 pub data Progress {
   serial: Size = 0,
   old_size: Size,
   plan_checksum: u32,
-  next_step: Step = :reserve,  // All the earlier steps are safely on the disk.
-
-  // Only earlier releases recorded these two.
-  sample_checksum: u32 = 0,
-  clip_checksum: u32? = none,
-
-  // They recorded none of these.
-  written_checksum: u32? = none,  // Of all the audio that the earlier steps wrote.
+  next_step: Step = :reserve,     // All the earlier steps are safely on the disk.
+  written_checksum: u32? = none,  // Of all the audio that they wrote.
   old_samples: List<u32> = [],    // Of pages of the recording, before any edit.
-  inputs_size: Size = 0,
+  tripwires: List<Tripwire> = [],
+  damage: Damage = Damage {},
   recording_id: FileId? = none,
   spill_id: FileId? = none,  // None in the first records, which are made before the file is.
-  table_size: Size = 0,      // With no tables, parked audio isn't checked.
-  damage: Damage = Damage {},
-  grows_at_once: Bool = false,  // The recording never has a size between its old and new ones.
-  // At most one for the round that's writing, and one for a later one.
-  tripwires: List<Tripwire> = [],
+  inputs_size: Size = 0,
+  table_size: Size = 0,
 
   // Go through `old_end` and `set_old_end`. These are apart only because spill files have them so.
   cut_sample: Sample? = none,
   cut_sectors: List<u32> = [],
   cut_last_bytes: List<u8> = [],
+
+  // Only layouts.stet reads these.
+  sample_checksum: u32 = 0,
+  clip_checksum: u32? = none,
+  grows_at_once: Bool = false,
 }
 
 Progress is Bytes {
@@ -92,7 +90,7 @@ pub fn file_id(file: io.File) -> FileId {
 pub data Inputs {
   edits: Text,
   clips: List<Clip>,
-  settings: Settings? = none,  // Earlier releases didn't save these.
+  settings: Settings? = none,  // None before layout 4.
 }
 
 pub data Clip { size: Size, checksum: u32 }

@@ -2,6 +2,7 @@
 import io
 import ./clip_file { Look }
 import ./job { Job, recording_limit, spill_limit }
+import ./layouts
 import ./own_file
 import ./plan { Place, Transfer }
 import ./rounds { Round }
@@ -135,7 +136,7 @@ fn Storage.write(edit self, round: Round) {
   if edit @area is :spill(parked) {
     // Slots are checked after they're used, so that damage can't slip in between. If the run stops
     // before its next record, it takes this step again, and finds the same damage.
-    if @job.table_size > 0 {
+    if layouts.checks_parked_audio(parked.progress) {
       used = @job.plan.slots_read_by(@job.plan.reads(transfers, round))
       found = @slots.find_damage(parked.file, @job, used)
       parked.add_damage(round, found)
@@ -189,9 +190,7 @@ pub fn Storage.remove_spill(self, path: Path) {
 }
 
 fn Storage.write_table(self, parked: Spill, at: Int) {
-  if @job.table_size > 0 {
-    parked.file.write_at(at, @slots.table_pages(@job.table_size))
-  }
+  parked.file.write_at(at, @slots.table_pages(@job.table_size))
 }
 
 // Audio that's appended between these two calls is lost, so nothing may come between them.
@@ -425,7 +424,9 @@ fn Storage.gather(edit self, source: Place, from: Int, at: Int, size: Int) {
       :spill(parked) => {
         // With checksums, audio that's missing is reported like any other damage.
         is_whole = read_or_clear(parked.file, @job.parking_start() + from, edit into)
-        if not is_whole and @job.table_size == 0 { fail parked.file.error(:changed) }
+        if not is_whole and not layouts.checks_parked_audio(parked.progress) {
+          fail parked.file.error(:changed)
+        }
       }
     }
     :fade(_) => panic("a fade is blended, and never draws on another")

@@ -127,7 +127,7 @@ test "with no join, a fade costs nothing" with scenarios {
   })
 }
 
-test "without a fade, an edit list fills its page at the same length as in the last release"
+test "without a fade, an edit list fills its page at the same length as in layout 4"
     with scenarios {
   (comment_size, disk_space) = each((4054, 24_576), (4055, 28_672))
   with_files([("s.raw", twenty)], () => {
