@@ -1,6 +1,7 @@
 // Works out what the finished file holds, from the edits. README.md says how edits combine.
 import ./audio { FrameSize }
-import ./edit_list { Edit, Span }
+import ./edit_list { Edit }
+import ./spans { Span }
 import ./timeline { Timeline, TooLong }
 
 // Each case has the lines of two moves.
@@ -53,7 +54,7 @@ pub fn arrange(
   moves.sort_by_int(move => move.span.start)
   check_moves(moves)
   additions.sort_by_int(addition => place(addition.at, addition.clings))
-  arrangement = Arrangement { cuts: merged(cuts), additions, clip_lengths }
+  arrangement = Arrangement { cuts: spans.joined(cuts), additions, clip_lengths }
 
   // Play what lies between the moved spans. The gaps at a moved span's two edges stay behind.
   var result = Timeline(frame_size), start: Size = 0
@@ -80,20 +81,6 @@ fn check_moves(moves: [Move]) {
       fail Conflict.lands_inside(move.line, other.line)
     }
   }
-}
-
-fn merged(take spans: List<Span>) -> List<Span> {
-  spans.sort_by_int(span => span.start)
-  var result = List<Span>()
-  for span in spans {
-    if result.last() is some(last) and span.start <= last.end {
-      result[result.size - 1] = Span { start: last.start, end: max(last.end, span.end) }
-    } else {
-      result.push(span)
-    }
-  }
-
-  result
 }
 
 // Adds a span, and all that's added inside it. No move lands inside a moved span, so this recurses

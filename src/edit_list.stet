@@ -8,10 +8,9 @@
 //
 // Every position is in the recording as it is before any edit.
 import ./audio
+import ./spans { Span }
 
-// The frames from start up to end, which isn't included.
-pub data Span { start: Size, end: Size } where start <= end
-
+// Spans and positions are in frames.
 pub type Action =
   | cut(Span)
   | move(Span, to: Size)

@@ -1,11 +1,12 @@
-// Ranges of bytes or of slots.
+// Ranges of frames, bytes or slots.
 
-pub data Span { start: Size, end: Size }
+// The end isn't included.
+pub data Span { start: Size, end: Size } where start <= end
 
 // Joins the span to the last one if it starts in it, or just after it.
 pub fn add(edit spans: List<Span>, next: Span) {
   if spans.last() is some(last) and last.start <= next.start <= last.end {
-    spans[spans.size - 1].end = max(last.end, next.end)
+    spans[spans.size - 1] = Span { start: last.start, end: max(last.end, next.end) }
   } else {
     spans.push(next)
   }
