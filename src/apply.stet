@@ -17,10 +17,11 @@ import ./storage { Grown, Storage }
 pub data Unfinished { cause: io.Error }
 
 // The run stopped partway, and what was parked in memory is gone.
-pub data Damaged { cause: io.Error }
+pub data CannotFinish { cause: io.Error }
 
-// The run is over, but another program got in its way. Each problem is a message for the user.
-pub data Flawed { problems: List<Text> }
+// The run is over, but a file grew, changed or was damaged along the way. Each problem is a message
+// for the user.
+pub data NeedsAttention { problems: List<Text> }
 
 // Whether the file is the recording or the spill file, and the plan lets it be this large.
 spec fn fits(file: io.File, size: Int, job: Job, recording: io.File, spill_path: Path) -> Bool {
@@ -47,20 +48,22 @@ pub fn in_memory(recording: io.File, job: Job) {
   // Stopping partway would lose audio, so requests to stop are ignored.
   sockets.ignore_signals([:int, :term, :hup, :quit], () => {
     reserve_in_memory(edit store) catch Grown(grown) {
-      fail Flawed { problems: [growth_text(grown, "It wasn't edited. The old", plan.old_size)] }
+      fail NeedsAttention {
+        problems: [growth_text(grown, "It wasn't edited. The old", plan.old_size)],
+      }
     }
 
     problems = finish_in_memory(edit store, recording, job) catch io.Error(cause) {
-      fail Damaged { cause }
+      fail CannotFinish { cause }
     }
 
-    if not problems.is_empty() { fail Flawed { problems } }
+    if not problems.is_empty() { fail NeedsAttention { problems } }
   })
 }
 
 fn reserve_in_memory(edit store: Storage) {
   store.perform(:reserve) catch io.Error(error) {
-    store.release() catch io.Error(cause) { fail Damaged { cause } }
+    store.release() catch io.Error(cause) { fail CannotFinish { cause } }
     fail error
   }
 }
@@ -193,7 +196,7 @@ fn follow(recording: io.File, size: Size, job: Job, take parked: Spill, spill_pa
   if not parts.is_empty() { print_damage(parts, job) }
   store.remove_spill(spill_path) catch cause { fail Unfinished { cause } }
   if not parts.is_empty() {
-    fail Flawed { problems: ["the edit is finished, with that damage"] }
+    fail NeedsAttention { problems: ["the edit is finished, with that damage"] }
   }
 }
 

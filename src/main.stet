@@ -345,12 +345,12 @@ fn main() -> u8 {
         complain_unfinished("{grown.name} has grown. {as_left.growth_advice(grown.start)}")
       storage.ClipChanged(clip) =>
         complain_unfinished("{clip.name} has changed. Put its first audio back")
-      apply.Flawed(flawed) => {
-        for problem in flawed.problems { _ = complain(4, problem) }
+      apply.NeedsAttention { problems } => {
+        for problem in problems { _ = complain(4, problem) }
         4
       }
-      apply.Damaged(damage) =>
-        complain(4, "{damage.cause.unquoted()}. The recording may be damaged")
+      apply.CannotFinish(stop) =>
+        complain(4, "{stop.cause.unquoted()}. The recording may be damaged")
     }
   }
 
