@@ -8,7 +8,6 @@ import ./model { Sketch }
 import ./replanning
 import ./report
 import ./space
-import ./steps
 import ./refusal
 
 with Fs, Disk, FileInfo, FileControl = FakeDisk.new(), Signals = sockets.FakeSignals.new()
@@ -144,7 +143,7 @@ fn tripwire_traffic(audio: [u8], work: Job) -> Int {
   progress = Progress { old_size: 0, plan_checksum: 0, written_checksum: 0, tripwires }
   var store =
     Storage(twin, audio.size, work, :spill(Spill.create("twin.spill", progress, work.input_pages)))
-  var step = steps.Step.reserve
+  var step = Step.reserve
   while steps.step_after(step, work.plan) is some(next) {
     store.perform(step)
     traffic -= bytes_read()
@@ -167,7 +166,7 @@ fn check_traffic(recording: io.File, work: Job) {
   run(recording, work)
 
   // The report leaves out the spill file's first two records, and the two of each step.
-  var overhead = 0, step = steps.Step.reserve
+  var overhead = 0, step = Step.reserve
   if work.uses_spill {
     overhead = spill.records_size
     while steps.step_after(step, work.plan) is some(next) {

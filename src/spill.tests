@@ -1,5 +1,4 @@
 import system { FakeDisk }
-import ./steps
 
 with Fs, Disk, FileInfo, FileControl = FakeDisk.new()
 

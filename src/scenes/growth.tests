@@ -13,7 +13,7 @@ import ./support/moments {
   Course, Pause, meddle_at, run_with_meddling, starting_to_reserve, stop_run,
 }
 import ./support/results { number_after }
-import ../steps
+import /src/steps { Step }
 
 test "audio that's appended during a run isn't cut off" with scenarios {
   added = audio_of([50])
@@ -210,7 +210,7 @@ test "after any kill, --resume goes ahead only with files that the run could hav
   kept = 24_000 - silent_frames * frame_size
   audio = original()[..kept] + zeros(24_000 - kept)
   with_edits(edits, () => {
-    var states = List<(steps.Step, List<u8>)>(), moments = List<Int>()
+    var states = List<(Step, List<u8>)>(), moments = List<Int>()
     for nth in 1..1000 {
       if not kill_new_run(command, audio, nth) { break }
       if not has_spill() or states.has((next_step(), recording())) { continue }

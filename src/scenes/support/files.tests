@@ -6,7 +6,7 @@ import /src/main { with_files }
 import /src/model
 import /src/spill { Spill }
 import ./formats { Layout, audio_of }
-import ../../steps
+import /src/steps { Step }
 
 // Plays a scene with this list in "edits", the model's recording in "show", and its two clips.
 // Their audio is from `audio_of`, unless a layout is given for noise.
@@ -30,7 +30,7 @@ pub fn has_spill() -> Bool { scenarios.read_file_bytes("show.spill") is not none
 pub fn exists(path: Path) -> Bool { main_host().run_function(() => io.exists(path)) }
 
 // Returns the step that this recording's spill file names.
-pub fn next_step(path: Path = "show") -> steps.Step {
+pub fn next_step(path: Path = "show") -> Step {
   main_host().run_function(() => Spill.of(io.open("{path}.spill")).progress.next_step)
 }
 

@@ -9,7 +9,7 @@ import system
 import server/scenarios { CommandResult, main_host, run_command, write_file }
 import ./files { next_step, with_edits }
 import ./formats { command, original }
-import ../../steps
+import /src/steps { Step }
 
 // Generated moments.
 pub type Change = Int where 0 <= it < 130
@@ -44,7 +44,7 @@ pub fn run_with_failures(arguments: Str, gaps: [Int]) -> Int {
 }
 
 // The disk fails after each of these `gaps`, which leaves a spill file that names this step.
-pub data Stop { gaps: List<Int>, step: steps.Step }
+pub data Stop { gaps: List<Int>, step: Step }
 
 // These two are for a run with a clip. Without the second failure, it would be called off.
 pub const starting_to_reserve = Stop { gaps: [8, 0], step: :reserve }
@@ -69,7 +69,7 @@ pub fn run_with_meddling(arguments: Str, nth: Int, meddle: concurrent fn(Int)) -
 }
 
 // Just before this file operation, the spill file names this step.
-pub data Pause { operation: Int, step: steps.Step }
+pub data Pause { operation: Int, step: Step }
 
 // This is for a run with one clip.
 pub const before_clip_is_used = Pause { operation: 80, step: :reserve }
@@ -87,12 +87,12 @@ pub fn meddle_at(pause: Pause, arguments: Str, meddle: concurrent fn()) -> Comma
 // that parks nothing goes straight to :write.
 test "the changes and the operations that each step of a plain cut takes" with scenarios {
   (step, changes, operations) = each(
-    (steps.Step.reserve, [5, 9], [42, 53]),
-    (steps.Step.park(1), [10, 17], [54, 64]),
-    (steps.Step.write(1), [18, 23], [65, 74]),
-    (steps.Step.park(2), [24, 31], [75, 85]),
-    (steps.Step.write(2), [32, 37], [86, 95]),
-    (steps.Step.park(3), [38, 45], [96, 106]),
+    (Step.reserve, [5, 9], [42, 53]),
+    (Step.park(1), [10, 17], [54, 64]),
+    (Step.write(1), [18, 23], [65, 74]),
+    (Step.park(2), [24, 31], [75, 85]),
+    (Step.write(2), [32, 37], [86, 95]),
+    (Step.park(3), [38, 45], [96, 106]),
   )
   first_or_last = each(0, 1)
   with_edits("cut 0 1", () => {
