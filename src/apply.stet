@@ -8,10 +8,11 @@ import ./job { Job, recording_limit, spill_limit }
 import ./old_end { OldEnd }
 import ./own_file
 import ./plan { Plan }
+import ./resizer { Grown }
 import ./spans { Span }
 import ./spill { Progress, Spill }
 import ./steps { Step }
-import ./storage { Grown, Storage }
+import ./storage { Storage }
 
 // The run stopped partway, and its spill file has what's needed to finish it.
 pub data Unfinished { cause: io.Error }

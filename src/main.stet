@@ -19,6 +19,7 @@ import ./refusal { Refusal }
 import ./renames
 import ./replanning
 import ./report
+import ./resizer
 import ./sizing
 import ./space
 import ./spill { Spill }
@@ -341,7 +342,7 @@ fn main() -> u8 {
         complain(3, "{problem}. Rename it back to {old_path}. {resume_advice}")
       }
       apply.Unfinished(stop) => complain_unfinished(stop.cause.unquoted())
-      storage.Grown(grown) =>
+      resizer.Grown(grown) =>
         complain_unfinished("{grown.name} has grown. {as_left.growth_advice(grown.start)}")
       storage.ClipChanged(clip) =>
         complain_unfinished("{clip.name} has changed. Put its first audio back")

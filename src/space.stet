@@ -1,4 +1,4 @@
-// What the disk says about space.
+// What the disk says about space, and two ways to take some.
 import file_details
 import io
 import system { Disk }
@@ -7,6 +7,8 @@ import ./sizing { page_size }
 
 // Some file systems want room for all that one call asks for, even the part that has it already.
 const allocation_step = 1 << 20
+
+const padding_step = 1 << 20
 
 // Returns how much of a sparse file has no space on the disk yet.
 pub fn hole_size(file: io.File) -> Size {
@@ -31,4 +33,11 @@ pub fn allocate(file: io.File, start: Size, end: Size) {
       :failed(reason) => fail file.error(reason)
     }
   }
+}
+
+// Fills this part of the file with zeros, which are on the disk when this returns.
+pub fn pad(file: io.File, start: Size, end: Size) {
+  zeros = List.filled(min(padding_step, end - start), u8(0))
+  for at in start..end by padding_step { file.write_at(at, zeros[..min(padding_step, end - at)]) }
+  file.sync()
 }

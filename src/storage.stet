@@ -5,6 +5,7 @@ import ./job { Job, recording_limit, spill_limit }
 import ./layouts
 import ./own_file
 import ./plan { Place, Transfer }
+import ./resizer { Resizer }
 import ./rounds { Round }
 import ./slots { Slots }
 import ./space
@@ -21,15 +22,12 @@ pub type Area = memory(List<u8>) | spill(Spill)
 // What a transfer writes to.
 type Target = recording | parking
 
-// Another program has added audio to the recording, from `start` on.
-pub data Grown { name: Text, start: Size }
-
 // Another program has written to a clip that's still needed.
 pub data ClipChanged { name: Text }
 
 pub type Storage {
   recording: read io.File,
-  size: Size,  // The recording's, unless another program has changed it.
+  resizer: Resizer,
   job: read Job,
   area: Area,
   buffer: List<u8>,
@@ -43,7 +41,7 @@ pub type Storage {
 pub fn Storage.new(recording: io.File, size: Size, job: Job, take area: Area) -> Storage {
   Storage {
     recording,
-    size,
+    resizer: Resizer(recording, job.plan, size),
     job,
     area,
     buffer: List.filled(buffer_size, u8(0)),
@@ -77,10 +75,6 @@ spec fn Storage.room(self, target: Target) -> Int {
   }
 }
 
-spec fn was_last_seen_with(file: io.File, size: Int) -> Bool {
-  last io.File.size(seen) returned found and seen.name == file.name and found == size
-}
-
 // With a spill file, the step is on the disk when this returns.
 pub fn Storage.perform(edit self, step: Step) {
   // No file grows past what the plan allows.
@@ -103,19 +97,16 @@ pub fn Storage.perform(edit self, step: Step) {
   // The recording is resized only when it has just been seen to have a size that this run gave it.
   claim before io.File.resize(file, _) {
     (old self).is_spill(file)
-      or was_last_seen_with(file, old @size)
-      or (step is :reserve and was_last_seen_with(file, old @job.plan.old_size))
+      or resizer.was_last_seen_with(file, old @resizer.size)
+      or (step is :reserve and resizer.was_last_seen_with(file, old @job.plan.old_size))
   }
 
   match step {
     :reserve => @reserve()
     :park(round) => @park(round)
     :write(round) => @write(round)
-    :finish => {
-      if @job.plan.finished.size < @job.plan.old_size { @resize(@job.plan.finished.size) }
-      @recording.sync()
-    }
-    :close => @check_size()
+    :finish => @resizer.finish()
+    :close => @resizer.check_size()
   }
 }
 
@@ -193,19 +184,6 @@ fn Storage.write_table(self, parked: Spill, at: Int) {
   parked.file.write_at(at, @slots.table_pages(@job.table_size))
 }
 
-// Audio that's appended between these two calls is lost, so nothing may come between them.
-fn Storage.resize(edit self, size: Size) {
-  @check_size()
-  @recording.resize(size)
-  @size = size
-}
-
-fn Storage.check_size(self) {
-  size = @recording.size()
-  if size > @size { fail Grown { name: @recording.name, start: @size } }
-  if size < @size { fail @recording.error(:changed) }
-}
-
 // Records that all the steps before this one are done.
 pub fn Storage.advance(edit self, next_step: Step) {
   tripwires = @tripwires_for(next_step)
@@ -277,78 +255,18 @@ fn Storage.first_change(edit self, transfer: Transfer, round: Round) -> Tripwire
   none
 }
 
-// Takes all the disk space that the run needs, so that a full disk stops it before any audio is
-// overwritten.
 fn Storage.reserve(edit self) {
-  plan = @job.plan
-  @buffer.fill(0)
   if @area is :spill(parked) {
     // Both files are cut first, because new pages whose sync has failed can't be trusted again.
     parked.file.resize(@job.first_table_start())
-    pad(parked.file, @job.first_table_start(), @job.spill_size(), @buffer)
+    space.pad(parked.file, @job.first_table_start(), @job.spill_size())
   }
 
-  // This also frees any space that's preallocated past the end. That space makes a sparse file's
-  // holes look smaller, so the report's figure holds only once it's gone.
-  @resize(plan.old_size)
-  if plan.finished.size > plan.old_size {
-    @lengthen(plan.finished.size)
-    pad(@recording, plan.old_size, plan.finished.size, @buffer)
-  }
-
-  if space.hole_size(@recording) > 0 { @reserve_holes() }
-}
-
-// The recording grows all at once, so that anything that's appended later lands beyond its padding.
-fn Storage.lengthen(edit self, size: Size) {
-  start = @size
-
-  // Unlike a resize, allocating can't cut off audio that has just arrived. Some disks can't do it.
-  @check_size()
-  space.allocate(@recording, size - 1, size)
-  if @recording.size() < size { @resize(size) }
-  @size = size
-
-  added = @recording.read_exact(start, min(size - start, buffer_size))
-    else fail @recording.error(:changed)
-  if added.any(byte => byte != 0) { fail Grown { name: @recording.name, start } }
-
-  // Otherwise a power cut could keep just some of the padding, which would look like new audio.
-  if @area is :spill(_) { @recording.sync() }
-}
-
-// Gives space on the disk to each run of old blocks that will be written.
-fn Storage.reserve_holes(self) {
-  plan = @job.plan
-  var start = 0
-  for run in plan.parking.round_of.chunks_by(round => round == rounds.unwritten) {
-    end = min(start + run.size * plan.block_size, min(plan.old_size, plan.finished.size))
-    if run[0] != rounds.unwritten { space.allocate(@recording, start, end) }
-    start = end
-  }
-
-  @recording.sync()
+  @resizer.reserve(survives_power_cut: @area is :spill(_))
 }
 
 // Undoes the step :reserve, or a part of it.
-pub fn Storage.release(edit self) {
-  claim io.File.write_at never called
-  claim before io.File.resize(file, size) {
-    file.name == old @recording.name
-      and size == old @job.plan.old_size
-      and was_last_seen_with(file, old @size)
-  }
-
-  claim if succeeds { io.File.resize returned _ }
-
-  @resize(@job.plan.old_size)
-  @recording.sync()
-}
-
-fn pad(file: io.File, start: Size, end: Size, zeros: [u8]) {
-  for at in start..end by buffer_size { file.write_at(at, zeros[..min(buffer_size, end - at)]) }
-  file.sync()
-}
+pub fn Storage.release(edit self) { @resizer.release() }
 
 // Transfers that land next to each other are gathered in the buffer, and written together.
 fn Storage.carry(edit self, transfers: [Transfer], target: Target, round: Round) {
