@@ -13,6 +13,7 @@ import ./spans { Span }
 import ./spill { Progress, Spill }
 import ./steps { Step }
 import ./storage { Storage }
+import ./tripwire
 
 // The run stopped partway, and its spill file has what's needed to finish it.
 pub data Unfinished { cause: io.Error }
@@ -77,7 +78,7 @@ fn finish_in_memory(edit store: Storage, recording: io.File, job: Job) -> List<T
     problems.push(growth_text(grown, "The edited", job.plan.finished.size))
   }
 
-  for index in store.changed_clips {
+  for index in store.source.clips.changed {
     name = job.clip(index).file.name
     problems.push(
       "{name} changed during the run. The edit was made, but may have the wrong audio there"
@@ -127,7 +128,7 @@ fn first_progress(recording: io.File, job: Job) -> Progress {
   }
 
   progress.set_old_end(OldEnd(recording, job.plan))
-  progress.tripwires = storage.first_tripwires(recording, job)
+  progress.tripwires = tripwire.for_first_record(recording, job)
   progress
 }
 

@@ -137,7 +137,7 @@ fn tripwire_traffic(audio: [u8], work: Job) -> Int {
   Fs.files["twin"] = copy audio
   twin = io.open_to_write("twin")
   var traffic = -bytes_read()
-  tripwires = storage.first_tripwires(twin, work)
+  tripwires = tripwire.for_first_record(twin, work)
   traffic += bytes_read()
 
   progress = Progress { old_size: 0, plan_checksum: 0, written_checksum: 0, tripwires }

@@ -10,6 +10,7 @@ import ./refusal { Refusal }
 import ./sizing { page_size }
 import ./spill { Progress }
 import ./steps
+import ./tripwire
 
 pub data Found { size: Size, written_checksum: u32 }
 
@@ -96,8 +97,7 @@ fn has_old_samples(recording: io.File, plan: Plan, progress: Progress) -> Bool {
 fn has_gone_further(recording: io.File, plan: Plan, progress: Progress) -> Bool {
   step = progress.next_step
   if step is :finish | :close { return false }
-  begun = steps.rounds_begun(plan, step)
-  progress.tripwires.any(wire => wire.round(plan) > begun and not wire.is_intact(recording))
+  tripwire.is_any_tripped(progress.tripwires, recording, plan, step)
     or not progress.old_end().has_sample(recording, plan)
 }
 

@@ -58,3 +58,27 @@ fn OpenClip.has_its_name(self) -> Bool {
 fn Look.labels(self) -> (Bool, [Int; 4]) {
   (@has_its_name, [@details.links, @details.mode, @details.user, @details.group])
 }
+
+// Another program has written to a clip that's still needed.
+pub data ClipChanged { name: Text }
+
+pub type OnChange = stop | carry_on
+
+// Watches a run's clips as it reads them.
+pub type ClipWatch {
+  on_change: OnChange,
+  last_looks: Map<Size, Look> = Map(),      // At each clip that has been read.
+  pub readonly changed: Set<Size> = Set(),  // Those that were used even so.
+}
+
+pub fn ClipWatch.new(on_change: OnChange) -> ClipWatch { ClipWatch { on_change } }
+
+// This follows each read. A write moves the clip's times before its bytes, so it can't be missed.
+pub fn ClipWatch.check_read(edit self, index: Size, clip: OpenClip, is_whole: Bool) {
+  edit look = @last_looks.get_or_insert(index, clip.first_look)
+  if is_whole and not clip.was_written(edit look) { return }
+  match @on_change {
+    :stop => fail ClipChanged { name: clip.file.name }
+    :carry_on => @changed.add(index)
+  }
+}

@@ -9,6 +9,7 @@ import unix { FileControl, FileInfo }
 import ./apply
 import ./as_left
 import ./audio
+import ./clip_file
 import ./half_edited
 import ./job
 import ./joins { Fading }
@@ -344,7 +345,7 @@ fn main() -> u8 {
       apply.Unfinished(stop) => complain_unfinished(stop.cause.unquoted())
       resizer.Grown(grown) =>
         complain_unfinished("{grown.name} has grown. {as_left.growth_advice(grown.start)}")
-      storage.ClipChanged(clip) =>
+      clip_file.ClipChanged(clip) =>
         complain_unfinished("{clip.name} has changed. Put its first audio back")
       apply.NeedsAttention { problems } => {
         for problem in problems { _ = complain(4, problem) }

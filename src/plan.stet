@@ -15,6 +15,11 @@ const max_blend_size = 256 << 10
 // Bytes to copy from one offset to another.
 pub data Transfer { source: Place, from: Size, to: Size, size: Size }
 
+// Returns the transfer of `size` of its bytes, after the first `skipped`.
+pub fn Transfer.part(self, skipped: Size, size: Size) -> Transfer {
+  Transfer { source: @source, from: @from + skipped, to: @to + skipped, size }
+}
+
 pub data Totals {
   blocks_parked: Int = 0,
   bytes_parked: Int = 0,

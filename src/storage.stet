@@ -1,10 +1,10 @@
 // Carries out the steps of a plan on real files.
 import io
-import ./clip_file { Look }
 import ./job { Job, recording_limit, spill_limit }
 import ./layouts
 import ./own_file
-import ./plan { Place, Transfer }
+import ./plan { Transfer }
+import ./reader { Parked, Reader }
 import ./resizer { Resizer }
 import ./rounds { Round }
 import ./slots { Slots }
@@ -12,18 +12,22 @@ import ./space
 import ./spans { Span }
 import ./spill { Spill }
 import ./steps { Step }
-import ./tripwire { Tripwire }
+import ./tripwire
 
 const buffer_size = 1 << 20
 
 // Where parked blocks wait.
 pub type Area = memory(List<u8>) | spill(Spill)
 
+fn Area.contents(self) -> Parked {
+  match self {
+    :memory(area) => :in_memory(area)
+    :spill(file) => :in_spill(file)
+  }
+}
+
 // What a transfer writes to.
 type Target = recording | parking
-
-// Another program has written to a clip that's still needed.
-pub data ClipChanged { name: Text }
 
 pub type Storage {
   recording: read io.File,
@@ -32,9 +36,8 @@ pub type Storage {
   area: Area,
   buffer: List<u8>,
   slots: Slots,
-  has_more_changes: Bool = true,                  // Until a search for a tripwire finds none.
-  last_looks: Map<Size, Look> = Map(),            // At each clip that has been read.
-  pub readonly changed_clips: Set<Size> = Set(),  // Those that were used even so.
+  pub readonly source: Reader,
+  tripwires: tripwire.Search,
 }
   claim every method { @is_for_same_run(old self) }
 
@@ -43,6 +46,9 @@ pub fn Storage.new(recording: io.File, size: Size, job: Job, take area: Area) ->
     recording,
     resizer: Resizer(recording, job.plan, size),
     job,
+    // With no spill file, stopping would ruin the recording.
+    source: Reader(recording, job, if area is :spill(_) { :stop } else { :carry_on }),
+    tripwires: tripwire.Search(recording, job.plan),
     area,
     buffer: List.filled(buffer_size, u8(0)),
     slots: Slots(job.plan),
@@ -122,7 +128,10 @@ fn Storage.park(edit self, round: Round) {
 
 fn Storage.write(edit self, round: Round) {
   transfers = @job.plan.writes(round)
-  @trip_first(transfers)
+  if @area is :spill(parked) {
+    tripwire.trip_first(parked.inherited_tripwires, @recording, transfers)
+  }
+
   @carry(transfers, :recording, round)
   if edit @area is :spill(parked) {
     // Slots are checked after they're used, so that damage can't slip in between. If the run stops
@@ -134,18 +143,6 @@ fn Storage.write(edit self, round: Round) {
     }
 
     @recording.sync()
-  }
-}
-
-// A power cut can keep any of a round's writes and lose the rest. So a tripwire that may be in a
-// backup of the spill file reaches the disk first. Doing that for all would slow every round.
-fn Storage.trip_first(self, transfers: [Transfer]) {
-  :spill(parked) = @area else return
-  for wire in parked.inherited_tripwires {
-    if transfers.any(transfer => transfer.to <= wire.at < transfer.to + transfer.size) {
-      @recording.write_at(wire.at, [wire.new_byte])
-      @recording.sync()
-    }
   }
 }
 
@@ -186,73 +183,16 @@ fn Storage.write_table(self, parked: Spill, at: Int) {
 
 // Records that all the steps before this one are done.
 pub fn Storage.advance(edit self, next_step: Step) {
-  tripwires = @tripwires_for(next_step)
   if edit @area is :spill(parked) {
-    parked.set_tripwires(tripwires)
+    wires =
+      @tripwires.for_step(next_step, parked.progress.tripwires, edit @source, :in_spill(parked))
+    parked.set_tripwires(wires)
     if next_step is :finish {
       parked.set_old_end(parked.progress.old_end().completed(@recording, @job.plan))
     }
 
     parked.advance(next_step)
   }
-}
-
-fn Storage.tripwires_for(edit self, step: Step) -> List<Tripwire> {
-  :spill(parked) = @area else return []
-  plan = @job.plan
-  (done, begun) = (steps.rounds_done(plan, step), steps.rounds_begun(plan, step))
-  var tripwires = parked.progress.tripwires.filter(wire => wire.round(plan) > done)
-  if @has_more_changes and tripwires.all(wire => wire.round(plan) <= begun) {
-    if @find_tripwire(after: begun) is some(wire) {
-      tripwires.push(wire)
-    } else {
-      @has_more_changes = false
-    }
-  }
-
-  tripwires
-}
-
-// Returns those for the record that a spill file starts with.
-pub fn first_tripwires(recording: io.File, job: Job) -> List<Tripwire> {
-  var store = Storage(recording, job.plan.old_size, job, :memory([]))  // Nothing is parked yet.
-  if store.find_tripwire(after: 0) is some(wire) { [wire] } else { [] }
-}
-
-// The round has to have parked its blocks, and the next one mustn't have.
-fn Storage.find_tripwire(edit self, after: Round) -> Tripwire? {
-  for later in after + 1..=@job.plan.round_count() {
-    for transfer in @job.plan.preview(later, after) {
-      if @first_change(transfer, after) is some(wire) { return wire }
-    }
-  }
-
-  none
-}
-
-// Unless it's in a silence, that's one of the first few bytes, so the parts that are read start
-// small.
-fn Storage.first_change(edit self, transfer: Transfer, round: Round) -> Tripwire? {
-  overlap = min(transfer.size, @job.plan.old_size - transfer.to)
-  var done = 0
-  while done < overlap {
-    size = min(overlap - done, done.clamp(64, buffer_size / 2))
-    @fetch(Transfer { ..transfer, from: transfer.from + done, to: 0, size }, round)
-    @gather(:recording, transfer.to + done, size, size)
-    (new_bytes, old_bytes) = (@buffer[..size], @buffer[size..2 * size])
-    if new_bytes != old_bytes {
-      for index, new_byte in new_bytes {
-        old_byte = old_bytes[index]
-        if new_byte != old_byte {
-          return Tripwire { at: transfer.to + done + index, old_byte, new_byte }
-        }
-      }
-    }
-
-    done += size
-  }
-
-  none
 }
 
 fn Storage.reserve(edit self) {
@@ -287,68 +227,18 @@ fn Storage.carry(edit self, transfers: [Transfer], target: Target, round: Round)
       }
 
       size = min(transfer.size - done, buffer_size - filled)
-      @fetch(Transfer { ..transfer, from: transfer.from + done, to: filled, size }, round)
+      @source.fetch(
+        transfer.part(done, size),
+        round,
+        @area.contents(),
+        edit @buffer[filled..filled + size],
+      )
       filled += size
       done += size
     }
   }
 
   @flush(filled, target, start)
-}
-
-// Makes a transfer into the buffer.
-fn Storage.fetch(edit self, transfer: Transfer, round: Round) {
-  if transfer.source is :fade(fade) {
-    @blend(fade, transfer, round)
-  } else {
-    @gather(transfer.source, transfer.from, transfer.to, transfer.size)
-  }
-}
-
-// Makes a transfer from a fade into the buffer. Its inputs go past the part that's flushed.
-fn Storage.blend(edit self, fade: Size, transfer: Transfer, round: Round) {
-  for input in @job.plan.fade_reads(fade, transfer, round) {
-    at = buffer_size + input.to
-    @buffer.grow_to(at + input.size, 0)
-    @gather(input.source, input.from, at, input.size)
-  }
-
-  @job.plan.finished.fades[fade].render(
-    transfer.from,
-    @buffer[buffer_size..],
-    edit @buffer[..buffer_size][transfer.to..transfer.to + transfer.size],
-  )
-}
-
-// Reads into the buffer at offset `at`.
-fn Storage.gather(edit self, source: Place, from: Int, at: Int, size: Int) {
-  edit into = @buffer[at..at + size]
-  match source {
-    :recording => read_fully(@recording, from, edit into)
-    :clip(index) => {
-      clip = @job.clip(index)
-      is_whole = read_or_clear(clip.file, from, edit into)
-
-      // A write moves the clip's times before its bytes, so a look after the read can't miss one.
-      edit look = @last_looks.get_or_insert(index, clip.first_look)
-      if not is_whole or clip.was_written(edit look) {
-        // With no spill file, stopping would ruin the recording.
-        if @area is :spill(_) { fail ClipChanged { name: clip.file.name } }
-        @changed_clips.add(index)
-      }
-    }
-    :parking => match @area {
-      :memory(parked) => into.copy_from(parked[from..from + size])
-      :spill(parked) => {
-        // With checksums, audio that's missing is reported like any other damage.
-        is_whole = read_or_clear(parked.file, @job.parking_start() + from, edit into)
-        if not is_whole and not layouts.checks_parked_audio(parked.progress) {
-          fail parked.file.error(:changed)
-        }
-      }
-    }
-    :fade(_) => panic("a fade is blended, and never draws on another")
-  }
 }
 
 // Writes the start of the buffer at offset `to`.
@@ -367,15 +257,4 @@ fn Storage.flush(edit self, size: Int, target: Target, to: Int) {
       }
     }
   }
-}
-
-fn read_fully(file: io.File, at: Int, edit into: [u8]) {
-  if file.read_at(at, edit into) < into.size { fail file.error(:changed) }
-}
-
-// Gives zeros for what's past the end of the file, and returns whether there was no need to.
-fn read_or_clear(file: io.File, at: Int, edit into: [u8]) -> Bool {
-  size = file.read_at(at, edit into)
-  into[size..].fill(0)
-  size == into.size
 }
