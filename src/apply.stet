@@ -5,14 +5,15 @@ import sockets
 import ./as_left
 import ./checksums
 import ./job { Job, recording_limit, spill_limit }
+import ./memory_run { MemoryRun }
 import ./old_end { OldEnd }
 import ./own_file
 import ./plan { Plan }
 import ./resizer { Grown }
 import ./spans { Span }
 import ./spill { Progress, Spill }
+import ./spill_run { SpillRun }
 import ./steps { Step }
-import ./storage { Storage }
 import ./tripwire
 
 // The run stopped partway, and its spill file has what's needed to finish it.
@@ -42,20 +43,18 @@ pub fn in_memory(recording: io.File, job: Job) {
 
   claim Disk.draft never called
 
-  plan = job.plan
-  var store =
-    Storage(recording, plan.old_size, job, :memory(List.filled(plan.parking_size(), u8(0))))
+  var run = MemoryRun(recording, job)
   job.check_sources(recording)
 
   // Stopping partway would lose audio, so requests to stop are ignored.
   sockets.ignore_signals([:int, :term, :hup, :quit], () => {
-    reserve_in_memory(edit store) catch Grown(grown) {
+    reserve_in_memory(edit run) catch Grown(grown) {
       fail NeedsAttention {
-        problems: [growth_text(grown, "It wasn't edited. The old", plan.old_size)],
+        problems: [growth_text(grown, "It wasn't edited. The old", job.plan.old_size)],
       }
     }
 
-    problems = finish_in_memory(edit store, recording, job) catch io.Error(cause) {
+    problems = finish_in_memory(edit run, recording, job) catch io.Error(cause) {
       fail CannotFinish { cause }
     }
 
@@ -63,22 +62,22 @@ pub fn in_memory(recording: io.File, job: Job) {
   })
 }
 
-fn reserve_in_memory(edit store: Storage) {
-  store.perform(:reserve) catch io.Error(error) {
-    store.release() catch io.Error(cause) { fail CannotFinish { cause } }
+fn reserve_in_memory(edit run: MemoryRun) {
+  run.perform(:reserve) catch io.Error(error) {
+    run.release() catch io.Error(cause) { fail CannotFinish { cause } }
     fail error
   }
 }
 
 // Returns the problems that other programs caused.
-fn finish_in_memory(edit store: Storage, recording: io.File, job: Job) -> List<Text> {
+fn finish_in_memory(edit run: MemoryRun, recording: io.File, job: Job) -> List<Text> {
   var problems = List<Text>()
-  carry_on(edit store, job.plan, after: :reserve) catch Grown(grown) {
+  carry_on_in_memory(edit run, job.plan) catch Grown(grown) {
     recording.sync()  // Only the last steps look for growth, so all the audio has been written.
     problems.push(growth_text(grown, "The edited", job.plan.finished.size))
   }
 
-  for index in store.source.clips.changed {
+  for index in run.changed_clips() {
     name = job.clip(index).file.name
     problems.push(
       "{name} changed during the run. The edit was made, but may have the wrong audio there"
@@ -86,6 +85,14 @@ fn finish_in_memory(edit store: Storage, recording: io.File, job: Job) -> List<T
   }
 
   problems
+}
+
+fn carry_on_in_memory(edit run: MemoryRun, plan: Plan) {
+  var done = Step.reserve
+  while steps.step_after(done, plan) is some(step) {
+    run.perform(step)
+    done = step
+  }
 }
 
 fn growth_text(grown: Grown, which: Str, end: Size) -> Text {
@@ -108,12 +115,12 @@ pub fn with_spill(recording: io.File, job: Job, spill_path: Path) {
   sync_sources(recording, job)
   progress = first_progress(recording, job)
   job.check_sources(recording)
-  parked = Spill.create(spill_path, progress, job.input_pages) catch cause {
+  created = Spill.create(spill_path, progress, job.input_pages) catch cause {
     if cause.reason is not :exists and may_exist(spill_path) { fail Unfinished { cause } }
     fail cause
   }
 
-  follow(recording, job.plan.old_size, job, parked, spill_path)
+  follow(SpillRun(recording, job.plan.old_size, job, created), job, spill_path)
 }
 
 fn first_progress(recording: io.File, job: Job) -> Progress {
@@ -168,22 +175,22 @@ pub fn resume(recording: io.File, job: Job, take left: Spill, spill_path: Path) 
     fail Unfinished { cause }
   }
 
-  follow(recording, found.size, job, left, spill_path)
+  inherited_tripwires = left.progress.tripwires
+  follow(SpillRun(recording, found.size, job, left, inherited_tripwires), job, spill_path)
 }
 
 // Takes the step that the spill file says is next, and all those after it. Any failure but a plain
 // io.Error leaves the spill file.
-fn follow(recording: io.File, size: Size, job: Job, take parked: Spill, spill_path: Path) {
-  first = parked.progress.next_step
-  var store = Storage(recording, size, job, :spill(parked))
-  store.load_slots() catch cause { fail Unfinished { cause } }
-  store.perform(first) catch io.Error(cause) {
+fn follow(take run: SpillRun, job: Job, spill_path: Path) {
+  first = run.spill.progress.next_step
+  run.load_slots() catch cause { fail Unfinished { cause } }
+  run.perform(first) catch io.Error(cause) {
     if first is not :reserve { fail Unfinished { cause } }
 
     // No audio has been overwritten yet, so the run can be called off.
     {
-      store.release()
-      store.remove_spill(spill_path)
+      run.release()
+      own_file.remove(run.spill.file, spill_path)
     } catch io.Error(_) {
       fail Unfinished { cause }
     }
@@ -191,12 +198,14 @@ fn follow(recording: io.File, size: Size, job: Job, take parked: Spill, spill_pa
     fail cause
   }
 
-  carry_on(edit store, job.plan, after: first) catch io.Error(cause) { fail Unfinished { cause } }
+  carry_on(edit run, job.plan, after: first) catch io.Error(cause) { fail Unfinished { cause } }
 
   // The times are printed while the spill file is still there, so that a kill can't lose them.
-  parts = store.damaged_parts()
+  parts = run.spill.progress.damage.finished_parts(job.plan)
   if not parts.is_empty() { print_damage(parts, job) }
-  store.remove_spill(spill_path) catch cause { fail Unfinished { cause } }
+
+  // If a power cut brings the file back, its run can still be resumed.
+  own_file.remove(run.spill.file, spill_path) catch cause { fail Unfinished { cause } }
   if not parts.is_empty() {
     fail NeedsAttention { problems: ["the edit is finished, with that damage"] }
   }
@@ -221,13 +230,11 @@ fn may_exist(path: Path) -> Bool {
   io.exists(path) catch _ { true }
 }
 
-fn carry_on(edit store: Storage, plan: Plan, after: Step) {
+fn carry_on(edit run: SpillRun, plan: Plan, after: Step) {
   var done = after
   while steps.step_after(done, plan) is some(step) {
-    invariant store.is_for_same_run(old store)
-
-    store.advance(step)
-    store.perform(step)
+    run.advance(step)
+    run.perform(step)
     done = step
   }
 }

@@ -88,18 +88,22 @@ test "a run reserves no more than it reported, and then needs no more space" (
 
   show_holes(recording, hole * 2000)
   Fs.free_bytes = report.cost(work, space.hole_size(recording)).disk_space
-  progress = Progress { old_size: 0, plan_checksum: 0, written_checksum: 0 }
-  area: storage.Area = if work.uses_spill {
-    :spill(Spill.create("spill", progress, work.input_pages))
+  if work.uses_spill {
+    progress = Progress { old_size: 0, plan_checksum: 0, written_checksum: 0 }
+    created = Spill.create("spill", progress, work.input_pages)
+    var started = SpillRun(recording, work.plan.old_size, work, created)
+    show_holes(recording, hole * 2000)
+    started.perform(:reserve)
+    Fs.free_bytes = 0
+    carry_on(edit started, work.plan, after: :reserve)
   } else {
-    :memory(List.filled(work.plan.parking_size(), u8(0)))
+    var started = MemoryRun(recording, work)
+    show_holes(recording, hole * 2000)
+    started.perform(:reserve)
+    Fs.free_bytes = 0
+    carry_on_in_memory(edit started, work.plan)
   }
 
-  var store = Storage(recording, work.plan.old_size, work, area)
-  show_holes(recording, hole * 2000)
-  store.perform(:reserve)
-  Fs.free_bytes = 0
-  carry_on(edit store, work.plan, after: :reserve)
   expect recording.size() == work.plan.finished.size
 }
 
@@ -141,13 +145,13 @@ fn tripwire_traffic(audio: [u8], work: Job) -> Int {
   traffic += bytes_read()
 
   progress = Progress { old_size: 0, plan_checksum: 0, written_checksum: 0, tripwires }
-  var store =
-    Storage(twin, audio.size, work, :spill(Spill.create("twin.spill", progress, work.input_pages)))
+  created = Spill.create("twin.spill", progress, work.input_pages)
+  var started = SpillRun(twin, audio.size, work, created)
   var step = Step.reserve
   while steps.step_after(step, work.plan) is some(next) {
-    store.perform(step)
+    started.perform(step)
     traffic -= bytes_read()
-    store.advance(next)
+    started.advance(next)
     traffic += bytes_read()
     step = next
   }

@@ -14,17 +14,18 @@ import ./half_edited
 import ./job
 import ./joins { Fading }
 import ./locks
+import ./memory_run { MemoryRun }
 import ./own_file
 import ./pcm
 import ./refusal { Refusal }
 import ./renames
 import ./replanning
 import ./report
-import ./resizer
+import ./resizer { Resizer }
 import ./sizing
 import ./space
 import ./spill { Spill }
-import ./storage { Storage }
+import ./spill_run { SpillRun }
 import ./wav
 
 // Cuts, moves and repeats parts of a raw recording, and inserts clips, inside the same file.
@@ -165,9 +166,15 @@ fn run(options: Options) {
 
   // A run that ends with a plain error has at most reserved space, and has then given it back.
   claim if fails io.Error(_) {
-    not Storage.perform returned _
-      and (every Storage.perform(_, step) failed _ { step is :reserve })
-      and (Storage.perform never called or Storage.release returned _)
+    not MemoryRun.perform returned _
+      and (every MemoryRun.perform(_, step) failed _ { step is :reserve })
+      and (MemoryRun.perform never called or Resizer.release returned _)
+  }
+
+  claim if fails io.Error(_) {
+    not SpillRun.perform returned _
+      and (every SpillRun.perform(_, step) failed _ { step is :reserve })
+      and (SpillRun.perform never called or Resizer.release returned _)
   }
 
   edits: Text? = if options.edits is some(file) { read_edits(file) } else { none }

@@ -1,9 +1,11 @@
 // Gives the recording the size and the space that each step needs, and notices if another program
 // has changed its size.
 import io
+import ./job { recording_limit }
 import ./plan { Plan }
 import ./rounds
 import ./space
+import ./steps { Step }
 
 // How much of the recording's new part is looked at for audio that has just arrived.
 const checked_size = 1 << 20
@@ -99,6 +101,25 @@ fn Resizer.resize(edit self, size: Size) {
   @size = size
 }
 
-pub spec fn was_last_seen_with(file: io.File, size: Int) -> Bool {
+// Whether the file is the recording, and the plan lets it be this large.
+pub spec fn Resizer.fits(self, file: io.File, size: Int) -> Bool {
+  file.name == @recording.name and size <= recording_limit(@plan)
+}
+
+// Reserving writes none of the old audio.
+pub spec fn Resizer.allows_write(self, step: Step, file: io.File, at: Int, size: Int) -> Bool {
+  @fits(file, at + size) and (step is not :reserve or at >= @plan.old_size)
+}
+
+// Nor does it cut any off. And the recording is resized only when it has just been seen to have a
+// size that this run gave it.
+pub spec fn Resizer.allows_resize(self, step: Step, file: io.File, size: Int) -> Bool {
+  @fits(file, size)
+    and (step is not :reserve or size >= @plan.old_size)
+    and (was_last_seen_with(file, @size)
+      or (step is :reserve and was_last_seen_with(file, @plan.old_size)))
+}
+
+spec fn was_last_seen_with(file: io.File, size: Int) -> Bool {
   last io.File.size(seen) returned found and seen.name == file.name and found == size
 }

@@ -120,7 +120,6 @@ pub type Spill {
   pub readonly file: io.File,
   pub readonly progress: Progress,
   pub readonly input_pages: List<u8>,
-  pub readonly inherited_tripwires: List<Tripwire> = [],  // Those that an earlier run left.
   has_both_records: Bool = true,
 }
 
@@ -141,19 +140,12 @@ pub fn Spill.of(take file: io.File) -> Spill {
   records = header.chunks(page_size).filter_map(page => decode_record(page))
   progress = records.max_by(record => record.serial) else fail Unreadable {}
   input_pages = file.read_exact(records_size, progress.inputs_size) else fail Unreadable {}
-  Spill {
-    file,
-    progress,
-    input_pages,
-    inherited_tripwires: progress.tripwires,
-    has_both_records: records.size == 2,
-  }
+  Spill { file, progress, input_pages, has_both_records: records.size == 2 }
 }
 
-// Counts audio that has been written to the recording toward the next record.
-pub fn Spill.add_written(edit self, audio: [u8]) {
-  sum = @progress.written_checksum else panic("a run starts or resumes with a checksum")
-  @progress.written_checksum = crc.crc32(sum, audio)
+// This and the next three reach the disk with the next record.
+pub fn Spill.set_written_checksum(edit self, checksum: u32) {
+  @progress.written_checksum = checksum
 }
 
 pub fn Spill.set_old_end(edit self, end: OldEnd) { @progress.set_old_end(end) }
