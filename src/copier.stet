@@ -16,8 +16,12 @@ pub fn Copier.carry<E>(
 ) {
   var start = 0, filled = 0
   for transfer in transfers {
+    invariant filled == 0 or reaches(transfers, start + filled)
+
     var done = 0
     while done < transfer.size {
+      invariant filled == 0 or reaches(transfers, start + filled)
+
       // Splitting a transfer from a fade would read some audio twice.
       least_size = if transfer.source is :fade(_) { transfer.size } else { 1 }
       if filled + least_size > buffer_size or transfer.to + done != start + filled {
@@ -33,4 +37,8 @@ pub fn Copier.carry<E>(
   }
 
   if filled > 0 { write(start, @buffer[..filled]) }
+}
+
+spec fn reaches(transfers: [Transfer], end: Int) -> Bool {
+  any transfer in transfers { end <= transfer.to + transfer.size }
 }

@@ -17,6 +17,8 @@ pub type MemoryRun {
   copier: Copier,
   area: List<u8>,
 }
+  claim @resizer.is_for(@recording, @plan)
+  claim every method { @resizer.is_for(old @recording, old @plan) }
 
 pub fn MemoryRun.new(recording: io.File, job: Job) -> MemoryRun {
   MemoryRun {

@@ -101,6 +101,10 @@ fn Resizer.resize(edit self, size: Size) {
   @size = size
 }
 
+pub spec fn Resizer.is_for(self, recording: io.File, plan: Plan) -> Bool {
+  @recording.name == recording.name and identical(@plan, plan)
+}
+
 // Whether the file is the recording, and the plan lets it be this large.
 pub spec fn Resizer.fits(self, file: io.File, size: Int) -> Bool {
   file.name == @recording.name and size <= recording_limit(@plan)

@@ -24,6 +24,15 @@ pub type SpillRun {
   tripwire_search: tripwire.Search,
   inherited_tripwires: List<Tripwire>,  // Those that an earlier run left.
 }
+  claim @resizer.is_for(@recording, @job.plan)
+  claim every method { @is_same_run(old self) }
+
+spec fn SpillRun.is_same_run(self, other: SpillRun) -> Bool {
+  @recording.name == other.recording.name
+    and identical(@job.plan, other.job.plan)
+    and @job.input_pages.size == other.job.input_pages.size
+    and @spill.file.name == other.spill.file.name
+}
 
 // `size` is the one that the recording has now.
 pub fn SpillRun.new(
