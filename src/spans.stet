@@ -13,8 +13,9 @@ pub fn add(edit spans: List<Span>, next: Span) {
 }
 
 // Returns the fewest spans that cover the same numbers, in order.
-pub fn joined(spans: [Span]) -> List<Span> {
+pub fn joined(take spans: List<Span>) -> List<Span> {
+  spans.sort_by_int(span => span.start)
   var result = List<Span>()
-  for span in spans.sorted_by(span => span.start) { add(edit result, span) }
+  for span in spans { add(edit result, span) }
   result
 }
