@@ -1,4 +1,4 @@
-// A clip that a run has open, and whether another program has written to it.
+// Opens a clip, and notices if another program writes to it.
 import file_details
 import io
 import unix { Metadata }

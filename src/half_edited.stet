@@ -10,8 +10,7 @@ pub type Status =
   | no_spill
   | has_spill
   | renamed(old_path: Path)  // Its spill file goes by the name that it used to have.
-  // It can't have a spill file, so it can be a clip, but can't be edited.
-  | name_too_long(io.Error)
+  | name_too_long(io.Error)  // It can't have a spill file, so it can only be a clip.
 
 // The path is the file's `renames.own_path`.
 pub fn status(file: io.File, path: Path, edit search: renames.Search) -> Status {

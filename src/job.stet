@@ -75,12 +75,8 @@ pub fn prepare(
 
   (list, clips) = open_sources(recording, old_size, edits, clip_folder, settings)
   check_new_clips(clips)
-  Job(
-    planning.plan_edits(list, old_size, clip_lengths(clips, settings.format), settings),
-    edits,
-    clips,
-    settings,
-  )
+  planned = planning.plan_edits(list, old_size, clip_lengths(clips, settings.format), settings)
+  Job(planned, edits, clips, settings)
 }
 
 pub fn Job.new(
